@@ -1,0 +1,31 @@
+import ./fixtures { example_house, house_json }
+
+test "the example is read, with the defaults" {
+  house = example_house()
+  expect house.rooms[4] == Room { key: "5", name: "Salon", faces: :courtyard, bedroom: false }
+  expect house.rooms[0].bedroom and house.routine.rounds_per_day == 3
+  expect house.silent_after == 15m and house.cool_enough == 20.0
+}
+
+test "a mistake is refused, and its place is named" {
+  (right, wrong, place) = each(
+    (`"Cedar"`, `"Fig"`, "rooms"),
+    (`"2"`, `"1"`, "rooms"),
+    (`"2"`, `"q"`, "rooms[1].key"),
+    (`"2"`, `"22"`, "rooms[1].key"),
+    (`"Cedar"`, `"street"`, "rooms[1].name"),
+    (`"Cedar"`, `""`, "rooms[1].name"),
+    (`"street"`, `"garden"`, "rooms[1].faces"),
+    (`"23:30"`, `"06:30"`, "sleep"),
+    (`"23:30"`, `"23:30:15"`, "sleep"),
+    (": 3", ": -1", "rounds_per_day"),
+    (`"bedroom"`, `"bedrom"`, "bedrom"),
+  )
+
+  _ = House.parse(house_json.replace(right, wrong), Zone.new_utc()) catch e {
+    expect "{e}".contains(place)
+    return
+  }
+
+  panic("{wrong} was accepted")
+}

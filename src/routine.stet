@@ -1,0 +1,48 @@
+// The caretaker's and the guests' hours, by the clock on the wall.
+import json { Json }
+import time { TimeOfDay }
+import zone { Zone }
+
+pub const minutes_per_day = 24 * 60
+
+// A part of every day, which may run past midnight. It includes `from`, and not `until`.
+pub data Hours { from: TimeOfDay, until: TimeOfDay }
+  where from.second == 0 and from.ms == 0 and until.second == 0 and until.ms == 0 and from != until,
+    "must be two different times, in whole minutes"
+
+pub Hours is Json
+
+fn minute_of_day(time_of_day: TimeOfDay) -> Int { time_of_day.hour * 60 + time_of_day.minute }
+
+// Whether these hours include the minute that's so far after midnight.
+pub fn Hours.includes(self, minute: Int) -> Bool {
+  require 0 <= minute < minutes_per_day
+
+  // Going forward from `from`, that minute comes before `until` does.
+  claim result
+    == ((minute - @from.hour * 60 - @from.minute).floor_mod(1440)
+      < ((@until.hour - @from.hour) * 60 + @until.minute - @from.minute).floor_mod(1440))
+
+  (from, until) = (minute_of_day(@from), minute_of_day(@until))
+  if from < until { from <= minute < until } else { minute >= from or minute < until }
+}
+
+pub data Routine { zone: Zone, sleep: Hours, guests_in: Hours, rounds_per_day: Size }
+
+// The minutes that the wall clock has counted since 1970.
+fn Routine.wall_minutes(self, at: Moment) -> Int {
+  (at.seconds() + @zone.offset_at(at).seconds).floor_div(60)
+}
+
+pub fn Routine.minute_at(self, at: Moment) -> Int { @wall_minutes(at).floor_mod(minutes_per_day) }
+
+pub fn Routine.is_asleep(self, at: Moment) -> Bool { @sleep.includes(@minute_at(at)) }
+
+pub fn Routine.has_guests(self, at: Moment) -> Bool { @guests_in.includes(@minute_at(at)) }
+
+// Numbers the caretaker's days. Each begins when he wakes.
+pub fn Routine.day_of(self, at: Moment) -> Int {
+  (@wall_minutes(at) - minute_of_day(@sleep.until)).floor_div(minutes_per_day)
+}
+
+pub fn Routine.clock(self, at: Moment) -> Text { @zone.format("%H:%M", at) }

@@ -1,0 +1,27 @@
+import ./fixtures { example_house, hours, july }
+
+test "sleep runs past midnight, from its first minute up to its last" {
+  routine = example_house().routine
+  expect routine.is_asleep(july(1, each("23:30", "00:00", "06:29")))
+  expect not routine.is_asleep(july(1, each("23:29", "06:30", "12:00")))
+}
+
+test "a night porter sleeps by day" {
+  routine = Routine { ..example_house().routine, sleep: hours("09:00", "16:00") }
+  expect routine.is_asleep(july(1, "12:00")) and not routine.is_asleep(july(1, "00:00"))
+}
+
+test "a day lasts from one waking to the next" {
+  routine = example_house().routine
+  day = routine.day_of(july(1, "06:30"))
+  expect routine.day_of(july(2, "06:29")) == day and routine.day_of(july(2, "06:30")) == day + 1
+}
+
+test "the hours follow the wall clock when it changes" {
+  madrid = zone.parse_posix("CET-1CEST,M3.5.0,M10.5.0/3") else panic("that's a zone")
+  routine = Routine { ..example_house().routine, zone: madrid }
+  summer = time.parse("2027-10-30T05:00:00Z") else panic("that's a time")
+  expect routine.clock(summer) == "07:00" and not routine.is_asleep(summer)
+  expect routine.clock(summer + 24h) == "06:00" and routine.is_asleep(summer + 24h)
+  expect routine.day_of(summer + 24h) == routine.day_of(summer)
+}
