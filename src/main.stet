@@ -4,13 +4,9 @@
 import cli
 import io
 import screen_io { ScreenIo }
-import system
 import terminal
-import zone
 import extra/term_ui as ui
-import ./house { House }
-import ./panel { Panel }
-import ./view { Controls }
+import ./live { Failure, Live }
 
 // Says when to open and shut the rooms of the house that FOLDER/house.json describes.
 data Options { folder: cli.File }
@@ -20,21 +16,35 @@ Options is cli.Cli { folder as "FOLDER" }
 // How long the program has to finish after a signal such as SIGTERM.
 const time_to_stop = 5s
 
-type Failure { message: LogLine }
-type State { panel: Panel, controls: Controls = Controls {} }
-
 fn run(folder: Path) -> ui.Ending {
-  local_zone = zone.local(system.time_zone()) catch e { fail Failure { message: "{e}" } }
-  described = House.parse(io.read("{folder}/house.json"), local_zone) catch e {
-    fail Failure { message: "can't read house.json: {e}" }
+  // Two panels would each overwrite what the other had been told.
+  _lock = io.lock("{folder}/", 0s) catch e {
+    if e.reason is :busy {
+      fail Failure { message: "another panel is using that folder" }
+    }
+
+    fail Failure { message: "{e}" }
   }
 
-  var state = State { panel: Panel.new(described, Clock.now()) }
+  var state = Live.open(folder)
+  ending = run_on_screen(edit state, (edit draft, edit provider) => with ui.View = edit provider {
+    draft.show(folder)
+  })
+
+  state.save(folder) catch e {
+    fail Failure { message: "the last changes weren't saved: {e}" }
+  }
+
+  ending
+}
+
+// Takes over the terminal, runs `show` until it ends, and then puts the terminal back.
+fn run_on_screen<S: Copy + Owned>(
+  edit state: S,
+  show: concurrent fn(edit S, edit ui.ViewProvider),
+) -> ui.Ending {
   (ending, received) = terminal.full_screen(time_to_stop, screen => with ScreenIo = screen.io() {
-    ui.run(edit state, (edit draft, edit provider) => with ui.View = edit provider {
-      if ui.every("tick", 1s) { draft.panel.advance(Clock.now()) }
-      view.show(edit draft.panel, edit draft.controls)
-    })
+    ui.run(edit state, show)
   }) catch e {
     fail Failure { message: "can't use the terminal: {e}" }
   }

@@ -52,3 +52,56 @@ test "it says why it can't start" with scenarios {
     }
   })
 }
+
+// Presses a key, and waits for the screen to show the result.
+fn press(process: HostProcess, keys: Str, expected: Str) {
+  process.type_text(keys)
+  expect shows(process, expected)
+}
+
+test "a room that's shown as open is still open after a power cut" with scenarios {
+  with_house(() => {
+    press(start_panel(), "3", "Fig OPEN")
+    scenarios.power_loss()
+    expect shows(start_panel(), "Fig OPEN")
+  })
+}
+
+test "a second panel is kept out of the folder" with scenarios {
+  with_house(() => {
+    first = start_panel()
+    second = run_command("riad")
+    expect second.exit_code == 1 and second.stderr.contains("another panel")
+    press(first, "3", "Fig OPEN")
+  })
+}
+
+test "a full disk is reported, and the change is saved once there's room" with scenarios {
+  with_house(() => {
+    process = start_panel()
+    scenarios.set_disk_fault(:full)
+    press(process, "3", "Not saved")
+    scenarios.set_disk_fault(:ok)
+    expect becomes_true(3s, () => not screen(process).contains("Not saved"))
+    scenarios.power_loss()
+    expect shows(start_panel(), "Fig OPEN")
+  })
+}
+
+test "quitting with a change that can't be saved isn't a success" with scenarios {
+  with_house(() => {
+    process = start_panel()
+    scenarios.set_disk_fault(:full)
+    process.type_text("3q")
+    expect process.wait_for_exit(1s) == 1
+  })
+}
+
+test "a damaged diary is refused and left alone" with scenarios {
+  with_house(() => {
+    write_file("riad/diary.json", "[1,")
+    ended = run_command("riad")
+    expect ended.exit_code == 1 and ended.stderr.contains("can't read diary.json")
+    expect scenarios.read_file("riad/diary.json") == "[1,"
+  })
+}

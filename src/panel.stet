@@ -1,8 +1,19 @@
 // All that the panel knows. There are no ports here, so the caller says what time it is.
+import ./diary { Diary }
 import ./house { House }
 
-pub type Panel { pub readonly house: House, pub readonly now: Moment }
+pub type Panel { pub readonly house: House, pub readonly diary: Diary, pub readonly now: Moment }
 
-pub fn Panel.new(take house: House, now: Moment) -> Panel { Panel { house, now } }
+pub fn Panel.new(take house: House, take diary: Diary, now: Moment) -> Panel {
+  Panel { house, diary, now }
+}
 
 pub fn Panel.advance(edit self, now: Moment) { @now = now }
+
+pub fn Panel.is_open(self, room: Size) -> Bool { @diary.is_open(@house.rooms[room].name) }
+
+// The caretaker has just opened or shut this room.
+pub fn Panel.toggle(edit self, room: Size) {
+  @diary.toggle(@house.rooms[room].name, @now)
+  @diary.forget_old(@now)
+}

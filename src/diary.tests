@@ -1,0 +1,50 @@
+import ./fixtures { july }
+
+fn diary_of(presses: [(Str, Str)]) -> Diary {
+  var diary = Diary.new(july(1, "00:00"))
+  for (room, clock) in presses { diary.toggle(room, july(1, clock)) }
+  diary
+}
+
+test "keys within twenty minutes of the first are one round" {
+  diary = diary_of([("Fig", "07:00"), ("Cedar", "07:19"), ("Fig", "07:20")])
+  expect diary.rounds() == [july(1, "07:00"), july(1, "07:20")]
+  expect diary.is_open("Cedar") and not diary.is_open("Fig") and not diary.is_open("Salon")
+}
+
+test "a slip that's taken back at once costs no round" {
+  var diary = diary_of([("Fig", "07:00")])
+  diary.toggle("Fig", july(1, "07:00") + 9s)
+  expect diary.rounds().is_empty() and not diary.is_open("Fig")
+}
+
+test "a period is shared between open and shut" {
+  diary = diary_of([("Fig", "06:00"), ("Cedar", "07:01"), ("Fig", "07:15"), ("Fig", "07:39")])
+  expect diary.open_shares("Fig", july(1, "07:00"), 10m, 5) == [1.0, 0.5, 0.0, 0.1, 1.0]
+}
+
+test "a room that was opened long ago is still open, and the rest is forgotten" {
+  var diary = diary_of([("Fig", "06:00"), ("Cedar", "07:00"), ("Cedar", "08:00")])
+  diary.forget_old(july(20, "00:00"))
+  expect diary.entries == [Entry { at: july(1, "06:00"), room: "Fig", is_open: true }]
+}
+
+table Wait    | time: Duration {
+  none_at_all | 0s
+  a_while     | 15m
+  weeks       | 24h * 15
+  set_back    | -1h
+}
+
+test "a key flips its own room and no other, whatever the clock does" (
+  presses: List<(Bool, Wait)>,
+) {
+  var now = july(1, "00:00"), diary = Diary.new(now), is_fig_open = false, is_cedar_open = false
+  for (is_fig, wait) in presses {
+    now += wait.time
+    diary.toggle(if is_fig { "Fig" } else { "Cedar" }, now)
+    diary.forget_old(now)
+    if is_fig { is_fig_open = not is_fig_open } else { is_cedar_open = not is_cedar_open }
+    expect diary.is_open("Fig") == is_fig_open and diary.is_open("Cedar") == is_cedar_open
+  }
+}
