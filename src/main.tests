@@ -105,3 +105,35 @@ test "a damaged diary is refused and left alone" with scenarios {
     expect scenarios.read_file("riad/diary.json") == "[1,"
   })
 }
+
+// Adds a line to the log for each reading, such as "Fig 27.4".
+fn log_readings(readings: [Str]) {
+  lines = readings.map(reading => "{Clock.now()} {reading}\n").join("")
+  write_file(
+    "riad/readings.log",
+    ((scenarios.read_file("riad/readings.log") else "").bytes) + lines,
+  )
+}
+
+test "the panel follows the log, and reports a bad line without stopping at it" with scenarios {
+  with_house(() => {
+    process = start_panel()
+    expect shows(process, "No readings")
+    log_readings(["Cedar 85", "Fig 27.4"])
+    expect shows(process, "Fig shut 27.4°")
+    expect shows(process, "line 1 of readings.log, which has an impossible temperature")
+    scenarios.move_clock(16m)
+    expect shows(process, "Fig shut silent")
+  })
+}
+
+test "readings that a slow clock refused are taken once it's set right" with scenarios {
+  with_house(() => {
+    log_readings(["Fig 27.4"])
+    scenarios.move_clock(-24h)
+    process = start_panel()
+    expect shows(process, "dated in the future")
+    scenarios.move_clock(24h)
+    expect shows(process, "Fig shut 27.4°")
+  })
+}

@@ -10,7 +10,8 @@ pub fn show(edit panel: Panel, edit controls: Controls, warning: Text? = none) {
   ui.label(panel.house.routine.clock(panel.now))
   controls.selected = ui.list("rooms", panel.house.rooms.size, controls.selected, index => {
     room = panel.house.rooms[index]
-    ui.label("{room.key} {room.name} {if panel.is_open(index) { "OPEN" } else { "shut" }}")
+    air = panel.temperature(room.name).map(celsius => "{celsius.to_fixed(1)}°") else "silent"
+    ui.label("{room.key} {room.name} {if panel.is_open(index) { "OPEN" } else { "shut" }} {air}")
   })
 
   if warning is some(text) { ui.label(text, style: Style { color: :red, bold: true }) }
