@@ -69,7 +69,7 @@ fn solve(take rows: List<List<F64>>) -> List<F64> {
   rows.map(row => row[count])
 }
 
-fn dot(left: [F64], right: [F64]) -> F64 {
+pub fn dot(left: [F64], right: [F64]) -> F64 {
   var total = 0.0
   for index, value in left { total += value * right[index] }
   total
