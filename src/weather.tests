@@ -1,0 +1,47 @@
+import ./fixtures { example_house, july }
+
+fn forecast() -> Forecast {
+  Forecast { entered_at: july(4, "00:00"), low: 18.0, high: 38.0 }
+}
+
+fn is_near(projected: F64, expected: F64) -> Bool { (projected - expected).abs() < 0.2 }
+
+// Three days that swing by `swing` about 25 degrees, peak at `peak_hour`, and grow warmer.
+fn three_days(swing: F64, peak_hour: Int) -> List<F64?> {
+  List.filled_by(3 * steps.per_day + 1, step => {
+    some(25.0 + swing * (pi * F64(step - peak_hour * 6) / 72.0).cos() + F64(step) / 100.0)
+  })
+}
+
+fn learned_from(street: [F64?], courtyard: [F64?]) -> UsualDay {
+  UsualDay.learn(steps.containing(july(1, "00:00")), street, courtyard, example_house().routine)
+}
+
+// The temperature at each hour of the second day, by when the thermometer's reading has faded.
+fn UsualDay.hourly(self, side: Side) -> List<F64> {
+  projected =
+    @project(forecast(), side, 25.0, steps.containing(july(4, "00:00")), 2 * steps.per_day)
+  List.filled_by(24, hour => projected[steps.per_day + hour * steps.per_hour])
+}
+
+expect Forecast.parse(" 18,0", "38", july(4, "00:00")) == forecast()
+expect Forecast.parse(each("", "hot", "99", "NaN"), "38", july(4, "00:00")) fails :not_a_temperature
+expect Forecast.parse("38", "18", july(4, "00:00")) fails :low_above_high
+
+test "the street's own day is stretched to the forecast, and the courtyard lags as it did" {
+  usual = learned_from(three_days(5.0, 17), three_days(2.5, 19))
+  expect is_near(usual.hourly(:street)[5], 18.0) and is_near(usual.hourly(:street)[17], 38.0)
+  expect is_near(usual.hourly(:courtyard)[7], 23.0) and is_near(usual.hourly(:courtyard)[19], 33.0)
+}
+
+test "with no whole day, or only flat ones, the low is at six and the high at three" {
+  history = each<List<F64?>>([], List.filled(500, none), three_days(0.0, 17))
+  hourly = learned_from(history, history).hourly(each(Side.all))
+  expect is_near(hourly[6], 18.0) and is_near(hourly[15], 38.0)
+}
+
+test "a projection starts from what the thermometer says" {
+  projected =
+    learned_from([], []).project(forecast(), :street, 31.0, steps.containing(july(4, "06:00")), 2)
+  expect is_near(projected[0], 31.0) and 30.0 < projected[1] < 31.0
+}
