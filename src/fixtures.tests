@@ -1,8 +1,12 @@
 // What several modules' tests share.
+import math { pi }
 import time
 import zone { Zone }
+import ./airing { Prospect, horizon }
+import ./heat { Heat, Response }
 import ./house { House }
 import ./routine { Hours }
+import ./steps
 
 pub const house_json: [u8] = embed "../example/house.json"
 
@@ -19,5 +23,19 @@ pub fn hours(from: Str, until: Str) -> Hours {
   Hours {
     from: time.TimeOfDay.parse(from) else panic("that isn't a time"),
     until: time.TimeOfDay.parse(until) else panic("that isn't a time"),
+  }
+}
+
+// A shut bedroom at noon on July 1. Outside it's 35 degrees at three, and 17 twelve hours later.
+pub fn bedroom_at_noon(celsius: F64 = 26.0) -> Prospect {
+  Prospect {
+    first: steps.containing(july(1, "12:00")),
+    response: Response {},
+    heat: Heat { air: celsius, walls: celsius },
+    is_open: false,
+    outside: List.filled_by(horizon + 1, step => 26.0 + 9.0 * (pi * F64(step - 18) / 72.0).cos()),
+    importance: 1.0,
+    weights: List.filled(horizon, 1.0),
+    comfortable: 20.0,
   }
 }

@@ -33,7 +33,7 @@ pub fn Room.key_char(self) -> Char { @key.char_list()[0] }
 pub data House {
   rooms: List<Room>,
   routine: Routine,
-  // Rooms are cooled toward this, and no further.
+  // The temperature to aim for.
   cool_enough: Celsius,
   // A thermometer whose last reading is older than this is silent.
   silent_after: Duration,

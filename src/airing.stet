@@ -1,0 +1,110 @@
+// Decides what to do with one room at each of a given set of rounds, and projects its air.
+import ./heat { Heat, Response }
+import ./steps
+
+// Plans look this many steps ahead, so that tomorrow's guests count in tonight's rounds.
+pub const horizon = 36 * steps.per_hour
+
+// A shut room is opened only for air that's this much cooler. Without the margin, a thermometer's
+// noise would have it shut again a minute later.
+const opening_margin = 0.5
+
+// Costs are in units of one step that a guest spends one degree from comfort.
+const change_cost = 3.0
+
+// The walls carry their warmth into the next days, so a degree in them costs about a night.
+const wall_cost = 100.0
+
+// Letting in warm air for one step outweighs any gain in comfort.
+const warm_air_cost = 1e9
+
+// A room as it is now, with what lies ahead of it from step `first`.
+pub data Prospect {
+  first: Int,
+  response: Response,
+  heat: Heat,
+  is_open: Bool,
+  // The air that it would admit, at the start of each step and at the end of the last.
+  outside: List<F64>,
+  // How much the room matters, and how much each step does.
+  importance: F64,
+  weights: List<F64>,
+  comfortable: F64,
+} where outside.size == horizon + 1 and weights.size == horizon
+
+// A room at the start of a step.
+pub data Point { air: F64, outside: F64, is_open: Bool }
+
+pub data Course { points: List<Point>, end: Heat, cost: F64 }
+
+// The room's course if the caretaker passes at these steps from now, which have to be in order.
+pub fn Prospect.course(self, rounds: [Size]) -> Course {
+  require rounds.is_sorted(), rounds.all(round => round < horizon)
+
+  claim result.points.size == horizon
+
+  // From the first round on, the room is never open to air that's warmer than its own.
+  claim every step in (rounds.first() else horizon)..horizon {
+    admits_no_warmth(result.points[step])
+  }
+
+  var course = @hold(@heat, 0, rounds.first() else horizon, @is_open), was_open = @is_open
+  for index, from in rounds {
+    next = @best_stretch(course.end, from, rounds.get(index + 1) else horizon, was_open)
+    if next.points.last() is some(last) { was_open = last.is_open }
+    course.points.extend(next.points)
+    course.end = next.end
+    course.cost += next.cost
+  }
+
+  course.cost += @cost_of_walls(course.end)
+  course
+}
+
+spec fn admits_no_warmth(point: Point) -> Bool { not point.is_open or point.outside <= point.air }
+
+// Chooses between open and shut, from one round to the next.
+fn Prospect.best_stretch(self, heat: Heat, from: Size, until: Size, was_open: Bool) -> Course {
+  require from <= until <= horizon
+
+  claim result.points.size == until - from
+  claim every point in result.points { admits_no_warmth(point) }
+
+  var shut = @hold(heat, from, until, false)
+  if was_open { shut.cost += change_cost }
+  if not was_open and @outside[from] > heat.air - opening_margin { return shut }
+
+  var open = @hold(heat, from, until, true)
+  if not was_open { open.cost += change_cost }
+  stays_cooler =
+    open.points.all(point => point.outside <= point.air) and @outside[until] <= open.end.air
+  helps = open.cost + @cost_of_walls(open.end) < shut.cost + @cost_of_walls(shut.end)
+  if stays_cooler and helps { open } else { shut }
+}
+
+// Projects the room while it stays open, or stays shut.
+fn Prospect.hold(self, start: Heat, from: Size, until: Size, is_open: Bool) -> Course {
+  require from <= until <= horizon
+
+  claim result.points.size == until - from
+  claim every point in result.points { point.is_open == is_open }
+
+  var points = List<Point>(), heat = start, cost = 0.0
+  points.reserve(until - from)
+  for step in from..until {
+    outside = @outside[step]
+    points.push(Point { air: heat.air, outside, is_open })
+    next = @response.after_step(heat, @first + step, outside, if is_open { 1.0 } else { 0.0 })
+    if is_open and (outside > heat.air or @outside[step + 1] > next.air) { cost += warm_air_cost }
+    cost += @weights[step] * @discomfort(next.air)
+    heat = next
+  }
+
+  Course { points, end: heat, cost }
+}
+
+fn Prospect.cost_of_walls(self, heat: Heat) -> F64 { wall_cost * @discomfort(heat.walls) }
+
+fn Prospect.discomfort(self, celsius: F64) -> F64 {
+  @importance * (celsius - @comfortable) * (celsius - @comfortable)
+}

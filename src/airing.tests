@@ -1,0 +1,23 @@
+import ./fixtures { bedroom_at_noon }
+
+// The hours after noon for which the room is open, given the hours of the rounds.
+fn open_hours(room: Prospect, round_hours: [Size]) -> List<Int> {
+  points = room.course(round_hours.map(hour => Size(hour * steps.per_hour))).points
+  List.filled_by(36, hour => Int(hour)).filter(hour => points[hour * steps.per_hour].is_open)
+}
+
+test "a room is aired between two rounds that span cool air" {
+  expect open_hours(bedroom_at_noon(), [2, 12, 16]) == [12, 13, 14, 15]
+}
+
+test "it stays shut if the next round would come after the air turns warm" {
+  expect open_hours(bedroom_at_noon(), [12, 22]).is_empty()
+}
+
+test "it stays shut if it's cool enough already" {
+  expect open_hours(bedroom_at_noon(16.0), [12, 16]).is_empty()
+}
+
+test "a room that's open to the heat is shut at the first round" {
+  expect open_hours(Prospect { ..bedroom_at_noon(), is_open: true }, [2]) == [0, 1]
+}
