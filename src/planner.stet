@@ -1,0 +1,101 @@
+// Groups the rooms' changes into a few rounds, by a local search over the rounds' times.
+import ./airing { Prospect, horizon }
+import ./steps
+import ./workload { Workload }
+
+// A round has to do this much good to be worth the stairs. In the units of a course's cost, it's
+// about a tenth of a degree off one warm bedroom's walls.
+const round_cost = 150.0
+
+// A plan is changed only for a gain of this much, which keeps the countdown steady.
+const least_gain = 10.0
+
+// New rounds are tried this many steps apart, and then shifted into place.
+const anchor_spacing = 3 * steps.per_hour
+const shifts = [-9, -6, -3, -2, -1, 1, 2, 3, 6, 9]
+
+// The rounds of a plan, as steps from now, in order.
+pub type Times = List<Size>
+
+// What the caretaker's routine says about each step ahead, worked out once for the whole search.
+type Slot { is_awake: Bool, is_under_way: Bool, day: Int, rounds_left: Int }
+
+// Chooses the rounds from step `first` on, starting from those of the `previous` plan.
+pub fn choose_rounds(rooms: [Prospect], workload: Workload, first: Int, previous: [Size]) -> Times {
+  slots = List.filled_by(horizon, index => slot_at(workload, steps.start(first + index)))
+  var best = Times()
+  for time in previous {
+    if is_allowed(adding(best, time), slots) { best = adding(best, time) }
+  }
+
+  loop {
+    candidates = neighbors(best, anchors(slots)).filter(times => is_allowed(times, slots))
+    costs = candidates.map(times => cost(rooms, times))
+    cheapest = costs.find_min_by(amount => amount) else return best
+    if not (costs[cheapest] < cost(rooms, best) - least_gain) { return best }
+    best = candidates[cheapest]
+  }
+}
+
+fn slot_at(workload: Workload, due: Moment) -> Slot {
+  day = workload.routine.day_of(max(due, workload.now))
+  Slot {
+    is_awake: workload.is_awake_for(due),
+    is_under_way: workload.is_under_way(due),
+    day,
+    rounds_left: workload.routine.rounds_per_day - workload.made_on(day),
+  }
+}
+
+fn is_allowed(times: [Size], slots: [Slot]) -> Bool {
+  new_rounds = times.map(time => slots[time]).filter(slot => not slot.is_under_way)
+  times.all(time => slots[time].is_awake)
+    and new_rounds.all(slot => new_rounds.count(other => other.day == slot.day) <= slot.rounds_left)
+}
+
+fn cost(rooms: [Prospect], times: [Size]) -> F64 {
+  round_cost * F64(times.size) + rooms.sum(room => room.course(times).cost)
+}
+
+// Where a new round is worth trying: now, on waking, at bedtime, and every few hours between.
+fn anchors(slots: [Slot]) -> Times {
+  var times = Times()
+  for time, slot in slots {
+    is_edge = time == 0
+      or time + 1 == slots.size
+      or not slots[time - 1].is_awake
+      or not slots[time + 1].is_awake
+    if slot.is_awake and (is_edge or time % anchor_spacing == 0) { times.push(time) }
+  }
+
+  times
+}
+
+// The plans that differ from this one by a round or two. An airing takes one round to begin it and
+// another to end it, so pairs are added together.
+fn neighbors(times: [Size], places: [Size]) -> List<Times> {
+  var plans = List<Times>()
+  for time in times {
+    others = times.filter(other => other != time)
+    plans.push(others)
+    for shift in shifts {
+      if 0 <= time + shift < horizon { plans.push(adding(others, time + shift)) }
+    }
+
+    for place in places { plans.push(adding(others, place)) }
+  }
+
+  for index, place in places {
+    plans.push(adding(times, place))
+    for later in places[index + 1..] { plans.push(adding(adding(times, place), later)) }
+  }
+
+  plans
+}
+
+fn adding(times: [Size], time: Size) -> Times {
+  var more = copy times
+  more.push_unique(time)
+  more.sort()
+  more
+}

@@ -1,0 +1,32 @@
+// When the caretaker may be asked to make a round.
+import ./diary { is_in_round, round_length }
+import ./routine { Routine }
+
+// `made` has the start of each round that he has made.
+pub data Workload { routine: Routine, made: List<Moment>, now: Moment }
+
+pub fn Workload.made_on(self, day: Int) -> Size {
+  @made.count(start => @routine.day_of(start) == day)
+}
+
+// Whether a round that's due at this time is just the rest of one that he's in the middle of.
+pub fn Workload.is_under_way(self, due: Moment) -> Bool {
+  claim result == (due <= @now and @made.last() is some(start) and 0s <= @now - start < 20m)
+
+  due <= @now and @made.last() is some(start) and is_in_round(start, @now)
+}
+
+// Whether he's awake for a round that's due at this time. A new one has to end before he sleeps.
+pub fn Workload.is_awake_for(self, due: Moment) -> Bool {
+  claim if result { not @routine.is_asleep(max(due, @now)) }
+
+  not @routine.is_asleep(max(due, @now)) and (@is_under_way(due) or @has_time_to_finish(due))
+}
+
+fn Workload.has_time_to_finish(self, start: Moment) -> Bool {
+  for minute in 0..round_length / 1m {
+    if @routine.is_asleep(start + 1m * minute) { return false }
+  }
+
+  true
+}

@@ -1,0 +1,18 @@
+import ./fixtures { example_house, july }
+
+test "a new round has to fit between waking and bedtime" {
+  workload = Workload { routine: example_house().routine, made: [], now: july(1, "00:00") }
+  expect workload.is_awake_for(july(1, each("06:30", "23:10")))
+  expect not workload.is_awake_for(july(1, each("06:20", "23:20", "03:00")))
+}
+
+test "a round that's under way may go on until bedtime" {
+  late = Workload {
+    routine: example_house().routine,
+    made: [july(1, "23:15")],
+    now: july(1, "23:29"),
+  }
+
+  expect late.is_awake_for(july(1, "23:20"))
+  expect not Workload { ..late, now: july(1, "23:30") }.is_awake_for(july(1, "23:20"))
+}
