@@ -50,6 +50,11 @@ pub fn Prospect.course(self, rounds: [Size]) -> Course {
 
   var course = @hold(@heat, 0, rounds.first() else horizon, @is_open), was_open = @is_open
   for index, from in rounds {
+    invariant course.points.size == (rounds.get(index) else horizon)
+    invariant every step in (rounds.first() else horizon)..course.points.size {
+      admits_no_warmth(course.points[step])
+    }
+
     next = @best_stretch(course.end, from, rounds.get(index + 1) else horizon, was_open)
     if next.points.last() is some(last) { was_open = last.is_open }
     course.points.extend(next.points)
