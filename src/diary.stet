@@ -1,5 +1,6 @@
 // What the caretaker has told the panel. This is all that the panel saves.
 import json { Json }
+import ./weather { Forecast }
 
 // How far back the panel remembers, and so learns from.
 pub const memory = 24h * 14
@@ -16,6 +17,7 @@ pub type Diary {
   // Nothing is known about the shutters before this. A room is shut until an entry opens it.
   pub readonly since: Moment,
   entries: List<Entry> = [],
+  pub forecast: Forecast? = none,
 }
 
 pub Diary is Json { is_saved = true }

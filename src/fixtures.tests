@@ -3,10 +3,14 @@ import math { pi }
 import time
 import zone { Zone }
 import ./airing { Prospect, horizon }
+import ./diary { Diary }
 import ./heat { Heat, Response }
-import ./house { House }
+import ./house { Celsius, House }
+import ./panel { Panel }
 import ./routine { Hours }
 import ./steps
+import ./thermometers { Reading }
+import ./weather { Forecast }
 
 pub const house_json: [u8] = embed "../example/house.json"
 
@@ -38,4 +42,26 @@ pub fn bedroom_at_noon(celsius: F64 = 26.0) -> Prospect {
     weights: List.filled(horizon, 1.0),
     comfortable: 20.0,
   }
+}
+
+// Has every thermometer but the `silent` one report, with all the rooms at 27 degrees.
+pub fn report(edit panel: Panel, at: Moment, outside: Celsius, silent: Str = "") {
+  readings = panel.facts.house.rooms.map(room => ("{room.name}", Celsius(27.0)))
+    + [("street", outside), ("courtyard", outside)]
+  for (name, celsius) in readings {
+    if name != silent {
+      panel.record(name, Reading { at, celsius }, at) catch e { panic("{e}") }
+    }
+  }
+
+  panel.advance(at)
+}
+
+// A panel that has just been installed on July 1, and has been given a forecast.
+pub fn panel_at(clock: Str, outside: Celsius) -> Panel {
+  now = july(1, clock)
+  var panel = Panel.new(example_house(), Diary.new(now), now)
+  report(edit panel, now, outside)
+  panel.enter_forecast(Forecast { entered_at: now, low: 17.0, high: 35.0 })
+  panel
 }

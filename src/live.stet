@@ -52,7 +52,7 @@ fn Live.catch_up(edit self, folder: Path) {
 
   // A computer with no clock battery starts in the past, and refuses every reading as one from the
   // future. So once its clock has jumped, the log is read again.
-  if (now - @panel.now).abs() > 1m { (@feed, @feed_problem) = (Feed.new(), none) }
+  if (now - @panel.facts.now).abs() > 1m { (@feed, @feed_problem) = (Feed.new(), none) }
   if @feed_problem is some(notice) and notice.until <= now { @feed_problem = none }
 
   var feed = @feed
@@ -77,11 +77,11 @@ fn Live.take_line(edit self, number: Size, line: [u8], now: Moment) {
 
 // Saves the diary, unless the file already holds it.
 pub fn Live.save(edit self, folder: Path) {
-  if @saved == some(@panel.diary) { return }
+  if @saved == some(@panel.facts.diary) { return }
 
   @saved = none  // A save that fails may still have replaced the file.
-  io.save("{folder}/diary.json", json.encode(@panel.diary))
-  @saved = @panel.diary
+  io.save("{folder}/diary.json", json.encode(@panel.facts.diary))
+  @saved = @panel.facts.diary
 }
 
 pub fn Live.show(edit self, folder: Path) {

@@ -1,35 +1,88 @@
-// All that the panel knows. There are no ports here, so the caller says what time it is.
+// All that the panel knows, and when it learns and plans again. There are no ports here, so the
+// caller says what time it is.
+import ./advice { Advice }
 import ./diary { Diary }
-import ./house { Celsius, House }
+import ./house { Celsius, House, Room }
+import ./outlook { Facts, Knowledge, Plan, Projection }
 import ./thermometers { Reading, Thermometers }
+import ./weather { Forecast }
+import ./workload { Workload }
+
+const learning_interval = 3h
 
 pub type Panel {
-  pub readonly house: House,
-  pub readonly diary: Diary,
-  pub readonly now: Moment,
-  thermometers: Thermometers,
+  pub readonly facts: Facts,
+  pub readonly knowledge: Knowledge,
+  // This is private so that its rounds can only be seen through `advice`.
+  plan: Plan,
+  is_walking: Bool = true,
 }
 
 pub fn Panel.new(take house: House, take diary: Diary, now: Moment) -> Panel {
-  Panel { thermometers: Thermometers.new(house), house, diary, now }
+  facts = Facts { thermometers: Thermometers.new(house), house, diary, now }
+
+  // No reading has been recorded yet, so the first `advance` has to learn again.
+  knowledge = Knowledge { ..facts.learn(), learned_at: now - learning_interval }
+  Panel { facts, knowledge, plan: Plan { made_at: now } }
+}
+
+// Call `advance` after a batch of these.
+pub fn Panel.record(edit self, name: Str, reading: Reading, now: Moment) {
+  @facts.thermometers.record(name, reading, now)
 }
 
 pub fn Panel.advance(edit self, now: Moment) {
-  @now = now
-  @thermometers.forget_old(now)
+  @facts.now = now
+  if (now - @knowledge.learned_at).abs() >= learning_interval {
+    @facts.thermometers.forget_old(now)
+    @knowledge = @facts.learn()
+  }
+
+  if now.round_down(1m) != @plan.made_at.round_down(1m) or not @plan_has_the_right_rooms() {
+    @replan()
+  }
 }
 
-pub fn Panel.record(edit self, name: Str, reading: Reading, now: Moment) {
-  @thermometers.record(name, reading, now)
+// This is false once a thermometer has fallen silent or come back.
+fn Panel.plan_has_the_right_rooms(self) -> Bool {
+  @facts.diary.forecast is none
+    or @facts.house.rooms.all(
+      room => @plan.projections.has(room.name) == (@facts.silent_thermometer(room) is none)
+    )
 }
-
-// What the thermometer of this name says now, or none if it's silent.
-pub fn Panel.temperature(self, name: Str) -> Celsius? { @thermometers.current(name, @now) }
-
-pub fn Panel.is_open(self, room: Size) -> Bool { @diary.is_open(@house.rooms[room].name) }
 
 // The caretaker has just opened or shut this room.
-pub fn Panel.toggle(edit self, room: Size) {
-  @diary.toggle(@house.rooms[room].name, @now)
-  @diary.forget_old(@now)
+pub fn Panel.toggle(edit self, room: Str) {
+  @facts.diary.toggle(room, @facts.now)
+  @facts.diary.forget_old(@facts.now)
+  @is_walking = true
+  @replan()
+}
+
+pub fn Panel.enter_forecast(edit self, forecast: Forecast) {
+  @facts.diary.forecast = forecast
+  @replan()
+}
+
+fn Panel.replan(edit self) {
+  @plan = @facts.plan(@knowledge, @workload(), @plan.rounds)
+  if @plan.rounds.all(round => round.at > @facts.now) { @is_walking = false }
+}
+
+pub fn Panel.workload(self) -> Workload {
+  Workload {
+    routine: @facts.house.routine,
+    made: @facts.diary.rounds(),
+    now: @facts.now,
+    is_walking: @is_walking,
+  }
+}
+
+pub fn Panel.advice(self) -> Advice { Advice.vet(@plan.rounds, @facts.thermometers, @workload()) }
+
+pub fn Panel.projection(self, room: Room) -> read Projection? { @plan.projections.get(room.name) }
+
+// What the thermometer of this name says now, or none if it's silent.
+pub fn Panel.temperature(self, name: Str) -> Celsius? {
+  @facts.thermometers.current(name, @facts.now)
 }

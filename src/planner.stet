@@ -18,7 +18,7 @@ const shifts = [-9, -6, -3, -2, -1, 1, 2, 3, 6, 9]
 pub type Times = List<Size>
 
 // What the caretaker's routine says about each step ahead, worked out once for the whole search.
-type Slot { is_awake: Bool, is_under_way: Bool, day: Int, rounds_left: Int }
+type Slot { is_available: Bool, is_under_way: Bool, day: Int, rounds_left: Int }
 
 // Chooses the rounds from step `first` on, starting from those of the `previous` plan.
 pub fn choose_rounds(rooms: [Prospect], workload: Workload, first: Int, previous: [Size]) -> Times {
@@ -28,11 +28,12 @@ pub fn choose_rounds(rooms: [Prospect], workload: Workload, first: Int, previous
     if is_allowed(adding(best, time), slots) { best = adding(best, time) }
   }
 
+  is_under_way = slots[0].is_under_way
   loop {
     candidates = neighbors(best, anchors(slots)).filter(times => is_allowed(times, slots))
-    costs = candidates.map(times => cost(rooms, times))
+    costs = candidates.map(times => cost(rooms, times, is_under_way))
     cheapest = costs.find_min_by(amount => amount) else return best
-    if not (costs[cheapest] < cost(rooms, best) - least_gain) { return best }
+    if not (costs[cheapest] < cost(rooms, best, is_under_way) - least_gain) { return best }
     best = candidates[cheapest]
   }
 }
@@ -40,7 +41,7 @@ pub fn choose_rounds(rooms: [Prospect], workload: Workload, first: Int, previous
 fn slot_at(workload: Workload, due: Moment) -> Slot {
   day = workload.routine.day_of(max(due, workload.now))
   Slot {
-    is_awake: workload.is_awake_for(due),
+    is_available: workload.is_awake_for(due) and not workload.is_resting(due),
     is_under_way: workload.is_under_way(due),
     day,
     rounds_left: workload.routine.rounds_per_day - workload.made_on(day),
@@ -49,12 +50,14 @@ fn slot_at(workload: Workload, due: Moment) -> Slot {
 
 fn is_allowed(times: [Size], slots: [Slot]) -> Bool {
   new_rounds = times.map(time => slots[time]).filter(slot => not slot.is_under_way)
-  times.all(time => slots[time].is_awake)
+  times.all(time => slots[time].is_available)
     and new_rounds.all(slot => new_rounds.count(other => other.day == slot.day) <= slot.rounds_left)
 }
 
-fn cost(rooms: [Prospect], times: [Size]) -> F64 {
-  round_cost * F64(times.size) + rooms.sum(room => room.course(times).cost)
+// Finishing a round that's under way is free.
+fn cost(rooms: [Prospect], times: [Size], is_under_way: Bool = false) -> F64 {
+  new_rounds = times.count(time => time > 0 or not is_under_way)
+  round_cost * F64(new_rounds) + rooms.sum(room => room.course(times).cost)
 }
 
 // Where a new round is worth trying: now, on waking, at bedtime, and every few hours between.
@@ -63,9 +66,9 @@ fn anchors(slots: [Slot]) -> Times {
   for time, slot in slots {
     is_edge = time == 0
       or time + 1 == slots.size
-      or not slots[time - 1].is_awake
-      or not slots[time + 1].is_awake
-    if slot.is_awake and (is_edge or time % anchor_spacing == 0) { times.push(time) }
+      or not slots[time - 1].is_available
+      or not slots[time + 1].is_available
+    if slot.is_available and (is_edge or time % anchor_spacing == 0) { times.push(time) }
   }
 
   times

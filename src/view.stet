@@ -7,11 +7,13 @@ import ./panel { Panel }
 pub data Controls { selected: Size = 0 }
 
 pub fn show(edit panel: Panel, edit controls: Controls, warning: Text? = none) {
-  ui.label(panel.house.routine.clock(panel.now))
-  controls.selected = ui.list("rooms", panel.house.rooms.size, controls.selected, index => {
-    room = panel.house.rooms[index]
+  ui.label(panel.facts.house.routine.clock(panel.facts.now))
+  controls.selected = ui.list("rooms", panel.facts.house.rooms.size, controls.selected, index => {
+    room = panel.facts.house.rooms[index]
     air = panel.temperature(room.name).map(celsius => "{celsius.to_fixed(1)}°") else "silent"
-    ui.label("{room.key} {room.name} {if panel.is_open(index) { "OPEN" } else { "shut" }} {air}")
+    ui.label(
+      "{room.key} {room.name} {if panel.facts.diary.is_open(room.name) { "OPEN" } else { "shut" }} {air}"
+    )
   })
 
   if warning is some(text) { ui.label(text, style: Style { color: :red, bold: true }) }
@@ -20,9 +22,9 @@ pub fn show(edit panel: Panel, edit controls: Controls, warning: Text? = none) {
 }
 
 fn handle_keys(edit panel: Panel, edit controls: Controls) {
-  for room in 0..panel.house.rooms.size {
-    if ui.is_pressed(:char(panel.house.rooms[room].key_char())) {
-      panel.toggle(room)
+  for room in 0..panel.facts.house.rooms.size {
+    if ui.is_pressed(:char(panel.facts.house.rooms[room].key_char())) {
+      panel.toggle(panel.facts.house.rooms[room].name)
       controls.selected = room
     }
   }

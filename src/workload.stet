@@ -2,8 +2,14 @@
 import ./diary { is_in_round, round_length }
 import ./routine { Routine }
 
-// `made` has the start of each round that he has made.
-pub data Workload { routine: Routine, made: List<Moment>, now: Moment }
+pub data Workload {
+  routine: Routine,
+  // The start of each round that he has made.
+  made: List<Moment>,
+  now: Moment,
+  // This is false once he has done all that his last round called for.
+  is_walking: Bool = true,
+}
 
 pub fn Workload.made_on(self, day: Int) -> Size {
   @made.count(start => @routine.day_of(start) == day)
@@ -14,6 +20,13 @@ pub fn Workload.is_under_way(self, due: Moment) -> Bool {
   claim result == (due <= @now and @made.last() is some(start) and 0s <= @now - start < 20m)
 
   due <= @now and @made.last() is some(start) and is_in_round(start, @now)
+}
+
+// Whether it's too soon to send him out again, since the diary would take the two trips for one.
+pub fn Workload.is_resting(self, due: Moment) -> Bool {
+  @made.last() is some(start)
+    and is_in_round(start, max(due, @now))
+    and not (@is_walking and due <= @now)
 }
 
 // Whether he's awake for a round that's due at this time. A new one has to end before he sleeps.

@@ -1,0 +1,136 @@
+// Brings the record, the forecast and the planner together into a plan for the whole house.
+import ./advice { Change, Round }
+import ./airing { Point, Prospect, horizon }
+import ./diary { Diary, memory }
+import ./heat { Heat }
+import ./house { House, Room, Side }
+import ./learning { Lesson, Past, Sample }
+import ./planner
+import ./routine { Routine }
+import ./steps
+import ./thermometers { Thermometers }
+import ./weather { UsualDay }
+import ./workload { Workload }
+
+// How much these matter, beside a step that guests spend in a bedroom.
+const other_room_importance = 0.25
+const empty_house_weight = 0.05
+const homecoming_weight = 4.0
+
+// All that the thermometers and the caretaker have reported, up to `now`.
+pub data Facts { house: House, diary: Diary, thermometers: Thermometers, now: Moment }
+
+// `lessons` is in the order of the house's rooms.
+pub data Knowledge { learned_at: Moment, lessons: List<Lesson>, usual_day: UsualDay }
+
+// `points` begins at the present step.
+pub data Projection { walls: F64, points: List<Point> }
+
+// `projections` is by room name, and leaves out the rooms that can't be projected.
+pub data Plan {
+  made_at: Moment,
+  rounds: List<Round> = [],
+  projections: Map<Text, Projection> = Map(),
+}
+
+pub fn Facts.learn(self) -> Knowledge {
+  count = Size(memory / steps.length)
+  first = steps.containing(@now) + 1 - count
+  street = @thermometers.history(Side.street.name, first, count)
+  courtyard = @thermometers.history(Side.courtyard.name, first, count)
+  Knowledge {
+    learned_at: @now,
+    lessons: @house.rooms.map(room => @past(room, count).learn()),
+    usual_day: UsualDay.learn(first, street, courtyard, @house.routine),
+  }
+}
+
+// The room's last `count` steps, up to the present one.
+fn Facts.past(self, room: Room, count: Size) -> Past {
+  first = steps.containing(@now) + 1 - count
+  air = @thermometers.history(room.name, first, count)
+  outside = @thermometers.history(room.faces.name, first, count)
+  open_shares = @diary.open_shares(room.name, steps.start(first), steps.length, count)
+  samples: List<Sample?> = List.filled_by(count, index => {
+    if steps.start(first + index) < @diary.since { return none }
+    some(Sample {
+      air: try air[index],
+      outside: try outside[index],
+      open_share: open_shares[index],
+    })
+  })
+
+  Past { first, samples }
+}
+
+// The name of a silent thermometer that the room depends on, if there is one.
+pub fn Facts.silent_thermometer(self, room: Room) -> Text? {
+  for name in [room.name[..], room.faces.name] {
+    if @thermometers.current(name, @now) is none { return name }
+  }
+
+  none
+}
+
+pub fn Facts.plan(self, knowledge: Knowledge, workload: Workload, previous: [Round]) -> Plan {
+  var rooms = List<Room>(), prospects = List<Prospect>()
+  for index, room in @house.rooms {
+    prospects.push(@prospect(room, knowledge.lessons[index], knowledge.usual_day) else continue)
+    rooms.push(room)
+  }
+
+  first = steps.containing(@now)
+  previous_times = previous.map(round => Size(steps.containing(max(round.at, @now)) - first))
+  times = planner.choose_rounds(prospects, workload, first, previous_times)
+
+  var plan = Plan {
+    made_at: @now,
+    rounds: times.map(time => Round { at: steps.start(first + time), changes: [] }),
+  }
+
+  for index, prospect in prospects {
+    points = prospect.course(times).points
+    var was_open = prospect.is_open
+    for round, time in times {
+      Point { air, outside, is_open } = points[time]
+      if is_open != was_open {
+        plan.rounds[round].changes.push(Change { room: rooms[index], opens: is_open, air, outside })
+      }
+
+      was_open = is_open
+    }
+
+    plan.projections[rooms[index].name] = Projection { walls: prospect.heat.walls, points }
+  }
+
+  plan.rounds.retain(round => not round.changes.is_empty())
+  plan
+}
+
+// This is none until there's a forecast, and while either of the room's thermometers is silent.
+fn Facts.prospect(self, room: Room, lesson: Lesson, usual_day: UsualDay) -> Prospect? {
+  forecast = try @diary.forecast
+  air = try @thermometers.current(room.name, @now)
+  outside = try @thermometers.current(room.faces.name, @now)
+  first = steps.containing(@now)
+  Prospect {
+    first,
+    response: lesson.response,
+    // With no record to go by, the walls are taken to be as warm as the air.
+    heat: Heat { air, walls: @past(room, steps.per_day).walls(lesson.response) else air },
+    is_open: @diary.is_open(room.name),
+    outside: usual_day.project(forecast, room.faces, outside, first, horizon + 1),
+    importance: if room.bedroom { 1.0 } else { other_room_importance },
+    weights: List.filled_by(
+      horizon,
+      index => weight_at(@house.routine, steps.start(first + index)),
+    ),
+    comfortable: @house.cool_enough,
+  }
+}
+
+// Comfort counts most in the hour when the guests return.
+fn weight_at(routine: Routine, at: Moment) -> F64 {
+  if not routine.has_guests(at) { return empty_house_weight }
+  if routine.has_guests(at - 1h) { 1.0 } else { homecoming_weight }
+}
