@@ -20,7 +20,7 @@ type Notice { text: Text, until: Moment }
 
 pub type Live {
   panel: Panel,
-  controls: Controls = Controls {},
+  controls: Controls = Controls.new(),
   // What diary.json holds, if that's known.
   saved: Diary?,
   save_problem: Text? = none,

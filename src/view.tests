@@ -1,13 +1,88 @@
 import ./diary { Diary }
-import ./fixtures { example_house, july }
+import ./fixtures { example_house, july, panel_at, report }
 
-test "the screen shows the time and each room's key" {
-  var panel = Panel.new(example_house(), Diary.new(july(1, "00:00")), july(1, "17:00"))
-  var controls = Controls {}
-  var session = ui.Session.new((80, 24))
-  frame = session.render((edit provider) => with ui.View = edit provider {
-    show(edit panel, edit controls)
+type Screen {
+  panel: Panel,
+  controls: Controls = Controls.new(),
+  session: ui.Session = ui.Session.new((80, 24)),
+}
+
+// The words on the screen after these keys, with one space between them.
+fn Screen.after(edit self, keys: Str) -> Text {
+  @session.send_keys(keys)
+  frame = @session.render((edit provider) => with ui.View = edit provider {
+    show(edit @panel, edit @controls)
   })
 
-  expect frame.text().contains(each("17:00", "4 Roof room"))
+  frame.text().words().list().join(" ")
+}
+
+test "it asks for a forecast, refuses a wrong one, and then plans" {
+  now = july(1, "22:00")
+  var screen = Screen { panel: Panel.new(example_house(), Diary.new(now), now) }
+  report(edit screen.panel, now, 22.0)
+  expect screen.after("").contains("Press f to enter the forecast.")
+  expect screen.after("f17\r3\r").contains("The low can't be above the high.")
+  expect screen.after("5\r").contains(each("forecast 17.0° to 35.0°", "now open every room"))
+
+  // The forecast's digits are also the keys of rooms.
+  expect screen.panel.workload().made.is_empty()
+}
+
+test "Esc keeps the forecast, which is flagged once it's a day old" {
+  var screen = Screen { panel: panel_at("15:00", 35.0) }
+  screen.panel.advance(july(2, "15:01"))
+  expect screen.after("f9\x1b")
+    .contains(each("OLD forecast 17.0° to 35.0°", "Waiting for the thermometers."))
+}
+
+test "it counts down in large figures" {
+  var screen = Screen { panel: panel_at("22:00", 22.0) }
+  expect screen.after("").contains("┏┓╻ ┏━┓ ╻ ╻")
+  _ = screen.after("12345")
+  screen.panel.advance(july(1, "22:00") + 13s)
+
+  // This is the middle row of ":47".
+  expect screen.after("").contains(": ┗━┫ ┃")
+}
+
+test "a room's key takes it off the round" {
+  var screen = Screen { panel: panel_at("22:00", 22.0) }
+  expect screen.after("124")
+    .contains(each("now open Fig, Salon", "Cedar OPEN 27.0°", "1 of 3 rounds made today"))
+}
+
+test "a suspended room says which thermometer is silent" {
+  var screen = Screen { panel: panel_at("21:40", 22.0) }
+  report(edit screen.panel, july(1, "22:00"), 22.0, silent: "courtyard")
+  expect screen.after("").contains(
+    each("Fig shut 27.0° silent suspended: courtyard silent", "now open Cedar, Roof room")
+  )
+}
+
+test "warm air is pointed out even when no round is left to shut it out" {
+  var screen = Screen { panel: panel_at("12:00", 33.0) }
+  for clock in ["12:00", "13:00", "14:00"] {
+    report(edit screen.panel, july(1, clock), 33.0)
+    _ = screen.after("3")
+  }
+
+  report(edit screen.panel, july(1, "15:00"), 33.0)
+  expect screen.after("").contains("warm air") and not screen.after("").contains("now")
+}
+
+test "no keys or screen size make it panic" (choices: List<u8>, columns: u8, rows: u8) {
+  var screen = Screen {
+    panel: panel_at("22:00", 22.0),
+    session: ui.Session.new((columns, rows / 4)),
+  }
+
+  for choice in choices.first_items(12) {
+    _ = screen.after("")
+    events = screen.session.active_events()
+    screen.session.send_event(events[choice % events.size])
+  }
+
+  _ = screen.after("")
+  expect screen.controls.selected < 5
 }
