@@ -5,12 +5,13 @@ import ./steps
 // Plans look this many steps ahead, so that tomorrow's guests count in tonight's rounds.
 pub const horizon = 36 * steps.per_hour
 
-// A shut room is opened only for air that's this much cooler. Without the margin, a thermometer's
-// noise would have it shut again a minute later.
-const opening_margin = 0.5
-
 // Costs are in units of one step that a guest spends one degree from comfort.
 const change_cost = 3.0
+
+// A thermometer's noise can call off an opening for air that's barely cooler. That's worth half an
+// hour's wait to avoid, but not a whole night's airing.
+const clear_margin = 0.5
+const close_call_cost = 60.0
 
 // The walls carry their warmth into the next days, so a degree in them costs about a night.
 const wall_cost = 100.0
@@ -77,10 +78,11 @@ fn Prospect.best_stretch(self, heat: Heat, from: Size, until: Size, was_open: Bo
 
   var shut = @hold(heat, from, until, false)
   if was_open { shut.cost += change_cost }
-  if not was_open and @outside[from] > heat.air - opening_margin { return shut }
+  if @outside[from] > heat.air { return shut }
 
   var open = @hold(heat, from, until, true)
   if not was_open { open.cost += change_cost }
+  if not was_open and @outside[from] > heat.air - clear_margin { open.cost += close_call_cost }
   stays_cooler =
     open.points.all(point => point.outside <= point.air) and @outside[until] <= open.end.air
   helps = open.cost + @cost_of_walls(open.end) < shut.cost + @cost_of_walls(shut.end)

@@ -1,0 +1,96 @@
+// The whole panel runs the pretend house, from the day that it's installed.
+import time
+import ./fixtures { example_house, hours, july }
+import ./panel { Panel }
+
+// `trips` has the time of each round that the caretaker was sent on.
+type Trial { world: PretendHouse, panel: Panel, trips: List<Moment> = [] }
+
+fn Trial.new(house: House, seed: u64 = 1) -> Trial {
+  start = july(1, "18:00")
+  Trial {
+    world: PretendHouse.new(house, start, seed),
+    panel: Panel.new(house, Diary.new(start), start),
+  }
+}
+
+fn Trial.pass_ten_minutes(edit self) {
+  if @world.now.seconds() % (12 * 3600) == 6 * 3600 { @panel.enter_forecast(@world.forecast()) }
+  @world.pass(10m, @panel.facts.diary)
+  for (name, reading) in @world.readings() { @panel.record(name, reading, @world.now) }
+  @panel.advance(@world.now)
+}
+
+// The caretaker does whatever is due, for so many hours.
+fn Trial.obey(edit self, hour_count: Int) {
+  for _ in 0..hour_count * 6 {
+    @pass_ten_minutes()
+    advice = @panel.advice()
+    due = advice.rounds.first_where(round => round.at <= @world.now) else continue
+    @trips.push(@world.now)
+    for change in due.changes {
+      inside =
+        @world.rooms.first_where(other => other.room == change.room) else panic("no such room")
+      if change.opens { expect @world.outside(change.room.faces) < inside.air }
+      @panel.toggle(change.room.name)
+    }
+  }
+}
+
+// The house at `end`, if it's opened every night during these hours of the day.
+fn by_habit(end: Moment, open_hours: [Int]) -> PretendHouse {
+  var world = Trial.new(example_house()).world, diary = Diary.new(world.now)
+  while world.now < end {
+    for room in example_house().rooms {
+      if diary.is_open(room.name) != open_hours.has(time.time_of_day(world.now).hour) {
+        diary.toggle(room.name, world.now)
+      }
+    }
+
+    world.pass(1h, diary)
+  }
+
+  world
+}
+
+test "after four days, the guests return to cooler rooms than habit would give them" {
+  set_time_limit(120s)
+  var trial = Trial.new(example_house())
+  trial.obey(4 * 24)
+  never_aired = by_habit(trial.world.now, [])
+  aired_while_guests_are_in =
+    by_habit(trial.world.now, [18, 19, 20, 21, 22, 23, 0, 1, 2, 3, 4, 5, 6, 7])
+  for index, inside in trial.world.rooms {
+    expect inside.air < never_aired.rooms[index].air - 2.0
+    expect inside.air < aired_while_guests_are_in.rooms[index].air
+  }
+}
+
+test "after four days, a night's projection comes true to within a degree" {
+  set_time_limit(120s)
+  var trial = Trial.new(example_house())
+  trial.obey(4 * 24 + 6)
+  at_dawn = example_house().rooms
+    .map(room => (trial.panel.projection(room) else panic("no projection")).points[36].air)
+  trial.obey(6)
+  for index, inside in trial.world.rooms { expect (inside.air - at_dawn[index]).abs() < 1.0 }
+}
+
+test "over several days, he's never sent out in his sleep or past his limit" {
+  set_time_limit(120s)
+  limit = each(1, 2, 4)
+  (bedtime, waking) = each((23, 6), (2, 9))
+  var house = example_house()
+  house.routine.rounds_per_day = limit
+  house.routine.sleep = hours("{bedtime.zero_pad(2)}:00", "{waking.zero_pad(2)}:00")
+  var trial = Trial.new(house, u64(limit))
+  trial.obey(60)
+
+  // On a clock that shows midnight as he wakes, he's up until 17:00.
+  trips = trial.trips.map(trip => trip - 1h * waking)
+  expect trips.size >= 2
+  for trip in trips {
+    expect time.time_of_day(trip).hour < 17
+    expect trips.count(other => time.date(other) == time.date(trip)) <= limit
+  }
+}
