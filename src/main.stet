@@ -1,4 +1,5 @@
 // shutters FOLDER
+// shutters --demo
 //
 // A cooling panel that counts down to the next round of opening and shutting rooms.
 import cli
@@ -6,17 +7,28 @@ import io
 import screen_io { ScreenIo }
 import terminal
 import extra/term_ui as ui
+import ./demo { Demo }
 import ./live { Failure, Live }
 
 // Says when to open and shut the rooms of the house that FOLDER/house.json describes.
-data Options { folder: cli.File }
+data Options {
+  folder: cli.File?,
+  demo: Bool,  // try the panel on a pretend house
+} where demo == (folder is none), "give either a FOLDER or --demo"
 
 Options is cli.Cli { folder as "FOLDER" }
 
 // How long the program has to finish after a signal such as SIGTERM.
 const time_to_stop = 5s
 
-fn run(folder: Path) -> ui.Ending {
+fn run_demo() -> ui.Ending {
+  var state = Demo.new()
+  run_on_screen(edit state, (edit draft, edit provider) => with ui.View = edit provider {
+    draft.show()
+  })
+}
+
+fn run_live(folder: Path) -> ui.Ending {
   // Two panels would each overwrite what the other had been told.
   _lock = io.lock("{folder}/", 0s) catch e {
     if e.reason is :busy {
@@ -56,7 +68,14 @@ fn run_on_screen<S: Copy + Owned>(
 
 fn main() -> u8 {
   options = cli.read<Options>("shutters") catch e { return cli.report(e) }
-  ending = run(options.folder.path()) catch e { return io.report(1, "shutters: {e.message}") }
+  ending = (if options.folder is some(folder) {
+    run_live(folder.path())
+  } else {
+    run_demo()
+  }) catch e {
+    return io.report(1, "shutters: {e.message}")
+  }
+
   match ending {
     :quit => 0
     :interrupted => 130  // as a shell reports Ctrl-C

@@ -137,3 +137,17 @@ test "readings that a slow clock refused are taken once it's set right" with sce
     expect shows(process, "Fig shut 27.4°")
   })
 }
+
+test "it needs either a folder or --demo" with scenarios {
+  arguments = each("", "riad --demo")
+  with_house(() => { expect run_command(arguments).exit_code == 2 })
+}
+
+test "the demo skips ahead to a round, which can then be made" with scenarios {
+  set_time_limit(120s)
+  with_house(() => {
+    process = start_command("--demo", has_terminal: true)
+    press(process, " ", "now open")
+    press(process, "1", "Jasmine OPEN")
+  })
+}
