@@ -2,6 +2,7 @@
 import extra/term_ui as ui
 import extra/tui { Style }
 import ./advice { Round }
+import ./chart
 import ./countdown { muted, open_style, shut_style }
 import ./house { Room, Side }
 import ./panel { Panel }
@@ -32,7 +33,19 @@ pub fn show(edit panel: Panel, edit controls: Controls, warning: Text? = none) {
   rounds = countdown.coming_rounds(panel.advice(), panel.facts.now)
   show_header(panel)
   countdown.show(panel, rounds)
-  controls.selected = show_rooms(panel, rounds, controls.selected)
+  ui.with_size((_, rows) => {
+    // The rooms come first, and the chart gets what they leave.
+    table_rows = Size(panel.facts.house.rooms.size + 1)
+    has_chart = rows - table_rows >= chart.least_height
+    controls.selected = show_rooms(
+      panel,
+      rounds,
+      controls.selected,
+      if has_chart { :fixed(table_rows) } else { :fill },
+    )
+    if has_chart { chart.show(panel, controls.selected) }
+  })
+
   if warning is some(text) { ui.label(text, style: alarm) }
   ui.key_help()
 
@@ -79,7 +92,7 @@ fn show_header(panel: Panel) {
 }
 
 // Returns the room that's now selected.
-fn show_rooms(panel: Panel, rounds: [Round], selected: Size) -> Size {
+fn show_rooms(panel: Panel, rounds: [Round], selected: Size, height: ui.Length) -> Size {
   rooms = panel.facts.house.rooms
   headings = Column.all.map(column => ui.TableColumn {
     title: column.title,
@@ -87,7 +100,7 @@ fn show_rooms(panel: Panel, rounds: [Round], selected: Size) -> Size {
     align: column.align,
   })
 
-  ui.table_list("rooms", headings, rooms.size, selected, (row, index) => {
+  ui.table_list("rooms", headings, rooms.size, selected, height: height, (row, index) => {
     column = Column.all[index]
     (text, style) = cell(panel, rounds, rooms[row], column)
     ui.label(text, style: style, align: column.align)
