@@ -18,22 +18,25 @@ pub type Controls { selected: Size = 0, form: Form? = none }
 
 pub fn Controls.new() -> Controls { Controls {} }
 
-table Column | title: Str  | width: ui.Length | align: ui.Align {
-  key        | "Key"       | :fixed(3)        | :left
-  room       | "Room"      | :at_most(16)     | :left
-  state      | ""          | :fixed(4)        | :left
-  air        | "Air"       | :fixed(6)        | :right
-  walls      | "Walls"     | :fixed(6)        | :right
-  outside    | "Outside"   | :fixed(7)        | :right
-  on_return  | "On return" | :fixed(9)        | :right
-  advice     | " Advice"   | :fill            | :left
+// A screen that's narrower than this leaves out the details.
+const full_width = 76
+
+table Column | title: Str  | width: ui.Length | align: ui.Align | is_detail: Bool {
+  key        | "Key"       | :fixed(3)        | :left           | false
+  room       | "Room"      | :at_most(16)     | :left           | false
+  state      | ""          | :fixed(4)        | :left           | false
+  air        | "Air"       | :fixed(6)        | :right          | false
+  walls      | "Walls"     | :fixed(6)        | :right          | true
+  outside    | "Outside"   | :fixed(7)        | :right          | true
+  on_return  | "On return" | :fixed(9)        | :right          | true
+  advice     | " Advice"   | :fill            | :left           | false
 }
 
 pub fn show(edit panel: Panel, edit controls: Controls, warning: Text? = none) {
   rounds = countdown.coming_rounds(panel.advice(), panel.facts.now)
   show_header(panel)
   countdown.show(panel, rounds)
-  ui.with_size((_, rows) => {
+  ui.with_size((width, rows) => {
     // The rooms come first, and the chart gets what they leave.
     table_rows = Size(panel.facts.house.rooms.size + 1)
     has_chart = rows - table_rows >= chart.least_height
@@ -41,6 +44,7 @@ pub fn show(edit panel: Panel, edit controls: Controls, warning: Text? = none) {
       panel,
       rounds,
       controls.selected,
+      Column.all.filter(column => width >= full_width or not column.is_detail),
       if has_chart { :fixed(table_rows) } else { :fill },
     )
     if has_chart { chart.show(panel, controls.selected) }
@@ -92,16 +96,22 @@ fn show_header(panel: Panel) {
 }
 
 // Returns the room that's now selected.
-fn show_rooms(panel: Panel, rounds: [Round], selected: Size, height: ui.Length) -> Size {
+fn show_rooms(
+  panel: Panel,
+  rounds: [Round],
+  selected: Size,
+  columns: [Column],
+  height: ui.Length,
+) -> Size {
   rooms = panel.facts.house.rooms
-  headings = Column.all.map(column => ui.TableColumn {
+  headings = columns.map(column => ui.TableColumn {
     title: column.title,
     width: column.width,
     align: column.align,
   })
 
   ui.table_list("rooms", headings, rooms.size, selected, height: height, (row, index) => {
-    column = Column.all[index]
+    column = columns[index]
     (text, style) = cell(panel, rounds, rooms[row], column)
     ui.label(text, style: style, align: column.align)
   })

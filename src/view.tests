@@ -86,3 +86,8 @@ test "no keys or screen size make it panic" (choices: List<u8>, columns: u8, row
   _ = screen.after("")
   expect screen.controls.selected < 5
 }
+
+test "a narrow screen keeps the advice and drops the details" {
+  var screen = Screen { panel: panel_at("22:00", 22.0), session: ui.Session.new((50, 14)) }
+  expect screen.after("").contains("Salon shut 27.0° open now")
+}
