@@ -81,7 +81,10 @@ pub fn Facts.plan(self, knowledge: Knowledge, workload: Workload, previous: [Rou
 
   first = steps.containing(@now)
   previous_times = previous.map(round => Size(steps.containing(max(round.at, @now)) - first))
-  times = planner.choose_rounds(prospects, workload, first, previous_times)
+
+  // A round can be beyond the horizon if the clock has been set back.
+  times =
+    planner.choose_rounds(prospects, workload, first, previous_times.filter(time => time < horizon))
 
   var plan = Plan {
     made_at: @now,

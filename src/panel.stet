@@ -38,9 +38,12 @@ pub fn Panel.advance(edit self, now: Moment) {
     @knowledge = @facts.learn()
   }
 
-  if now.round_down(1m) != @plan.made_at.round_down(1m) or not @plan_has_the_right_rooms() {
-    @replan()
-  }
+  is_new_minute = now.round_down(1m) != @plan.made_at.round_down(1m)
+  if is_new_minute or not @plan_has_the_right_rooms() or @plan_is_overruled() { @replan() }
+}
+
+fn Panel.plan_is_overruled(self) -> Bool {
+  @advice().rounds.sum(round => round.changes.size) < @plan.rounds.sum(round => round.changes.size)
 }
 
 // This is false once a thermometer has fallen silent or come back.

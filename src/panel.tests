@@ -51,9 +51,50 @@ test "advice stops the second that a thermometer is silent, and resumes when it 
   expect panel.is_advised("Cedar")
 }
 
-test "a gust of warm air withdraws a due opening before the plan is made again" {
+test "a gust of warm air withdraws a due opening within the second" {
   var panel = panel_at("22:00", 22.0)
   expect panel.next_round().at == panel.facts.now
   report(edit panel, july(1, "22:00") + 5s, 27.5)
   expect panel.next_round().at > panel.facts.now
+}
+
+test "a withdrawn opening leaves the projection too" {
+  var panel = panel_at("22:00", 22.0)
+  report(edit panel, july(1, "22:00") + 5s, 27.5)
+  expect panel.projection(example_house().rooms[0]) is some(found) and not found.points[0].is_open
+}
+
+test "it plans afresh when the clock is set back by days" {
+  var panel = panel_at("22:00", 22.0)
+  report(edit panel, july(1, "22:00") - 72h, 22.0)
+  expect panel.next_round().at == panel.facts.now
+}
+
+type RoomIndex = Int where 0 <= it < 5
+
+type Event =
+  | press(RoomIndex)
+  | readings(minutes_later: i16, outside: Celsius)
+  | forecast(Celsius, Celsius)
+
+test "whatever happens, the planner proposes nothing that has to be withheld" (
+  events: List<Event>,
+) {
+  set_time_limit(120s)
+  var panel = panel_at("22:00", 22.0)
+  for event in events.first_items(8) {
+    now = panel.facts.now
+    match event {
+      :press(index) => panel.toggle(example_house().rooms[index].name)
+      :readings(minutes, outside) => report(edit panel, now + 1m * minutes, outside)
+      :forecast(one, other) => panel.enter_forecast(Forecast {
+        entered_at: now,
+        low: min(one, other),
+        high: max(one, other),
+      })
+    }
+
+    expect panel.advice().rounds.map(round => round.changes)
+      == panel.plan.rounds.map(round => round.changes)
+  }
 }
