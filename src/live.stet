@@ -61,7 +61,9 @@ fn Live.catch_up(edit self, folder: Path) {
   }
 
   @feed = feed
-  @panel.advance(now)
+
+  // A long log takes a while to read, which mustn't look like a jump at the next tick.
+  @panel.advance(Clock.now())
 }
 
 fn Live.take_line(edit self, number: Size, line: [u8], now: Moment) {

@@ -151,3 +151,12 @@ test "the demo skips ahead to a round, which can then be made" with scenarios {
     press(process, "1", "Jasmine OPEN")
   })
 }
+
+test "the forecast and the count of rounds outlast a power cut" with scenarios {
+  with_house(() => {
+    press(start_panel(), "f17\r35\r3", "Fig OPEN")
+    scenarios.power_loss()
+    process = start_panel()
+    expect shows(process, "forecast 17.0° to 35.0°") and shows(process, "1 of 3 rounds")
+  })
+}

@@ -11,9 +11,24 @@ const house_json: [u8] = embed "../example/house.json"
 // Plays the program's output on `screen`, which is a terminal emulator, until that shows `text`.
 fn wait_for(terminal: net.Conn, edit screen: tui.Pane, text: Str) {
   while not screen.frame(0).text().contains(text) {
-    output = tasks.limit_waits(10s, () => terminal.next()) catch _ { none }
+    output = tasks.limit_waits(30s, () => terminal.next()) catch _ { none }
     _ = screen.push(output else panic("it didn't show {text}, but {screen.frame(0).text()}"))
   }
+}
+
+// A whole summer of readings, one a minute from each thermometer, with cool air outside.
+fn write_log() {
+  now = Clock.now()
+  latest = [
+    "street 21", "courtyard 21", "Jasmine 27", "Cedar 27", "Fig 27", "Roof room 27", "Salon 27",
+  ]
+  io.save_with(
+    "readings.log",
+    add => for minutes_ago in reverse 0..120 * 24 * 60 {
+      stamp = "{now - 1m * minutes_ago}"
+      for reading in latest { add("{stamp} {reading}\n") }
+    },
+  )
 }
 
 fn main() {
@@ -27,13 +42,20 @@ fn main() {
   }
 
   io.save("house.json", house_json)
+  write_log()
   :started(child) = exec.start("{program} .", options) else panic("it didn't start")
   terminal = Exec.stream(child, :input) else panic("it has no terminal")
   var screen = tui.Pane.new(80, 24, 0)
-  wait_for(terminal, edit screen, "Jasmine")
+  wait_for(terminal, edit screen, "street 21.0°")
+  terminal.add("f15\r22\r".bytes)
+  wait_for(terminal, edit screen, "forecast 15.0° to 22.0°")
+  wait_for(terminal, edit screen, "z asleep")
+  terminal.add("3".bytes)
+  wait_for(terminal, edit screen, "OPEN")
+  if not io.read_text("diary.json").contains("Fig") { panic("the change wasn't saved") }
   terminal.add("q".bytes)
 
   // Read to the end, since it can't end while the terminal's buffer is full.
-  while tasks.limit_waits(10s, () => terminal.next()) is not none {}
+  while tasks.limit_waits(30s, () => terminal.next()) is not none {}
   if not exec.wait_for_end(child) is :exited(0) { panic("it didn't end cleanly") }
 }
