@@ -3,9 +3,9 @@
 ## Open questions about the spec
 - **How do the thermometers reach the panel?** The spec doesn't say. Here a logger appends their
   readings to a text file, and the panel follows it.
-- **Is an airing ruled out if the air would turn warmer only near its end?** Here it is, since the
-  spec says "never". So a caretaker who sleeps until the street is hot isn't told to leave the
-  street's rooms open overnight, even though that would cool them on balance.
+- **Is an airing ruled out if the air is warmer for only a little of it?** Here it is, since the spec
+  says "never". So a room stays shut all night if the air outside is still warmer at bedtime, or
+  will be warmer again before he wakes, even though airing it would cool it on balance.
 - **Does a trip that the panel didn't ask for count toward the daily limit?** Here it does, since the
   limit is there to spare his legs.
 - **When does the limit's day begin?** Here it's when he wakes, so that a round after midnight
@@ -18,3 +18,21 @@
 4. I get no advice for a room while its thermometer, or the one outside its shutters, is silent.
 5. The panel doesn't forget which rooms I opened or how many rounds I made, even after a power cut.
 6. If I follow the advice, the guests come back to cooler bedrooms than if I'd left them shut.
+
+## Other rules
+- Each room lets air in from one side, the courtyard or the street.
+- Rounds are set for whole ten minutes, at least twenty before bedtime. One that's due stays due
+  until it's made, it stops being worthwhile or it's too late.
+- Keys pressed within twenty minutes of a round's first are one round. Once he has finished it, he
+  isn't sent out again inside those twenty minutes.
+- Pressing the last key again within ten seconds takes it back, and costs no round.
+- Shutting a room before warm air comes in takes priority over any airing. If no round is left for
+  it, the panel only says that warm air is coming in.
+- There's no advice until a forecast has been entered. One that's over a day old is flagged, and
+  still used.
+- Every room is taken to be shut when the panel first runs, and rooms aren't learned from readings
+  before then. Until it has learned a room, the panel advises from a guess, and its chart says so.
+- A line of the log is skipped and reported if it's malformed, names no thermometer of the house, is
+  outside -60 to 70 °C, or is dated over a minute ahead.
+- If the diary can't be saved, the panel says so, carries on and tries again each second. It won't
+  start on a damaged diary, or on a folder that another panel is using.

@@ -1,3 +1,96 @@
 # When to Open the Shutters
 
-A cooling panel for a house without air conditioning. SPEC.md describes it.
+A cooling panel for a house without air conditioning. It follows the thermometers, learns how each
+room holds heat, and counts down to the caretaker's next round of opening and shutting rooms.
+
+```
+ Thu 20:00  courtyard 27.2°  street 28.8°               forecast 15.0° to 32.0°
+╭ Next round ──────────────────────────────────────────────────────────────────╮
+│ ╺┓    ╺━┓ ┏━┓   ┏━╸ ┏━┓      21:40 open every room                           │
+│  ┃  : ╺━┫ ┗━┫ : ┗━┓ ┗━┫      10:00 shut Cedar, Roof room                     │
+│ ╺┻╸   ╺━┛ ╺━┛   ╺━┛ ╺━┛      11:30 shut Jasmine, Fig, Salon                  │
+│ 2 of 3 rounds made today                                                     │
+╰──────────────────────────────────────────────────────────────────────────────╯
+Key Room              Air  Walls Outside On return  Advice
+ 1  Jasmine   shut  26.0°  25.4°   27.2°     24.8°  open 21:40
+ 2  Cedar     shut  26.8°  26.2°   28.8°     25.5°  open 21:40
+ 3  Fig       shut  25.9°  25.3°   27.2°     24.5°  open 21:40
+ 4  Roof room shut  27.1°  26.5°   28.8°     25.6°  open 21:40
+ 5  Salon     shut  25.9°  25.3°   27.2°     24.8°  open 21:40
+╭ Jasmine: its air responds in 22 min, its walls in 35 h ──────────────────────╮
+│ 28° ⣀⣀⣀⣀⣀⣀⣀                                              ⡀⡀⠄⠂⠂⠂⠁⠁⠁⠁⠁⠁⠁⠂⠂⠂⠄⠄⠄⡀│
+│          ⠁⠂⠉⠉⠑⠒⠒⠤⠤⣀⣀⡀                               ⣀⡠⠤⠤⠒⠒⠒⠒⠒⠒⠒⠒⠉⠉⠉⠉⠉⠉⠉⠉⠉⠉⠉⠉⠉│
+│                ⠁⠂⠂⠄⡀⠈⠉⠉⠒⠒⠢⠤⢄⣀⣀⡀             ⢀⣀⣀⠤⠔⠒⠊⠉⠁                        │
+│                      ⠁⠂⠂⠄⡀⡀   ⠈⠉⠉⠉⠒⠒⠒⠒⠒⠒⠒⠉⠉⠉⠁⠄⠂⠂⠁                            │
+│ 15°                        ⠁⠁⠂⠂⠄⠄⠄⡀⡀⡀⡀⠄⠄⠄⠂⠂⠁                                 │
+│     ──────━━━━━━z━━z━━z━━z━━z━━z━━z━━━━━━━━━━━━━━━━──────────────────────────│
+│        ╵21:00   ╵00:00   ╵03:00   ╵06:00   ╵09:00   ╵12:00   ╵15:00   ╵18:00 │
+│                              ⠒⠒ room  ⠂⠂ courtyard  ━ open  ─ shut  z asleep │
+╰──────────────────────────────────────────────────────────────────────────────╯
+space skip ahead (demo)  1 opened or shut Jasmine  f forecast  q quit
+```
+
+## Try it
+
+    stet build
+    tmp/main --demo
+
+The demo is a pretend house on a July evening. Space skips ahead.
+
+| Key | What it does |
+|-|-|
+| a room's key | Says that you've just opened or shut that room. Press it again to take back a slip. |
+| f | Asks for the forecast: the night's low and the day's high. Enter one each day. |
+| Up, Down | Chooses the room that's charted. |
+| q | Quits. |
+
+"Walls" is an estimate, "Outside" is the air that the room would let in, and "On return" is its
+projected temperature when the guests next come back.
+
+## Run it in a house
+
+    mkdir riad
+    cp example/house.json riad/
+    echo "$(date -u +%FT%TZ) Roof room 27.4" >> riad/readings.log
+    tmp/main riad
+
+**house.json** is read at the start. Its times are in the computer's time zone.
+
+| Field | Meaning |
+|-|-|
+| `rooms` | Each has a `key`, a `name`, and `faces`, which is `courtyard` or `street`. A room with `"bedroom": false` counts for less. |
+| `sleep` | When the caretaker sleeps. |
+| `guests_in` | From when the guests return until they go out. |
+| `rounds_per_day` | The caretaker's daily limit. |
+| `cool_enough` | The temperature to aim for. It's 20 °C if left out. |
+| `silent_after_minutes` | How long a reading stays good. It's 15 if left out. |
+
+**readings.log** is written by whatever collects your thermometers. Each line is an RFC 3339 time,
+then `street`, `courtyard` or a room's name, then degrees Celsius. The panel learns from its last two
+weeks, so keep those if you trim it.
+
+**diary.json** is where the panel saves the caretaker's keys and the forecast.
+
+## What's proved
+
+Every round on the screen has been through one filter, src/advice.stet, whose result is proved to
+keep these rules:
+
+- A room is only to be opened now if the latest reading outside it is no warmer than its own. An
+  opening in a later round meets the same test by the projection.
+- No round is due in the sleeping hours.
+- No day gets more new rounds than the limit leaves after those already made.
+- A room gets no advice unless its thermometer and the one outside it have both reported lately.
+
+It's also proved that, from a plan's first round on, no ten-minute step of a room's projection
+begins with it open to warmer air.
+
+## What's only tested
+
+- What feeds those rules: reading the log, picking the latest reading, local time and which day a
+  round falls on, and grouping key presses into rounds.
+- That the filter lets a good plan through, and that the screen shows it.
+- Learning, projecting, and choosing good rounds. On a simulated house with different physics, four
+  days of advice leave every room over 2° cooler than keeping it shut, and a six-hour projection is
+  within 1°. It hasn't been tried on a real house.
+- Saving, with a power cut, a full disk and a second panel.
