@@ -10,6 +10,9 @@
   limit is there to spare his legs.
 - **When does the limit's day begin?** Here it's when he wakes, so that a round after midnight
   belongs to the evening before.
+- **Has he finished a round if he then opens or shuts another room unasked?** Here he hasn't, if
+  it's within the round's twenty minutes. He's on his feet again, so whatever has become worth doing
+  is due at once, and costs no new round.
 
 ## Rules that must always hold
 1. I'm never told to air a room while the air that it would let in is warmer than its own.
@@ -23,8 +26,9 @@
 - Each room lets air in from one side, the courtyard or the street.
 - Rounds are set for whole ten minutes, at least twenty before bedtime. One that's due stays due
   until it's made, it stops being worthwhile or it's too late.
-- Keys pressed within twenty minutes of a round's first are one round. Once he has finished it, he
-  isn't sent out again inside those twenty minutes.
+- Keys pressed within twenty minutes of a round's first are one round. He has finished it once
+  nothing is due after his last key. He then isn't sent out again inside those twenty minutes, even
+  after a restart, or a slip that he takes back.
 - Pressing the last key again within ten seconds takes it back, and costs no round.
 - Shutting a room before warm air comes in takes priority over any airing. If no round is left for
   it, the panel only says that warm air is coming in.

@@ -11,7 +11,9 @@ pub const round_length = 20m
 // A key that's pressed again this soon was a slip.
 const undo_time = 10s
 
-pub data Entry { at: Moment, room: Text, is_open: Bool }
+// `ends_round` is set once nothing is left to do after this key. It's kept with the key, so taking
+// back a slip leaves the round as it was before the slip.
+pub data Entry { at: Moment, room: Text, is_open: Bool, ends_round: Bool = false }
 
 pub type Diary {
   // Nothing is known about the shutters before this. A room is shut until an entry opens it.
@@ -36,6 +38,13 @@ pub fn Diary.toggle(edit self, room: Str, now: Moment) {
   } else {
     @entries.push(Entry { at: now, room, is_open: not @is_open(room) })
   }
+}
+
+// Whether he has done all that his last round called for.
+pub fn Diary.has_finished_round(self) -> Bool { @entries.last() is some(last) and last.ends_round }
+
+pub fn Diary.finish_round(edit self) {
+  if edit @entries.last() is some(last) { last.ends_round = true }
 }
 
 // Drops the entries that no longer say how a room stood at any time that's remembered.

@@ -29,6 +29,12 @@ test "a room that was opened long ago is still open, and the rest is forgotten" 
   expect diary.entries == [Entry { at: july(1, "06:00"), room: "Fig", is_open: true }]
 }
 
+test "a diary that was saved before rounds had ends is still read" {
+  entry = `{"at":"2027-07-01T07:00:00.000Z","room":"Fig","is_open":true}`
+  saved = `{"since":"2027-07-01T00:00:00.000Z","entries":[` + entry + `],"forecast":null}`
+  expect json.decode_strict<Diary>(saved) == diary_of([("Fig", "07:00")])
+}
+
 table Wait    | time: Duration {
   none_at_all | 0s
   a_while     | 15m

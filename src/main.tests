@@ -1,7 +1,7 @@
 // These tests run the real main on a simulated machine.
 import extra/tui
 import server/scenarios { HostProcess, becomes_true, run_command, start_command, write_file }
-import ./fixtures { house_json }
+import ./fixtures { house_json, july }
 
 fn with_house(scene: fn()) {
   scenarios.run(
@@ -158,5 +158,40 @@ test "the forecast and the count of rounds outlast a power cut" with scenarios {
     scenarios.power_loss()
     process = start_panel()
     expect shows(process, "forecast 17.0° to 35.0°") and shows(process, "1 of 3 rounds")
+  })
+}
+
+// Starts the panel on a cool evening with Fig silent, so that the other four rooms are due.
+fn start_without_fig() -> HostProcess {
+  scenarios.move_clock(july(1, "22:02") - Clock.now())
+  log_readings(["street 22", "courtyard 22", "Jasmine 27", "Cedar 27", "Roof room 27", "Salon 27"])
+  process = start_panel()
+  press(process, "f16\r33\r", "now open Jasmine, Cedar, Roof room, Salon")
+  process
+}
+
+test "a round that he has finished is still finished after a restart" with scenarios {
+  loses_power = each(false, true)
+  with_house(() => {
+    process = start_without_fig()
+    press(process, "1245", "Salon OPEN")
+    log_readings(["Fig 27"])
+    expect shows(process, "22:30 open Fig")
+    if loses_power {
+      scenarios.power_loss()
+    } else {
+      process.type_text("q")
+      expect process.wait_for_exit(1s) == 0
+    }
+
+    expect shows(start_panel(), "22:30 open Fig")
+  })
+}
+
+test "a round that he's in the middle of goes on after a power cut" with scenarios {
+  with_house(() => {
+    press(start_without_fig(), "12", "Cedar OPEN")
+    scenarios.power_loss()
+    expect shows(start_panel(), "now open Roof room, Salon")
   })
 }

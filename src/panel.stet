@@ -15,7 +15,6 @@ pub type Panel {
   pub readonly knowledge: Knowledge,
   // This is private so that its rounds can only be seen through `advice`.
   plan: Plan,
-  is_walking: Bool = true,
 }
 
 pub fn Panel.new(take house: House, take diary: Diary, now: Moment) -> Panel {
@@ -58,7 +57,6 @@ fn Panel.plan_has_the_right_rooms(self) -> Bool {
 pub fn Panel.toggle(edit self, room: Str) {
   @facts.diary.toggle(room, @facts.now)
   @facts.diary.forget_old(@facts.now)
-  @is_walking = true
   @replan()
 }
 
@@ -69,7 +67,7 @@ pub fn Panel.enter_forecast(edit self, forecast: Forecast) {
 
 fn Panel.replan(edit self) {
   @plan = @facts.plan(@knowledge, @workload(), @plan.rounds)
-  if @plan.rounds.all(round => round.at > @facts.now) { @is_walking = false }
+  if @plan.rounds.all(round => round.at > @facts.now) { @facts.diary.finish_round() }
 }
 
 pub fn Panel.workload(self) -> Workload {
@@ -77,7 +75,7 @@ pub fn Panel.workload(self) -> Workload {
     routine: @facts.house.routine,
     made: @facts.diary.rounds(),
     now: @facts.now,
-    is_walking: @is_walking,
+    is_walking: not @facts.diary.has_finished_round(),
   }
 }
 

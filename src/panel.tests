@@ -40,6 +40,22 @@ test "once he has finished a round, he isn't sent out again as part of it" {
   expect panel.is_advised("Fig") and panel.next_round().at >= july(1, "22:20")
 }
 
+test "a slip that's taken back leaves a finished round finished" {
+  var panel = panel_at("21:40", 22.0)
+  report(edit panel, july(1, "22:00"), 22.0, silent: "Fig")
+  for change in panel.next_round().changes { panel.toggle(change.room.name) }
+  report(edit panel, july(1, "22:05"), 22.0)
+  for _ in 0..2 { panel.toggle("Cedar") }
+  expect panel.is_advised("Fig") and panel.next_round().at >= july(1, "22:20")
+}
+
+test "taking back a round's last key makes that room due again" {
+  var panel = panel_at("22:00", 22.0)
+  for room in example_house().rooms { panel.toggle(room.name) }
+  panel.toggle("Salon")
+  expect panel.next_round().at == panel.facts.now and panel.next_round().changes.size == 1
+}
+
 test "advice stops the second that a thermometer is silent, and resumes when it speaks" {
   var panel = panel_at("15:00", 35.0)
   silent = each("Cedar", "street")
