@@ -27,16 +27,45 @@ pub Diary is Equal
 
 pub fn Diary.new(now: Moment) -> Diary { Diary { since: now } }
 
+// A room stands as its latest entry left it, and is shut if it has none.
+spec fn stands_open(entries: [Entry], room: Str) -> Bool {
+  last = entries.last() else return false
+  if last.room == room { last.is_open } else { stands_open(entries[..entries.size - 1], room) }
+}
+
 pub fn Diary.is_open(self, room: Str) -> Bool {
+  claim result == stands_open(@entries, room)
+
   @entries.last_where(entry => entry.room == room) is some(last) and last.is_open
 }
 
+// Whether pressing this room's key now would take back the last key.
+pub spec fn Diary.is_slip(self, room: Str, now: Moment) -> Bool {
+  @entries.last() is some(last) and last.room == room and 0s <= now - last.at < 10s
+}
+
+// When each key was pressed.
+pub spec fn Diary.presses(self) -> [Moment] { @entries.map(entry => entry.at) }
+
 // Records that the room has just been opened if it was shut, or shut if it was open.
 pub fn Diary.toggle(edit self, room: Str, now: Moment) {
+  // A key flips its own room, and no other.
+  claim @is_open(room) != (old self).is_open(room)
+  claim every other: Text {
+    other == room or @is_open(other) == (old self).is_open(other)
+  }
+
+  // Every key is recorded, unless it takes back a slip.
+  claim (old self).is_slip(room, now) or @presses() == (old self).presses() + [now]
+
+  was_open = @is_open(room)
   if @entries.last() is some(last) and last.room == room and 0s <= now - last.at < undo_time {
     _ = @entries.pop()
-  } else {
-    @entries.push(Entry { at: now, room, is_open: not @is_open(room) })
+  }
+
+  // In a diary that was edited by hand, the entry that was taken back may have changed nothing.
+  if @is_open(room) == was_open {
+    @entries.push(Entry { at: now, room, is_open: not was_open })
   }
 }
 
@@ -44,6 +73,10 @@ pub fn Diary.toggle(edit self, room: Str, now: Moment) {
 pub fn Diary.has_finished_round(self) -> Bool { @entries.last() is some(last) and last.ends_round }
 
 pub fn Diary.finish_round(edit self) {
+  claim @has_finished_round() or @presses().is_empty()
+  claim every room: Text { @is_open(room) == (old self).is_open(room) }
+  claim @presses() == (old self).presses()
+
   if edit @entries.last() is some(last) { last.ends_round = true }
 }
 

@@ -18,6 +18,13 @@ test "a slip that's taken back at once costs no round" {
   expect diary.rounds().is_empty() and not diary.is_open("Fig")
 }
 
+test "a key flips its room even if an edited diary repeats an entry" {
+  var diary = diary_of([("Fig", "07:00")])
+  diary.entries.push(diary.entries[0])
+  diary.toggle("Fig", july(1, "07:00"))
+  expect not diary.is_open("Fig")
+}
+
 test "a period is shared between open and shut" {
   diary = diary_of([("Fig", "06:00"), ("Cedar", "07:01"), ("Fig", "07:15"), ("Fig", "07:39")])
   expect diary.open_shares("Fig", july(1, "07:00"), 10m, 5) == [1.0, 0.5, 0.0, 0.1, 1.0]
