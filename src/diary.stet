@@ -1,4 +1,6 @@
 // What the caretaker has told the panel. This is all that the panel saves.
+part proofs/diary
+
 import json { Json }
 import ./weather { Forecast }
 
@@ -82,19 +84,98 @@ pub fn Diary.finish_round(edit self) {
 
 // Drops the entries that no longer say how a room stood at any time that's remembered.
 pub fn Diary.forget_old(edit self, now: Moment) {
-  old_count = @entries.find_where(entry => entry.at >= now - memory) else @entries.size
-  recent = @entries.split_off(old_count)
-  last_by_room = Map.of(@entries, entry => (entry.room, entry))
-  @entries =
-    last_by_room.values().filter(entry => entry.is_open).sorted_by(entry => entry.at) + recent
+  // The same rooms are open, and the last two weeks have the same keys and the same rounds.
+  claim every room: Text { @is_open(room) == (old self).is_open(room) }
+  claim @entries.filter(entry => entry.at >= now - 24h * 14)
+    == (old @entries).filter(entry => entry.at >= now - 24h * 14)
+  claim @rounds_since(now - 24h * 14) == (old self).rounds_since(now - 24h * 14)
+
+  spec all = @entries
+  recent = @entries.split_off(count_forgettable(@entries, now - memory))
+  kept = lasting_openings(@entries)
+  proof old_rounds_drop_out(@entries, recent, now - memory)
+  proof old_rounds_drop_out(kept, recent, now - memory)
+  prove all == @entries + recent
+  prove every room: Text { stands_open(kept + recent, room) == stands_open(all, room) } by {
+    same_start_same_end(kept, @entries, recent, room)
+  }
+
+  @entries = kept + recent
+}
+
+// How many of the first entries are from before `cutoff`, and are followed by a pause. Cutting a
+// run of keys anywhere else would group the rest of it into different rounds.
+fn count_forgettable(entries: [Entry], cutoff: Moment) -> Size {
+  claim result <= entries.size
+  claim every entry in entries[..result] {
+    entry.at < cutoff and not (entries.get(result) is some(next) and is_in_round(entry.at, next.at))
+  }
+
+  var count = entries.find_where(entry => entry.at >= cutoff) else entries.size
+  while entries.get(count) is some(next)
+      and entries[..count].any(entry => is_in_round(entry.at, next.at)) {
+    count -= 1
+  }
+
+  count
+}
+
+// The entries that opened a room which none of the later ones shut.
+fn lasting_openings(entries: [Entry]) -> List<Entry> {
+  claim every room: Text { stands_open(result, room) == stands_open(entries, room) }
+  claim every entry in result { entries.has(entry) }
+
+  var openings = List<Entry>()
+  for index, entry in entries {
+    invariant every room: Text {
+      stands_open(openings, room) == stands_open(entries[..index], room)
+    }
+
+    prove every room: Text {
+      stands_open(openings.filter(other => other.room != entry.room), room)
+        == (room != entry.room and stands_open(openings, room))
+    } by {
+      dropping_a_room(openings, entry.room, room)
+    }
+
+    openings.retain(other => other.room != entry.room)
+    if entry.is_open { openings.push(entry) }
+  }
+
+  openings
 }
 
 pub fn is_in_round(start: Moment, at: Moment) -> Bool { 0s <= at - start < round_length }
 
+// A key begins a new round, unless it's within twenty minutes of the last round's first.
+pub spec fn round_starts(presses: [Moment]) -> [Moment] {
+  // No round is counted that he didn't make, and no key is left out of every round.
+  claim every start in result { presses.has(start) }
+  claim every press in presses {
+    any start in result { 0s <= press - start < 20m }
+  }
+
+  last = presses.last() else return []
+  earlier = round_starts(presses[..presses.size - 1])
+  if earlier.last() is some(start) and 0s <= last - start < 20m {
+    earlier
+  } else {
+    earlier + [last]
+  }
+}
+
+pub spec fn Diary.rounds_since(self, cutoff: Moment) -> [Moment] {
+  round_starts(@presses()).filter(start => start >= cutoff)
+}
+
 // When each round that he has made began.
 pub fn Diary.rounds(self) -> List<Moment> {
+  claim result == round_starts(@presses())
+
   var starts = List<Moment>()
-  for entry in @entries {
+  for index, entry in @entries {
+    invariant starts == round_starts(@presses()[..index])
+
     if not (starts.last() is some(start) and is_in_round(start, entry.at)) { starts.push(entry.at) }
   }
 

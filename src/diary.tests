@@ -36,6 +36,12 @@ test "a room that was opened long ago is still open, and the rest is forgotten" 
   expect diary.entries == [Entry { at: july(1, "06:00"), room: "Fig", is_open: true }]
 }
 
+test "forgetting part of an old round doesn't regroup the rounds after it" {
+  var diary = diary_of([("Fig", "06:00"), ("Fig", "07:00"), ("Fig", "07:15"), ("Fig", "07:30")])
+  diary.forget_old(july(15, each("07:10", "07:20", "07:30")))
+  expect diary.rounds().filter(start => start > july(1, "07:00")) == [july(1, "07:30")]
+}
+
 test "a diary that was saved before rounds had ends is still read" {
   entry = `{"at":"2027-07-01T07:00:00.000Z","room":"Fig","is_open":true}`
   saved = `{"since":"2027-07-01T00:00:00.000Z","entries":[` + entry + `],"forecast":null}`
