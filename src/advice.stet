@@ -1,8 +1,10 @@
 // The last word on what the caretaker is told. The planner proposes rounds from projections that
 // may be a minute old, and this module keeps only what the rules allow at this instant.
+import ./diary { round_starts }
 import ./house { Room }
+import ./outlook { Facts }
 import ./thermometers { Thermometers }
-import ./workload { Workload }
+import ./workload { Workload, rounds_made }
 
 // Opening or shutting one room, with the temperatures that are projected for that time.
 pub data Change { room: Room, opens: Bool, air: F64, outside: F64 }
@@ -13,31 +15,34 @@ pub data Round { at: Moment, changes: List<Change> }
 pub type Advice { pub readonly rounds: List<Round> }
 
 // A round that's overdue is given the present time.
-pub fn Advice.vet(proposed: [Round], readings: Thermometers, workload: Workload) -> Advice {
+pub fn Advice.vet(proposed: [Round], facts: Facts) -> Advice {
   // **No warm air.** A room is opened now by what the thermometers say, and later by projection.
   claim every round in result.rounds {
-    every change in round.changes { admits_no_warmth(change, round.at, readings, workload.now) }
+    every change in round.changes {
+      admits_no_warmth(change, round.at, facts.thermometers, facts.now)
+    }
   }
 
   // **Silence.** There's no advice for a room unless both of its thermometers have spoken lately.
   claim every round in result.rounds {
     every change in round.changes {
-      has_spoken(readings, change.room.name, workload.now)
-        and has_spoken(readings, change.room.faces.name, workload.now)
+      has_spoken(facts.thermometers, change.room.name, facts.now)
+        and has_spoken(facts.thermometers, change.room.faces.name, facts.now)
     }
   }
 
   // **Sleep.** No round is in the past or in his sleeping hours.
   claim every round in result.rounds {
-    round.at >= workload.now and not workload.routine.is_asleep(round.at)
+    round.at >= facts.now and not facts.house.routine.is_in_sleeping_hours(round.at)
   }
 
   // **The limit.** No day has more new rounds than his limit leaves after those that he has made.
-  claim every day: Int { is_within_limit(result.rounds, day, workload) }
+  claim every day: Int { is_within_limit(result.rounds, day, facts) }
 
+  workload = Workload.of(facts.diary, facts.house.routine, facts.now)
   var rounds = List<Round>()
   for proposal in proposed {
-    round = vet_changes(proposal, readings, workload.now)
+    round = vet_changes(proposal, facts.thermometers, facts.now)
     if not round.changes.is_empty()
         and workload.is_awake_for(proposal.at)
         and can_add(rounds, round.at, workload) {
@@ -60,12 +65,21 @@ spec fn has_spoken(readings: Thermometers, name: Str, now: Moment) -> Bool {
   readings.latest(name) is some(reading) and -1m <= now - reading.at <= readings.silent_after
 }
 
-spec fn is_within_limit(rounds: [Round], day: Int, workload: Workload) -> Bool {
-  made = workload.made.count(start => workload.routine.day_of(start) == day)
-  asked = rounds.count(
-    round => workload.routine.day_of(round.at) == day and not workload.is_under_way(round.at)
-  )
-  asked == 0 or made + asked <= workload.routine.rounds_per_day
+// Whether a round that's due then is just the rest of one that he began under twenty minutes ago.
+spec fn continues_his_round(at: Moment, facts: Facts) -> Bool {
+  at <= facts.now
+    and round_starts(facts.diary.presses()).last() is some(start)
+    and 0s <= facts.now - start < 20m
+}
+
+spec fn is_new_on(day: Int, at: Moment, facts: Facts) -> Bool {
+  facts.house.routine.is_on_day(at, day) and not continues_his_round(at, facts)
+}
+
+spec fn is_within_limit(rounds: [Round], day: Int, facts: Facts) -> Bool {
+  routine = facts.house.routine
+  asked = rounds.count(round => is_new_on(day, round.at, facts))
+  asked == 0 or rounds_made(facts.diary, routine, day) + asked <= routine.rounds_per_day
 }
 
 fn vet_changes(proposal: Round, readings: Thermometers, now: Moment) -> Round {

@@ -1,3 +1,4 @@
+import ./diary { Diary }
 import ./fixtures { example_house, july }
 import ./house { Celsius }
 import ./thermometers { Reading }
@@ -27,8 +28,9 @@ fn vetted(
   (house, now) = (example_house(), july(1, "21:05"))
   var readings = Thermometers.new(house)
   for (name, celsius) in reports { readings.record(name, Reading { at: now, celsius }, now) }
-  workload = Workload { routine: house.routine, made: made.map(clock => july(1, clock)), now }
-  Advice.vet(proposed, readings, workload).rounds.map(round => {
+  var diary = Diary.new(july(1, "00:00"))
+  for clock in made { diary.toggle("Salon", july(1, clock)) }
+  Advice.vet(proposed, Facts { house, diary, thermometers: readings, now }).rounds.map(round => {
     "{house.routine.clock(round.at)} {round.changes.map(change => change.room.name).join(" ")}"
   })
 }

@@ -71,15 +71,10 @@ fn Panel.replan(edit self) {
 }
 
 pub fn Panel.workload(self) -> Workload {
-  Workload {
-    routine: @facts.house.routine,
-    made: @facts.diary.rounds(),
-    now: @facts.now,
-    is_walking: not @facts.diary.has_finished_round(),
-  }
+  Workload.of(@facts.diary, @facts.house.routine, @facts.now)
 }
 
-pub fn Panel.advice(self) -> Advice { Advice.vet(@plan.rounds, @facts.thermometers, @workload()) }
+pub fn Panel.advice(self) -> Advice { Advice.vet(@plan.rounds, @facts) }
 
 pub fn Panel.projection(self, room: Room) -> read Projection? { @plan.projections.get(room.name) }
 

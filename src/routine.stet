@@ -36,13 +36,37 @@ fn Routine.wall_minutes(self, at: Moment) -> Int {
 
 pub fn Routine.minute_at(self, at: Moment) -> Int { @wall_minutes(at).floor_mod(minutes_per_day) }
 
-pub fn Routine.is_asleep(self, at: Moment) -> Bool { @sleep.includes(@minute_at(at)) }
+pub fn Routine.is_asleep(self, at: Moment) -> Bool {
+  claim result == @is_in_sleeping_hours(at)
+
+  @sleep.includes(@minute_at(at))
+}
 
 pub fn Routine.has_guests(self, at: Moment) -> Bool { @guests_in.includes(@minute_at(at)) }
 
 // Numbers the caretaker's days. Each begins when he wakes.
 pub fn Routine.day_of(self, at: Moment) -> Int {
+  claim every day: Int { (result == day) == @is_on_day(at, day) }
+
   (@wall_minutes(at) - minute_of_day(@sleep.until)).floor_div(minutes_per_day)
 }
 
 pub fn Routine.clock(self, at: Moment) -> Text { @zone.format("%H:%M", at) }
+
+// The rest is what claims mean by his hours. It calls none of the code above, so that a slip there
+// can't change the rules too.
+
+spec fn seconds_after_midnight(clock: TimeOfDay) -> Int { 3600 * clock.hour + 60 * clock.minute }
+
+spec fn Routine.wall_seconds(self, at: Moment) -> Int { at.seconds() + @zone.offset_at(at).seconds }
+
+pub spec fn Routine.is_in_sleeping_hours(self, at: Moment) -> Bool {
+  (bedtime, waking) = (seconds_after_midnight(@sleep.from), seconds_after_midnight(@sleep.until))
+  (@wall_seconds(at) - bedtime).floor_mod(86_400) < (waking - bedtime).floor_mod(86_400)
+}
+
+// Whether it's between his waking on that day, counted from 1970, and his waking on the next.
+pub spec fn Routine.is_on_day(self, at: Moment, day: Int) -> Bool {
+  waking = 86_400 * day + seconds_after_midnight(@sleep.until)
+  waking <= @wall_seconds(at) < waking + 86_400
+}

@@ -1,5 +1,5 @@
 // When the caretaker may be asked to make a round.
-import ./diary { is_in_round, round_length }
+import ./diary { Diary, is_in_round, round_length, round_starts }
 import ./routine { Routine }
 
 pub data Workload {
@@ -11,7 +11,20 @@ pub data Workload {
   is_walking: Bool = true,
 }
 
+pub fn Workload.of(diary: Diary, routine: Routine, now: Moment) -> Workload {
+  claim every day: Int { result.made_on(day) == rounds_made(diary, routine, day) }
+
+  Workload { routine, made: diary.rounds(), now, is_walking: not diary.has_finished_round() }
+}
+
+// How many rounds his keys show for that day.
+pub spec fn rounds_made(diary: Diary, routine: Routine, day: Int) -> Int {
+  round_starts(diary.presses()).count(start => routine.is_on_day(start, day))
+}
+
 pub fn Workload.made_on(self, day: Int) -> Size {
+  claim result == @made.count(start => @routine.is_on_day(start, day))
+
   @made.count(start => @routine.day_of(start) == day)
 }
 
