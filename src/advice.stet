@@ -79,7 +79,7 @@ spec fn is_new_on(day: Int, at: Moment, facts: Facts) -> Bool {
 spec fn is_within_limit(rounds: [Round], day: Int, facts: Facts) -> Bool {
   routine = facts.house.routine
   asked = rounds.count(round => is_new_on(day, round.at, facts))
-  asked == 0 or rounds_made(facts.diary, routine, day) + asked <= routine.rounds_per_day
+  asked == 0 or rounds_made(facts.diary.presses(), routine, day) + asked <= routine.rounds_per_day
 }
 
 fn vet_changes(proposal: Round, readings: Thermometers, now: Moment) -> Round {

@@ -35,19 +35,25 @@ spec fn stands_open(entries: [Entry], room: Str) -> Bool {
   if last.room == room { last.is_open } else { stands_open(entries[..entries.size - 1], room) }
 }
 
-pub fn Diary.is_open(self, room: Str) -> Bool {
-  claim result == stands_open(@entries, room)
+fn leaves_open(entries: [Entry], room: Str) -> Bool {
+  claim result == stands_open(entries, room)
 
-  @entries.last_where(entry => entry.room == room) is some(last) and last.is_open
+  entries.last_where(entry => entry.room == room) is some(last) and last.is_open
 }
 
-// Whether pressing this room's key now would take back the last key.
-pub spec fn Diary.is_slip(self, room: Str, now: Moment) -> Bool {
-  @entries.last() is some(last) and last.room == room and 0s <= now - last.at < 10s
-}
+pub fn Diary.is_open(self, room: Str) -> Bool { leaves_open(@entries, room) }
 
 // When each key was pressed.
 pub spec fn Diary.presses(self) -> [Moment] { @entries.map(entry => entry.at) }
+
+// A key is added to those, unless the last one flipped the same room under ten seconds ago. Then it
+// takes that one back.
+pub spec fn Diary.presses_after(self, room: Str, now: Moment) -> [Moment] {
+  last = @entries.last() else return [now]
+  earlier = @entries[..@entries.size - 1]
+  is_slip = stands_open(earlier, room) != stands_open(@entries, room) and 0s <= now - last.at < 10s
+  if is_slip { earlier.map(entry => entry.at) } else { @presses() + [now] }
+}
 
 // Records that the room has just been opened if it was shut, or shut if it was open.
 pub fn Diary.toggle(edit self, room: Str, now: Moment) {
@@ -57,17 +63,15 @@ pub fn Diary.toggle(edit self, room: Str, now: Moment) {
     other == room or @is_open(other) == (old self).is_open(other)
   }
 
-  // Every key is recorded, unless it takes back a slip.
-  claim (old self).is_slip(room, now) or @presses() == (old self).presses() + [now]
+  claim @presses() == (old self).presses_after(room, now)
 
-  was_open = @is_open(room)
-  if @entries.last() is some(last) and last.room == room and 0s <= now - last.at < undo_time {
+  opens = not @is_open(room)
+  if @entries.last() is some(last)
+      and 0s <= now - last.at < undo_time
+      and leaves_open(@entries[..@entries.size - 1], room) == opens {
     _ = @entries.pop()
-  }
-
-  // In a diary that was edited by hand, the entry that was taken back may have changed nothing.
-  if @is_open(room) == was_open {
-    @entries.push(Entry { at: now, room, is_open: not was_open })
+  } else {
+    @entries.push(Entry { at: now, room, is_open: opens })
   }
 }
 

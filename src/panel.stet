@@ -6,7 +6,7 @@ import ./house { Celsius, House, Room }
 import ./outlook { Facts, Knowledge, Plan, Projection }
 import ./thermometers { Reading, Thermometers }
 import ./weather { Forecast }
-import ./workload { Workload }
+import ./workload { Workload, rounds_made, today_is_recent }
 
 const learning_interval = 3h
 
@@ -16,8 +16,18 @@ pub type Panel {
   // This is private so that its rounds can only be seen through `advice`.
   plan: Plan,
 }
+  // Only a room's key changes which rooms are open or the rounds made, or resumes a finished round.
+  claim every method except [toggle] { keeps_his_record((old self).facts.diary, @facts.diary) }
+
+spec fn keeps_his_record(before: Diary, after: Diary) -> Bool {
+  after.presses() == before.presses()
+    and (after.has_finished_round() or not before.has_finished_round())
+    and every room: Text { after.is_open(room) == before.is_open(room) }
+}
 
 pub fn Panel.new(take house: House, take diary: Diary, now: Moment) -> Panel {
+  claim identical(result.facts.house, house) and identical(result.facts.diary, diary)
+
   facts = Facts { thermometers: Thermometers.new(house), house, diary, now }
 
   // No reading has been recorded yet, so the first `advance` has to learn again.
@@ -55,8 +65,23 @@ fn Panel.plan_has_the_right_rooms(self) -> Bool {
 
 // The caretaker has just opened or shut this room.
 pub fn Panel.toggle(edit self, room: Str) {
+  // It flips that room, and no other.
+  claim every other: Text {
+    (@facts.diary.is_open(other) != (old @facts).diary.is_open(other)) == (other == room)
+  }
+
+  // Today's count of rounds is what it would be if nothing were forgotten.
+  spec routine = (old @facts).house.routine
+  spec today = routine.day_of((old @facts).now)
+  claim if routine.is_within_a_day_of_utc() {
+    rounds_made(@facts.diary.presses(), routine, today)
+      == rounds_made((old @facts).diary.presses_after(room, @facts.now), routine, today)
+  }
+
   @facts.diary.toggle(room, @facts.now)
+  proof today_is_recent(@facts.diary.presses(), routine, @facts.now, today)
   @facts.diary.forget_old(@facts.now)
+  proof today_is_recent(@facts.diary.presses(), routine, @facts.now, today)
   @replan()
 }
 
@@ -66,6 +91,8 @@ pub fn Panel.enter_forecast(edit self, forecast: Forecast) {
 }
 
 fn Panel.replan(edit self) {
+  claim keeps_his_record((old @facts).diary, @facts.diary)
+
   @plan = @facts.plan(@knowledge, @workload(), @plan.rounds)
   if @plan.rounds.all(round => round.at > @facts.now) { @facts.diary.finish_round() }
 }

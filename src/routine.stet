@@ -70,3 +70,8 @@ pub spec fn Routine.is_on_day(self, at: Moment, day: Int) -> Bool {
   waking = 86_400 * day + seconds_after_midnight(@sleep.until)
   waking <= @wall_seconds(at) < waking + 86_400
 }
+
+// This is true of every zone on Earth. A made-up one could stretch a day over more than two weeks.
+pub spec fn Routine.is_within_a_day_of_utc(self) -> Bool {
+  every at: Moment { -86_400 <= @zone.offset_at(at).seconds <= 86_400 }
+}

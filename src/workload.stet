@@ -12,14 +12,31 @@ pub data Workload {
 }
 
 pub fn Workload.of(diary: Diary, routine: Routine, now: Moment) -> Workload {
-  claim every day: Int { result.made_on(day) == rounds_made(diary, routine, day) }
+  claim every day: Int {
+    result.made_on(day) == rounds_made(diary.presses(), routine, day)
+  }
 
   Workload { routine, made: diary.rounds(), now, is_walking: not diary.has_finished_round() }
 }
 
-// How many rounds his keys show for that day.
-pub spec fn rounds_made(diary: Diary, routine: Routine, day: Int) -> Int {
-  round_starts(diary.presses()).count(start => routine.is_on_day(start, day))
+// How many rounds these keys make on that day.
+pub spec fn rounds_made(presses: [Moment], routine: Routine, day: Int) -> Int {
+  round_starts(presses).count(start => routine.is_on_day(start, day))
+}
+
+// Today's count depends only on the last two weeks' rounds.
+pub proof fn today_is_recent(presses: [Moment], routine: Routine, now: Moment, today: Int) {
+  require routine.is_on_day(now, today)
+
+  claim if routine.is_within_a_day_of_utc() {
+    recent = round_starts(presses).filter(start => start >= now - 24h * 14)
+    rounds_made(presses, routine, today) == recent.count(start => routine.is_on_day(start, today))
+  }
+
+  if not routine.is_within_a_day_of_utc() { return }
+  prove every start in round_starts(presses) {
+    if routine.is_on_day(start, today) { start >= now - 24h * 14 }
+  }
 }
 
 pub fn Workload.made_on(self, day: Int) -> Size {
