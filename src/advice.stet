@@ -2,12 +2,12 @@
 // may be a minute old, and this module keeps only what the rules allow at this instant.
 import ./diary { round_starts }
 import ./house { Room }
-import ./outlook { Facts }
+import ./outlook { Facts, Plan }
 import ./thermometers { Thermometers }
 import ./workload { Workload, rounds_made }
 
-// Opening or shutting one room, with the temperatures that are projected for that time.
-pub data Change { room: Room, opens: Bool, air: F64, outside: F64 }
+// Opening or shutting one room.
+pub data Change { room: Room, opens: Bool }
 
 pub data Round { at: Moment, changes: List<Change> }
 
@@ -15,20 +15,16 @@ pub data Round { at: Moment, changes: List<Change> }
 pub type Advice { pub readonly rounds: List<Round> }
 
 // A round that's overdue is given the present time.
-pub fn Advice.vet(proposed: [Round], facts: Facts) -> Advice {
-  // **No warm air.** A room is opened now by what the thermometers say, and later by projection.
+pub fn Advice.vet(plan: Plan, facts: Facts) -> Advice {
+  // **No warm air.** A room is opened now by what the thermometers say, and later by its own
+  // projection for that time.
   claim every round in result.rounds {
-    every change in round.changes {
-      admits_no_warmth(change, round.at, facts.thermometers, facts.now)
-    }
+    every change in round.changes { admits_no_warmth(change, round.at, plan, facts) }
   }
 
   // **Silence.** There's no advice for a room unless both of its thermometers have spoken lately.
   claim every round in result.rounds {
-    every change in round.changes {
-      has_spoken(facts.thermometers, change.room.name, facts.now)
-        and has_spoken(facts.thermometers, change.room.faces.name, facts.now)
-    }
+    every change in round.changes { is_heard_from(change.room, facts) }
   }
 
   // **Sleep.** No round is in the past or in his sleeping hours.
@@ -41,8 +37,8 @@ pub fn Advice.vet(proposed: [Round], facts: Facts) -> Advice {
 
   workload = Workload.of(facts.diary, facts.house.routine, facts.now)
   var rounds = List<Round>()
-  for proposal in proposed {
-    round = vet_changes(proposal, facts.thermometers, facts.now)
+  for proposal in plan.rounds {
+    round = vet_changes(proposal, plan, facts)
     if not round.changes.is_empty()
         and workload.is_awake_for(proposal.at)
         and can_add(rounds, round.at, workload) {
@@ -53,12 +49,24 @@ pub fn Advice.vet(proposed: [Round], facts: Facts) -> Advice {
   Advice { rounds }
 }
 
-spec fn admits_no_warmth(change: Change, at: Moment, readings: Thermometers, now: Moment) -> Bool {
+spec fn admits_no_warmth(change: Change, at: Moment, plan: Plan, facts: Facts) -> Bool {
   if not change.opens { return true }
-  if at > now { return change.outside <= change.air }
-  readings.latest(change.room.name) is some(inside)
-    and readings.latest(change.room.faces.name) is some(outside)
-    and outside.celsius <= inside.celsius
+  if at <= facts.now {
+    return facts.thermometers.latest(change.room.name) is some(inside)
+      and facts.thermometers.latest(change.room.faces.name) is some(outside)
+      and outside.celsius <= inside.celsius
+  }
+
+  steps_ahead = at.seconds().floor_div(600) - plan.made_at.seconds().floor_div(600)
+  plan.projections.get(change.room.name) is some(projection)
+    and projection.points.get(steps_ahead) is some(point)
+    and point.outside <= point.air
+}
+
+spec fn is_heard_from(room: Room, facts: Facts) -> Bool {
+  facts.house.rooms.has(room)
+    and has_spoken(facts.thermometers, room.name, facts.now)
+    and has_spoken(facts.thermometers, room.faces.name, facts.now)
 }
 
 spec fn has_spoken(readings: Thermometers, name: Str, now: Moment) -> Bool {
@@ -82,15 +90,18 @@ spec fn is_within_limit(rounds: [Round], day: Int, facts: Facts) -> Bool {
   asked == 0 or rounds_made(facts.diary.presses(), routine, day) + asked <= routine.rounds_per_day
 }
 
-fn vet_changes(proposal: Round, readings: Thermometers, now: Moment) -> Round {
-  at = max(proposal.at, now)
-  Round { at, changes: proposal.changes.filter(change => change.is_allowed(at, readings, now)) }
+fn vet_changes(proposal: Round, plan: Plan, facts: Facts) -> Round {
+  at = max(proposal.at, facts.now)
+  Round { at, changes: proposal.changes.filter(change => change.is_allowed(at, plan, facts)) }
 }
 
-fn Change.is_allowed(self, at: Moment, readings: Thermometers, now: Moment) -> Bool {
-  inside = readings.current(@room.name, now) else return false
-  outside = readings.current(@room.faces.name, now) else return false
-  not @opens or if at > now { @outside <= @air } else { outside <= inside }
+fn Change.is_allowed(self, at: Moment, plan: Plan, facts: Facts) -> Bool {
+  if not facts.house.rooms.has(@room) { return false }
+  inside = facts.thermometers.current(@room.name, facts.now) else return false
+  outside = facts.thermometers.current(@room.faces.name, facts.now) else return false
+  if not @opens { return true }
+  if at <= facts.now { return outside <= inside }
+  plan.point_at(@room, at) is some(point) and point.outside <= point.air
 }
 
 fn can_add(rounds: [Round], at: Moment, workload: Workload) -> Bool {

@@ -1,15 +1,19 @@
+import ./airing { Point }
 import ./diary { Diary }
 import ./fixtures { example_house, july }
 import ./house { Celsius }
+import ./outlook { Projection }
 import ./thermometers { Reading }
 
 // A round that opens Jasmine to the courtyard and Cedar to the street.
-fn opening(at: Moment, outside: F64 = 20.0) -> Round {
-  Round {
-    at,
-    changes: example_house().rooms[..2]
-      .map(room => Change { room, opens: true, air: 25.0, outside }),
-  }
+fn opening(at: Moment) -> Round {
+  Round { at, changes: example_house().rooms[..2].map(room => Change { room, opens: true }) }
+}
+
+// A day of cooler air outside both of those rooms, from 21:00.
+fn cool_day() -> Map<Text, Projection> {
+  points = List.filled(144, Point { air: 25.0, outside: 20.0, is_open: true })
+  Map.of(["Jasmine", "Cedar"], name => (Text(name), Projection { walls: 25.0, points }))
 }
 
 const cool_evening: List<(Text, Celsius)> = [
@@ -24,13 +28,15 @@ fn vetted(
   proposed: [Round],
   reports: [(Text, Celsius)] = cool_evening,
   made: [Str] = [],
+  projections: Map<Text, Projection> = cool_day(),
 ) -> List<Text> {
   (house, now) = (example_house(), july(1, "21:05"))
   var readings = Thermometers.new(house)
   for (name, celsius) in reports { readings.record(name, Reading { at: now, celsius }, now) }
   var diary = Diary.new(july(1, "00:00"))
   for clock in made { diary.toggle("Salon", july(1, clock)) }
-  Advice.vet(proposed, Facts { house, diary, thermometers: readings, now }).rounds.map(round => {
+  plan = Plan { made_at: now, rounds: proposed, projections }
+  Advice.vet(plan, Facts { house, diary, thermometers: readings, now }).rounds.map(round => {
     "{house.routine.clock(round.at)} {round.changes.map(change => change.room.name).join(" ")}"
   })
 }
@@ -47,7 +53,30 @@ test "the thermometers overrule the projection once a round is due" {
 }
 
 test "a later opening is dropped if its own projection is of warmer air" {
-  expect vetted([opening(july(1, "22:00"), outside: each(25.1, (-1.0).sqrt()))]).is_empty()
+  var projections = cool_day()
+  outside = each(25.1, (-1.0).sqrt())
+  for _, edit projection in projections { projection.points[6].outside = outside }
+  expect vetted([opening(july(1, "22:00"))], projections: projections).is_empty()
+}
+
+test "warm air in a projection counts only for its own room and time" {
+  var projections = cool_day()
+  edit cedar = projections.get("Cedar") else panic("Cedar is projected")
+  cedar.points[6].outside = 25.1
+  proposed = ["21:50", "22:00", "22:10"].map(clock => opening(july(1, clock)))
+  expect vetted(proposed, projections: projections)
+    == ["21:50 Jasmine Cedar", "22:00 Jasmine", "22:10 Jasmine Cedar"]
+}
+
+test "a later opening is dropped if nothing is projected for it" {
+  expect vetted([opening(july(2, "21:00"))]).is_empty()
+  expect vetted([opening(july(1, "22:00"))], projections: Map()).is_empty()
+}
+
+test "a proposal can't say that a room faces the cooler side" {
+  var round = opening(july(1, "21:00"))
+  round.changes[1].room.faces = :courtyard
+  expect vetted([round], cool_evening + [("street", 30.0)]) == ["21:05 Jasmine"]
 }
 
 test "a silent thermometer suspends only the rooms that depend on it" {

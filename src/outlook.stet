@@ -23,7 +23,7 @@ pub data Facts { house: House, diary: Diary, thermometers: Thermometers, now: Mo
 // `lessons` is in the order of the house's rooms.
 pub data Knowledge { learned_at: Moment, lessons: List<Lesson>, usual_day: UsualDay }
 
-// `points` begins at the present step.
+// `points` begins at the step in which the plan was made.
 pub data Projection { walls: F64, points: List<Point> }
 
 // `projections` is by room name, and leaves out the rooms that can't be projected.
@@ -31,6 +31,12 @@ pub data Plan {
   made_at: Moment,
   rounds: List<Round> = [],
   projections: Map<Text, Projection> = Map(),
+}
+
+// What's projected for the room at the start of the step that this moment falls in.
+pub fn Plan.point_at(self, room: Room, at: Moment) -> Point? {
+  projection = try @projections.get(room.name)
+  projection.points.get(steps.containing(at) - steps.containing(@made_at))
 }
 
 pub fn Facts.learn(self) -> Knowledge {
@@ -95,9 +101,9 @@ pub fn Facts.plan(self, knowledge: Knowledge, workload: Workload, previous: [Rou
     points = prospect.course(times).points
     var was_open = prospect.is_open
     for round, time in times {
-      Point { air, outside, is_open } = points[time]
+      is_open = points[time].is_open
       if is_open != was_open {
-        plan.rounds[round].changes.push(Change { room: rooms[index], opens: is_open, air, outside })
+        plan.rounds[round].changes.push(Change { room: rooms[index], opens: is_open })
       }
 
       was_open = is_open

@@ -101,7 +101,7 @@ pub fn Panel.workload(self) -> Workload {
   Workload.of(@facts.diary, @facts.house.routine, @facts.now)
 }
 
-pub fn Panel.advice(self) -> Advice { Advice.vet(@plan.rounds, @facts) }
+pub fn Panel.advice(self) -> Advice { Advice.vet(@plan, @facts) }
 
 pub fn Panel.projection(self, room: Room) -> read Projection? { @plan.projections.get(room.name) }
 
