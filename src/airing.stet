@@ -1,4 +1,6 @@
 // Decides what to do with one room at each of a given set of rounds, and projects its air.
+part proofs/airing
+
 import ./heat { Heat, Response }
 import ./steps
 
@@ -42,7 +44,7 @@ pub data Course { points: List<Point>, end: Heat, cost: F64 }
 pub fn Prospect.course(self, rounds: [Size]) -> Course {
   require rounds.is_sorted(), rounds.all(round => round < horizon)
 
-  claim result.points.size == horizon
+  claim result.points.size == horizon and @is_followed_by(result.points, @heat, 0)
 
   // From the first round on, the room is never open to air that's warmer than its own.
   claim every step in (rounds.first() else horizon)..horizon {
@@ -52,12 +54,15 @@ pub fn Prospect.course(self, rounds: [Size]) -> Course {
   var course = @hold(@heat, 0, rounds.first() else horizon, @is_open), was_open = @is_open
   for index, from in rounds {
     invariant course.points.size == (rounds.get(index) else horizon)
+    invariant @is_followed_by(course.points, @heat, 0)
+    invariant identical(course.end, @heat_after(course.points, @heat, 0))
     invariant every step in (rounds.first() else horizon)..course.points.size {
       admits_no_warmth(course.points[step])
     }
 
     next = @best_stretch(course.end, from, rounds.get(index + 1) else horizon, was_open)
     if next.points.last() is some(last) { was_open = last.is_open }
+    proof stretches_join(self, course.points, next.points)
     course.points.extend(next.points)
     course.end = next.end
     course.cost += next.cost
@@ -69,12 +74,33 @@ pub fn Prospect.course(self, rounds: [Size]) -> Course {
 
 spec fn admits_no_warmth(point: Point) -> Bool { not point.is_open or point.outside <= point.air }
 
+// The room's heat after these points, if it has `start` at step `from`.
+spec fn Prospect.heat_after(self, points: [Point], start: Heat, from: Int) -> Heat {
+  last = points.last() else return start
+  earlier = points[..points.size - 1]
+  step = (@first + from + earlier.size).floor_mod(steps.per_day)
+  open_share = if last.is_open { 1.0 } else { 0.0 }
+  @response.after_step(@heat_after(earlier, start, from), step, last.outside, open_share)
+}
+
+// Whether each point has the outside air of its own step, and the room's air as its response to the
+// earlier points leaves it.
+pub spec fn Prospect.is_followed_by(self, points: [Point], start: Heat, from: Int) -> Bool {
+  every index, point in points {
+    @outside.get(from + index) is some(outside)
+      and identical(point.outside, outside)
+      and identical(point.air, @heat_after(points[..index], start, from).air)
+  }
+}
+
 // Chooses between open and shut, from one round to the next.
 fn Prospect.best_stretch(self, heat: Heat, from: Size, until: Size, was_open: Bool) -> Course {
   require from <= until <= horizon
 
   claim result.points.size == until - from
   claim every point in result.points { admits_no_warmth(point) }
+  claim @is_followed_by(result.points, heat, from)
+  claim identical(result.end, @heat_after(result.points, heat, from))
 
   var shut = @hold(heat, from, until, false)
   if was_open { shut.cost += change_cost }
@@ -95,10 +121,15 @@ fn Prospect.hold(self, start: Heat, from: Size, until: Size, is_open: Bool) -> C
 
   claim result.points.size == until - from
   claim every point in result.points { point.is_open == is_open }
+  claim @is_followed_by(result.points, start, from)
+  claim identical(result.end, @heat_after(result.points, start, from))
 
   var points = List<Point>(), heat = start, cost = 0.0
   points.reserve(until - from)
   for step in from..until {
+    invariant points.size == step - from and @is_followed_by(points, start, from)
+    invariant identical(heat, @heat_after(points, start, from))
+
     outside = @outside[step]
     points.push(Point { air: heat.air, outside, is_open })
     next = @response.after_step(heat, @first + step, outside, if is_open { 1.0 } else { 0.0 })

@@ -79,8 +79,17 @@ pub fn Facts.silent_thermometer(self, room: Room) -> Text? {
 }
 
 pub fn Facts.plan(self, knowledge: Knowledge, workload: Workload, previous: [Round]) -> Plan {
+  claim @are_projected_by(result, knowledge)
+
+  // Once there's a forecast, only silence leaves a room out.
+  claim every room in @house.rooms { not @can_project(room) or result.projections.has(room.name) }
+
   var rooms = List<Room>(), prospects = List<Prospect>()
   for index, room in @house.rooms {
+    invariant every done in @house.rooms[..index] { not @can_project(done) or rooms.has(done) }
+    invariant rooms.size == prospects.size
+      and every at, prospect in prospects { @is_prospect_of(rooms[at], prospect, knowledge) }
+
     prospects.push(@prospect(room, knowledge.lessons[index], knowledge.usual_day) else continue)
     rooms.push(room)
   }
@@ -98,6 +107,9 @@ pub fn Facts.plan(self, knowledge: Knowledge, workload: Workload, previous: [Rou
   }
 
   for index, prospect in prospects {
+    invariant @are_projected_by(plan, knowledge)
+    invariant every done in rooms[..index] { plan.projections.has(done.name) }
+
     points = prospect.course(times).points
     var was_open = prospect.is_open
     for round, time in times {
@@ -114,6 +126,48 @@ pub fn Facts.plan(self, knowledge: Knowledge, workload: Workload, previous: [Rou
 
   plan.rounds.retain(round => not round.changes.is_empty())
   plan
+}
+
+spec fn Facts.can_project(self, room: Room) -> Bool {
+  @diary.forecast is not none
+    and @thermometers.current(room.name, @now) is not none
+    and @thermometers.current(room.faces.name, @now) is not none
+}
+
+// Whether the plan was made at this moment, and each of its projections is its own room's.
+pub spec fn Facts.are_projected_by(self, plan: Plan, knowledge: Knowledge) -> Bool {
+  plan.made_at == @now and every name, projection in plan.projections {
+    any room in @house.rooms {
+      room.name == name and projection.points.size == horizon and any prospect: Prospect {
+        @is_prospect_of(room, prospect, knowledge)
+          and prospect.is_followed_by(projection.points, prospect.heat, 0)
+      }
+    }
+  }
+}
+
+// Whether it starts now from the room's own reading, with the response that was learned for that
+// room, and the air that's expected on the side that it faces.
+spec fn Facts.is_prospect_of(self, room: Room, prospect: Prospect, knowledge: Knowledge) -> Bool {
+  forecast = @diary.forecast else return false
+  air = @thermometers.latest(room.name) else return false
+  outside = @thermometers.latest(room.faces.name) else return false
+  prospect.first == @now.seconds().floor_div(600)
+    and identical(prospect.heat.air, air.celsius)
+    and prospect.is_open == @diary.is_open(room.name)
+    and identical(
+      prospect.outside,
+      knowledge.usual_day.project(
+        forecast,
+        room.faces,
+        outside.celsius,
+        prospect.first,
+        horizon + 1,
+      ),
+    )
+    and any index, lesson in knowledge.lessons {
+      @house.rooms.get(index) == room and identical(prospect.response, lesson.response)
+    }
 }
 
 // This is none until there's a forecast, and while either of the room's thermometers is silent.

@@ -19,6 +19,11 @@ pub type Panel {
   // Only a room's key changes which rooms are open or the rounds made, or resumes a finished round.
   claim every method except [toggle] { keeps_his_record((old self).facts.diary, @facts.diary) }
 
+  // A plan is only ever replaced by one that's projected from the panel's own facts.
+  claim every method {
+    identical(@plan, (old self).plan) or @facts.are_projected_by(@plan, @knowledge)
+  }
+
 spec fn keeps_his_record(before: Diary, after: Diary) -> Bool {
   after.presses() == before.presses()
     and (after.has_finished_round() or not before.has_finished_round())
@@ -41,6 +46,9 @@ pub fn Panel.record(edit self, name: Str, reading: Reading, now: Moment) {
 }
 
 pub fn Panel.advance(edit self, now: Moment) {
+  // No plan outlasts the minute in which it was made.
+  claim @facts.now == now and @plan.made_at.round_down(1m) == now.round_down(1m)
+
   @facts.now = now
   if (now - @knowledge.learned_at).abs() >= learning_interval {
     @facts.thermometers.forget_old(now)
@@ -92,6 +100,7 @@ pub fn Panel.enter_forecast(edit self, forecast: Forecast) {
 
 fn Panel.replan(edit self) {
   claim keeps_his_record((old @facts).diary, @facts.diary)
+  claim @facts.are_projected_by(@plan, @knowledge)
 
   @plan = @facts.plan(@knowledge, @workload(), @plan.rounds)
   if @plan.rounds.all(round => round.at > @facts.now) { @facts.diary.finish_round() }
@@ -101,7 +110,12 @@ pub fn Panel.workload(self) -> Workload {
   Workload.of(@facts.diary, @facts.house.routine, @facts.now)
 }
 
-pub fn Panel.advice(self) -> Advice { Advice.vet(@plan, @facts) }
+pub fn Panel.advice(self) -> Advice {
+  // It's vetted against the present facts, and never remembered from earlier ones.
+  claim result.rounds == Advice.vet(@plan, @facts).rounds
+
+  Advice.vet(@plan, @facts)
+}
 
 pub fn Panel.projection(self, room: Room) -> read Projection? { @plan.projections.get(room.name) }
 
