@@ -35,12 +35,18 @@ pub fn Advice.vet(plan: Plan, facts: Facts) -> Advice {
   // **The limit.** No day has more new rounds than his limit leaves after those that he has made.
   claim every day: Int { is_within_limit(result.rounds, day, facts) }
 
+  // **Rest.** Once he has finished a round, no other falls inside its twenty minutes.
+  claim if facts.diary.has_finished_round() {
+    every round in result.rounds { not is_in_his_last_round(round.at, facts) }
+  }
+
   workload = Workload.of(facts.diary, facts.house.routine, facts.now)
   var rounds = List<Round>()
   for proposal in plan.rounds {
     round = vet_changes(proposal, plan, facts)
     if not round.changes.is_empty()
         and workload.is_awake_for(proposal.at)
+        and not workload.is_resting(proposal.at)
         and can_add(rounds, round.at, workload) {
       rounds.push(round)
     }
@@ -73,11 +79,13 @@ spec fn has_spoken(readings: Thermometers, name: Str, now: Moment) -> Bool {
   readings.latest(name) is some(reading) and -1m <= now - reading.at <= readings.silent_after
 }
 
+spec fn is_in_his_last_round(at: Moment, facts: Facts) -> Bool {
+  round_starts(facts.diary.presses()).last() is some(start) and 0s <= at - start < 20m
+}
+
 // Whether a round that's due then is just the rest of one that he began under twenty minutes ago.
 spec fn continues_his_round(at: Moment, facts: Facts) -> Bool {
-  at <= facts.now
-    and round_starts(facts.diary.presses()).last() is some(start)
-    and 0s <= facts.now - start < 20m
+  at <= facts.now and is_in_his_last_round(facts.now, facts)
 }
 
 spec fn is_new_on(day: Int, at: Moment, facts: Facts) -> Bool {

@@ -29,12 +29,14 @@ fn vetted(
   reports: [(Text, Celsius)] = cool_evening,
   made: [Str] = [],
   projections: Map<Text, Projection> = cool_day(),
+  has_finished: Bool = false,
 ) -> List<Text> {
   (house, now) = (example_house(), july(1, "21:05"))
   var readings = Thermometers.new(house)
   for (name, celsius) in reports { readings.record(name, Reading { at: now, celsius }, now) }
   var diary = Diary.new(july(1, "00:00"))
   for clock in made { diary.toggle("Salon", july(1, clock)) }
+  if has_finished { diary.finish_round() }
   plan = Plan { made_at: now, rounds: proposed, projections }
   Advice.vet(plan, Facts { house, diary, thermometers: readings, now }).rounds.map(round => {
     "{house.routine.clock(round.at)} {round.changes.map(change => change.room.name).join(" ")}"
@@ -92,4 +94,9 @@ test "he may finish the day's last round, but gets no other until tomorrow" {
   expect vetted(proposed, made: ["07:00", "12:00", "21:01"])
     == ["21:05 Jasmine Cedar", "07:00 Jasmine Cedar"]
   expect vetted(proposed, made: ["07:00", "12:00", "20:45"]) == ["07:00 Jasmine Cedar"]
+}
+
+test "after a round that he has finished, the next is at least twenty minutes from its start" {
+  proposed = ["21:00", "21:10", "21:20"].map(clock => opening(july(1, clock)))
+  expect vetted(proposed, made: ["21:00"], has_finished: true) == ["21:20 Jasmine Cedar"]
 }

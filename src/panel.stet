@@ -102,6 +102,11 @@ fn Panel.replan(edit self) {
   claim keeps_his_record((old @facts).diary, @facts.diary)
   claim @facts.are_projected_by(@plan, @knowledge)
 
+  // A round is finished as soon as nothing is due, and no sooner.
+  claim if not (old @facts).diary.has_finished_round() and not @facts.diary.presses().is_empty() {
+    @facts.diary.has_finished_round() == every round in @plan.rounds { round.at > @facts.now }
+  }
+
   @plan = @facts.plan(@knowledge, @workload(), @plan.rounds)
   if @plan.rounds.all(round => round.at > @facts.now) { @facts.diary.finish_round() }
 }
