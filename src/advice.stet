@@ -1,5 +1,7 @@
 // The last word on what the caretaker is told. The planner proposes rounds from projections that
 // may be a minute old, and this module keeps only what the rules allow at this instant.
+part advice_terms
+
 import ./diary { round_starts }
 import ./house { Room }
 import ./outlook { Facts, Plan }
@@ -40,10 +42,64 @@ pub fn Advice.vet(plan: Plan, facts: Facts) -> Advice {
     every round in result.rounds { not is_in_his_last_round(round.at, facts) }
   }
 
+  // **Nothing else is withheld.** A round that he can make is kept, unless the rounds before it use
+  // up its day's limit. It keeps every change that isn't ruled out by silence or warm air.
+  claim every index, proposal in plan.rounds {
+    if is_owed(proposal, plan.rounds[..index], plan, facts) {
+      any round in result.rounds { is_kept_from(round, proposal, plan, facts) }
+    }
+  }
+
+  // **Nothing is made up,** no round is empty, and the soonest stays first.
+  claim every round in result.rounds {
+    not round.changes.is_empty()
+      and any proposal in plan.rounds { is_kept_from(round, proposal, plan, facts) }
+  }
+
+  claim if are_in_order(plan.rounds) { are_in_order(result.rounds) }
+
   workload = Workload.of(facts.diary, facts.house.routine, facts.now)
   var rounds = List<Round>()
-  for proposal in plan.rounds {
+  for index, proposal in plan.rounds {
+    invariant every day: Int {
+      rounds.count(round => is_new_on(day, round.at, facts))
+        <= count_feasible(plan.rounds[..index], day, plan, facts)
+    }
+
+    invariant every day: Int { is_within_limit(rounds, day, facts) }
+    invariant every round in rounds {
+      any earlier in plan.rounds[..index] { is_kept_from(round, earlier, plan, facts) }
+    }
+
+    invariant every done in 0..index {
+      if is_owed(plan.rounds[done], plan.rounds[..done], plan, facts) {
+        any round in rounds { is_kept_from(round, plan.rounds[done], plan, facts) }
+      }
+    }
+
     round = vet_changes(proposal, plan, facts)
+    prove (workload.is_awake_for(proposal.at) and not workload.is_resting(proposal.at))
+      == is_free_for(proposal.at, facts)
+    prove is_feasible(proposal, plan, facts)
+      == (is_free_for(proposal.at, facts) and not round.changes.is_empty())
+    prove every day: Int {
+      count_feasible(plan.rounds[..index + 1], day, plan, facts)
+        == count_feasible(plan.rounds[..index], day, plan, facts)
+          + (if is_feasible(proposal, plan, facts) and is_new_on(day, round.at, facts) {
+            1
+          } else {
+            0
+          })
+    }
+
+    spec its_day = facts.house.routine.day_of(round.at)
+    prove can_add(rounds, round.at, workload)
+      == (continues_his_round(round.at, facts)
+        or rounds.count(other => is_new_on(its_day, other.at, facts)) < rounds_left(its_day, facts))
+    prove if is_owed(proposal, plan.rounds[..index], plan, facts) {
+      can_add(rounds, round.at, workload)
+    }
+
     if not round.changes.is_empty()
         and workload.is_awake_for(proposal.at)
         and not workload.is_resting(proposal.at)
@@ -55,50 +111,9 @@ pub fn Advice.vet(plan: Plan, facts: Facts) -> Advice {
   Advice { rounds }
 }
 
-spec fn admits_no_warmth(change: Change, at: Moment, plan: Plan, facts: Facts) -> Bool {
-  if not change.opens { return true }
-  if at <= facts.now {
-    return facts.thermometers.latest(change.room.name) is some(inside)
-      and facts.thermometers.latest(change.room.faces.name) is some(outside)
-      and outside.celsius <= inside.celsius
-  }
-
-  steps_ahead = at.seconds().floor_div(600) - plan.made_at.seconds().floor_div(600)
-  plan.projections.get(change.room.name) is some(projection)
-    and projection.points.get(steps_ahead) is some(point)
-    and point.outside <= point.air
-}
-
-spec fn is_heard_from(room: Room, facts: Facts) -> Bool {
-  facts.house.rooms.has(room)
-    and has_spoken(facts.thermometers, room.name, facts.now)
-    and has_spoken(facts.thermometers, room.faces.name, facts.now)
-}
-
-spec fn has_spoken(readings: Thermometers, name: Str, now: Moment) -> Bool {
-  readings.latest(name) is some(reading) and -1m <= now - reading.at <= readings.silent_after
-}
-
-spec fn is_in_his_last_round(at: Moment, facts: Facts) -> Bool {
-  round_starts(facts.diary.presses()).last() is some(start) and 0s <= at - start < 20m
-}
-
-// Whether a round that's due then is just the rest of one that he began under twenty minutes ago.
-spec fn continues_his_round(at: Moment, facts: Facts) -> Bool {
-  at <= facts.now and is_in_his_last_round(facts.now, facts)
-}
-
-spec fn is_new_on(day: Int, at: Moment, facts: Facts) -> Bool {
-  facts.house.routine.is_on_day(at, day) and not continues_his_round(at, facts)
-}
-
-spec fn is_within_limit(rounds: [Round], day: Int, facts: Facts) -> Bool {
-  routine = facts.house.routine
-  asked = rounds.count(round => is_new_on(day, round.at, facts))
-  asked == 0 or rounds_made(facts.diary.presses(), routine, day) + asked <= routine.rounds_per_day
-}
-
 fn vet_changes(proposal: Round, plan: Plan, facts: Facts) -> Round {
+  claim is_kept_from(result, proposal, plan, facts)
+
   at = max(proposal.at, facts.now)
   Round { at, changes: proposal.changes.filter(change => change.is_allowed(at, plan, facts)) }
 }

@@ -87,6 +87,13 @@ test "a silent thermometer suspends only the rooms that depend on it" {
     == ["22:00 Jasmine"]
 }
 
+test "a shutting is kept however warm the air is" {
+  var round = opening(july(1, each("21:00", "22:00")))
+  for edit change in round.changes { change.opens = false }
+  kept = vetted([round], cool_evening + [("street", 30.0)], projections: Map())
+  expect kept.size == 1 and kept[0].ends_with(" Jasmine Cedar")
+}
+
 test "a round in his sleep is dropped" { expect vetted([opening(july(2, "03:00"))]).is_empty() }
 
 test "he may finish the day's last round, but gets no other until tomorrow" {

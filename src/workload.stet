@@ -67,6 +67,8 @@ pub fn Workload.is_awake_for(self, due: Moment) -> Bool {
 }
 
 fn Workload.has_time_to_finish(self, start: Moment) -> Bool {
+  claim result == every minute in 0..20 { not @routine.is_in_sleeping_hours(start + 1m * minute) }
+
   for minute in 0..round_length / 1m {
     if @routine.is_asleep(start + 1m * minute) { return false }
   }

@@ -6,6 +6,11 @@ test "a new round has to fit between waking and bedtime" {
   expect not workload.is_awake_for(july(1, each("06:20", "23:20", "03:00")))
 }
 
+test "a round that was set in time stays due while he's late for it" {
+  workload = Workload { routine: example_house().routine, made: [], now: july(1, "23:19") }
+  expect workload.is_awake_for(july(1, "23:10"))
+}
+
 test "a round that's under way may go on until bedtime" {
   late = Workload {
     routine: example_house().routine,

@@ -1,0 +1,96 @@
+// What the words in `Advice.vet`'s claims mean. They don't call the filter's own tests, so that a
+// slip in one of those can't change the rules too.
+part of advice
+
+spec fn admits_no_warmth(change: Change, at: Moment, plan: Plan, facts: Facts) -> Bool {
+  if not change.opens { return true }
+  if at <= facts.now {
+    return facts.thermometers.latest(change.room.name) is some(inside)
+      and facts.thermometers.latest(change.room.faces.name) is some(outside)
+      and outside.celsius <= inside.celsius
+  }
+
+  steps_ahead = at.seconds().floor_div(600) - plan.made_at.seconds().floor_div(600)
+  plan.projections.get(change.room.name) is some(projection)
+    and projection.points.get(steps_ahead) is some(point)
+    and point.outside <= point.air
+}
+
+spec fn is_heard_from(room: Room, facts: Facts) -> Bool {
+  facts.house.rooms.has(room)
+    and has_spoken(facts.thermometers, room.name, facts.now)
+    and has_spoken(facts.thermometers, room.faces.name, facts.now)
+}
+
+spec fn has_spoken(readings: Thermometers, name: Str, now: Moment) -> Bool {
+  readings.latest(name) is some(reading) and -1m <= now - reading.at <= readings.silent_after
+}
+
+spec fn is_in_his_last_round(at: Moment, facts: Facts) -> Bool {
+  round_starts(facts.diary.presses()).last() is some(start) and 0s <= at - start < 20m
+}
+
+// Whether a round that's due then is just the rest of one that he began under twenty minutes ago.
+spec fn continues_his_round(at: Moment, facts: Facts) -> Bool {
+  at <= facts.now and is_in_his_last_round(facts.now, facts)
+}
+
+spec fn is_new_on(day: Int, at: Moment, facts: Facts) -> Bool {
+  facts.house.routine.is_on_day(at, day) and not continues_his_round(at, facts)
+}
+
+spec fn rounds_left(day: Int, facts: Facts) -> Int {
+  facts.house.routine.rounds_per_day - rounds_made(facts.diary.presses(), facts.house.routine, day)
+}
+
+spec fn is_within_limit(rounds: [Round], day: Int, facts: Facts) -> Bool {
+  asked = rounds.count(round => is_new_on(day, round.at, facts))
+  asked == 0 or asked <= rounds_left(day, facts)
+}
+
+spec fn lawful_changes(proposal: Round, plan: Plan, facts: Facts) -> [Change] {
+  at = max(proposal.at, facts.now)
+  proposal.changes.filter(
+    change => is_heard_from(change.room, facts) and admits_no_warmth(change, at, plan, facts)
+  )
+}
+
+spec fn is_kept_from(round: Round, proposal: Round, plan: Plan, facts: Facts) -> Bool {
+  round.at == max(proposal.at, facts.now) and round.changes == lawful_changes(proposal, plan, facts)
+}
+
+// He can go on with an unfinished round until bedtime. A new one needs twenty waking minutes from
+// the time that it was set for, even once it's overdue.
+spec fn is_free_for(due: Moment, facts: Facts) -> Bool {
+  (routine, at) = (facts.house.routine, max(due, facts.now))
+  if routine.is_in_sleeping_hours(at) { return false }
+  if continues_his_round(at, facts) { return not facts.diary.has_finished_round() }
+  not is_in_his_last_round(at, facts)
+    and every minute in 0..20 { not routine.is_in_sleeping_hours(due + 1m * minute) }
+}
+
+// Whether only the limit could rule it out.
+spec fn is_feasible(proposal: Round, plan: Plan, facts: Facts) -> Bool {
+  is_free_for(proposal.at, facts) and not lawful_changes(proposal, plan, facts).is_empty()
+}
+
+spec fn count_feasible(proposed: [Round], day: Int, plan: Plan, facts: Facts) -> Int {
+  proposed.count(
+    proposal => is_feasible(proposal, plan, facts)
+      and is_new_on(day, max(proposal.at, facts.now), facts)
+  )
+}
+
+spec fn is_owed(proposal: Round, earlier: [Round], plan: Plan, facts: Facts) -> Bool {
+  is_feasible(proposal, plan, facts) and every day: Int {
+    if is_new_on(day, max(proposal.at, facts.now), facts) {
+      count_feasible(earlier, day, plan, facts) < rounds_left(day, facts)
+    }
+  }
+}
+
+spec fn are_in_order(rounds: [Round]) -> Bool {
+  every index, round in rounds {
+    every earlier in rounds[..index] { earlier.at <= round.at }
+  }
+}
