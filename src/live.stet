@@ -79,6 +79,11 @@ fn Live.take_line(edit self, number: Size, line: [u8], now: Moment) {
 
 // Saves the diary, unless the file already holds it.
 pub fn Live.save(edit self, folder: Path) {
+  claim if succeeds { @saved == some(@panel.facts.diary) }
+  claim if succeeds and old @saved != some(@panel.facts.diary) { io.save returned _ }
+  claim if fails { @saved is none }
+  claim before io.save(_, contents, _) { contents == json.encode((old @panel).facts.diary).bytes }
+
   if @saved == some(@panel.facts.diary) { return }
 
   @saved = none  // A save that fails may still have replaced the file.

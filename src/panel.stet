@@ -16,6 +16,8 @@ pub type Panel {
   // This is private so that its rounds can only be seen through `advice`.
   plan: Plan,
 }
+  claim @facts.thermometers.silent_after == @facts.house.silent_after
+
   // Only a room's key changes which rooms are open or the rounds made, or resumes a finished round.
   claim every method except [toggle] { keeps_his_record((old self).facts.diary, @facts.diary) }
 

@@ -35,6 +35,9 @@ type Record { latest: Reading? = none, by_step: Map<Int, Reading> = Map() }
 pub type Thermometers { records: Map<Text, Record>, pub readonly silent_after: Duration }
 
 pub fn Thermometers.new(house: House) -> Thermometers {
+  claim result.silent_after == house.silent_after
+  claim every name: Text { result.latest(name) is none }
+
   var records = Map<Text, Record>()
   for side in Side.all { records[side.name] = Record {} }
   for room in house.rooms { records[room.name] = Record {} }
@@ -43,6 +46,22 @@ pub fn Thermometers.new(house: House) -> Thermometers {
 
 // Readings may come in any order, and more than once.
 pub fn Thermometers.record(edit self, name: Str, reading: Reading, now: Moment) {
+  // A reading is taken unless its thermometer is unknown, or it's dated over a minute ahead.
+  claim succeeds == ((old @records).has(name) and reading.at <= now + 1m)
+
+  // It becomes the latest, unless a newer one is held that isn't itself dated so far ahead.
+  claim if succeeds {
+    match (old self).latest(name) {
+      some(held) if reading.at < held.at <= now + 1m => identical(@latest(name), some(held))
+      else => identical(@latest(name), some(reading))
+    }
+  }
+
+  // It never speaks for another thermometer, and one that's refused doesn't speak at all.
+  claim every other: Text {
+    (succeeds and other == name) or identical(@latest(other), (old self).latest(other))
+  }
+
   edit record = @records.get(name) else fail Refusal.unknown_name
   if reading.at > now + clock_slack { fail Refusal.in_the_future }
 
@@ -63,6 +82,8 @@ pub fn Thermometers.record(edit self, name: Str, reading: Reading, now: Moment) 
 }
 
 pub fn Thermometers.forget_old(edit self, now: Moment) {
+  claim every name: Text { identical(@latest(name), (old self).latest(name)) }
+
   for _, edit record in @records {
     record.by_step.retain((_, reading) => reading.at >= now - memory)
   }
