@@ -195,3 +195,21 @@ test "a round that he's in the middle of goes on after a power cut" with scenari
     expect shows(start_panel(), "now open Roof room, Salon")
   })
 }
+
+test "whatever fails during a save, no key that was shown as saved is lost" with scenarios {
+  with_house(() => {
+    process = start_panel()
+    press(process, "3", "Fig OPEN")
+    was_confirmed = simulate(() => {
+      process.type_text("2")
+      is_saved = shows(process, "Cedar OPEN") and not screen(process).contains("Not saved")
+      process.signal(:kill)
+      is_saved
+    })
+
+    scenarios.power_loss()
+    restarted = start_panel()
+    expect shows(restarted, "Fig OPEN")
+    if was_confirmed { expect shows(restarted, "Cedar OPEN") }
+  })
+}

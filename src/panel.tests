@@ -1,3 +1,6 @@
+import json
+import random
+import time
 import ./advice { Round }
 import ./fixtures { example_house, july, panel_at, report }
 
@@ -112,5 +115,133 @@ test "whatever happens, the planner proposes nothing that has to be withheld" (
 
     expect panel.advice().rounds.map(round => round.changes)
       == panel.plan.rounds.map(round => round.changes)
+  }
+}
+
+// `is_last` is set once nothing is due after that key.
+type Press { at: Moment, room: Text, is_last: Bool = false }
+
+// The caretaker's own account of a few days, kept without any of the panel's code.
+type Notebook { now: Moment, presses: List<Press> = [], readings: Map<Text, Reading> = Map() }
+
+fn Notebook.press(edit self, room: Str) {
+  if @presses.last() is some(last) and last.room == room and @now - last.at < 10s {
+    _ = @presses.pop()
+  } else {
+    @presses.push(Press { at: @now, room })
+  }
+}
+
+fn Notebook.is_open(self, room: Str) -> Bool {
+  @presses.count(press => press.room == room) % 2 == 1
+}
+
+fn Notebook.trips(self) -> List<Moment> {
+  var starts = List<Moment>()
+  for press in @presses {
+    if starts.all(start => press.at >= start + 20m) { starts.push(press.at) }
+  }
+
+  starts
+}
+
+fn Notebook.fresh_reading(self, name: Str) -> F64 {
+  reading = @readings.get(name) else panic("{name} has never reported")
+  expect @now - reading.at <= 15m
+  reading.celsius
+}
+
+// A clock that shows midnight as he wakes at 06:30. By it he's up until 17:00.
+fn by_his_clock(at: Moment) -> Moment { at - 6h - 30m }
+
+fn count_on_day_of(at: Moment, trips: [Moment]) -> Size {
+  trips.count(trip => time.date(by_his_clock(trip)) == time.date(by_his_clock(at)))
+}
+
+fn Notebook.check(edit self, panel: Panel) {
+  (rounds, made, workload) = (panel.advice().rounds, @trips(), panel.workload())
+  expect workload.made_on(workload.routine.day_of(@now)) == count_on_day_of(@now, made)
+  for room in panel.facts.house.rooms {
+    expect panel.facts.diary.is_open(room.name) == @is_open(room.name)
+  }
+
+  expect rounds.map(round => round.changes) == panel.plan.rounds.map(round => round.changes)
+  expect rounds.map(round => round.at).is_sorted()
+  asked = rounds.map(round => round.at).filter(at => made.all(start => at >= start + 20m))
+  for at in asked { expect count_on_day_of(at, made + asked) <= 3 }
+  if @presses.last() is some(last) and last.is_last { expect asked.size == rounds.size }
+  for round in rounds {
+    expect time.time_of_day(by_his_clock(round.at)).hour < 17
+    for change in round.changes {
+      (inside, outside) = (@fresh_reading(change.room.name), @fresh_reading(change.room.faces.name))
+      if round.at > @now { continue }
+      expect change.opens != @is_open(change.room.name)
+      if change.opens { expect outside <= inside }
+    }
+  }
+
+  is_idle = rounds.all(round => round.at > @now)
+  if is_idle and edit @presses.last() is some(last) { last.is_last = true }
+}
+
+// The panel that's started from this one's saved diary, and the log's latest readings.
+fn Panel.restarted(self, notebook: Notebook) -> Panel {
+  saved = json.decode_strict<Diary>(json.encode(@facts.diary))
+  expect saved == @facts.diary
+  var panel = Panel.new(@facts.house, saved, notebook.now)
+  for name, reading in notebook.readings { panel.record(name, reading, notebook.now) }
+  panel.advance(notebook.now)
+  panel
+}
+
+// Unasked keys are rare, or they'd use up each day's limit before any round fell due.
+table Happening      | weight: Size {
+  moments_pass       | 4
+  hours_pass         | 3
+  he_obeys           | 6
+  he_presses_any_key | 1
+  he_repeats_his_key | 1
+  restart            | 2
+}
+
+test "through slips, silences and restarts, the panel agrees with his own notebook" {
+  set_time_limit(120s)
+  var rng = random.new(each(1, 2, 3, 4)), notebook = Notebook { now: july(1, "21:00") }
+  var panel = Panel.new(example_house(), Diary.new(notebook.now), notebook.now)
+  panel.enter_forecast(Forecast { entered_at: notebook.now, low: 16.0, high: 33.0 })
+  rooms = example_house().rooms.map(room => "{room.name}")
+  deck = Happening.all.flat_map(happening => List.filled(happening.weight, happening))
+  for _ in 0..300 {
+    happening = deck[rng.below(deck.size)]
+    var key: Text? = none
+    match happening {
+      :moments_pass | :hours_pass => {
+        notebook.now += 1us * rng.below((if happening is :hours_pass { 2h } else { 6m }).micros())
+        for name in rooms + ["street", "courtyard"] {
+          if rng.below(5) == 0 { continue }
+          degrees = if rooms.has(name) { 25 + rng.below(4) } else { 18 + rng.below(12) }
+          reading = Reading { at: notebook.now, celsius: F64(degrees) }
+          notebook.readings[name] = reading
+          panel.record(name, reading, notebook.now)
+        }
+
+        panel.advance(notebook.now)
+      }
+      :he_obeys => if panel.advice().rounds.first() is some(next) and next.at <= notebook.now {
+        key = next.changes[0].room.name
+      }
+      :he_presses_any_key => key = rooms[rng.below(rooms.size)]
+      :he_repeats_his_key => if notebook.presses.last() is some(last) and last.at == notebook.now {
+        key = last.room
+      }
+      :restart => panel = panel.restarted(notebook)
+    }
+
+    if key is some(room) {
+      notebook.press(room)
+      panel.toggle(room)
+    }
+
+    notebook.check(panel)
   }
 }
