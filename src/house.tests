@@ -1,10 +1,20 @@
-import ./fixtures { example_house, house_json }
+import ./fixtures { example_house, hours, house_json }
 
 test "the example is read, with the defaults" {
   house = example_house()
   expect house.rooms[4] == Room { key: "5", name: "Salon", faces: :courtyard, bedroom: false }
   expect house.rooms[0].bedroom and house.routine.rounds_per_day == 3
   expect house.silent_after == 15m and house.cool_enough == 20.0
+}
+
+test "his own limit, hours and time to silence are the ones that are used" {
+  text = house_json
+    .replace(": 3", `: 5, "silent_after_minutes": 4, "cool_enough": 23`)
+    .replace("23:30", "21:45")
+  house = House.parse(text, Zone.new_utc())
+  expect house.routine.rounds_per_day == 5 and house.routine.sleep == hours("21:45", "06:30")
+  expect house.routine.guests_in == hours("18:00", "08:00")
+  expect house.silent_after == 4m and house.cool_enough == 23.0
 }
 
 test "a mistake is refused, and its place is named" {

@@ -3,11 +3,13 @@ import extra/tui
 import server/scenarios { HostProcess, becomes_true, run_command, start_command, write_file }
 import ./fixtures { house_json, july }
 
-fn with_house(scene: fn()) {
+fn with_house(scene: fn()) { with_house_in("UTC", scene) }
+
+fn with_house_in(time_zone: Str, scene: fn()) {
   scenarios.run(
     main,
     autostart: false,
-    settings: ["TZ=UTC"],
+    settings: ["TZ={time_zone}"],
     files: [("riad/house.json", house_json)],
     scene,
   )
@@ -211,5 +213,15 @@ test "whatever fails during a save, no key that was shown as saved is lost" with
     restarted = start_panel()
     expect shows(restarted, "Fig OPEN")
     if was_confirmed { expect shows(restarted, "Cedar OPEN") }
+  })
+}
+
+test "his sleeping hours go by the computer's time zone" with scenarios {
+  with_house_in("EET-2", () => {
+    scenarios.move_clock(july(1, "22:02") - Clock.now())
+    log_readings(["courtyard 22", "Fig 27"])
+    process = start_panel()
+    press(process, "f16\r33\r", "06:30 open Fig")
+    expect shows(process, "Fri 00:02")
   })
 }

@@ -1,5 +1,6 @@
 import ./diary { Diary }
 import ./fixtures { example_house, july, panel_at, report }
+import ./thermometers { Reading }
 
 type Screen {
   panel: Panel,
@@ -50,6 +51,22 @@ test "a room's key takes it off the round" {
   var screen = Screen { panel: panel_at("22:00", 22.0) }
   expect screen.after("124")
     .contains(each("now open Fig, Salon", "Cedar OPEN 27.0°", "1 of 3 rounds made today"))
+}
+
+test "a shutting is shown as one, in its round and beside its room" {
+  var screen = Screen { panel: panel_at("22:00", 22.0) }
+  _ = screen.after("12345")
+  round = screen.panel.advice().rounds[0]
+  clock = screen.panel.facts.house.routine.clock(round.at)
+  expect screen.after("").contains(each("{clock} shut every room", "° shut {clock} 2 Cedar"))
+}
+
+test "a round that opens some rooms and shuts another says which is which" {
+  var screen = Screen { panel: panel_at("22:00", 22.0) }
+  now = screen.panel.facts.now
+  screen.panel.record("street", Reading { at: now, celsius: 31.0 }, now)
+  expect screen.after("2")
+    .contains(each("now open Jasmine, Fig, Salon; shut Cedar", "° shut now, warm air in 3 Fig"))
 }
 
 test "a suspended room says which thermometer is silent" {
