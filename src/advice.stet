@@ -1,6 +1,6 @@
 // The last word on what the caretaker is told. The planner proposes rounds from projections that
 // may be a minute old, and this module keeps only what the rules allow at this instant.
-part advice_terms
+part advice_terms, proofs/advice
 
 import ./diary { round_starts }
 import ./house { Room }
@@ -78,28 +78,7 @@ pub fn Advice.vet(plan: Plan, facts: Facts) -> Advice {
     }
 
     round = vet_changes(proposal, plan, facts)
-    prove (workload.is_awake_for(proposal.at) and not workload.is_resting(proposal.at))
-      == is_free_for(proposal.at, facts)
-    prove is_feasible(proposal, plan, facts)
-      == (is_free_for(proposal.at, facts) and not round.changes.is_empty())
-    prove every day: Int {
-      count_feasible(plan.rounds[..index + 1], day, plan, facts)
-        == count_feasible(plan.rounds[..index], day, plan, facts)
-          + (if is_feasible(proposal, plan, facts) and is_new_on(day, round.at, facts) {
-            1
-          } else {
-            0
-          })
-    }
-
-    spec its_day = facts.house.routine.day_of(round.at)
-    prove can_add(rounds, round.at, workload)
-      == (continues_his_round(round.at, facts)
-        or rounds.count(other => is_new_on(its_day, other.at, facts)) < rounds_left(its_day, facts))
-    prove if is_owed(proposal, plan.rounds[..index], plan, facts) {
-      can_add(rounds, round.at, workload)
-    }
-
+    proof tests_match_terms(plan, index, rounds, workload, facts)
     if not round.changes.is_empty()
         and workload.is_awake_for(proposal.at)
         and not workload.is_resting(proposal.at)

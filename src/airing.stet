@@ -54,6 +54,8 @@ pub fn Prospect.course(self, rounds: [Size]) -> Course {
   var course = @hold(@heat, 0, rounds.first() else horizon, @is_open), was_open = @is_open
   for index, from in rounds {
     invariant course.points.size == (rounds.get(index) else horizon)
+
+    // The course so far is one projection, and the next stretch starts where it ends.
     invariant @is_followed_by(course.points, @heat, 0)
     invariant identical(course.end, @heat_after(course.points, @heat, 0))
     invariant every step in (rounds.first() else horizon)..course.points.size {

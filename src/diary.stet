@@ -130,11 +130,7 @@ fn lasting_openings(entries: [Entry]) -> List<Entry> {
   claim every entry in result { entries.has(entry) }
 
   var openings = List<Entry>()
-  for index, entry in entries {
-    invariant every room: Text {
-      stands_open(openings, room) == stands_open(entries[..index], room)
-    }
-
+  for entry in entries {
     prove every room: Text {
       stands_open(openings.filter(other => other.room != entry.room), room)
         == (room != entry.room and stands_open(openings, room))

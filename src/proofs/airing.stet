@@ -1,13 +1,6 @@
 // Why a course that's made a stretch at a time is one projection.
 part of airing
 
-proof fn heat_carries_over(room: Prospect, earlier: [Point], later: [Point]) {
-  claim identical(
-    room.heat_after(earlier + later, room.heat, 0),
-    room.heat_after(later, room.heat_after(earlier, room.heat, 0), earlier.size),
-  )
-}
-
 proof fn stretches_join(room: Prospect, earlier: [Point], later: [Point]) {
   require room.is_followed_by(earlier, room.heat, 0)
   require room.is_followed_by(later, room.heat_after(earlier, room.heat, 0), earlier.size)
@@ -18,6 +11,5 @@ proof fn stretches_join(room: Prospect, earlier: [Point], later: [Point]) {
     room.heat_after(later, room.heat_after(earlier, room.heat, 0), earlier.size),
   )
 
-  heat_carries_over(room, earlier, later)
   if not later.is_empty() { stretches_join(room, earlier, later[..later.size - 1]) }
 }

@@ -1,0 +1,31 @@
+// Why the filter's tests of one proposal mean what its claims say.
+part of advice
+
+proof fn tests_match_terms(
+  plan: Plan,
+  index: Int,
+  kept: [Round],
+  workload: Workload,
+  facts: Facts,
+) {
+  require 0 <= index < plan.rounds.size, kept.size <= index
+  require identical(workload.routine, facts.house.routine), workload.now == facts.now
+  require workload.made == round_starts(facts.diary.presses())
+  require workload.is_walking != facts.diary.has_finished_round()
+
+  spec proposal = plan.rounds[index]
+  spec at = max(proposal.at, facts.now)
+  claim (workload.is_awake_for(proposal.at) and not workload.is_resting(proposal.at))
+    == is_free_for(proposal.at, facts)
+
+  claim every day: Int {
+    counts = is_feasible(proposal, plan, facts) and is_new_on(day, at, facts)
+    count_feasible(plan.rounds[..index + 1], day, plan, facts)
+      == count_feasible(plan.rounds[..index], day, plan, facts) + (if counts { 1 } else { 0 })
+  }
+
+  spec its_day = facts.house.routine.day_of(at)
+  claim can_add(kept, at, workload)
+    == (continues_his_round(at, facts)
+      or kept.count(round => is_new_on(its_day, round.at, facts)) < rounds_left(its_day, facts))
+}
