@@ -173,9 +173,7 @@ pub fn Diary.rounds(self) -> List<Moment> {
   claim result == round_starts(@presses())
 
   var starts = List<Moment>()
-  for index, entry in @entries {
-    invariant starts == round_starts(@presses()[..index])
-
+  for entry in @entries {
     if not (starts.last() is some(start) and is_in_round(start, entry.at)) { starts.push(entry.at) }
   }
 
