@@ -73,24 +73,56 @@ weeks, so keep those if you trim it.
 
 ## What's proved
 
-Every round on the screen has been through one filter, src/advice.stet, whose result is proved to
-keep these rules:
+The proofs cover calls that return. They don't rule out a panic.
+
+**The advice.** Every round on the screen has been through one filter, src/advice.stet.
 
 - A room is only to be opened now if the latest reading outside it is no warmer than its own. An
-  opening in a later round meets the same test by the projection.
+  opening in a later round meets the same test by that room's projection for that time.
 - No round is due in the sleeping hours.
-- No day gets more new rounds than the limit leaves after those already made.
+- No day, from one waking to the next, gets more new rounds than the limit leaves after those that
+  the diary's keys show.
 - A room gets no advice unless its thermometer and the one outside it have both reported lately.
+- Once the diary has a round as finished, no other falls inside its twenty minutes. Only a room's
+  key takes that mark away.
+- Nothing else is withheld. A planned round is kept if it keeps those rules, is set at least twenty
+  minutes before bedtime, and the rounds before it leave it room in the limit. It keeps each
+  shutting and opening that silence or warm air doesn't rule out, and gains none.
 
-It's also proved that, from a plan's first round on, no ten-minute step of a room's projection
-begins with it open to warmer air.
+These take each moment's offset from UTC on trust from the time zone.
+
+**The projections.** Each starts from its own room's latest reading, and follows the response that
+was learned for that room and the air that's expected on its side. From the first of the rounds that
+it's projected for, no ten-minute step begins with it open to warmer air. Whenever the panel takes
+the time, it's left with a plan that was made in that minute. None of this says that a projection
+comes true.
+
+**The readings.** A late reading doesn't replace a newer one, unless the clock has been set back. One
+that's refused, or is from another thermometer, doesn't change a thermometer's latest.
+
+**The diary.**
+
+- A key flips its own room and no other. Nothing else in the panel changes which rooms are open, or
+  the rounds made.
+- Every key is in a counted round unless it's taken back, and every counted round begins with a key.
+- Forgetting old entries changes neither which rooms are open nor today's count of rounds, in any
+  time zone within a day of UTC. "Today" is by the computer's clock as the key is pressed.
+- A save writes the whole diary, and one that fails is never taken for done.
 
 ## What's only tested
 
-- What feeds those rules: reading the log, picking the latest reading, local time and which day a
-  round falls on, and grouping key presses into rounds.
-- That the filter lets a good plan through, and that the screen shows it.
-- Learning, projecting, and choosing good rounds. On a simulated house with different physics, four
-  days of advice leave every room over 2° cooler than keeping it shut, and a six-hour projection is
-  within 1°. It hasn't been tried on a real house.
-- Saving, with a power cut, a full disk and a second panel.
+- What feeds those rules: reading house.json, the log and the time zone, and taking the time each
+  second.
+- That the planner proposes rounds at all, in order, and none that the filter has to withhold.
+- That the screen shows the advice as it is, and that each key reaches its room.
+- Learning, the air that's expected outside, and choosing good rounds. On a simulated house with
+  different physics, four days of advice leave every room over 2° cooler than keeping it shut, and a
+  six-hour projection is within 1°. It hasn't been tried on a real house.
+- That the open rooms, the count of rounds and a finished round outlast a restart. Saving is tried
+  with a kill, a power cut or a failing disk partway through, and with a second panel.
+- That old entries and readings do get dropped.
+
+## What's checked as it runs
+
+A temperature's range, a forecast's low against its high, and that rooms have their own names and
+keys, are checked as each is read.
