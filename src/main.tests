@@ -225,3 +225,24 @@ test "his sleeping hours go by the computer's time zone" with scenarios {
     expect shows(process, "Fri 00:02")
   })
 }
+
+test "a logger that's hours ahead doesn't pass off old air as the present" with scenarios {
+  with_house(() => {
+    scenarios.move_clock(july(1, "07:00") - Clock.now())
+    write_file(
+      "riad/readings.log",
+      """
+        2027-07-01T07:00:00Z courtyard 20
+        2027-07-01T07:00:00Z Fig 27
+        2027-07-01T10:00:00Z courtyard 32
+        2027-07-01T10:00:00Z Fig 27
+
+        """,
+    )
+    process = start_panel()
+    press(process, "f16\r33\r", "forecast 16.0° to 33.0°")
+    expect shows(process, "dated in the future") and not shows(process, "open now")
+    log_readings(["courtyard 21", "Fig 27"])
+    expect shows(process, "Fig shut 27.0° 27.0° 21.0°")
+  })
+}
