@@ -55,3 +55,24 @@ test "history is dropped after two weeks" {
   all.forget_old(july(15, "12:05"))
   expect all.history("Fig", steps.containing(july(1, "12:00")), 2) == [none, 21.0]
 }
+
+type MinutesAhead = Int where 0 <= it <= 600
+type FewMinutes = Int where 0 <= it <= 15
+
+// Each reading is its own true age in tenths of a degree, whatever date the logger gave it.
+test "however far ahead the logger has run, what a thermometer says was taken lately" (
+  ahead: MinutesAhead,
+  set_right_ago: FewMinutes?,
+) {
+  now = july(1, "12:00")
+  var all = Thermometers.new(example_house())
+  for age in reverse 0..=600 {
+    is_set_right = set_right_ago is some(minutes) and age <= minutes
+    at = now - 1m * age + (if is_set_right { 0m } else { 1m * ahead })
+    all.record("Fig", Reading { at, celsius: F64(age) / 10.0 }, now) catch :in_the_future {}
+  }
+
+  said = all.current("Fig", now)
+  if said is some(celsius) { expect celsius <= 1.6 }
+  if ahead <= 1 or set_right_ago is not none { expect said is not none }
+}
