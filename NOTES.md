@@ -37,7 +37,8 @@
 - Every room is taken to be shut when the panel first runs, and rooms aren't learned from readings
   before then. Until it has learned a room, the panel advises from a guess, and its chart says so.
 - A line of the log is skipped and reported if it's malformed, names no thermometer of the house, is
-  outside -60 to 70 °C, or is dated over a minute ahead.
+  outside -60 to 70 °C, or is dated over a minute ahead. One that's dated so far ahead also silences
+  its thermometer until its next good line, since the earlier dates can't be trusted.
 - Keys that are over two weeks old are forgotten when the next is pressed. That goes by the
   computer's clock, so a key pressed while it's weeks fast loses the day's count, but no open room.
 - If the diary can't be saved, the panel says so, carries on and tries again each second. It won't

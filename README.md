@@ -98,7 +98,7 @@ the time, it's left with a plan that was made in that minute. None of this says 
 comes true.
 
 **The readings.** A late reading doesn't replace a newer one, unless the clock has been set back. One
-that's refused, or is from another thermometer, doesn't change a thermometer's latest.
+that's dated over a minute ahead silences its thermometer. None changes another thermometer's latest.
 
 **The diary.**
 

@@ -57,13 +57,18 @@ pub fn Thermometers.record(edit self, name: Str, reading: Reading, now: Moment) 
     }
   }
 
-  // It never speaks for another thermometer, and one that's refused doesn't speak at all.
+  // One that's refused leaves its thermometer silent, and none speaks for another thermometer.
+  claim if fails { @latest(name) is none }
   claim every other: Text {
-    (succeeds and other == name) or identical(@latest(other), (old self).latest(other))
+    other == name or identical(@latest(other), (old self).latest(other))
   }
 
   edit record = @records.get(name) else fail Refusal.unknown_name
-  if reading.at > now + clock_slack { fail Refusal.in_the_future }
+  if reading.at > now + clock_slack {
+    // The logger's clock is ahead, so its earlier readings are older than their dates say.
+    record.latest = none
+    fail Refusal.in_the_future
+  }
 
   // After the clock is set back, the latest reading is in the future, and mustn't shut others out.
   if not (record.latest is some(latest) and reading.at < latest.at <= now + clock_slack) {
