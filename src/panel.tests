@@ -59,6 +59,16 @@ test "taking back a round's last key makes that room due again" {
   expect panel.next_round().at == panel.facts.now and panel.next_round().changes.size == 1
 }
 
+test "a key of his own after the day's last round doesn't send him round the house" {
+  var panel = panel_at("12:00", 33.0)
+  for clock in ["12:00", "13:00", "14:00", "22:00"] {
+    report(edit panel, july(1, clock), 22.0)
+    panel.toggle("Salon")
+  }
+
+  expect panel.next_round().at >= july(2, "06:30")
+}
+
 test "advice stops the second that a thermometer is silent, and resumes when it speaks" {
   var panel = panel_at("15:00", 35.0)
   silent = each("Cedar", "street")
