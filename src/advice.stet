@@ -37,6 +37,13 @@ pub fn Advice.vet(plan: Plan, facts: Facts) -> Advice {
   // **The limit.** No day has more new rounds than his limit leaves after those that he has made.
   claim every day: Int { is_within_limit(result.rounds, day, facts) }
 
+  // He's asked for nothing on a day that's over the limit, not even the rest of a round.
+  claim every round in result.rounds {
+    every day: Int {
+      if facts.house.routine.is_on_day(round.at, day) { rounds_left(day, facts) >= 0 }
+    }
+  }
+
   // **Rest.** Once he has finished a round, no other falls inside its twenty minutes.
   claim if facts.diary.has_finished_round() {
     every round in result.rounds { not is_in_his_last_round(round.at, facts) }

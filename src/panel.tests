@@ -178,7 +178,7 @@ fn Notebook.check(edit self, panel: Panel) {
   expect rounds.map(round => round.changes) == panel.plan.rounds.map(round => round.changes)
   expect rounds.map(round => round.at).is_sorted()
   asked = rounds.map(round => round.at).filter(at => made.all(start => at >= start + 20m))
-  for at in asked { expect count_on_day_of(at, made + asked) <= 3 }
+  for round in rounds { expect count_on_day_of(round.at, made + asked) <= 3 }
   if @presses.last() is some(last) and last.is_last { expect asked.size == rounds.size }
   for round in rounds {
     expect time.time_of_day(by_his_clock(round.at)).hour < 17
