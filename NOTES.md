@@ -7,12 +7,12 @@
   says "never". So a room stays shut all night if the air outside is still warmer at bedtime, or
   will be warmer again before he wakes, even though airing it would cool it on balance.
 - **Does a trip that the panel didn't ask for count toward the daily limit?** Here it does, since the
-  limit is there to spare his legs.
+  limit is there to spare his legs. If it takes him past the limit, he's asked for no other room.
 - **When does the limit's day begin?** Here it's when he wakes, so that a round after midnight
   belongs to the evening before.
 - **Has he finished a round if he then opens or shuts another room unasked?** Here he hasn't, if
   it's within the round's twenty minutes. He's on his feet again, so whatever has become worth doing
-  is due at once, and costs no new round.
+  is due at once, and costs no new round, so long as that round was within his limit.
 
 ## Rules that must always hold
 1. I'm never told to air a room while the air that it would let in is warmer than its own.

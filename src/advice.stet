@@ -38,11 +38,7 @@ pub fn Advice.vet(plan: Plan, facts: Facts) -> Advice {
   claim every day: Int { is_within_limit(result.rounds, day, facts) }
 
   // He's asked for nothing on a day that's over the limit, not even the rest of a round.
-  claim every round in result.rounds {
-    every day: Int {
-      if facts.house.routine.is_on_day(round.at, day) { rounds_left(day, facts) >= 0 }
-    }
-  }
+  claim every round in result.rounds { not is_over_limit_at(round.at, facts) }
 
   // **Rest.** Once he has finished a round, no other falls inside its twenty minutes.
   claim if facts.diary.has_finished_round() {

@@ -59,12 +59,21 @@ spec fn is_kept_from(round: Round, proposal: Round, plan: Plan, facts: Facts) ->
   round.at == max(proposal.at, facts.now) and round.changes == lawful_changes(proposal, plan, facts)
 }
 
-// He can go on with an unfinished round until bedtime. A new one needs twenty waking minutes from
-// the time that it was set for, even once it's overdue.
+spec fn is_over_limit_at(at: Moment, facts: Facts) -> Bool {
+  any day: Int {
+    facts.house.routine.is_on_day(at, day) and rounds_left(day, facts) < 0
+  }
+}
+
+// He can go on with an unfinished round until bedtime, if it's within his limit. A new one needs
+// twenty waking minutes from the time that it was set for, even once it's overdue.
 spec fn is_free_for(due: Moment, facts: Facts) -> Bool {
   (routine, at) = (facts.house.routine, max(due, facts.now))
   if routine.is_in_sleeping_hours(at) { return false }
-  if continues_his_round(at, facts) { return not facts.diary.has_finished_round() }
+  if continues_his_round(at, facts) {
+    return not facts.diary.has_finished_round() and not is_over_limit_at(at, facts)
+  }
+
   not is_in_his_last_round(at, facts)
     and every minute in 0..20 { not routine.is_in_sleeping_hours(due + 1m * minute) }
 }
