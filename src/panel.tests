@@ -69,6 +69,22 @@ test "a key of his own after the day's last round doesn't send him round the hou
   expect panel.next_round().at >= july(2, "06:30")
 }
 
+test "the waking round counts for its own day, even if he begins it a little early" {
+  var panel = panel_at("06:28", 17.0)
+  expect panel.next_round().at == july(1, "06:30")
+  panel.toggle("Jasmine")
+  report(edit panel, july(1, "06:31"), 17.0)
+  panel.toggle("Cedar")
+  expect panel.next_round().at == july(1, "06:31")
+  for clock in ["12:00", "13:00"] {
+    report(edit panel, july(1, clock), 33.0)
+    panel.toggle("Salon")
+  }
+
+  report(edit panel, july(1, "22:00"), 22.0)
+  expect panel.next_round().at >= july(2, "06:30")
+}
+
 test "advice stops the second that a thermometer is silent, and resumes when it speaks" {
   var panel = panel_at("15:00", 35.0)
   silent = each("Cedar", "street")
