@@ -40,6 +40,11 @@ pub fn Advice.vet(plan: Plan, facts: Facts) -> Advice {
   // He's asked for nothing on a day that's over the limit, not even the rest of a round.
   claim every round in result.rounds { not is_over_limit_at(round.at, facts) }
 
+  // No round escapes its day's count by having begun on another day.
+  claim every round in result.rounds {
+    if continues_his_round(round.at, facts) { his_last_round_began_today(facts) }
+  }
+
   // **Rest.** Once he has finished a round, no other falls inside its twenty minutes.
   claim if facts.diary.has_finished_round() {
     every round in result.rounds { not is_in_his_last_round(round.at, facts) }

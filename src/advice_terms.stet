@@ -35,6 +35,13 @@ spec fn continues_his_round(at: Moment, facts: Facts) -> Bool {
   at <= facts.now and is_in_his_last_round(facts.now, facts)
 }
 
+spec fn his_last_round_began_today(facts: Facts) -> Bool {
+  start = round_starts(facts.diary.presses()).last() else return false
+  every day: Int {
+    if facts.house.routine.is_on_day(facts.now, day) { facts.house.routine.is_on_day(start, day) }
+  }
+}
+
 spec fn is_new_on(day: Int, at: Moment, facts: Facts) -> Bool {
   facts.house.routine.is_on_day(at, day) and not continues_his_round(at, facts)
 }
