@@ -8,8 +8,9 @@
   will be warmer again before he wakes, even though airing it would cool it on balance.
 - **Does a trip that the panel didn't ask for count toward the daily limit?** Here it does, since the
   limit is there to spare his legs. If it takes him past the limit, he's asked for no other room.
-- **When does the limit's day begin?** Here it's when he wakes, so that a round after midnight
-  belongs to the evening before.
+- **When does the limit's day begin?** Here it's twenty minutes before he wakes, so that a round
+  after midnight belongs to the evening before, and one that he starts a little early doesn't. If he
+  gets up earlier still, that round counts for the day before too.
 - **Has he finished a round if he then opens or shuts another room unasked?** Here he hasn't, if
   it's within the round's twenty minutes. He's on his feet again, so whatever has become worth doing
   is due at once, and costs no new round, so long as that round was within his limit.

@@ -80,8 +80,9 @@ The proofs cover calls that return. They don't rule out a panic.
 - A room is only to be opened now if the latest reading outside it is no warmer than its own. An
   opening in a later round meets the same test by that room's projection for that time.
 - No round is due in the sleeping hours.
-- No day, from one waking to the next, gets more new rounds than the limit leaves after those that
-  the diary's keys show. On a day that's over the limit, he isn't even asked to finish a round.
+- No day gets more new rounds than the limit leaves after those that the diary's keys show. He's
+  asked to finish a round only if it counts for today, and is within the limit. A day begins twenty
+  minutes before he wakes.
 - A room gets no advice unless its thermometer and the one outside it have both reported lately.
 - Once the diary has a round as finished, no other falls inside its twenty minutes. Only a room's
   key takes that mark away.

@@ -72,13 +72,15 @@ spec fn is_over_limit_at(at: Moment, facts: Facts) -> Bool {
   }
 }
 
-// He can go on with an unfinished round until bedtime, if it's within his limit. A new one needs
-// twenty waking minutes from the time that it was set for, even once it's overdue.
+// He can go on with an unfinished round until bedtime, if it's within today's limit. A new one
+// needs twenty waking minutes from the time that it was set for, even once it's overdue.
 spec fn is_free_for(due: Moment, facts: Facts) -> Bool {
   (routine, at) = (facts.house.routine, max(due, facts.now))
   if routine.is_in_sleeping_hours(at) { return false }
   if continues_his_round(at, facts) {
-    return not facts.diary.has_finished_round() and not is_over_limit_at(at, facts)
+    return not facts.diary.has_finished_round()
+      and his_last_round_began_today(facts)
+      and not is_over_limit_at(at, facts)
   }
 
   not is_in_his_last_round(at, facts)

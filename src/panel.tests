@@ -180,8 +180,9 @@ fn Notebook.fresh_reading(self, name: Str) -> F64 {
 // A clock that shows midnight as he wakes at 06:30. By it he's up until 17:00.
 fn by_his_clock(at: Moment) -> Moment { at - 6h - 30m }
 
+// A trip belongs to the day in which its twenty minutes end.
 fn count_on_day_of(at: Moment, trips: [Moment]) -> Size {
-  trips.count(trip => time.date(by_his_clock(trip)) == time.date(by_his_clock(at)))
+  trips.count(trip => time.date(by_his_clock(trip + 20m)) == time.date(by_his_clock(at + 20m)))
 }
 
 fn Notebook.check(edit self, panel: Panel) {

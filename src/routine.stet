@@ -2,6 +2,7 @@
 import json { Json }
 import time { TimeOfDay }
 import zone { Zone }
+import ./diary { round_length }
 
 pub const minutes_per_day = 24 * 60
 
@@ -44,11 +45,13 @@ pub fn Routine.is_asleep(self, at: Moment) -> Bool {
 
 pub fn Routine.has_guests(self, at: Moment) -> Bool { @guests_in.includes(@minute_at(at)) }
 
-// Numbers the caretaker's days. Each begins when he wakes.
+// Numbers the caretaker's days. Each begins a round's length before he wakes, so that a round which
+// he starts a little early counts for the day in which he finishes it.
 pub fn Routine.day_of(self, at: Moment) -> Int {
   claim every day: Int { (result == day) == @is_on_day(at, day) }
 
-  (@wall_minutes(at) - minute_of_day(@sleep.until)).floor_div(minutes_per_day)
+  first_minute = minute_of_day(@sleep.until) - round_length / 1m
+  (@wall_minutes(at) - first_minute).floor_div(minutes_per_day)
 }
 
 pub fn Routine.clock(self, at: Moment) -> Text { @zone.format("%H:%M", at) }
@@ -65,10 +68,10 @@ pub spec fn Routine.is_in_sleeping_hours(self, at: Moment) -> Bool {
   (@wall_seconds(at) - bedtime).floor_mod(86_400) < (waking - bedtime).floor_mod(86_400)
 }
 
-// Whether it's between his waking on that day, counted from 1970, and his waking on the next.
+// Whether it's on that day, counted from 1970, which begins twenty minutes before he wakes.
 pub spec fn Routine.is_on_day(self, at: Moment, day: Int) -> Bool {
-  waking = 86_400 * day + seconds_after_midnight(@sleep.until)
-  waking <= @wall_seconds(at) < waking + 86_400
+  start = 86_400 * day + seconds_after_midnight(@sleep.until) - 20 * 60
+  start <= @wall_seconds(at) < start + 86_400
 }
 
 // This is true of every zone on Earth. A made-up one could stretch a day over more than two weeks.

@@ -11,10 +11,10 @@ test "a night porter sleeps by day" {
   expect routine.is_asleep(july(1, "12:00")) and not routine.is_asleep(july(1, "00:00"))
 }
 
-test "a day lasts from one waking to the next" {
+test "a day begins twenty minutes before he wakes" {
   routine = example_house().routine
   day = routine.day_of(july(1, "06:30"))
-  expect routine.day_of(july(2, "06:29")) == day and routine.day_of(july(2, "06:30")) == day + 1
+  expect routine.day_of(july(2, "06:09")) == day and routine.day_of(july(2, "06:10")) == day + 1
 }
 
 test "the hours follow the wall clock when it changes" {

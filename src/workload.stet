@@ -56,12 +56,14 @@ pub fn Workload.is_under_way(self, due: Moment) -> Bool {
 pub fn Workload.is_resting(self, due: Moment) -> Bool {
   @made.last() is some(start)
     and is_in_round(start, max(due, @now))
-    and not (due <= @now and @may_go_on())
+    and not (due <= @now and @may_go_on(start))
 }
 
-// Whether he may be asked for the rest of his last round. He can begin one past his limit, unasked.
-fn Workload.may_go_on(self) -> Bool {
-  @is_walking and @made_on(@routine.day_of(@now)) <= @routine.rounds_per_day
+// Whether he may be asked for the rest of the round that he began at `start`. It has to be one that
+// today's limit allows for, since he can begin one unasked.
+fn Workload.may_go_on(self, start: Moment) -> Bool {
+  today = @routine.day_of(@now)
+  @is_walking and @routine.day_of(start) == today and @made_on(today) <= @routine.rounds_per_day
 }
 
 // Whether he's awake for a round that's due at this time. A new one has to end before he sleeps.

@@ -28,4 +28,11 @@ proof fn tests_match_terms(
   claim can_add(kept, at, workload)
     == (continues_his_round(at, facts)
       or kept.count(round => is_new_on(its_day, round.at, facts)) < rounds_left(its_day, facts))
+
+  today = facts.house.routine.day_of(facts.now)
+  prove is_over_limit_at(facts.now, facts)
+    == (workload.made_on(today) > workload.routine.rounds_per_day)
+  if workload.made.last() is some(start) {
+    prove his_last_round_began_today(facts) == (facts.house.routine.day_of(start) == today)
+  }
 }
