@@ -67,3 +67,25 @@ test "a key flips its own room and no other, whatever the clock does" (
     expect diary.is_open("Fig") == is_fig_open and diary.is_open("Cedar") == is_cedar_open
   }
 }
+
+type KeyNumber = Int where 0 <= it < 12
+
+test "a misdated key spoils only the airing that it began and the one that it's dated in" (
+  misdated: KeyNumber,
+  hours_out: i16,
+) {
+  // Fig is opened or shut every hour.
+  start = july(1, "00:00")
+  var diary = Diary.new(start)
+  for key in 0..12 {
+    diary.toggle(
+      "Fig",
+      start + 1h * key + (if key == misdated { 1h * hours_out + 30m } else { 0s }),
+    )
+  }
+
+  for hour, share in diary.open_shares("Fig", start, 1h, 12) {
+    if hour == misdated or hour == misdated + hours_out { continue }
+    expect share == F64(1 - hour % 2)
+  }
+}
