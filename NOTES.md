@@ -33,8 +33,8 @@
 - Pressing the last key again within ten seconds takes it back, and costs no round.
 - Shutting a room before warm air comes in takes priority over any airing. If no round is left for
   it, the panel only says that warm air is coming in.
-- There's no advice until a forecast has been entered. One that's over a day old is flagged, and
-  still used.
+- There's no advice until a forecast has been entered. One that's over a day old, or dated over a
+  day ahead, is flagged and still used.
 - Every room is taken to be shut when the panel first runs, and rooms aren't learned from readings
   before then. Until it has learned a room, the panel advises from a guess, and its chart says so.
 - A line of the log is skipped and reported if it's malformed, names no thermometer of the house, is

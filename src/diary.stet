@@ -18,7 +18,7 @@ const undo_time = 10s
 pub data Entry { at: Moment, room: Text, is_open: Bool, ends_round: Bool = false }
 
 pub type Diary {
-  // Nothing is known about the shutters before this. A room is shut until an entry opens it.
+  // When the panel first ran. A room is shut until an entry opens it.
   pub readonly since: Moment,
   entries: List<Entry> = [],
   pub forecast: Forecast? = none,
@@ -28,6 +28,12 @@ pub Diary is Json { is_saved = true }
 pub Diary is Equal
 
 pub fn Diary.new(now: Moment) -> Diary { Diary { since: now } }
+
+// Nothing is known about the shutters before this. A key can be dated before the panel first ran,
+// if the clock was fast then.
+pub fn Diary.known_from(self) -> Moment {
+  min(@since, @entries.map(entry => entry.at).min() else @since)
+}
 
 // A room stands as its latest entry left it, and is shut if it has none.
 spec fn stands_open(entries: [Entry], room: Str) -> Bool {
@@ -188,13 +194,14 @@ pub fn Diary.open_shares(
   period: Duration,
   count: Size,
 ) -> List<F64> {
-  entries = @entries.filter(entry => entry.room == room)
+  // They go by date, or one from a clock that was fast would hold up all those after it.
+  entries = @entries.filter(entry => entry.room == room).sorted_by(entry => entry.at)
   var shares = List<F64>(), next = 0, is_open = false, reached = start
   for _ in 0..count {
     end = reached + period
     var open_time = 0s
     while entries.get(next) is some(entry) and entry.at < end {
-      // An entry is behind `reached` if it's from before `start`, or if the clock was set back.
+      // An entry is behind `reached` if it's from before `start`.
       changed_at = max(entry.at, reached)
       if is_open { open_time += changed_at - reached }
       (is_open, reached) = (entry.is_open, changed_at)

@@ -57,8 +57,9 @@ fn Facts.past(self, room: Room, count: Size) -> Past {
   air = @thermometers.history(room.name, first, count)
   outside = @thermometers.history(room.faces.name, first, count)
   open_shares = @diary.open_shares(room.name, steps.start(first), steps.length, count)
+  known_from = @diary.known_from()
   samples: List<Sample?> = List.filled_by(count, index => {
-    if steps.start(first + index) < @diary.since { return none }
+    if steps.start(first + index) < known_from { return none }
     some(Sample {
       air: try air[index],
       outside: try outside[index],

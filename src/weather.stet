@@ -29,7 +29,8 @@ pub fn Forecast.parse(typed_low: Str, typed_high: Str, now: Moment) -> Forecast 
   Forecast { entered_at: now, low, high }
 }
 
-pub fn Forecast.is_old(self, now: Moment) -> Bool { now - @entered_at > 24h }
+// One that's dated far ahead was entered on a wrong clock, so its age is unknown.
+pub fn Forecast.is_old(self, now: Moment) -> Bool { (now - @entered_at).abs() > 24h }
 
 // A temperature for each step, on each side of the house.
 pub data Outdoors { street: List<F64>, courtyard: List<F64> }
