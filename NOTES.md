@@ -14,6 +14,16 @@
 - **Has he finished a round if he then opens or shuts another room unasked?** Here he hasn't, if
   it's within the round's twenty minutes. He's on his feet again, so whatever has become worth doing
   is due at once, and costs no new round, so long as that round was within his limit.
+- **Should a round wait for thermometers that fall silent in the middle of it?** Here it doesn't.
+  Nothing is due, so it's finished, and the rest costs a new round unless he presses another key in
+  time. If it was the day's last, those rooms get no round until the next day.
+- **Can the clocks be wrong?** Here they're trusted, but for a line that's dated ahead. A key that's
+  pressed on the wrong date isn't counted today, and one that's over two weeks fast loses the day's
+  count, though no open room. The last readings of a logger that was ahead look fresh if the panel
+  restarts just as their date comes round. The other choice is to give no advice after a jump of the
+  clock until he confirms the time and the count.
+- **Should a due round stay on the screen until he has made it?** Here it's planned again each
+  minute, so NOW can go back to a short countdown while he's on his way.
 
 ## Rules that must always hold
 1. I'm never told to air a room while the air that it would let in is warmer than its own.
@@ -40,7 +50,6 @@
 - A line of the log is skipped and reported if it's malformed, names no thermometer of the house, is
   outside -60 to 70 °C, or is dated over a minute ahead. One that's dated so far ahead also silences
   its thermometer until its next good line, since the earlier dates can't be trusted.
-- Keys that are over two weeks old are forgotten when the next is pressed. That goes by the
-  computer's clock, so a key pressed while it's weeks fast loses the day's count, but no open room.
+- Keys that are over two weeks old are forgotten when the next is pressed.
 - If the diary can't be saved, the panel says so, carries on and tries again each second. It won't
   start on a damaged diary, or on a folder that another panel is using.

@@ -67,7 +67,7 @@ projected temperature when the guests next come back.
 
 **readings.log** is written by whatever collects your thermometers. Each line is an RFC 3339 time,
 then `street`, `courtyard` or a room's name, then degrees Celsius. The panel learns from its last two
-weeks, so keep those if you trim it.
+weeks, so keep those if you trim it. It can't be a link to a file outside the folder.
 
 **diary.json** is where the panel saves the caretaker's keys and the forecast.
 
@@ -90,7 +90,8 @@ The proofs cover calls that return. They don't rule out a panic.
   minutes before bedtime, and the rounds before it leave it room in the limit. It keeps each
   shutting and opening that silence or warm air doesn't rule out, and gains none.
 
-These take each moment's offset from UTC on trust from the time zone.
+These take the computer's clock, its time zone and the dates in the log on trust. The chart and "On
+return" show the plan as it was before the filter.
 
 **The projections.** Each starts from its own room's latest reading, and follows the response that
 was learned for that room and the air that's expected on its side. From the first of the rounds that
@@ -115,6 +116,8 @@ that's dated over a minute ahead silences its thermometer. None changes another 
 - What feeds those rules: reading house.json, the log and the time zone, and taking the time each
   second.
 - That the planner proposes rounds at all, in order, and none that the filter has to withhold.
+- That the rounds carry out what's projected, and so that he's told to shut a room before the air
+  outside it turns warm.
 - That the screen shows the advice as it is, and that each key reaches its room.
 - Learning, the air that's expected outside, and choosing good rounds. On a simulated house with
   different physics, four days of advice leave every room over 2° cooler than keeping it shut, and a
