@@ -1,7 +1,8 @@
 // These tests run the real main on a simulated machine.
+import tasks
 import extra/tui
 import server/scenarios { HostProcess, becomes_true, run_command, start_command, write_file }
-import ./fixtures { house_json, july }
+import ./fixtures { example_house, house_json, july }
 
 fn with_house(scene: fn()) { with_house_in("UTC", scene) }
 
@@ -244,5 +245,92 @@ test "a logger that's hours ahead doesn't pass off old air as the present" with 
     expect shows(process, "dated in the future") and not shows(process, "open now")
     log_readings(["courtyard 21", "Fig 27"])
     expect shows(process, "Fig shut 27.0° 27.0° 21.0°")
+  })
+}
+
+// Moves the clock on to this time on July 1.
+fn move_to(clock: Str) { scenarios.move_clock(july(1, clock) - Clock.now()) }
+
+// Moves to that time, when the rooms and both sides of the house read as given.
+fn read_at(clock: Str, rooms: F64, outside: F64) {
+  move_to(clock)
+  lines = example_house().rooms.map(room => "{room.name} {rooms}")
+    + ["street {outside}", "courtyard {outside}"]
+  log_readings(lines.map(line => line[..]))
+}
+
+fn start_with_forecast() -> HostProcess {
+  process = start_panel()
+  press(process, "f16\r33\r", "forecast 16.0° to 33.0°")
+  process
+}
+
+// Writes a diary in which he opened every room on the evening before July 1.
+fn leave_every_room_open() {
+  entries = example_house().rooms.map(
+    room => `{"at":"2027-06-30T22:00:00Z","is_open":true,"ends_round":true,"room":"`
+      + room.name
+      + `"}`
+  )
+  write_file(
+    "riad/diary.json",
+    `{"since":"2027-06-30T22:00:00Z","forecast":null,"entries":[` + entries.join(",") + "]}",
+  )
+}
+
+// What's beside the countdown at this time, which has each round that's shown.
+fn rounds_at(process: HostProcess, clock: Str) -> Text {
+  expect shows(process, "Thu {clock}")
+  _ = tasks.sleep(2s)
+  rows = screen(process).lines()[2..6].map(row => row.char_list()[30..79].map(char => "{char}"))
+  rows.map(row => row.join("")).join(" ").words().list().join(" ")
+}
+
+test "an opening stays due though a later time comes to look better" with scenarios {
+  with_house(() => {
+    read_at("22:02", 27.0, 26.0)
+    process = start_with_forecast()
+    expect shows(process, "now open every room")
+    for clock in ["22:03", "22:15"] {
+      read_at(clock, 27.0, 26.6)
+      expect rounds_at(process, clock).starts_with("now open every room")
+    }
+  })
+}
+
+test "warm air takes an opening out of a due round at once" with scenarios {
+  with_house(() => {
+    read_at("22:02", 27.0, 26.0)
+    process = start_with_forecast()
+    expect shows(process, "now open every room")
+    log_readings(["street 27.3", "courtyard 27.3"])
+    expect not rounds_at(process, "22:02").contains("now")
+  })
+}
+
+test "a shutting stays due though the air outside cools again" with scenarios {
+  with_house(() => {
+    leave_every_room_open()
+    read_at("09:32", 24.0, 23.9)
+    process = start_with_forecast()
+    expect shows(process, "now shut every room")
+    read_at("09:33", 24.0, 23.0)
+    expect rounds_at(process, "09:33").starts_with("now shut every room")
+    press(process, "1", "now shut Cedar, Fig, Roof room, Salon")
+  })
+}
+
+test "the evening's last round stays due until bedtime" with scenarios {
+  with_house(() => {
+    read_at("23:13", 27.0, 22.0)
+    process = start_with_forecast()
+    expect shows(process, "now open every room")
+    for clock in ["23:21", "23:29"] {
+      read_at(clock, 27.0, 22.0)
+      expect rounds_at(process, clock).starts_with("now open every room")
+    }
+
+    read_at("23:30", 27.0, 22.0)
+    expect rounds_at(process, "23:30").starts_with("06:30 open")
   })
 }
