@@ -1,7 +1,7 @@
 import json
 import random
 import time
-import ./advice { Round }
+import ./advice { Change, Round }
 import ./fixtures { example_house, july, panel_at, report }
 
 fn Panel.next_round(self) -> Round { @advice().rounds[0] }
@@ -232,7 +232,10 @@ fn Notebook.check(edit self, panel: Panel) {
   expect rounds.map(round => round.changes) == panel.plan.rounds.map(round => round.changes)
   expect rounds.map(round => round.at).is_sorted()
   asked = rounds.map(round => round.at).filter(at => made.all(start => at >= start + 20m))
-  for round in rounds { expect count_on_day_of(round.at, made + asked) <= 3 }
+  for round in rounds {
+    expect count_on_day_of(round.at, made + asked) <= workload.routine.rounds_per_day
+  }
+
   if @presses.last() is some(last) and last.is_last { expect asked.size == rounds.size }
   for round in rounds {
     expect time.time_of_day(by_his_clock(round.at)).hour < 17
@@ -307,5 +310,129 @@ test "through slips, silences and restarts, the panel agrees with his own notebo
     }
 
     notebook.check(panel)
+  }
+}
+
+fn Panel.due_now(self) -> List<Change> {
+  @advice().rounds.filter(round => round.at <= @facts.now).flat_map(round => round.changes)
+}
+
+// A round that he has been called to, and the changes that he can still count on.
+type Call { fell_due: Moment, changes: List<Change> }
+
+// He notes each NOW that he sees, and holds the panel to it.
+type Watch { panel: Panel, notebook: Notebook, call: Call? = none }
+
+fn Watch.check(edit self) {
+  @notebook.check(@panel)
+  (now, trips, shown) = (@notebook.now, @notebook.trips(), @panel.due_now())
+  if edit @call is some(call) {
+    began = trips.first_where(trip => call.fell_due <= trip < call.fell_due + 20m)
+    is_new_trip = trips.all(trip => now >= trip + 20m)
+    limit = @panel.facts.house.routine.rounds_per_day
+    is_forbidden = time.time_of_day(by_his_clock(now)).hour >= 17
+      or count_on_day_of(now, trips) + (if is_new_trip { 1 } else { 0 }) > limit
+    call.changes.retain(change => not is_ruled_out(change, shown, @notebook))
+    if now >= (began else call.fell_due) + 20m
+        or is_forbidden
+        or (call.changes.is_empty() and began is none) {
+      @call = none
+    }
+  }
+
+  if @call is none and not shown.is_empty() { @call = Call { fell_due: now, changes: [] } }
+  edit call = @call else return
+  for change in shown { call.changes.push_unique(change) }
+  expect call.changes.filter(change => not shown.has(change)) == []
+}
+
+// An evening's air cools until he wakes, so only a morning's can be projected to turn warm.
+fn is_ruled_out(change: Change, shown: [Change], notebook: Notebook) -> Bool {
+  is_morning = time.time_of_day(notebook.now).hour < 12
+  change.opens
+    and (notebook.fresh_reading(change.room.faces.name) > notebook.fresh_reading(change.room.name)
+      or (is_morning and not shown.has(change)))
+}
+
+fn Watch.pass(edit self, time: Duration, courtyard: Celsius, street: Celsius) {
+  @notebook.now += time
+  readings = example_house().rooms.map(room => ("{room.name}", Celsius(27.0)))
+    + [("courtyard", courtyard), ("street", street)]
+  for (name, celsius) in readings {
+    reading = Reading { at: @notebook.now, celsius }
+    @notebook.readings[name] = reading
+    @panel.record(name, reading, @notebook.now)
+  }
+
+  @panel.advance(@notebook.now)
+  @check()
+}
+
+fn Watch.press(edit self, room: Str) {
+  @notebook.press(room)
+  @panel.toggle(room)
+  if edit @call is some(call) { call.changes.retain(change => change.room.name != room) }
+  @check()
+}
+
+// The air outside wanders between `coolest` and `warmest`, in tenths of a degree.
+table Scene | clock: Str | is_open: Bool | coolest: Int | warmest: Int {
+  evening   | "22:02"    | false         | 245          | 273
+  bedtime   | "23:07"    | false         | 245          | 273
+  dawn      | "07:02"    | false         | 170          | 250
+  morning   | "09:32"    | true          | 240          | 280
+}
+
+fn Watch.new(scene: Scene, limit: Size) -> Watch {
+  var house = example_house(), diary = Diary.new(july(1, "00:00"))
+  var notebook = Notebook { now: diary.since }
+  house.routine.rounds_per_day = limit
+  for room in house.rooms.filter(_ => scene.is_open) {
+    diary.toggle(room.name, notebook.now)
+    notebook.press(room.name)
+  }
+
+  notebook.now = july(1, scene.clock)
+  diary.forecast = Forecast { entered_at: notebook.now, low: 16.0, high: 33.0 }
+  Watch { panel: Panel.new(house, diary, notebook.now), notebook }
+}
+
+// What he does after each few minutes.
+table Turn     | weight: Size {
+  waits        | 12
+  obeys        | 4
+  slips        | 3
+  goes_unasked | 1
+}
+
+test "once he's told NOW, each room stays due for the round's twenty minutes" {
+  set_time_limit(120s)
+  (scene, limit) = (each(Scene.all), each(1, 3))
+  var rng = random.new(each(1, 2, 3) + u64(10 * Int(scene) + 100 * limit))
+  var watch = Watch.new(scene, limit)
+  deck = Turn.all.flat_map(turn => List.filled(turn.weight, turn))
+  for _ in 0..25 {
+    air = List.filled_by(
+      2,
+      _ => F64(scene.coolest + rng.below(scene.warmest - scene.coolest)) / 10.0,
+    )
+    watch.pass(1m + 1s * rng.below(150), air[0], air[1])
+    any_room = example_house().rooms[rng.below(5)].name
+    match deck[rng.below(deck.size)] {
+      :waits => {}
+      :obeys => for change in watch.panel.due_now().first_items(1 + rng.below(5)) {
+        watch.press(change.room.name)
+      }
+      :slips => {
+        (call, due) = (watch.call, watch.panel.due_now())
+        watch.press(any_room)
+        watch.call = call
+        watch.notebook.press(any_room)
+        watch.panel.toggle(any_room)
+        expect watch.panel.due_now() == due
+        watch.check()
+      }
+      :goes_unasked => watch.press(any_room)
+    }
   }
 }
