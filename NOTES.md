@@ -22,8 +22,6 @@
   count, though no open room. The last readings of a logger that was ahead look fresh if the panel
   restarts just as their date comes round. The other choice is to give no advice after a jump of the
   clock until he confirms the time and the count.
-- **Should a due round stay on the screen until he has made it?** Here it's planned again each
-  minute, so NOW can go back to a short countdown while he's on his way.
 
 ## Rules that must always hold
 1. I'm never told to air a room while the air that it would let in is warmer than its own.
@@ -32,15 +30,23 @@
 4. I get no advice for a room while its thermometer, or the one outside its shutters, is silent.
 5. The panel doesn't forget which rooms I opened or how many rounds I made, even after a power cut.
 6. If I follow the advice, the guests come back to cooler bedrooms than if I'd left them shut.
+7. Once I'm told NOW, the round waits twenty minutes for me, unless warm air, silence, bedtime or my
+   limit forbids it, or there's a new forecast or a restart. That never breaks a rule above.
 
 ## Other rules
 - Each room lets air in from one side, the courtyard or the street.
-- Rounds are set for whole ten minutes, at least twenty before bedtime. One that's due stays due
-  until it's made, it stops being worthwhile or it's too late.
+- Rounds are set for whole ten minutes, at least twenty before bedtime.
+- Each room of a round that shows NOW stays due until he presses its key. That lasts twenty minutes
+  from when NOW first showed or, if he begins the round in that time, twenty from its first key.
+  Then the panel plans afresh. It may add a room in that time, which gets no longer than the others.
+- An opening leaves a due round at once if the air outside is warmer than the room's, or is projected
+  to be before any round could shut it. No round could until twenty minutes after this one begins.
+- While a round is unfinished, he isn't asked to undo what it had him do, but to shut out warm air.
 - Keys pressed within twenty minutes of a round's first are one round. He has finished it once
   nothing is due after his last key. He then isn't sent out again inside those twenty minutes, even
   after a restart, or a slip that he takes back.
-- Pressing the last key again within ten seconds takes it back, and costs no round.
+- Pressing the last key again within ten seconds takes it back. That costs no round, and leaves the
+  rounds as they were before the slip.
 - Shutting a room before warm air comes in takes priority over any airing. If no round is left for
   it, the panel only says that warm air is coming in.
 - There's no advice until a forecast has been entered. One that's over a day old, or dated over a

@@ -27,6 +27,8 @@ pub data Prospect {
   response: Response,
   heat: Heat,
   is_open: Bool,
+  // Whether a round that's already due has to leave it open or shut, if it's one of that round's.
+  is_asked_open: Bool? = none,
   // The air that it would admit, at the start of each step and at the end of the last.
   outside: List<F64>,
   // How much the room matters, and how much each step does.
@@ -104,9 +106,10 @@ fn Prospect.best_stretch(self, heat: Heat, from: Size, until: Size, was_open: Bo
   claim @is_followed_by(result.points, heat, from)
   claim identical(result.end, @heat_after(result.points, heat, from))
 
+  is_asked_open = if from == 0 { @is_asked_open } else { none }
   var shut = @hold(heat, from, until, false)
   if was_open { shut.cost += change_cost }
-  if @outside[from] > heat.air { return shut }
+  if @outside[from] > heat.air or is_asked_open == false { return shut }
 
   var open = @hold(heat, from, until, true)
   if not was_open { open.cost += change_cost }
@@ -114,7 +117,15 @@ fn Prospect.best_stretch(self, heat: Heat, from: Size, until: Size, was_open: Bo
   stays_cooler =
     open.points.all(point => point.outside <= point.air) and @outside[until] <= open.end.air
   helps = open.cost + @cost_of_walls(open.end) < shut.cost + @cost_of_walls(shut.end)
-  if stays_cooler and helps { open } else { shut }
+  if stays_cooler and (helps or is_asked_open == true) { open } else { shut }
+}
+
+// The first step at which the air outside would be warmer, if the room stood open from now.
+pub fn Prospect.turns_warm_at(self) -> Size? {
+  open = @hold(@heat, 0, horizon, true)
+  ends_warm = @outside[horizon] > open.end.air
+  open.points.find_where(point => point.outside > point.air)
+    else (if ends_warm { horizon } else { none })
 }
 
 // Projects the room while it stays open, or stays shut.

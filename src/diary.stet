@@ -1,7 +1,9 @@
-// What the caretaker has told the panel. This is all that the panel saves.
+// What the caretaker has told the panel, and the round that it has called him to. This is all that
+// the panel saves.
 part proofs/diary
 
 import json { Json }
+import ./due_round { DueRound }
 import ./weather { Forecast }
 
 // How far back the panel remembers, and so learns from.
@@ -22,6 +24,7 @@ pub type Diary {
   pub readonly since: Moment,
   entries: List<Entry> = [],
   pub forecast: Forecast? = none,
+  pub due_round: DueRound? = none,
 }
 
 pub Diary is Json { is_saved = true }
@@ -71,14 +74,26 @@ pub fn Diary.toggle(edit self, room: Str, now: Moment) {
 
   claim @presses() == (old self).presses_after(room, now)
 
-  opens = not @is_open(room)
-  if @entries.last() is some(last)
-      and 0s <= now - last.at < undo_time
-      and leaves_open(@entries[..@entries.size - 1], room) == opens {
+  if @is_taking_back(room, now) {
     _ = @entries.pop()
   } else {
-    @entries.push(Entry { at: now, room, is_open: opens })
+    @entries.push(Entry { at: now, room, is_open: not @is_open(room) })
   }
+}
+
+pub fn Diary.can_take_back(self, now: Moment) -> Bool {
+  @entries.last() is some(last) and 0s <= now - last.at < undo_time
+}
+
+// Whether this room's key would take back the last one.
+pub fn Diary.is_taking_back(self, room: Str, now: Moment) -> Bool {
+  @can_take_back(now) and leaves_open(@entries[..@entries.size - 1], room) != @is_open(room)
+}
+
+// The round that he has been called to, unless its time is up.
+pub fn Diary.due_round_at(self, now: Moment) -> DueRound? {
+  due = try @due_round
+  if is_in_round(due.from, now) { due } else { none }
 }
 
 // Whether he has done all that his last round called for.

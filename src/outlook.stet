@@ -104,7 +104,7 @@ pub fn Facts.plan(self, knowledge: Knowledge, workload: Workload, previous: [Rou
 
   var plan = Plan {
     made_at: @now,
-    rounds: times.map(time => Round { at: steps.start(first + time), changes: [] }),
+    rounds: times.map(time => Round { at: workload.time_of(first + time), changes: [] }),
   }
 
   for index, prospect in prospects {
@@ -183,6 +183,7 @@ fn Facts.prospect(self, room: Room, lesson: Lesson, usual_day: UsualDay) -> Pros
     // With no record to go by, the walls are taken to be as warm as the air.
     heat: Heat { air, walls: @past(room, steps.per_day).walls(lesson.response) else air },
     is_open: @diary.is_open(room.name),
+    is_asked_open: @diary.due_round_at(@now)?.leaves_open(room.name),
     outside: usual_day.project(forecast, room.faces, outside, first, horizon + 1),
     importance: if room.bedroom { 1.0 } else { other_room_importance },
     weights: List.filled_by(

@@ -1,7 +1,8 @@
 // All that the panel knows, and when it learns and plans again. There are no ports here, so the
 // caller says what time it is.
-import ./advice { Advice }
+import ./advice { Advice, Change, Round }
 import ./diary { Diary }
+import ./due_round { DueRound }
 import ./house { Celsius, House, Room }
 import ./outlook { Facts, Knowledge, Plan, Projection }
 import ./thermometers { Reading, Thermometers }
@@ -10,11 +11,17 @@ import ./workload { Workload, rounds_made, today_is_recent }
 
 const learning_interval = 3h
 
+// How the rounds stood before a key.
+type Snapshot { due_round: DueRound?, rounds: List<Round> }
+
 pub type Panel {
   pub readonly facts: Facts,
   pub readonly knowledge: Knowledge,
   // This is private so that its rounds can only be seen through `advice`.
   plan: Plan,
+  has_unplanned_readings: Bool = false,
+  // There's one for each of the latest keys, for as long as they can be taken back.
+  snapshots: List<Snapshot> = [],
 }
   claim @facts.thermometers.silent_after == @facts.house.silent_after
 
@@ -45,6 +52,7 @@ pub fn Panel.new(take house: House, take diary: Diary, now: Moment) -> Panel {
 // Call `advance` after a batch of these.
 pub fn Panel.record(edit self, name: Str, reading: Reading, now: Moment) {
   @facts.thermometers.record(name, reading, now)
+  @has_unplanned_readings = true
 }
 
 pub fn Panel.advance(edit self, now: Moment) {
@@ -57,8 +65,21 @@ pub fn Panel.advance(edit self, now: Moment) {
     @knowledge = @facts.learn()
   }
 
+  if not @facts.diary.can_take_back(now) { @snapshots.clear() }
+
   is_new_minute = now.round_down(1m) != @plan.made_at.round_down(1m)
-  if is_new_minute or not @plan_has_the_right_rooms() or @plan_is_overruled() { @replan() }
+  if is_new_minute
+      or not @plan_has_the_right_rooms()
+      or @plan_is_overruled()
+      or @due_round_needs_review() {
+    @replan()
+  }
+}
+
+// Its time may be up, or a reading may show that an opening would let in warm air later.
+fn Panel.due_round_needs_review(self) -> Bool {
+  due = @facts.diary.due_round_at(@facts.now) else return @facts.diary.due_round is not none
+  @has_unplanned_readings and due.requests.any(request => request.opens)
 }
 
 fn Panel.plan_is_overruled(self) -> Bool {
@@ -88,15 +109,30 @@ pub fn Panel.toggle(edit self, room: Str) {
       == rounds_made((old @facts).diary.presses_after(room, @facts.now), routine, today)
   }
 
+  is_taking_back = @facts.diary.is_taking_back(room, @facts.now)
+  if not is_taking_back {
+    @snapshots.push(Snapshot { due_round: @facts.diary.due_round, rounds: @plan.rounds })
+  }
+
   @facts.diary.toggle(room, @facts.now)
   proof today_is_recent(@facts.diary.presses(), routine, @facts.now, today)
   @facts.diary.forget_old(@facts.now)
   proof today_is_recent(@facts.diary.presses(), routine, @facts.now, today)
+  if is_taking_back and @snapshots.pop() is some(before) {
+    // The search starts from the last plan, which the slip may have brought forward.
+    (@facts.diary.due_round, @plan.rounds) = (before.due_round, before.rounds)
+  } else {
+    @facts.diary.due_round = due_round.after_key(@facts, room)
+  }
+
   @replan()
 }
 
 pub fn Panel.enter_forecast(edit self, forecast: Forecast) {
   @facts.diary.forecast = forecast
+
+  // What he was asked to do rested on the old forecast.
+  @facts.diary.due_round = due_round.after_advice(@facts, [])
   @replan()
 }
 
@@ -110,7 +146,13 @@ fn Panel.replan(edit self) {
   }
 
   @plan = @facts.plan(@knowledge, @workload(), @plan.rounds)
+  @has_unplanned_readings = false
+  @facts.diary.due_round = due_round.after_advice(@facts, @due_now())
   if @plan.rounds.all(round => round.at > @facts.now) { @facts.diary.finish_round() }
+}
+
+fn Panel.due_now(self) -> List<Change> {
+  @advice().rounds.filter(round => round.at <= @facts.now).flat_map(round => round.changes)
 }
 
 pub fn Panel.workload(self) -> Workload {

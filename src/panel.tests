@@ -313,10 +313,6 @@ test "through slips, silences and restarts, the panel agrees with his own notebo
   }
 }
 
-fn Panel.due_now(self) -> List<Change> {
-  @advice().rounds.filter(round => round.at <= @facts.now).flat_map(round => round.changes)
-}
-
 // A round that he has been called to, and the changes that he can still count on.
 type Call { fell_due: Moment, changes: List<Change> }
 

@@ -1,5 +1,6 @@
 // Groups the rooms' changes into a few rounds, by a local search over the rounds' times.
 import ./airing { Prospect, horizon }
+import ./diary { round_length }
 import ./steps
 import ./workload { Workload }
 
@@ -18,19 +19,28 @@ const shifts = [-9, -6, -3, -2, -1, 1, 2, 3, 6, 9]
 pub type Times = List<Size>
 
 // What the caretaker's routine says about each step ahead, worked out once for the whole search.
-type Slot { is_available: Bool, is_under_way: Bool, day: Int, rounds_left: Int }
+type Slot {
+  is_available: Bool,
+  is_under_way: Bool,
+  // Whether it would fall inside a round that he began at this moment.
+  is_soon: Bool,
+  day: Int,
+  rounds_left: Int,
+}
 
 // Chooses the rounds from step `first` on, starting from those of the `previous` plan.
 pub fn choose_rounds(rooms: [Prospect], workload: Workload, first: Int, previous: [Size]) -> Times {
-  slots = List.filled_by(horizon, index => slot_at(workload, steps.start(first + index)))
-  var best = Times()
-  for time in previous {
-    if is_allowed(adding(best, time), slots) { best = adding(best, time) }
+  slots = List.filled_by(horizon, index => slot_at(workload, workload.time_of(first + index)))
+  deadline = deadline_after_due_round(rooms, slots)
+  var best = allowed_among(previous, slots)
+  if deadline is some(last) and not keeps_due_round(best, deadline) {
+    best = allowed_among([0, last].filter(time => time < horizon) + previous, slots)
   }
 
   is_under_way = slots[0].is_under_way
   loop {
-    candidates = neighbors(best, anchors(slots)).filter(times => is_allowed(times, slots))
+    candidates = neighbors(best, anchors(slots))
+      .filter(times => is_allowed(times, slots) and keeps_due_round(times, deadline))
     costs = candidates.map(times => cost(rooms, times, is_under_way))
     cheapest = costs.find_min_by(amount => amount) else return best
     if not (costs[cheapest] < cost(rooms, best, is_under_way) - least_gain) { return best }
@@ -43,6 +53,7 @@ fn slot_at(workload: Workload, due: Moment) -> Slot {
   Slot {
     is_available: workload.is_awake_for(due) and not workload.is_resting(due),
     is_under_way: workload.is_under_way(due),
+    is_soon: due < workload.now + round_length,
     day,
     rounds_left: workload.routine.rounds_per_day - workload.made_on(day),
   }
@@ -52,6 +63,40 @@ fn is_allowed(times: [Size], slots: [Slot]) -> Bool {
   new_rounds = times.map(time => slots[time]).filter(slot => not slot.is_under_way)
   times.all(time => slots[time].is_available)
     and new_rounds.all(slot => new_rounds.count(other => other.day == slot.day) <= slot.rounds_left)
+}
+
+// As many of these as are allowed together, with the first ones preferred.
+fn allowed_among(wanted: [Size], slots: [Slot]) -> Times {
+  var times = Times()
+  for time in wanted {
+    if is_allowed(adding(times, time), slots) { times = adding(times, time) }
+  }
+
+  times
+}
+
+// The last step for the round after the one that's due, if that's to leave its rooms open. It's the
+// horizon if they needn't be shut, and none if no round is due or none of its rooms can be kept.
+fn deadline_after_due_round(rooms: [Prospect], slots: [Slot]) -> Size? {
+  if not is_allowed([0], slots) { return none }
+  rooms.filter_map(room => deadline_for(room, slots)).min()
+}
+
+// This is none for an opening that no round could shut before the air turns warm.
+fn deadline_for(room: Prospect, slots: [Slot]) -> Size? {
+  if not (try room.is_asked_open) { return horizon }
+  warm = room.turns_warm_at() else return horizon
+  for time in reverse 1..warm {
+    is_too_soon = slots[time].is_soon and not slots[0].is_under_way
+    if not is_too_soon and is_allowed([0, time], slots) { return time }
+  }
+
+  none
+}
+
+fn keeps_due_round(times: [Size], deadline: Size?) -> Bool {
+  last = deadline else return true
+  times.first() == 0 and (times.get(1) else horizon) <= last
 }
 
 // Finishing a round that's under way is free.

@@ -1,5 +1,6 @@
 // The whole panel runs the pretend house, from the day that it's installed.
 import time
+import ./advice { Change }
 import ./fixtures { example_house, hours, july }
 import ./panel { Panel }
 
@@ -93,4 +94,32 @@ test "over several days, he's never sent out in his sleep or past his limit" {
     expect time.time_of_day(trip).hour < 17
     expect trips.count(other => time.date(other) == time.date(trip)) <= limit
   }
+}
+
+test "a caretaker who takes ten minutes to answer finds each room still due, but for warm air" {
+  set_time_limit(120s)
+  var trial = Trial.new(example_house()), asked = List<Change>(), round_count = 0
+  for _ in 0..4 * 24 * 6 {
+    trial.pass_ten_minutes()
+    rounds = trial.panel.advice().rounds.filter(round => round.at <= trial.world.now)
+    due = rounds.flat_map(round => round.changes)
+    if asked.is_empty() {
+      asked = due
+      continue
+    }
+
+    for change in asked.filter(change => not due.has(change)) {
+      inside = trial.panel.temperature(change.room.name) else panic("no room is silent")
+      outside = trial.panel.temperature(change.room.faces.name) else panic("no side is silent")
+      expect change.opens and outside > inside
+    }
+
+    for change in due { trial.panel.toggle(change.room.name) }
+    asked.clear()
+    round_count += 1
+  }
+
+  expect round_count >= 8
+  never_aired = by_habit(trial.world.now, [])
+  for index, inside in trial.world.rooms { expect inside.air < never_aired.rooms[index].air - 2.0 }
 }

@@ -1,6 +1,7 @@
 // When the caretaker may be asked to make a round.
 import ./diary { Diary, is_in_round, round_length, round_starts }
 import ./routine { Routine }
+import ./steps
 
 pub data Workload {
   routine: Routine,
@@ -9,6 +10,8 @@ pub data Workload {
   now: Moment,
   // This is false once he has done all that his last round called for.
   is_walking: Bool = true,
+  // When the twenty minutes began, if a round is waiting for him.
+  due_from: Moment? = none,
 }
 
 pub fn Workload.of(diary: Diary, routine: Routine, now: Moment) -> Workload {
@@ -16,7 +19,23 @@ pub fn Workload.of(diary: Diary, routine: Routine, now: Moment) -> Workload {
     result.made_on(day) == rounds_made(diary.presses(), routine, day)
   }
 
-  Workload { routine, made: diary.rounds(), now, is_walking: not diary.has_finished_round() }
+  Workload {
+    routine,
+    made: diary.rounds(),
+    now,
+    is_walking: not diary.has_finished_round(),
+    due_from: diary.due_round_at(now)?.from,
+  }
+}
+
+// The time that a round at this step is set for. One that's waiting for him keeps its own, so that
+// it doesn't come to look too close to bedtime.
+pub fn Workload.time_of(self, step: Int) -> Moment {
+  if step == steps.containing(@now) and @due_from is some(from) {
+    return steps.start(steps.containing(from))
+  }
+
+  steps.start(step)
 }
 
 // How many rounds these keys make on that day.

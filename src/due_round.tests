@@ -1,0 +1,123 @@
+import ./fixtures { example_house, july, panel_at, report }
+import ./house { Celsius }
+import ./panel { Panel }
+import ./weather { Forecast }
+
+fn Panel.rooms_due(self) -> Size {
+  @advice().rounds.sum(round => if round.at <= @facts.now { round.changes.size } else { 0 })
+}
+
+// Every room fell due at 21:02, and is due at 21:03 only because he has been told so.
+fn waiting_for_him() -> Panel {
+  var panel = panel_at("21:02", 22.0)
+  expect panel.rooms_due() == 5
+  report(edit panel, july(1, "21:03"), 26.9)
+  expect panel.rooms_due() == 5
+  panel
+}
+
+test "a round waits twenty minutes from when it fell due, and is then planned afresh" {
+  var panel = waiting_for_him()
+  report(edit panel, july(1, "21:22") - 1s, 26.9)
+  expect panel.rooms_due() == 5
+  report(edit panel, july(1, "21:22"), 26.9)
+  expect panel.rooms_due() == 0
+}
+
+test "a round that he begins in time lasts twenty minutes from its first key" {
+  var panel = waiting_for_him()
+  for (at, room) in [(july(1, "21:21") + 30s, "Fig"), (july(1, "21:35"), "Cedar")] {
+    report(edit panel, at, 26.9)
+    panel.toggle(room)
+  }
+
+  report(edit panel, july(1, "21:41") + 29s, 26.9)
+  expect panel.rooms_due() == 3
+  panel.advance(july(1, "21:41") + 30s)
+  expect panel.rooms_due() == 0
+}
+
+test "a slip that's taken back doesn't lengthen the wait" {
+  var panel = waiting_for_him()
+  report(edit panel, july(1, "21:21"), 26.9)
+  for room in ["Fig", "Cedar", "Cedar", "Fig"] { panel.toggle(room) }
+  expect panel.rooms_due() == 5
+  report(edit panel, july(1, "21:22"), 26.9)
+  expect panel.rooms_due() == 0
+}
+
+test "a slip that's taken back leaves no round due that wasn't before" {
+  var panel = panel_at("07:33", 22.0)
+  before = panel.advice().rounds
+  expect panel.rooms_due() == 0
+  panel.toggle("Fig")
+  expect panel.rooms_due() == 4
+  panel.advance(panel.facts.now + 9s)
+  panel.toggle("Fig")
+  expect panel.advice().rounds == before
+}
+
+test "a room that's added to a due round stays in it too" {
+  var panel = panel_at("20:40", 30.0)
+  report(edit panel, july(1, "21:02"), 22.0, silent: "Fig")
+  expect panel.rooms_due() == 4
+  for outside in [Celsius(22.0), 26.9] {
+    report(edit panel, panel.facts.now + 1m, outside)
+    expect panel.rooms_due() == 5
+  }
+}
+
+test "a round that warm air took away waits a full twenty minutes if it falls due again" {
+  var panel = waiting_for_him()
+  for (clock, outside, count) in [
+    ("21:04", Celsius(27.1), 0),
+    ("21:15", 22.0, 5),
+    ("21:34", 26.9, 5),
+  ] {
+    report(edit panel, july(1, clock), outside)
+    expect panel.rooms_due() == count
+  }
+}
+
+test "a new forecast plans afresh" {
+  var panel = waiting_for_him()
+  panel.enter_forecast(Forecast { entered_at: panel.facts.now, low: 16.0, high: 35.0 })
+  expect panel.rooms_due() == 0
+}
+
+// He was told at 09:02 to open every room. Seconds later, the air outside is only just cooler.
+fn warming_morning(rounds_per_day: Size, high: Celsius, outside: Celsius) -> Panel {
+  now = july(1, "09:02")
+  var house = example_house(), diary = Diary.new(now)
+  house.routine.rounds_per_day = rounds_per_day
+  diary.forecast = Forecast { entered_at: now, low: 14.0, high }
+  requests = house.rooms.map(room => Request { room: room.name, opens: true })
+  diary.due_round = DueRound { from: now, requests }
+  var panel = Panel.new(house, diary, now)
+  report(edit panel, now, 15.0)
+  expect panel.rooms_due() == 5
+  report(edit panel, now + 5s, outside)
+  panel
+}
+
+test "an opening leaves at once if no round is left to shut it before the air turns warm" {
+  expect warming_morning(1, 25.0, 26.5).rooms_due() == 0
+}
+
+test "an opening leaves at once if the air turns warm before he could be sent out again" {
+  expect warming_morning(3, 33.0, 26.7).rooms_due() == 0
+}
+
+test "an opening stays if a round can shut it in time, and that round is planned" {
+  panel = warming_morning(2, 25.0, 26.5)
+  expect panel.rooms_due() == 5
+  shutting = panel.advice().rounds[1]
+  expect shutting.at < july(1, "14:00") and shutting.changes.count(change => not change.opens) == 5
+}
+
+test "a room that he has opened is shut again at once if warm air comes in" {
+  var panel = waiting_for_him()
+  panel.toggle("Fig")
+  report(edit panel, july(1, "21:04"), 28.0)
+  expect panel.rooms_due() == 1 and not panel.advice().rounds[0].changes[0].opens
+}
