@@ -165,8 +165,8 @@ test "the forecast and the count of rounds outlast a power cut" with scenarios {
 }
 
 // Starts the panel on a cool evening with Fig silent, so that the other four rooms are due.
-fn start_without_fig() -> HostProcess {
-  scenarios.move_clock(july(1, "22:02") - Clock.now())
+fn start_without_fig(clock: Str = "22:02") -> HostProcess {
+  move_to(clock)
   log_readings(["street 22", "courtyard 22", "Jasmine 27", "Cedar 27", "Roof room 27", "Salon 27"])
   process = start_panel()
   press(process, "f16\r33\r", "now open Jasmine, Cedar, Roof room, Salon")
@@ -332,5 +332,99 @@ test "the evening's last round stays due until bedtime" with scenarios {
 
     read_at("23:30", 27.0, 22.0)
     expect rounds_at(process, "23:30").starts_with("06:30 open")
+  })
+}
+
+fn allow_one_round() {
+  described = house_json.replace(`"rounds_per_day": 3`, `"rounds_per_day": 1`)
+  write_file("riad/house.json", described)
+}
+
+// A line that's dated ahead silences its thermometer at once.
+fn silence_both_sides(process: HostProcess) {
+  log = scenarios.read_file("riad/readings.log") else ""
+  later = Clock.now() + 3h
+  write_file("riad/readings.log", "{log}{later} street 20\n{later} courtyard 20\n")
+  expect becomes_true(3s, () => screen(process).count("suspended") == 5)
+}
+
+test "a moment's silence doesn't end the day's last round" with scenarios {
+  with_house(() => {
+    allow_one_round()
+    leave_every_room_open()
+    read_at("11:06", 27.0, 29.0)
+    process = start_with_forecast()
+    press(process, "1", "now shut Cedar, Fig, Roof room, Salon")
+    silence_both_sides(process)
+    read_at("11:08", 27.0, 29.0)
+    expect rounds_at(process, "11:08").starts_with("now shut Cedar, Fig, Roof room, Salon")
+    expect shows(process, "1 of 1 rounds made today")
+    press(process, "2345", "Salon shut")
+    expect shows(process, "1 of 1 rounds made today")
+  })
+}
+
+// He opens Jasmine on the day's only round, and then both sides fall silent.
+fn start_and_fall_silent() -> HostProcess {
+  allow_one_round()
+  read_at("22:06", 27.0, 22.0)
+  process = start_with_forecast()
+  press(process, "1", "Jasmine OPEN")
+  silence_both_sides(process)
+  process
+}
+
+test "a round goes on if the thermometers speak again in its twenty minutes" with scenarios {
+  with_house(() => {
+    process = start_and_fall_silent()
+    read_at("22:10", 27.0, 22.0)
+    expect rounds_at(process, "22:10").starts_with("now open Cedar, Fig, Roof room, Salon")
+  })
+}
+
+test "a round is over if they first speak again after that" with scenarios {
+  with_house(() => {
+    process = start_and_fall_silent()
+    read_at("22:27", 27.0, 22.0)
+    (first_time, _) = rounds_at(process, "22:27").cut(' ')
+    expect "06:30" <= first_time < "22:27"
+  })
+}
+
+test "a power cut or a new forecast in the silence doesn't end the round" with scenarios {
+  loses_power = each(false, true)
+  with_house(() => {
+    var process = start_and_fall_silent()
+    if loses_power {
+      scenarios.power_loss()
+      process = start_panel()
+    } else {
+      press(process, "f17\r34\r", "forecast 17.0° to 34.0°")
+    }
+
+    move_to("22:08")
+    expect not rounds_at(process, "22:08").contains("now")
+    read_at("22:10", 27.0, 22.0)
+    expect rounds_at(process, "22:10").starts_with("now open Cedar, Fig, Roof room, Salon")
+  })
+}
+
+test "a room that was silent all along doesn't keep a round unfinished" with scenarios {
+  loses_power = each(false, true)
+  with_house(() => {
+    move_to("21:06")
+    log_readings(["Fig 27"])
+    var process = start_without_fig("22:06")
+    press(process, "12", "Cedar OPEN")
+    if loses_power {
+      scenarios.power_loss()
+      process = start_panel()
+    }
+
+    press(process, "45", "Salon OPEN")
+    for clock in ["22:08", "22:25"] {
+      read_at(clock, 27.0, 22.0)
+      expect rounds_at(process, clock).starts_with("22:30 open Fig")
+    }
   })
 }
