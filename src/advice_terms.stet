@@ -16,7 +16,7 @@ spec fn admits_no_warmth(change: Change, at: Moment, plan: Plan, facts: Facts) -
     and point.outside <= point.air
 }
 
-spec fn is_heard_from(room: Room, facts: Facts) -> Bool {
+pub spec fn is_heard_from(room: Room, facts: Facts) -> Bool {
   facts.house.rooms.has(room)
     and has_spoken(facts.thermometers, room.name, facts.now)
     and has_spoken(facts.thermometers, room.faces.name, facts.now)

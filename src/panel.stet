@@ -1,6 +1,6 @@
 // All that the panel knows, and when it learns and plans again. There are no ports here, so the
 // caller says what time it is.
-import ./advice { Advice, Change, Round }
+import ./advice { Advice, Change, Round, is_heard_from }
 import ./diary { Diary }
 import ./due_round { DueRound }
 import ./house { Celsius, House, Room }
@@ -28,10 +28,36 @@ pub type Panel {
   // Only a room's key changes which rooms are open or the rounds made, or resumes a finished round.
   claim every method except [toggle] { keeps_his_record((old self).facts.diary, @facts.diary) }
 
+  // A room that's silent stays in its round until the time is up, and keeps the round unfinished.
+  claim every method except [toggle] { outlasts_silence((old self).facts.diary, @facts) }
+
   // A plan is only ever replaced by one that's projected from the panel's own facts.
   claim every method {
     identical(@plan, (old self).plan) or @facts.are_projected_by(@plan, @knowledge)
   }
+
+// Whether the due round still waits for him to open or shut this room.
+spec fn is_awaited(room: Room, diary: Diary, now: Moment) -> Bool {
+  diary.due_round is some(due) and 0s <= now - due.from < 20m and any request in due.requests {
+    request.room == room.name and request.opens != diary.is_open(room.name)
+  }
+}
+
+spec fn is_awaited_in_silence(room: Room, diary: Diary, facts: Facts) -> Bool {
+  is_awaited(room, diary, facts.now) and not is_heard_from(room, facts)
+}
+
+spec fn outlasts_silence(before: Diary, facts: Facts) -> Bool {
+  every room in facts.house.rooms {
+    if is_awaited_in_silence(room, before, facts) {
+      is_awaited(room, facts.diary, facts.now)
+        and before.due_round is some(earlier)
+        and facts.diary.due_round is some(due)
+        and due.from >= earlier.from
+        and facts.diary.has_finished_round() == before.has_finished_round()
+    }
+  }
+}
 
 spec fn keeps_his_record(before: Diary, after: Diary) -> Bool {
   after.presses() == before.presses()

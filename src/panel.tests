@@ -181,17 +181,27 @@ test "whatever happens, the planner proposes nothing that has to be withheld" (
   }
 }
 
-// `is_last` is set once nothing is due after that key.
-type Press { at: Moment, room: Text, is_last: Bool = false }
+// A round that he has been called to, and the changes that he can still count on.
+type Call { fell_due: Moment, changes: List<Change> }
+
+// `is_last` is set once nothing is due after that key, and no room that was called for is silent.
+type Press { at: Moment, room: Text, call_before: Call?, is_last: Bool = false }
 
 // The caretaker's own account of a few days, kept without any of the panel's code.
-type Notebook { now: Moment, presses: List<Press> = [], readings: Map<Text, Reading> = Map() }
+type Notebook {
+  now: Moment,
+  presses: List<Press> = [],
+  readings: Map<Text, Reading> = Map(),
+  call: Call? = none,
+}
 
 fn Notebook.press(edit self, room: Str) {
   if @presses.last() is some(last) and last.room == room and @now - last.at < 10s {
+    @call = last.call_before
     _ = @presses.pop()
   } else {
-    @presses.push(Press { at: @now, room })
+    @presses.push(Press { at: @now, room, call_before: @call })
+    if edit @call is some(call) { call.changes.retain(change => change.room.name != room) }
   }
 }
 
@@ -208,10 +218,14 @@ fn Notebook.trips(self) -> List<Moment> {
   starts
 }
 
-fn Notebook.fresh_reading(self, name: Str) -> F64 {
-  reading = @readings.get(name) else panic("{name} has never reported")
-  expect @now - reading.at <= 15m
-  reading.celsius
+fn Notebook.fresh_reading(self, name: Str) -> F64? {
+  reading = try @readings.get(name)
+  if @now - reading.at <= 15m { reading.celsius } else { none }
+}
+
+// Whether the air outside is warmer than the room's, or none if either thermometer is silent.
+fn Notebook.is_warmer_outside(self, room: Room) -> Bool? {
+  (try @fresh_reading(room.faces.name)) > (try @fresh_reading(room.name))
 }
 
 // A clock that shows midnight as he wakes at 06:30. By it he's up until 17:00.
@@ -240,15 +254,44 @@ fn Notebook.check(edit self, panel: Panel) {
   for round in rounds {
     expect time.time_of_day(by_his_clock(round.at)).hour < 17
     for change in round.changes {
-      (inside, outside) = (@fresh_reading(change.room.name), @fresh_reading(change.room.faces.name))
+      is_warmer = @is_warmer_outside(change.room) else panic("{change.room.name} is silent")
       if round.at > @now { continue }
       expect change.opens != @is_open(change.room.name)
-      if change.opens { expect outside <= inside }
+      if change.opens { expect not is_warmer }
     }
   }
 
-  is_idle = rounds.all(round => round.at > @now)
+  @check_call(panel.due_now(), workload.routine.rounds_per_day)
+  is_idle = not (@call is some(call) and not call.changes.is_empty())
   if is_idle and edit @presses.last() is some(last) { last.is_last = true }
+}
+
+// He notes each NOW that he sees, and holds the panel to it.
+fn Notebook.check_call(edit self, shown: [Change], limit: Size) {
+  trips = @trips()
+  if @call is some(call) {
+    began = trips.first_where(trip => call.fell_due <= trip < call.fell_due + 20m)
+    is_new_trip = trips.all(trip => @now >= trip + 20m)
+    is_forbidden = time.time_of_day(by_his_clock(@now)).hour >= 17
+      or count_on_day_of(@now, trips) + (if is_new_trip { 1 } else { 0 }) > limit
+    changes = call.changes.filter(change => not @rules_out(change, shown))
+    is_over = @now >= (began else call.fell_due) + 20m
+      or is_forbidden
+      or (changes.is_empty() and shown.is_empty() and began is none)
+    @call = if is_over { none } else { Call { ..call, changes } }
+  }
+
+  if @call is none and not shown.is_empty() { @call = Call { fell_due: @now, changes: [] } }
+  edit call = @call else return
+  for change in shown { call.changes.push_unique(change) }
+  missing = call.changes.filter(change => not shown.has(change))
+  expect missing.filter(change => @is_warmer_outside(change.room) is not none) == []
+}
+
+// After 22:00 the air cools until he wakes, so only earlier can it be projected to turn warm.
+fn Notebook.rules_out(self, change: Change, shown: [Change]) -> Bool {
+  is_warmer = @is_warmer_outside(change.room) else return false
+  change.opens and (is_warmer or (time.time_of_day(@now).hour < 22 and not shown.has(change)))
 }
 
 // The panel that's started from this one's saved diary, and the log's latest readings.
@@ -313,62 +356,33 @@ test "through slips, silences and restarts, the panel agrees with his own notebo
   }
 }
 
-// A round that he has been called to, and the changes that he can still count on.
-type Call { fell_due: Moment, changes: List<Change> }
+// The panel and his notebook, minute by minute through one part of a day.
+type Watch { panel: Panel, notebook: Notebook }
 
-// He notes each NOW that he sees, and holds the panel to it.
-type Watch { panel: Panel, notebook: Notebook, call: Call? = none }
-
-fn Watch.check(edit self) {
-  @notebook.check(@panel)
-  (now, trips, shown) = (@notebook.now, @notebook.trips(), @panel.due_now())
-  if edit @call is some(call) {
-    began = trips.first_where(trip => call.fell_due <= trip < call.fell_due + 20m)
-    is_new_trip = trips.all(trip => now >= trip + 20m)
-    limit = @panel.facts.house.routine.rounds_per_day
-    is_forbidden = time.time_of_day(by_his_clock(now)).hour >= 17
-      or count_on_day_of(now, trips) + (if is_new_trip { 1 } else { 0 }) > limit
-    call.changes.retain(change => not is_ruled_out(change, shown, @notebook))
-    if now >= (began else call.fell_due) + 20m
-        or is_forbidden
-        or (call.changes.is_empty() and began is none) {
-      @call = none
-    }
-  }
-
-  if @call is none and not shown.is_empty() { @call = Call { fell_due: now, changes: [] } }
-  edit call = @call else return
-  for change in shown { call.changes.push_unique(change) }
-  expect call.changes.filter(change => not shown.has(change)) == []
-}
-
-// An evening's air cools until he wakes, so only a morning's can be projected to turn warm.
-fn is_ruled_out(change: Change, shown: [Change], notebook: Notebook) -> Bool {
-  is_morning = time.time_of_day(notebook.now).hour < 12
-  change.opens
-    and (notebook.fresh_reading(change.room.faces.name) > notebook.fresh_reading(change.room.name)
-      or (is_morning and not shown.has(change)))
-}
-
-fn Watch.pass(edit self, time: Duration, courtyard: Celsius, street: Celsius) {
+// The `silent` thermometers send a line that's dated ahead, which silences them at once.
+fn Watch.pass(edit self, time: Duration, courtyard: Celsius, street: Celsius, silent: [Text]) {
   @notebook.now += time
+  now = @notebook.now
   readings = example_house().rooms.map(room => ("{room.name}", Celsius(27.0)))
     + [("courtyard", courtyard), ("street", street)]
   for (name, celsius) in readings {
-    reading = Reading { at: @notebook.now, celsius }
-    @notebook.readings[name] = reading
-    @panel.record(name, reading, @notebook.now)
+    if silent.has(name) {
+      _ = @notebook.readings.swap_remove(name)
+      expect @panel.record(name, Reading { at: now + 1h, celsius }, now) fails :in_the_future
+    } else {
+      @notebook.readings[name] = Reading { at: now, celsius }
+      @panel.record(name, Reading { at: now, celsius }, now)
+    }
   }
 
-  @panel.advance(@notebook.now)
-  @check()
+  @panel.advance(now)
+  @notebook.check(@panel)
 }
 
 fn Watch.press(edit self, room: Str) {
   @notebook.press(room)
   @panel.toggle(room)
-  if edit @call is some(call) { call.changes.retain(change => change.room.name != room) }
-  @check()
+  @notebook.check(@panel)
 }
 
 // The air outside wanders between `coolest` and `warmest`, in tenths of a degree.
@@ -393,12 +407,13 @@ fn Watch.new(scene: Scene, limit: Size) -> Watch {
   Watch { panel: Panel.new(house, diary, notebook.now), notebook }
 }
 
-// What he does after each few minutes.
+// What happens after each few minutes.
 table Turn     | weight: Size {
   waits        | 12
   obeys        | 4
   slips        | 3
   goes_unasked | 1
+  restarts     | 2
 }
 
 test "once he's told NOW, each room stays due for the round's twenty minutes" {
@@ -407,12 +422,15 @@ test "once he's told NOW, each room stays due for the round's twenty minutes" {
   var rng = random.new(each(1, 2, 3) + u64(10 * Int(scene) + 100 * limit))
   var watch = Watch.new(scene, limit)
   deck = Turn.all.flat_map(turn => List.filled(turn.weight, turn))
+  has_silences = each(false, true)
   for _ in 0..25 {
+    names: List<Text> = ["courtyard", "street", "Cedar", "Fig"]
+    silent = names.filter(_ => has_silences and rng.below(3) == 0)
     air = List.filled_by(
       2,
       _ => F64(scene.coolest + rng.below(scene.warmest - scene.coolest)) / 10.0,
     )
-    watch.pass(1m + 1s * rng.below(150), air[0], air[1])
+    watch.pass(1m + 1s * rng.below(150), air[0], air[1], silent)
     any_room = example_house().rooms[rng.below(5)].name
     match deck[rng.below(deck.size)] {
       :waits => {}
@@ -420,13 +438,13 @@ test "once he's told NOW, each room stays due for the round's twenty minutes" {
         watch.press(change.room.name)
       }
       :slips => {
-        (call, due) = (watch.call, watch.panel.due_now())
-        watch.press(any_room)
-        watch.call = call
-        watch.notebook.press(any_room)
-        watch.panel.toggle(any_room)
+        due = watch.panel.due_now()
+        for _ in 0..2 { watch.press(any_room) }
         expect watch.panel.due_now() == due
-        watch.check()
+      }
+      :restarts => {
+        watch.panel = watch.panel.restarted(watch.notebook)
+        watch.notebook.check(watch.panel)
       }
       :goes_unasked => watch.press(any_room)
     }
