@@ -14,9 +14,6 @@
 - **Has he finished a round if he then opens or shuts another room unasked?** Here he hasn't, if
   it's within the round's twenty minutes. He's on his feet again, so whatever has become worth doing
   is due at once, and costs no new round, so long as that round was within his limit.
-- **Should a round wait for thermometers that fall silent in the middle of it?** Here it doesn't.
-  Nothing is due, so it's finished, and the rest costs a new round unless he presses another key in
-  time. If it was the day's last, those rooms get no round until the next day.
 - **Can the clocks be wrong?** Here they're trusted, but for a line that's dated ahead. A key that's
   pressed on the wrong date isn't counted today, and one that's over two weeks fast loses the day's
   count, though no open room. The last readings of a logger that was ahead look fresh if the panel
@@ -31,7 +28,9 @@
 5. The panel doesn't forget which rooms I opened or how many rounds I made, even after a power cut.
 6. If I follow the advice, the guests come back to cooler bedrooms than if I'd left them shut.
 7. Once I'm told NOW, the round waits twenty minutes for me, unless warm air, silence, bedtime or my
-   limit forbids it, or there's a new forecast or a restart. That never breaks a rule above.
+   limit forbids it, or there's a new forecast or a restart.
+8. A thermometer that falls silent and comes back during my round doesn't cost me the rest of it.
+9. Keeping a round due never breaks any of the rules above.
 
 ## Other rules
 - Each room lets air in from one side, the courtyard or the street.
@@ -43,8 +42,11 @@
   to be before any round could shut it. No round could until twenty minutes after this one begins.
 - While a round is unfinished, he isn't asked to undo what it had him do, but to shut out warm air.
 - Keys pressed within twenty minutes of a round's first are one round. He has finished it once
-  nothing is due after his last key. He then isn't sent out again inside those twenty minutes, even
-  after a restart, or a slip that he takes back.
+  nothing is due after his last key, and none of its rooms is silent. He then isn't sent out again
+  inside those twenty minutes, even after a restart, or a slip that he takes back.
+- A room of a due round that falls silent is due again if it speaks in the round's time, and costs
+  no new round. One that was silent all the while that the round was due isn't part of it. If other
+  rooms fall due while all of a round's are silent and he hasn't begun it, its time starts again.
 - Pressing the last key again within ten seconds takes it back. That costs no round, and leaves the
   rounds as they were before the slip.
 - Shutting a room before warm air comes in takes priority over any airing. If no round is left for

@@ -1,6 +1,7 @@
 // What a round has asked of the caretaker since it showed NOW, so that later plans keep to it.
-import ./advice { Change }
+import ./advice { Change, is_heard_from }
 import ./diary { Diary }
+import ./house { Room }
 import ./outlook { Facts }
 
 pub data Request { room: Text, opens: Bool }
@@ -25,21 +26,62 @@ pub fn after_key(facts: Facts, room: Str) -> DueRound? {
   }
 }
 
+// Whether he has still to do this, but can't be told so for now.
+fn Request.is_suspended(self, facts: Facts) -> Bool {
+  claim result
+    == (not @is_met(facts.diary)
+      and any room in facts.house.rooms { room.name == @room and not is_heard_from(room, facts) })
+
+  not @is_met(facts.diary)
+    and facts.house.rooms.any(
+      room => room.name == @room and facts.silent_thermometer(room) is not none
+    )
+}
+
+pub fn has_suspended_room(facts: Facts) -> Bool {
+  claim result == any room in facts.house.rooms { is_awaited_in_silence(room, facts.diary, facts) }
+
+  facts.diary.due_round_at(facts.now) is some(due)
+    and due.requests.any(request => request.is_suspended(facts))
+}
+
 // The due round once these are all the changes that are due now.
 pub fn after_advice(facts: Facts, shown: [Change]) -> DueRound? {
+  claim every room in facts.house.rooms {
+    if is_awaited_in_silence(room, facts.diary, facts) {
+      is_awaited(room, result, facts.diary, facts.now)
+    }
+  }
+
   asked = shown.map(change => Request { room: change.room.name, opens: change.opens })
   due = facts.diary.due_round_at(facts.now) else {
     return if asked.is_empty() { none } else { DueRound { from: facts.now, requests: asked } }
   }
 
-  if asked.is_empty() {
+  is_begun = facts.diary.rounds().last() == due.from
+  if asked.is_empty() and not has_suspended_room(facts) {
     // A round that he has begun keeps its time, in case a key of his own resumes it.
-    is_begun = facts.diary.rounds().last() == due.from
     return if is_begun { DueRound { ..due, requests: [] } } else { none }
   }
 
   kept = due.requests.filter(
-    request => request.is_met(facts.diary) and asked.all(other => other.room != request.room)
+    request => request.is_suspended(facts)
+      or (request.is_met(facts.diary) and asked.all(other => other.room != request.room))
   )
-  DueRound { ..due, requests: kept + asked }
+
+  // A NOW for none of the round's own rooms is a new call, and gets its full time.
+  is_new_call =
+    not is_begun and not asked.is_empty() and not asked.any(request => due.requests.has(request))
+  DueRound { from: if is_new_call { facts.now } else { due.from }, requests: kept + asked }
+}
+
+// Whether that round still waits for him to open or shut this room.
+pub spec fn is_awaited(room: Room, round: DueRound?, diary: Diary, now: Moment) -> Bool {
+  round is some(due) and 0s <= now - due.from < 20m and any request in due.requests {
+    request.room == room.name and request.opens != diary.is_open(room.name)
+  }
+}
+
+pub spec fn is_awaited_in_silence(room: Room, diary: Diary, facts: Facts) -> Bool {
+  is_awaited(room, diary.due_round, diary, facts.now) and not is_heard_from(room, facts)
 }

@@ -79,6 +79,25 @@ test "a round that warm air took away waits a full twenty minutes if it falls du
   }
 }
 
+test "rooms that fall due while a round's own are silent get their full twenty minutes" {
+  var panel = panel_at("20:40", 30.0)
+  report(edit panel, july(1, "21:02"), 22.0, silent: "street")
+  expect panel.rooms_due() == 3
+  report(edit panel, july(1, "21:20"), 22.0, silent: "courtyard")
+  expect panel.rooms_due() == 2
+  report(edit panel, july(1, "21:39"), 26.9, silent: "courtyard")
+  expect panel.rooms_due() == 2
+}
+
+test "a silent room keeps a round unfinished after he has done all the others" {
+  var panel = waiting_for_him()
+  report(edit panel, july(1, "21:19"), 26.9, silent: "Fig")
+  for room in ["Jasmine", "Cedar", "Roof room", "Salon"] { panel.toggle(room) }
+  expect panel.rooms_due() == 0
+  report(edit panel, july(1, "21:38"), 26.9)
+  expect panel.rooms_due() == 1 and panel.workload().made == [july(1, "21:19")]
+}
+
 test "a new forecast plans afresh" {
   var panel = waiting_for_him()
   panel.enter_forecast(Forecast { entered_at: panel.facts.now, low: 16.0, high: 35.0 })

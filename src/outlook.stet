@@ -72,10 +72,8 @@ fn Facts.past(self, room: Room, count: Size) -> Past {
 
 // The name of a silent thermometer that the room depends on, if there is one.
 pub fn Facts.silent_thermometer(self, room: Room) -> Text? {
-  for name in [room.name[..], room.faces.name] {
-    if @thermometers.current(name, @now) is none { return name }
-  }
-
+  if @thermometers.current(room.name, @now) is none { return room.name }
+  if @thermometers.current(room.faces.name, @now) is none { return room.faces.name }
   none
 }
 

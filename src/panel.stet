@@ -1,8 +1,8 @@
 // All that the panel knows, and when it learns and plans again. There are no ports here, so the
 // caller says what time it is.
-import ./advice { Advice, Change, Round, is_heard_from }
+import ./advice { Advice, Change, Round }
 import ./diary { Diary }
-import ./due_round { DueRound }
+import ./due_round { DueRound, is_awaited, is_awaited_in_silence }
 import ./house { Celsius, House, Room }
 import ./outlook { Facts, Knowledge, Plan, Projection }
 import ./thermometers { Reading, Thermometers }
@@ -36,21 +36,10 @@ pub type Panel {
     identical(@plan, (old self).plan) or @facts.are_projected_by(@plan, @knowledge)
   }
 
-// Whether the due round still waits for him to open or shut this room.
-spec fn is_awaited(room: Room, diary: Diary, now: Moment) -> Bool {
-  diary.due_round is some(due) and 0s <= now - due.from < 20m and any request in due.requests {
-    request.room == room.name and request.opens != diary.is_open(room.name)
-  }
-}
-
-spec fn is_awaited_in_silence(room: Room, diary: Diary, facts: Facts) -> Bool {
-  is_awaited(room, diary, facts.now) and not is_heard_from(room, facts)
-}
-
 spec fn outlasts_silence(before: Diary, facts: Facts) -> Bool {
   every room in facts.house.rooms {
     if is_awaited_in_silence(room, before, facts) {
-      is_awaited(room, facts.diary, facts.now)
+      is_awaited(room, facts.diary.due_round, facts.diary, facts.now)
         and before.due_round is some(earlier)
         and facts.diary.due_round is some(due)
         and due.from >= earlier.from
@@ -157,7 +146,7 @@ pub fn Panel.toggle(edit self, room: Str) {
 pub fn Panel.enter_forecast(edit self, forecast: Forecast) {
   @facts.diary.forecast = forecast
 
-  // What he was asked to do rested on the old forecast.
+  // What he was asked to do rested on the old forecast. Only a silent room can't be planned afresh.
   @facts.diary.due_round = due_round.after_advice(@facts, [])
   @replan()
 }
@@ -166,15 +155,21 @@ fn Panel.replan(edit self) {
   claim keeps_his_record((old @facts).diary, @facts.diary)
   claim @facts.are_projected_by(@plan, @knowledge)
 
-  // A round is finished as soon as nothing is due, and no sooner.
+  // A round is finished as soon as nothing is due and none of its rooms is silent, and no sooner.
   claim if not (old @facts).diary.has_finished_round() and not @facts.diary.presses().is_empty() {
-    @facts.diary.has_finished_round() == every round in @plan.rounds { round.at > @facts.now }
+    @facts.diary.has_finished_round()
+      == ((every round in @plan.rounds { round.at > @facts.now })
+        and every room in @facts.house.rooms {
+          not is_awaited_in_silence(room, (old @facts).diary, @facts)
+        })
   }
 
   @plan = @facts.plan(@knowledge, @workload(), @plan.rounds)
   @has_unplanned_readings = false
+  is_finished =
+    @plan.rounds.all(round => round.at > @facts.now) and not due_round.has_suspended_room(@facts)
   @facts.diary.due_round = due_round.after_advice(@facts, @due_now())
-  if @plan.rounds.all(round => round.at > @facts.now) { @facts.diary.finish_round() }
+  if is_finished { @facts.diary.finish_round() }
 }
 
 fn Panel.due_now(self) -> List<Change> {

@@ -278,7 +278,10 @@ fn Notebook.check_call(edit self, shown: [Change], limit: Size) {
     is_over = @now >= (began else call.fell_due) + 20m
       or is_forbidden
       or (changes.is_empty() and shown.is_empty() and began is none)
-    @call = if is_over { none } else { Call { ..call, changes } }
+    is_new_call =
+      began is none and not shown.is_empty() and not shown.any(change => changes.has(change))
+    fell_due = if is_new_call { @now } else { call.fell_due }
+    @call = if is_over { none } else { Call { fell_due, changes } }
   }
 
   if @call is none and not shown.is_empty() { @call = Call { fell_due: @now, changes: [] } }
