@@ -47,6 +47,13 @@ pub fn has_suspended_room(facts: Facts) -> Bool {
 
 // The due round once these are all the changes that are due now.
 pub fn after_advice(facts: Facts, shown: [Change]) -> DueRound? {
+  // It has every change that's shown, and every room that it was waiting for in silence.
+  claim every change in shown {
+    result is some(round)
+      and 0s <= facts.now - round.from < 20m
+      and round.requests.has(Request { room: change.room.name, opens: change.opens })
+  }
+
   claim every room in facts.house.rooms {
     if is_awaited_in_silence(room, facts.diary, facts) {
       is_awaited(room, result, facts.diary, facts.now)

@@ -124,6 +124,17 @@ pub fn Panel.toggle(edit self, room: Str) {
       == rounds_made((old @facts).diary.presses_after(room, @facts.now), routine, today)
   }
 
+  // Unless it takes back a slip, the round goes on waiting for its other rooms that are silent.
+  spec was = old @facts
+  claim every other in was.house.rooms {
+    if other.name != room
+        and is_awaited_in_silence(other, was.diary, was)
+        and not was.diary.is_taking_back(room, was.now) {
+      is_awaited(other, @facts.diary.due_round, @facts.diary, @facts.now)
+        and not @facts.diary.has_finished_round()
+    }
+  }
+
   is_taking_back = @facts.diary.is_taking_back(room, @facts.now)
   if not is_taking_back {
     @snapshots.push(Snapshot { due_round: @facts.diary.due_round, rounds: @plan.rounds })
