@@ -73,7 +73,7 @@ spec fn is_over_limit_at(at: Moment, facts: Facts) -> Bool {
 }
 
 // He can go on with an unfinished round until bedtime, if it's within today's limit. A new one
-// needs twenty waking minutes from the time that it was set for, even once it's overdue.
+// needs twenty waking minutes from the time that it was set for, unless he has been called to it.
 spec fn is_free_for(due: Moment, facts: Facts) -> Bool {
   (routine, at) = (facts.house.routine, max(due, facts.now))
   if routine.is_in_sleeping_hours(at) { return false }
@@ -84,7 +84,12 @@ spec fn is_free_for(due: Moment, facts: Facts) -> Bool {
   }
 
   not is_in_his_last_round(at, facts)
-    and every minute in 0..20 { not routine.is_in_sleeping_hours(due + 1m * minute) }
+    and ((due <= facts.now and has_been_called(facts))
+      or every minute in 0..20 { not routine.is_in_sleeping_hours(due + 1m * minute) })
+}
+
+spec fn has_been_called(facts: Facts) -> Bool {
+  facts.diary.due_round is some(round) and 0s <= facts.now - round.from < 20m
 }
 
 // Whether only the limit could rule it out.

@@ -89,6 +89,33 @@ test "rooms that fall due while a round's own are silent get their full twenty m
   expect panel.rooms_due() == 2
 }
 
+test "a NOW in his last twenty minutes lasts until bedtime, though its time started again" {
+  var panel = panel_at("22:50", 30.0)
+  report(edit panel, july(1, "23:06"), 22.0, silent: "street")
+  for clock in ["23:22", "23:23", "23:29"] {
+    report(edit panel, july(1, clock), 22.0, silent: "courtyard")
+    expect panel.rooms_due() == 2
+  }
+}
+
+test "a NOW that an unasked key brings on waits for him too, unless his limit forbids it" {
+  (earlier_keys, count) = each((0, 3), (2, 0))
+  var panel = panel_at("12:00", 33.0)
+  for hour in 0..earlier_keys {
+    report(edit panel, july(1, "12:00") + 1h * hour, 33.0)
+    panel.toggle("Salon")
+  }
+
+  // With every thermometer silent, nothing is due after the first key.
+  panel.advance(july(1, "23:05"))
+  panel.toggle("Fig")
+  report(edit panel, july(1, "23:22"), 22.0)
+  panel.toggle("Cedar")
+  expect panel.rooms_due() == 3
+  report(edit panel, july(1, "23:29"), 22.0)
+  expect panel.rooms_due() == count
+}
+
 test "a silent room keeps a round unfinished after he has done all the others" {
   var panel = waiting_for_him()
   report(edit panel, july(1, "21:19"), 26.9, silent: "Fig")

@@ -102,7 +102,7 @@ pub fn Facts.plan(self, knowledge: Knowledge, workload: Workload, previous: [Rou
 
   var plan = Plan {
     made_at: @now,
-    rounds: times.map(time => Round { at: workload.time_of(first + time), changes: [] }),
+    rounds: times.map(time => Round { at: steps.start(first + time), changes: [] }),
   }
 
   for index, prospect in prospects {

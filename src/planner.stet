@@ -30,7 +30,7 @@ type Slot {
 
 // Chooses the rounds from step `first` on, starting from those of the `previous` plan.
 pub fn choose_rounds(rooms: [Prospect], workload: Workload, first: Int, previous: [Size]) -> Times {
-  slots = List.filled_by(horizon, index => slot_at(workload, workload.time_of(first + index)))
+  slots = List.filled_by(horizon, index => slot_at(workload, steps.start(first + index)))
   deadline = deadline_after_due_round(rooms, slots)
   var best = allowed_among(previous, slots)
   if deadline is some(last) and not keeps_due_round(best, deadline) {

@@ -1,7 +1,6 @@
 // When the caretaker may be asked to make a round.
 import ./diary { Diary, is_in_round, round_length, round_starts }
 import ./routine { Routine }
-import ./steps
 
 pub data Workload {
   routine: Routine,
@@ -10,8 +9,8 @@ pub data Workload {
   now: Moment,
   // This is false once he has done all that his last round called for.
   is_walking: Bool = true,
-  // When the twenty minutes began, if a round is waiting for him.
-  due_from: Moment? = none,
+  // Whether he has been told NOW, and that round's time isn't up.
+  is_called: Bool = false,
 }
 
 pub fn Workload.of(diary: Diary, routine: Routine, now: Moment) -> Workload {
@@ -24,18 +23,8 @@ pub fn Workload.of(diary: Diary, routine: Routine, now: Moment) -> Workload {
     made: diary.rounds(),
     now,
     is_walking: not diary.has_finished_round(),
-    due_from: diary.due_round_at(now)?.from,
+    is_called: diary.due_round_at(now) is not none,
   }
-}
-
-// The time that a round at this step is set for. One that's waiting for him keeps its own, so that
-// it doesn't come to look too close to bedtime.
-pub fn Workload.time_of(self, step: Int) -> Moment {
-  if step == steps.containing(@now) and @due_from is some(from) {
-    return steps.start(steps.containing(from))
-  }
-
-  steps.start(step)
 }
 
 // How many rounds these keys make on that day.
@@ -85,11 +74,13 @@ fn Workload.may_go_on(self, start: Moment) -> Bool {
   @is_walking and @routine.day_of(start) == today and @made_on(today) <= @routine.rounds_per_day
 }
 
-// Whether he's awake for a round that's due at this time. A new one has to end before he sleeps.
+// Whether he's awake for a round that's due at this time. It has to end before he sleeps, unless he
+// has begun it or been called to it.
 pub fn Workload.is_awake_for(self, due: Moment) -> Bool {
   claim if result { not @routine.is_asleep(max(due, @now)) }
 
-  not @routine.is_asleep(max(due, @now)) and (@is_under_way(due) or @has_time_to_finish(due))
+  not @routine.is_asleep(max(due, @now))
+    and (@is_under_way(due) or (due <= @now and @is_called) or @has_time_to_finish(due))
 }
 
 fn Workload.has_time_to_finish(self, start: Moment) -> Bool {
