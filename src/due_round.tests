@@ -57,6 +57,16 @@ test "a slip that's taken back leaves no round due that wasn't before" {
   expect panel.advice().rounds == before
 }
 
+test "a slip that's taken back after a restart doesn't leave its round due" {
+  var panel = panel_at("23:25", 22.0)
+  panel.toggle("Fig")
+  expect panel.rooms_due() == 4
+  panel = Panel.new(example_house(), panel.facts.diary, panel.facts.now)
+  report(edit panel, panel.facts.now + 5s, 22.0)
+  panel.toggle("Fig")
+  expect panel.rooms_due() == 0
+}
+
 test "a room that's added to a due round stays in it too" {
   var panel = panel_at("20:40", 30.0)
   report(edit panel, july(1, "21:02"), 22.0, silent: "Fig")

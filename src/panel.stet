@@ -144,11 +144,14 @@ pub fn Panel.toggle(edit self, room: Str) {
   proof today_is_recent(@facts.diary.presses(), routine, @facts.now, today)
   @facts.diary.forget_old(@facts.now)
   proof today_is_recent(@facts.diary.presses(), routine, @facts.now, today)
-  if is_taking_back and @snapshots.pop() is some(before) {
+  if not is_taking_back {
+    @facts.diary.due_round = due_round.after_key(@facts, room)
+  } else if @snapshots.pop() is some(before) {
     // The search starts from the last plan, which the slip may have brought forward.
     (@facts.diary.due_round, @plan.rounds) = (before.due_round, before.rounds)
   } else {
-    @facts.diary.due_round = due_round.after_key(@facts, room)
+    // The slip was made before a restart, and there's no telling what it added to the round.
+    @facts.diary.due_round = none
   }
 
   @replan()

@@ -347,7 +347,12 @@ test "through slips, silences and restarts, the panel agrees with his own notebo
       :he_repeats_his_key => if notebook.presses.last() is some(last) and last.at == notebook.now {
         key = last.room
       }
-      :restart => panel = panel.restarted(notebook)
+      :restart => {
+        panel = panel.restarted(notebook)
+
+        // If he now takes back a key from before the restart, the panel may plan afresh.
+        for edit press in notebook.presses { press.call_before = none }
+      }
     }
 
     if key is some(room) {
