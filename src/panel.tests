@@ -193,6 +193,7 @@ type Notebook {
   presses: List<Press> = [],
   readings: Map<Text, Reading> = Map(),
   call: Call? = none,
+  has_steady_rooms: Bool = false,
 }
 
 fn Notebook.press(edit self, room: Str) {
@@ -291,10 +292,12 @@ fn Notebook.check_call(edit self, shown: [Change], limit: Size) {
   expect missing.filter(change => @is_warmer_outside(change.room) is not none) == []
 }
 
-// After 22:00 the air cools until he wakes, so only earlier can it be projected to turn warm.
+// After 22:00 the air cools until he wakes, so it can't be projected to turn warm, unless readings
+// that jump about make the walls look cold.
 fn Notebook.rules_out(self, change: Change, shown: [Change]) -> Bool {
   is_warmer = @is_warmer_outside(change.room) else return false
-  change.opens and (is_warmer or (time.time_of_day(@now).hour < 22 and not shown.has(change)))
+  may_turn_warm = time.time_of_day(@now).hour < 22 or not @has_steady_rooms
+  change.opens and (is_warmer or (may_turn_warm and not shown.has(change)))
 }
 
 // The panel that's started from this one's saved diary, and the log's latest readings.
@@ -403,7 +406,7 @@ table Scene | clock: Str | is_open: Bool | coolest: Int | warmest: Int {
 
 fn Watch.new(scene: Scene, limit: Size) -> Watch {
   var house = example_house(), diary = Diary.new(july(1, "00:00"))
-  var notebook = Notebook { now: diary.since }
+  var notebook = Notebook { now: diary.since, has_steady_rooms: true }
   house.routine.rounds_per_day = limit
   for room in house.rooms.filter(_ => scene.is_open) {
     diary.toggle(room.name, notebook.now)
