@@ -1,24 +1,9 @@
 # Notes
 
 ## Open questions about the spec
-- **How do the thermometers reach the panel?** The spec doesn't say. Here a logger appends their
-  readings to a text file, and the panel follows it.
-- **Is an airing ruled out if the air is warmer for only a little of it?** Here it is, since the spec
-  says "never". So a room stays shut all night if the air outside is still warmer at bedtime, or
-  will be warmer again before he wakes, even though airing it would cool it on balance.
-- **Does a trip that the panel didn't ask for count toward the daily limit?** Here it does, since the
-  limit is there to spare his legs. If it takes him past the limit, he's asked for no other room.
-- **When does the limit's day begin?** Here it's twenty minutes before he wakes, so that a round
-  after midnight belongs to the evening before, and one that he starts a little early doesn't. If he
-  gets up earlier still, that round counts for the day before too.
-- **Has he finished a round if he then opens or shuts another room unasked?** Here he hasn't, if
-  it's within the round's twenty minutes. He's on his feet again, so whatever has become worth doing
-  is due at once, and costs no new round, so long as that round was within his limit.
-- **Can the clocks be wrong?** Here they're trusted, but for a line that's dated ahead. A key that's
-  pressed on the wrong date isn't counted today, and one that's over two weeks fast loses the day's
-  count, though no open room. The last readings of a logger that was ahead look fresh if the panel
-  restarts just as their date comes round. The other choice is to give no advice after a jump of the
-  clock until he confirms the time and the count.
+- **How long does NOW wait if it first shows part of the way through a trip that wasn't asked for?**
+  Here it waits a full twenty minutes, if his limit allows. Keys that come over twenty minutes after
+  that trip's first then count as another round. The other choice is to take NOW away at that point.
 
 ## Rules that must always hold
 1. I'm never told to air a room while the air that it would let in is warmer than its own.
@@ -33,20 +18,32 @@
 9. Keeping a round due never breaks any of the rules above.
 
 ## Other rules
+- The thermometers come by a text log, which a logger appends to and the panel follows.
 - Each room lets air in from one side, the courtyard or the street.
-- Rounds are set for whole ten minutes, at least twenty before bedtime.
+- "Never" allows no warm air at all. A room stays shut all night if the air outside is still warmer
+  at bedtime, or will be warmer again before he wakes, even if airing would cool it on balance.
+- A trip that the panel didn't ask for counts toward the limit. If it takes him past the limit, he's
+  asked for no other room.
+- The limit's day begins twenty minutes before he wakes. A round that he begins earlier still counts
+  for the day before.
+- Rounds are set for whole ten minutes, at least twenty before bedtime. One that has shown NOW can
+  be made until bedtime.
 - Each room of a round that shows NOW stays due until he presses its key. That lasts twenty minutes
   from when NOW first showed or, if he begins the round in that time, twenty from its first key.
   Then the panel plans afresh. It may add a room in that time, which gets no longer than the others.
-- An opening leaves a due round at once if the air outside is warmer than the room's, or is projected
-  to be before any round could shut it. No round could until twenty minutes after this one begins.
+- An opening leaves a due round at once if the air outside is warmer than the room's, or is
+  projected to be before any round could shut it. No round could until twenty minutes after this one
+  begins.
+- A room of a due round that falls silent is due again if it speaks in the round's time, and costs
+  no new round. One that was silent all the while that the round was due isn't part of it.
+- If he hasn't begun a round, and NOW shows for none of its rooms but for others, its time starts
+  again.
 - While a round is unfinished, he isn't asked to undo what it had him do, but to shut out warm air.
 - Keys pressed within twenty minutes of a round's first are one round. He has finished it once
   nothing is due after his last key, and none of its rooms is silent. He then isn't sent out again
   inside those twenty minutes, even after a restart, or a slip that he takes back.
-- A room of a due round that falls silent is due again if it speaks in the round's time, and costs
-  no new round. One that was silent all the while that the round was due isn't part of it. If other
-  rooms fall due while all of a round's are silent and he hasn't begun it, its time starts again.
+- An unasked key within those twenty minutes resumes a finished round that's within the limit.
+  Whatever has become worth doing is then due at once, and costs no new round.
 - Pressing the last key again within ten seconds takes it back. That costs no round, and leaves the
   rounds as they were before the slip.
 - Shutting a room before warm air comes in takes priority over any airing. If no round is left for
@@ -58,6 +55,10 @@
 - A line of the log is skipped and reported if it's malformed, names no thermometer of the house, is
   outside -60 to 70 °C, or is dated over a minute ahead. One that's dated so far ahead also silences
   its thermometer until its next good line, since the earlier dates can't be trusted.
+- The clocks are trusted, but for such a line. A key that's pressed on the wrong date isn't counted
+  today, and one that's over two weeks fast loses the day's count, though no open room. The last
+  readings of a logger that was ahead look fresh if the panel restarts just as their date comes
+  round.
 - Keys that are over two weeks old are forgotten when the next is pressed.
 - If the diary can't be saved, the panel says so, carries on and tries again each second. It won't
   start on a damaged diary, or on a folder that another panel is using.
