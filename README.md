@@ -47,6 +47,13 @@ The demo is a pretend house on a July evening. Space skips ahead.
 "Walls" is an estimate, "Outside" is the air that the room would let in, and "On return" is its
 projected temperature when the guests next come back.
 
+Once a round shows NOW, it waits twenty minutes for you, or twenty from its first key if you begin
+it in that time. Warm air takes an opening out of it, and bedtime or your limit ends it. A room
+whose thermometer falls silent is due again if it speaks in time.
+
+A new forecast or a restart may plan afresh. A forecast always does, for every room that isn't
+silent. A restart picks up the round that was saved, but forgets how it stood before a slip.
+
 ## Run it in a house
 
     mkdir riad
@@ -66,10 +73,10 @@ projected temperature when the guests next come back.
 | `silent_after_minutes` | How long a reading stays good. It's 15 if left out. |
 
 **readings.log** is written by whatever collects your thermometers. Each line is an RFC 3339 time,
-then `street`, `courtyard` or a room's name, then degrees Celsius. The panel learns from its last two
-weeks, so keep those if you trim it. It can't be a link to a file outside the folder.
+then `street`, `courtyard` or a room's name, then degrees Celsius. The panel learns from its last
+two weeks, so keep those if you trim it. It can't be a link to a file outside the folder.
 
-**diary.json** is where the panel saves the caretaker's keys and the forecast.
+**diary.json** is where the panel saves the caretaker's keys, the forecast and the round that's due.
 
 ## What's proved
 
@@ -87,11 +94,17 @@ The proofs cover calls that return. They don't rule out a panic.
 - Once the diary has a round as finished, no other falls inside its twenty minutes. Only a room's
   key takes that mark away.
 - Nothing else is withheld. A planned round is kept if it keeps those rules, is set at least twenty
-  minutes before bedtime, and the rounds before it leave it room in the limit. It keeps each
-  shutting and opening that silence or warm air doesn't rule out, and gains none.
+  minutes before bedtime or has already shown NOW, and the rounds before it leave it room in the
+  limit. It keeps each shutting and opening that silence or warm air doesn't rule out, and gains
+  none.
 
 These take the computer's clock, its time zone and the dates in the log on trust. The chart and "On
 return" show the plan as it was before the filter.
+
+**The due round.** It goes through the same filter, so keeping it due breaks none of those rules. A
+room that it's waiting for stays in it while silent, until its time is up, and keeps it from being
+marked as finished. That holds through readings, forecasts and other rooms' keys, but for one that
+takes back a slip. That its rooms stay on the screen, or come back to it, is only tested.
 
 **The projections.** Each starts from its own room's latest reading, and follows the response that
 was learned for that room and the air that's expected on its side. From the first of the rounds that
@@ -99,8 +112,9 @@ it's projected for, no ten-minute step begins with it open to warmer air. Whenev
 the time, it's left with a plan that was made in that minute. None of this says that a projection
 comes true.
 
-**The readings.** A late reading doesn't replace a newer one, unless the clock has been set back. One
-that's dated over a minute ahead silences its thermometer. None changes another thermometer's latest.
+**The readings.** A late reading doesn't replace a newer one, unless the clock has been set back.
+One that's dated over a minute ahead silences its thermometer. None changes another thermometer's
+latest.
 
 **The diary.**
 
@@ -116,14 +130,17 @@ that's dated over a minute ahead silences its thermometer. None changes another 
 - What feeds those rules: reading house.json, the log and the time zone, and taking the time each
   second.
 - That the planner proposes rounds at all, in order, and none that the filter has to withhold.
+- That NOW stays for its twenty minutes and no longer, that a room is due again once it speaks, that
+  an opening leaves if no round could shut it in time, and that taking back a slip restores the
+  round.
 - That the rounds carry out what's projected, and so that he's told to shut a room before the air
   outside it turns warm.
 - That the screen shows the advice as it is, and that each key reaches its room.
 - Learning, the air that's expected outside, and choosing good rounds. On a simulated house with
   different physics, four days of advice leave every room over 2° cooler than keeping it shut, and a
   six-hour projection is within 1°. It hasn't been tried on a real house.
-- That the open rooms, the count of rounds and a finished round outlast a restart. Saving is tried
-  with a kill, a power cut or a failing disk partway through, and with a second panel.
+- That the open rooms, the count of rounds and a due or finished round outlast a restart. Saving is
+  tried with a kill, a power cut or a failing disk partway through, and with a second panel.
 - That old entries and readings do get dropped.
 
 ## What's checked as it runs
