@@ -94,9 +94,9 @@ The proofs cover calls that return. They don't rule out a panic.
 - Once the diary has a round as finished, no other falls inside its twenty minutes. Only a room's
   key takes that mark away.
 - Nothing else is withheld. A planned round is kept if it keeps those rules, is set at least twenty
-  minutes before bedtime or has already shown NOW, and the rounds before it leave it room in the
-  limit. It keeps each shutting and opening that silence or warm air doesn't rule out, and gains
-  none.
+  minutes before bedtime or is the one that the diary has as due, and the rounds before it leave it
+  room in the limit. It keeps each shutting and opening that silence or warm air doesn't rule out,
+  and gains none.
 
 These take the computer's clock, its time zone and the dates in the log on trust. The chart and "On
 return" show the plan as it was before the filter.
