@@ -1,9 +1,11 @@
 # Notes
 
 ## Open questions about the spec
-- **How long does NOW wait if it first shows part of the way through a trip that wasn't asked for?**
-  Here it waits a full twenty minutes, if his limit allows. Keys that come over twenty minutes after
-  that trip's first then count as another round. The other choice is to take NOW away at that point.
+- **Should p, pressed twice in the middle of the porter's round, leave him the rest of it?** Here the
+  first p leaves nothing due, so the round is finished, as it can be by a forecast. The rest costs
+  him another round, unless he presses a room's key in its twenty minutes.
+- **Should p in the caretaker's last twenty minutes still send him to shut the porter's rooms?** Here
+  it doesn't, unless he's in the middle of a round, since no new round is set so near bedtime.
 
 ## Rules that must always hold
 1. I'm never told to air a room while the air that it would let in is warmer than its own.
@@ -15,13 +17,18 @@
 7. Once I'm told NOW, the round waits twenty minutes for me, unless warm air, silence, bedtime or my
    limit forbids it, or there's a new forecast or a restart.
 8. A thermometer that falls silent and comes back during my round doesn't cost me the rest of it.
-9. Keeping a round due never breaks any of the rules above.
+9. Keeping a round due never breaks any of these rules.
+10. The porter is never sent out off duty, on a night that he's away, past his limit, or to a room
+    that isn't his. Rules 1, 4, 5, 7 and 8 hold for him too, with the end of his duty for bedtime.
+11. Every round counts for exactly one of us, even after a power cut.
+12. No room is left for the porter to shut unless he can be sent to shut it.
 
 ## Other rules
 - The thermometers come by a text log, which a logger appends to and the panel follows.
 - Each room lets air in from one side, the courtyard or the street.
-- "Never" allows no warm air at all. A room stays shut all night if the air outside is still warmer
-  at bedtime, or will be warmer again before he wakes, even if airing would cool it on balance.
+- "Never" allows no warm air at all. A room that no porter can reach stays shut all night if the air
+  outside is still warmer at bedtime, or will be warmer again before he wakes, even if airing would
+  cool it on balance.
 - A trip that the panel didn't ask for counts toward the limit. If it takes him past the limit, he's
   asked for no other room.
 - The limit's day begins twenty minutes before he wakes. A round that he begins earlier still counts
@@ -31,6 +38,8 @@
 - Each room of a round that shows NOW stays due until he presses its key. That lasts twenty minutes
   from when NOW first showed or, if he begins the round in that time, twenty from its first key.
   Then the panel plans afresh. It may add a room in that time, which gets no longer than the others.
+- A NOW that first shows during an unasked trip waits its full twenty minutes, if his limit allows.
+  Keys that come over twenty minutes after that trip's first then count as another round.
 - An opening leaves a due round at once if the air outside is warmer than the room's, or is
   projected to be before any round could shut it. No round could until twenty minutes after this one
   begins.
@@ -48,6 +57,15 @@
   rounds as they were before the slip.
 - Shutting a room before warm air comes in takes priority over any airing. If no round is left for
   it, the panel only says that warm air is coming in.
+- These rules about rounds hold for the porter too, with his own limit and the end of his duty for
+  bedtime.
+- A due round goes when its man's hours end, even if it was waiting for a silent room. If he hadn't
+  begun it, the other man may be called at once.
+- Neither man is given a round inside the twenty minutes of the other's. Those run from its first
+  key or its planned time, or from the present while it shows NOW and hasn't been begun. Two of the
+  porter's own rounds are kept as far apart.
+- A porter's round counts for the night in which it began, and p marks one night, even if the hours
+  are then edited. One night gives way to the next halfway through the caretaker's waking hours.
 - There's no advice until a forecast has been entered. One that's over a day old, or dated over a
   day ahead, is flagged and still used.
 - Every room is taken to be shut when the panel first runs, and rooms aren't learned from readings
