@@ -18,6 +18,18 @@ pub fn example_house() -> House {
   House.parse(house_json, Zone.new_utc()) catch e { panic("the example is invalid: {e}") }
 }
 
+// The example's description, with a porter.
+pub fn porter_json(from: Str = "23:30", until: Str = "06:30", limit: Size = 2) -> Text {
+  porter = `"porter": {"on_duty": {"from": "FROM", "until": "UNTIL"}, "rounds_per_night": LIMIT, `
+    + `"rooms": ["Cedar", "Roof room", "Salon"]}, "sleep"`
+  filled = porter.replace("FROM", from).replace("UNTIL", until).replace("LIMIT", "{limit}")
+  house_json.utf8_lossy().replace(`"sleep"`, filled)
+}
+
+pub fn porter_house(described: Str = porter_json()) -> House {
+  House.parse(described, Zone.new_utc()) catch e { panic("the house is invalid: {e}") }
+}
+
 // A time such as "18:30", in UTC, on that day of July 2027.
 pub fn july(day: Int, clock: Str) -> Moment {
   time.parse("2027-07-{day.zero_pad(2)}T{clock}:00Z") else panic("that isn't a time")

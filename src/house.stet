@@ -1,7 +1,7 @@
 // The house, as house.json describes it.
 import json { Json }
 import zone { Zone }
-import ./routine { Hours, Routine }
+import ./routine { Hours, Porter, Routine }
 
 // Air outside this range is a sensor's fault, such as the 85 and -127 that common probes report.
 pub type Celsius = F64 where -60.0 <= it <= 70.0
@@ -56,10 +56,39 @@ data Description is Json {
   rounds_per_day: Size,
   cool_enough: Celsius = 20.0,
   silent_after_minutes: Minutes = 15,
+  porter: Porter? = none,
+}
+
+// In a house with a porter, this key marks him as away tonight, or brings him back.
+pub const porter_key = 'p'
+
+pub type PorterError = outside_sleep | unknown_room(Text) | key_taken(room: Text)
+
+pub PorterError is Shown {
+  fn text(self) -> LogLine {
+    match self {
+      :outside_sleep => "the porter's on_duty hours must all be within the caretaker's sleep"
+      :unknown_room(name) => "the porter's room {name} isn't one of the house's rooms"
+      :key_taken(room) => "{room} can't have the key p, which marks the porter as away"
+    }
+  }
+}
+
+fn Description.check_porter(self) {
+  porter = @porter else return
+  if not @sleep.covers(porter.on_duty) { fail PorterError.outside_sleep }
+  for name in porter.rooms else [] {
+    if @rooms.all(room => room.name != name) { fail PorterError.unknown_room(name) }
+  }
+
+  for room in @rooms {
+    if room.key_char() == porter_key { fail PorterError.key_taken(room.name) }
+  }
 }
 
 pub fn House.parse(text: [u8], take local_zone: Zone) -> House {
   given = json.decode_strict<Description>(text)
+  given.check_porter()
   House {
     rooms: given.rooms,
     routine: Routine {
@@ -67,6 +96,7 @@ pub fn House.parse(text: [u8], take local_zone: Zone) -> House {
       sleep: given.sleep,
       guests_in: given.guests_in,
       rounds_per_day: given.rounds_per_day,
+      porter: given.porter,
     },
     cool_enough: given.cool_enough,
     silent_after: 1m * given.silent_after_minutes,

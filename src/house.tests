@@ -1,4 +1,4 @@
-import ./fixtures { example_house, hours, house_json }
+import ./fixtures { example_house, hours, house_json, porter_house, porter_json }
 
 test "the example is read, with the defaults" {
   house = example_house()
@@ -38,4 +38,23 @@ test "a mistake is refused, and its place is named" {
   }
 
   panic("{wrong} was accepted")
+}
+
+test "a porter is read, and his rooms may be left out" {
+  porter = Porter { on_duty: hours("23:30", "06:30"), rounds_per_night: 2 }
+  expect porter_house().routine.porter
+    == Porter { ..porter, rooms: ["Cedar", "Roof room", "Salon"] }
+  anywhere = porter_json().replace(`, "rooms": ["Cedar", "Roof room", "Salon"]`, "")
+  expect porter_house(anywhere).routine.porter == porter
+  expect example_house().routine.porter is none
+}
+
+test "a porter may have any part of the caretaker's sleep" {
+  (from, until) = each(("23:30", "23:31"), ("23:45", "01:00"), ("02:00", "06:30"))
+  expect porter_house(porter_json(from, until)).routine.porter?.on_duty == hours(from, until)
+}
+
+test "a porter may have no waking minute, even between two sleeping ones" {
+  (from, until) = each(("23:29", "06:30"), ("23:30", "06:31"), ("05:00", "01:00"))
+  expect House.parse(porter_json(from, until), Zone.new_utc()) fails PorterError.outside_sleep
 }

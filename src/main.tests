@@ -2,7 +2,7 @@
 import tasks
 import extra/tui
 import server/scenarios { HostProcess, becomes_true, run_command, start_command, write_file }
-import ./fixtures { example_house, house_json, july }
+import ./fixtures { example_house, house_json, july, porter_json }
 
 fn with_house(scene: fn()) { with_house_in("UTC", scene) }
 
@@ -426,5 +426,29 @@ test "a room that was silent all along doesn't keep a round unfinished" with sce
       read_at(clock, 27.0, 22.0)
       expect rounds_at(process, clock).starts_with("22:30 open Fig")
     }
+  })
+}
+
+test "it won't start with a porter who doesn't fit the house, and says why" with scenarios {
+  (described, reason) = each(
+    (porter_json(from: "22:00"), "porter's on_duty hours must all be within the caretaker's sleep"),
+    (porter_json().replace(`"Salon"]`, `"Attic"]`), "porter's room Attic isn't one of the house's"),
+    (porter_json().replace(`"3"`, `"p"`), `"Fig" can't have the key p, which marks the porter`),
+  )
+
+  with_house(() => {
+    write_file("riad/house.json", described)
+    ended = run_command("riad")
+    expect ended.exit_code == 1 and ended.stderr.contains(reason)
+  })
+}
+
+test "with no porter, a room's key may be p" with scenarios {
+  with_house(() => {
+    write_file("riad/house.json", house_json.replace(`"3"`, `"p"`))
+    process = start_panel()
+    press(process, "p", "Fig OPEN")
+    press(process, "p", "Fig shut")
+    expect not screen(process).contains("porter")
   })
 }

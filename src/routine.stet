@@ -1,4 +1,4 @@
-// The caretaker's and the guests' hours, by the clock on the wall.
+// The caretaker's, the porter's and the guests' hours, by the clock on the wall.
 import json { Json }
 import time { TimeOfDay }
 import zone { Zone }
@@ -28,7 +28,26 @@ pub fn Hours.includes(self, minute: Int) -> Bool {
   if from < until { from <= minute < until } else { minute >= from or minute < until }
 }
 
-pub data Routine { zone: Zone, sleep: Hours, guests_in: Hours, rounds_per_day: Size }
+pub fn Hours.covers(self, other: Hours) -> Bool {
+  for minute in 0..minutes_per_day {
+    if other.includes(minute) and not @includes(minute) { return false }
+  }
+
+  true
+}
+
+// `rooms` names those that he can reach without waking a guest, and is none if that's all of them.
+pub data Porter { on_duty: Hours, rounds_per_night: Size, rooms: List<Text>? = none }
+
+pub Porter is Json
+
+pub data Routine {
+  zone: Zone,
+  sleep: Hours,
+  guests_in: Hours,
+  rounds_per_day: Size,
+  porter: Porter? = none,
+}
 
 // The minutes that the wall clock has counted since 1970.
 fn Routine.wall_minutes(self, at: Moment) -> Int {
