@@ -5,6 +5,7 @@ part advice_terms, proofs/advice
 import ./diary { round_starts }
 import ./house { Room }
 import ./outlook { Facts, Plan }
+import ./routine { Shift, Worker }
 import ./thermometers { Thermometers }
 import ./workload { Workload, rounds_made }
 
@@ -34,15 +35,16 @@ pub fn Advice.vet(plan: Plan, facts: Facts) -> Advice {
     round.at >= facts.now and not facts.house.routine.is_in_sleeping_hours(round.at)
   }
 
-  // **The limit.** No day has more new rounds than his limit leaves after those that he has made.
-  claim every day: Int { is_within_limit(result.rounds, day, facts) }
+  // **The limit.** No shift has more new rounds than its man's limit leaves after those that he has
+  // made.
+  claim every shift: Shift { is_within_limit(result.rounds, shift, facts) }
 
-  // He's asked for nothing on a day that's over the limit, not even the rest of a round.
+  // He's asked for nothing in a shift that's over the limit, not even the rest of a round.
   claim every round in result.rounds { not is_over_limit_at(round.at, facts) }
 
-  // No round escapes its day's count by having begun on another day.
+  // No round escapes its shift's count by having begun in another, or as the other man's.
   claim every round in result.rounds {
-    if continues_his_round(round.at, facts) { his_last_round_began_today(facts) }
+    if continues_his_round(round.at, facts) { last_round_is_of_this_shift(facts) }
   }
 
   // **Rest.** Once he has finished a round, no other falls inside its twenty minutes.
@@ -51,7 +53,7 @@ pub fn Advice.vet(plan: Plan, facts: Facts) -> Advice {
   }
 
   // **Nothing else is withheld.** A round that he can make is kept, unless the rounds before it use
-  // up its day's limit. It keeps every change that isn't ruled out by silence or warm air.
+  // up its shift's limit. It keeps every change that isn't ruled out by silence or warm air.
   claim every index, proposal in plan.rounds {
     if is_owed(proposal, plan.rounds[..index], plan, facts) {
       any round in result.rounds { is_kept_from(round, proposal, plan, facts) }
@@ -69,12 +71,12 @@ pub fn Advice.vet(plan: Plan, facts: Facts) -> Advice {
   workload = Workload.of(facts.diary, facts.house.routine, facts.now)
   var rounds = List<Round>()
   for index, proposal in plan.rounds {
-    invariant every day: Int {
-      rounds.count(round => is_new_on(day, round.at, facts))
-        <= count_feasible(plan.rounds[..index], day, plan, facts)
+    invariant every shift: Shift {
+      rounds.count(round => is_new_in(shift, round.at, facts))
+        <= count_feasible(plan.rounds[..index], shift, plan, facts)
     }
 
-    invariant every day: Int { is_within_limit(rounds, day, facts) }
+    invariant every shift: Shift { is_within_limit(rounds, shift, facts) }
     invariant every round in rounds {
       any earlier in plan.rounds[..index] { is_kept_from(round, earlier, plan, facts) }
     }
@@ -115,9 +117,9 @@ fn Change.is_allowed(self, at: Moment, plan: Plan, facts: Facts) -> Bool {
 }
 
 fn can_add(rounds: [Round], at: Moment, workload: Workload) -> Bool {
-  day = workload.routine.day_of(at)
+  shift = workload.shift_at(at)
   asked = rounds.count(
-    round => workload.routine.day_of(round.at) == day and not workload.is_under_way(round.at)
+    round => workload.shift_at(round.at) == shift and not workload.is_under_way(round.at)
   )
-  workload.is_under_way(at) or workload.made_on(day) + asked < workload.routine.rounds_per_day
+  workload.is_under_way(at) or asked < workload.left_in(shift)
 }

@@ -26,8 +26,15 @@ spec fn has_spoken(readings: Thermometers, name: Str, now: Moment) -> Bool {
   readings.latest(name) is some(reading) and -1m <= now - reading.at <= readings.silent_after
 }
 
+spec fn whose(at: Moment, facts: Facts) -> Worker { facts.house.routine.whose_time(at) }
+
+// Whether a round that began then would count for that shift.
+spec fn falls_in(shift: Shift, at: Moment, facts: Facts) -> Bool {
+  facts.house.routine.is_in_shift(whose(at, facts), at, shift)
+}
+
 spec fn is_in_his_last_round(at: Moment, facts: Facts) -> Bool {
-  round_starts(facts.diary.presses()).last() is some(start) and 0s <= at - start < 20m
+  round_starts(facts.diary.presses()).last() is some(start) and 0s <= at - start.at < 20m
 }
 
 // Whether a round that's due then is just the rest of one that he began under twenty minutes ago.
@@ -35,24 +42,32 @@ spec fn continues_his_round(at: Moment, facts: Facts) -> Bool {
   at <= facts.now and is_in_his_last_round(facts.now, facts)
 }
 
-spec fn his_last_round_began_today(facts: Facts) -> Bool {
+spec fn last_round_is_of_this_shift(facts: Facts) -> Bool {
   start = round_starts(facts.diary.presses()).last() else return false
-  every day: Int {
-    if facts.house.routine.is_on_day(facts.now, day) { facts.house.routine.is_on_day(start, day) }
+  every shift: Shift {
+    if falls_in(shift, facts.now, facts) {
+      facts.house.routine.is_in_shift(start.by, start.at, shift)
+    }
   }
 }
 
-spec fn is_new_on(day: Int, at: Moment, facts: Facts) -> Bool {
-  facts.house.routine.is_on_day(at, day) and not continues_his_round(at, facts)
+spec fn is_new_in(shift: Shift, at: Moment, facts: Facts) -> Bool {
+  falls_in(shift, at, facts) and not continues_his_round(at, facts)
 }
 
-spec fn rounds_left(day: Int, facts: Facts) -> Int {
-  facts.house.routine.rounds_per_day - rounds_made(facts.diary.presses(), facts.house.routine, day)
+spec fn rounds_left(shift: Shift, facts: Facts) -> Int {
+  routine = facts.house.routine
+  limit = match shift.worker {
+    :caretaker => routine.rounds_per_day
+    :porter => if routine.porter is some(porter) { porter.rounds_per_night } else { 0 }
+  }
+
+  limit - rounds_made(facts.diary.presses(), routine, shift)
 }
 
-spec fn is_within_limit(rounds: [Round], day: Int, facts: Facts) -> Bool {
-  asked = rounds.count(round => is_new_on(day, round.at, facts))
-  asked == 0 or asked <= rounds_left(day, facts)
+spec fn is_within_limit(rounds: [Round], shift: Shift, facts: Facts) -> Bool {
+  asked = rounds.count(round => is_new_in(shift, round.at, facts))
+  asked == 0 or asked <= rounds_left(shift, facts)
 }
 
 spec fn lawful_changes(proposal: Round, plan: Plan, facts: Facts) -> [Change] {
@@ -67,19 +82,17 @@ spec fn is_kept_from(round: Round, proposal: Round, plan: Plan, facts: Facts) ->
 }
 
 spec fn is_over_limit_at(at: Moment, facts: Facts) -> Bool {
-  any day: Int {
-    facts.house.routine.is_on_day(at, day) and rounds_left(day, facts) < 0
-  }
+  any shift: Shift { falls_in(shift, at, facts) and rounds_left(shift, facts) < 0 }
 }
 
-// He can go on with an unfinished round until bedtime, if it's within today's limit. A new one
+// He can go on with an unfinished round until bedtime, if it's within this shift's limit. A new one
 // needs twenty waking minutes from the time that it was set for, unless he has been called to it.
 spec fn is_free_for(due: Moment, facts: Facts) -> Bool {
   (routine, at) = (facts.house.routine, max(due, facts.now))
   if routine.is_in_sleeping_hours(at) { return false }
   if continues_his_round(at, facts) {
     return not facts.diary.has_finished_round()
-      and his_last_round_began_today(facts)
+      and last_round_is_of_this_shift(facts)
       and not is_over_limit_at(at, facts)
   }
 
@@ -97,17 +110,17 @@ spec fn is_feasible(proposal: Round, plan: Plan, facts: Facts) -> Bool {
   is_free_for(proposal.at, facts) and not lawful_changes(proposal, plan, facts).is_empty()
 }
 
-spec fn count_feasible(proposed: [Round], day: Int, plan: Plan, facts: Facts) -> Int {
+spec fn count_feasible(proposed: [Round], shift: Shift, plan: Plan, facts: Facts) -> Int {
   proposed.count(
     proposal => is_feasible(proposal, plan, facts)
-      and is_new_on(day, max(proposal.at, facts.now), facts)
+      and is_new_in(shift, max(proposal.at, facts.now), facts)
   )
 }
 
 spec fn is_owed(proposal: Round, earlier: [Round], plan: Plan, facts: Facts) -> Bool {
-  is_feasible(proposal, plan, facts) and every day: Int {
-    if is_new_on(day, max(proposal.at, facts.now), facts) {
-      count_feasible(earlier, day, plan, facts) < rounds_left(day, facts)
+  is_feasible(proposal, plan, facts) and every shift: Shift {
+    if is_new_in(shift, max(proposal.at, facts.now), facts) {
+      count_feasible(earlier, shift, plan, facts) < rounds_left(shift, facts)
     }
   }
 }

@@ -3,6 +3,8 @@ import extra/term_ui as ui
 import extra/tui { Run, Style }
 import ./advice { Advice, Round }
 import ./panel { Panel }
+import ./routine { Shift }
+import ./workload { Workload }
 
 pub const open_style = Style { color: :cyan, bold: true }
 pub const shut_style = Style { color: :yellow, bold: true }
@@ -40,22 +42,38 @@ pub fn show(panel: Panel, rounds: [Round]) {
     none => (Text("--:--"), muted)
   }
 
-  workload = panel.workload()
-  made = workload.made_on(workload.routine.day_of(now))
-  ui.panel("Next round", height: :fixed(6), padding: (1, 0), () => ui.row(gap: 1, () => {
-    ui.column(width: :fixed(28), () => {
-      for row in 0..3 {
-        ui.label(figure.char_list().map(char => glyph(char)[row]).join(" "), style: style)
-      }
+  counts = round_counts(panel.workload())
+  ui.panel(
+    "Next round",
+    height: :fixed(5 + counts.size),
+    padding: (1, 0),
+    () => ui.row(gap: 1, () => {
+      ui.column(width: :fixed(28), () => {
+        for row in 0..3 {
+          ui.label(figure.char_list().map(char => glyph(char)[row]).join(" "), style: style)
+        }
 
-      ui.label("{made} of {workload.routine.rounds_per_day} rounds made today", style: muted)
-    })
+        for count in counts { ui.label(count, style: muted) }
+      })
 
-    ui.column(width: :fill, () => {
-      if rounds.is_empty() { ui.text(why_no_round(panel)) }
-      for round in rounds { show_round(round, panel) }
-    })
-  }))
+      ui.column(width: :fill, () => {
+        if rounds.is_empty() { ui.text(why_no_round(panel)) }
+        for round in rounds { show_round(round, panel) }
+      })
+    }),
+  )
+}
+
+// A line for the caretaker, and one for the porter if there is one.
+fn round_counts(workload: Workload) -> List<Text> {
+  (routine, now) = (workload.routine, workload.now)
+  today = "{tally(workload, routine.shift_of(:caretaker, now))} rounds made today"
+  night = routine.tonight(now) else return [today]
+  [today, "porter: {tally(workload, Shift { worker: :porter, date: night })} tonight"]
+}
+
+fn tally(workload: Workload, shift: Shift) -> Text {
+  "{workload.made_in(shift)} of {workload.routine.limit_of(shift.worker)}"
 }
 
 fn time_left(time: Duration) -> Text {

@@ -1,9 +1,10 @@
-// What the caretaker has told the panel, and the round that it has called him to. This is all that
-// the panel saves.
+// What the caretaker and the porter have told the panel, and the round that it has called one of
+// them to. This is all that the panel saves.
 part proofs/diary
 
 import json { Json }
 import ./due_round { DueRound }
+import ./routine { Worker }
 import ./weather { Forecast }
 
 // How far back the panel remembers, and so learns from.
@@ -17,7 +18,22 @@ const undo_time = 10s
 
 // `ends_round` is set once nothing is left to do after this key. It's kept with the key, so taking
 // back a slip leaves the round as it was before the slip.
-pub data Entry { at: Moment, room: Text, is_open: Bool, ends_round: Bool = false }
+pub data Entry {
+  at: Moment,
+  room: Text,
+  is_open: Bool,
+  ends_round: Bool = false,
+  by: Worker = :caretaker,
+}
+
+// A house with no porter saves nothing about one.
+pub Entry is Json { omits_defaults = true }
+
+// A room's key, with whose time it was by the clock when it was pressed. A round is the same man's
+// as its first key.
+pub data Press { at: Moment, by: Worker }
+
+fn Entry.press(self) -> Press { Press { at: @at, by: @by } }
 
 pub type Diary {
   // When the panel first ran. A room is shut until an entry opens it.
@@ -52,32 +68,32 @@ fn leaves_open(entries: [Entry], room: Str) -> Bool {
 
 pub fn Diary.is_open(self, room: Str) -> Bool { leaves_open(@entries, room) }
 
-// When each key was pressed.
-pub spec fn Diary.presses(self) -> [Moment] { @entries.map(entry => entry.at) }
+pub spec fn Diary.presses(self) -> [Press] { @entries.map(entry => entry.press()) }
 
-// A key is added to those, unless the last one flipped the same room under ten seconds ago. Then it
-// takes that one back.
-pub spec fn Diary.presses_after(self, room: Str, now: Moment) -> [Moment] {
-  last = @entries.last() else return [now]
+// A key is added to the others, unless the last one flipped the same room under ten seconds ago.
+// Then it takes that one back.
+pub spec fn Diary.presses_after(self, room: Str, now: Moment, by: Worker) -> [Press] {
+  press = Press { at: now, by }
+  last = @entries.last() else return [press]
   earlier = @entries[..@entries.size - 1]
   is_slip = stands_open(earlier, room) != stands_open(@entries, room) and 0s <= now - last.at < 10s
-  if is_slip { earlier.map(entry => entry.at) } else { @presses() + [now] }
+  if is_slip { earlier.map(entry => entry.press()) } else { @presses() + [press] }
 }
 
 // Records that the room has just been opened if it was shut, or shut if it was open.
-pub fn Diary.toggle(edit self, room: Str, now: Moment) {
+pub fn Diary.toggle(edit self, room: Str, now: Moment, by: Worker = :caretaker) {
   // A key flips its own room, and no other.
   claim @is_open(room) != (old self).is_open(room)
   claim every other: Text {
     other == room or @is_open(other) == (old self).is_open(other)
   }
 
-  claim @presses() == (old self).presses_after(room, now)
+  claim @presses() == (old self).presses_after(room, now, by)
 
   if @is_taking_back(room, now) {
     _ = @entries.pop()
   } else {
-    @entries.push(Entry { at: now, room, is_open: not @is_open(room) })
+    @entries.push(Entry { at: now, room, is_open: not @is_open(room), by })
   }
 }
 
@@ -169,33 +185,35 @@ fn lasting_openings(entries: [Entry]) -> List<Entry> {
 pub fn is_in_round(start: Moment, at: Moment) -> Bool { 0s <= at - start < round_length }
 
 // A key begins a new round, unless it's within twenty minutes of the last round's first.
-pub spec fn round_starts(presses: [Moment]) -> [Moment] {
+pub spec fn round_starts(presses: [Press]) -> [Press] {
   // No round is counted that he didn't make, and no key is left out of every round.
   claim every start in result { presses.has(start) }
   claim every press in presses {
-    any start in result { 0s <= press - start < 20m }
+    any start in result { 0s <= press.at - start.at < 20m }
   }
 
   last = presses.last() else return []
   earlier = round_starts(presses[..presses.size - 1])
-  if earlier.last() is some(start) and 0s <= last - start < 20m {
+  if earlier.last() is some(start) and 0s <= last.at - start.at < 20m {
     earlier
   } else {
     earlier + [last]
   }
 }
 
-pub spec fn Diary.rounds_since(self, cutoff: Moment) -> [Moment] {
-  round_starts(@presses()).filter(start => start >= cutoff)
+pub spec fn Diary.rounds_since(self, cutoff: Moment) -> [Press] {
+  round_starts(@presses()).filter(start => start.at >= cutoff)
 }
 
-// When each round that he has made began.
-pub fn Diary.rounds(self) -> List<Moment> {
+// The first key of each round that has been made.
+pub fn Diary.rounds(self) -> List<Press> {
   claim result == round_starts(@presses())
 
-  var starts = List<Moment>()
+  var starts = List<Press>()
   for entry in @entries {
-    if not (starts.last() is some(start) and is_in_round(start, entry.at)) { starts.push(entry.at) }
+    if not (starts.last() is some(start) and is_in_round(start.at, entry.at)) {
+      starts.push(entry.press())
+    }
   }
 
   starts

@@ -6,10 +6,22 @@ fn diary_of(presses: [(Str, Str)]) -> Diary {
   diary
 }
 
+fn Diary.round_times(self) -> List<Moment> { @rounds().map(start => start.at) }
+
 test "keys within twenty minutes of the first are one round" {
   diary = diary_of([("Fig", "07:00"), ("Cedar", "07:19"), ("Fig", "07:20")])
-  expect diary.rounds() == [july(1, "07:00"), july(1, "07:20")]
+  expect diary.round_times() == [july(1, "07:00"), july(1, "07:20")]
   expect diary.is_open("Cedar") and not diary.is_open("Fig") and not diary.is_open("Salon")
+}
+
+test "a round is the man's whose time its first key came in" {
+  (first, second) = each((Worker.caretaker, Worker.porter), (:porter, :caretaker))
+  var diary = diary_of([])
+  for (clock, by) in [("06:20", first), ("06:39", second), ("06:40", second)] {
+    diary.toggle("Fig", july(1, clock), by)
+  }
+
+  expect diary.rounds().map(start => start.by) == [first, second]
 }
 
 test "a slip that's taken back at once costs no round" {
@@ -39,13 +51,20 @@ test "a room that was opened long ago is still open, and the rest is forgotten" 
 test "forgetting part of an old round doesn't regroup the rounds after it" {
   var diary = diary_of([("Fig", "06:00"), ("Fig", "07:00"), ("Fig", "07:15"), ("Fig", "07:30")])
   diary.forget_old(july(15, each("07:10", "07:20", "07:30")))
-  expect diary.rounds().filter(start => start > july(1, "07:00")) == [july(1, "07:30")]
+  expect diary.round_times().filter(start => start > july(1, "07:00")) == [july(1, "07:30")]
 }
 
 test "a diary that was saved before rounds had ends is still read" {
   entry = `{"at":"2027-07-01T07:00:00.000Z","room":"Fig","is_open":true}`
   saved = `{"since":"2027-07-01T00:00:00.000Z","entries":[` + entry + `],"forecast":null}`
   expect json.decode_strict<Diary>(saved) == diary_of([("Fig", "07:00")])
+}
+
+test "only the porter's keys are saved with a name" {
+  var diary = diary_of([("Fig", "07:00")])
+  expect not json.encode(diary).contains("by")
+  diary.toggle("Fig", july(2, "01:00"), :porter)
+  expect json.decode_strict<Diary>(json.encode(diary)) == diary
 }
 
 table Wait    | time: Duration {

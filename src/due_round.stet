@@ -21,7 +21,7 @@ pub fn DueRound.leaves_open(self, room: Str) -> Bool? {
 pub fn after_key(facts: Facts, room: Str) -> DueRound? {
   due = try facts.diary.due_round_at(facts.now)
   DueRound {
-    from: max(due.from, facts.diary.rounds().last() else due.from),
+    from: max(due.from, facts.diary.rounds().last()?.at else due.from),
     requests: due.requests.filter(request => request.room != room or request.is_met(facts.diary)),
   }
 }
@@ -65,7 +65,7 @@ pub fn after_advice(facts: Facts, shown: [Change]) -> DueRound? {
     return if asked.is_empty() { none } else { DueRound { from: facts.now, requests: asked } }
   }
 
-  is_begun = facts.diary.rounds().last() == due.from
+  is_begun = facts.diary.rounds().last()?.at == due.from
   if asked.is_empty() and not has_suspended_room(facts) {
     // A round that he has begun keeps its time, in case a key of his own resumes it.
     return if is_begun { DueRound { ..due, requests: [] } } else { none }

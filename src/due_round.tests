@@ -132,7 +132,8 @@ test "a silent room keeps a round unfinished after he has done all the others" {
   for room in ["Jasmine", "Cedar", "Roof room", "Salon"] { panel.toggle(room) }
   expect panel.rooms_due() == 0
   report(edit panel, july(1, "21:38"), 26.9)
-  expect panel.rooms_due() == 1 and panel.workload().made == [july(1, "21:19")]
+  expect panel.rooms_due() == 1
+    and panel.workload().made.map(start => start.at) == [july(1, "21:19")]
 }
 
 test "a new forecast plans afresh" {

@@ -452,3 +452,43 @@ test "with no porter, a room's key may be p" with scenarios {
     expect not screen(process).contains("porter")
   })
 }
+
+// Moves to that time on July 1, and presses a room's key.
+fn press_at(process: HostProcess, clock: Str, key: Str, expected: Str) {
+  move_to(clock)
+  expect shows(process, "Thu {clock}")
+  press(process, key, expected)
+}
+
+test "a round stays its own man's, and its own night's, when the hours are edited" with scenarios {
+  (from, until, porters_count) =
+    each(("02:00", "06:30", 1), ("23:30", "06:00", 1), ("23:30", "00:45", 0))
+  with_house(() => {
+    write_file("riad/house.json", porter_json("01:00", "06:30"))
+    process = start_panel()
+    press_at(process, "00:30", "1", "1 of 3 rounds made today")
+    press_at(process, "01:00", "2", "porter: 1 of 2 tonight")
+    scenarios.power_loss()
+    write_file("riad/house.json", porter_json(from, until))
+    restarted = start_panel()
+    expect shows(restarted, "1 of 3 rounds made today")
+    expect shows(restarted, "porter: {porters_count} of 2 tonight")
+  })
+}
+
+test "the rounds in a diary from before there were porters are the caretaker's" with scenarios {
+  with_house(() => {
+    write_file("riad/house.json", porter_json())
+    write_file(
+      "riad/diary.json",
+      """
+        \{"since":"2027-07-01T00:00:00.000Z",
+        "entries":[\{"at":"2027-07-01T01:00:00.000Z","room":"Fig","is_open":true,"ends_round":false}],
+        "due_round":\{"from":"2027-07-01T01:00:00.000Z","requests":[]}}
+        """,
+    )
+    move_to("01:02")
+    process = start_panel()
+    expect shows(process, "1 of 3 rounds made today") and shows(process, "porter: 0 of 2 tonight")
+  })
+}

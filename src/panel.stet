@@ -7,7 +7,7 @@ import ./house { Celsius, House, Room }
 import ./outlook { Facts, Knowledge, Plan, Projection }
 import ./thermometers { Reading, Thermometers }
 import ./weather { Forecast }
-import ./workload { Workload, rounds_made, today_is_recent }
+import ./workload { Workload, rounds_made, shift_is_recent }
 
 const learning_interval = 3h
 
@@ -109,23 +109,28 @@ fn Panel.plan_has_the_right_rooms(self) -> Bool {
     )
 }
 
-// The caretaker has just opened or shut this room.
+// Someone has just opened or shut this room.
 pub fn Panel.toggle(edit self, room: Str) {
   // It flips that room, and no other.
   claim every other: Text {
     (@facts.diary.is_open(other) != (old @facts).diary.is_open(other)) == (other == room)
   }
 
-  // Today's count of rounds is what it would be if nothing were forgotten.
-  spec routine = (old @facts).house.routine
-  spec today = routine.day_of((old @facts).now)
+  // The key is put down to the man whose time it is. Today's and tonight's counts of rounds are
+  // what they would be if nothing were forgotten.
+  spec was = old @facts
+  spec routine = was.house.routine
+  spec unforgotten = was.diary.presses_after(room, was.now, routine.whose_time(was.now))
+  spec today = routine.shift_of(:caretaker, was.now)
+  spec tonight = routine.shift_of(:porter, was.now)
   claim if routine.is_within_a_day_of_utc() {
-    rounds_made(@facts.diary.presses(), routine, today)
-      == rounds_made((old @facts).diary.presses_after(room, @facts.now), routine, today)
+    every shift in [today, tonight] {
+      rounds_made(@facts.diary.presses(), routine, shift)
+        == rounds_made(unforgotten, routine, shift)
+    }
   }
 
   // Unless it takes back a slip, the round goes on waiting for its other rooms that are silent.
-  spec was = old @facts
   claim every other in was.house.rooms {
     if other.name != room
         and is_awaited_in_silence(other, was.diary, was)
@@ -140,10 +145,12 @@ pub fn Panel.toggle(edit self, room: Str) {
     @snapshots.push(Snapshot { due_round: @facts.diary.due_round, rounds: @plan.rounds })
   }
 
-  @facts.diary.toggle(room, @facts.now)
-  proof today_is_recent(@facts.diary.presses(), routine, @facts.now, today)
+  @facts.diary.toggle(room, @facts.now, @workload().worker_at(@facts.now))
+  proof shift_is_recent(@facts.diary.presses(), routine, @facts.now, today)
+  proof shift_is_recent(@facts.diary.presses(), routine, @facts.now, tonight)
   @facts.diary.forget_old(@facts.now)
-  proof today_is_recent(@facts.diary.presses(), routine, @facts.now, today)
+  proof shift_is_recent(@facts.diary.presses(), routine, @facts.now, today)
+  proof shift_is_recent(@facts.diary.presses(), routine, @facts.now, tonight)
   if not is_taking_back {
     @facts.diary.due_round = due_round.after_key(@facts, room)
   } else if @snapshots.pop() is some(before) {

@@ -31,7 +31,7 @@ test "a round stays due until every room is done, and counts once" {
     panel.toggle(room.name)
   }
 
-  expect panel.workload().made == [july(1, "22:15")]
+  expect panel.workload().made.map(start => start.at) == [july(1, "22:15")]
   expect panel.next_round().at >= july(2, "06:30")
 }
 
@@ -239,7 +239,7 @@ fn count_on_day_of(at: Moment, trips: [Moment]) -> Size {
 
 fn Notebook.check(edit self, panel: Panel) {
   (rounds, made, workload) = (panel.advice().rounds, @trips(), panel.workload())
-  expect workload.made_on(workload.routine.day_of(@now)) == count_on_day_of(@now, made)
+  expect workload.made_in(workload.shift_at(@now)) == count_on_day_of(@now, made)
   for room in panel.facts.house.rooms {
     expect panel.facts.diary.is_open(room.name) == @is_open(room.name)
   }

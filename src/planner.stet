@@ -1,6 +1,7 @@
 // Groups the rooms' changes into a few rounds, by a local search over the rounds' times.
 import ./airing { Prospect, horizon }
 import ./diary { round_length }
+import ./routine { Shift }
 import ./steps
 import ./workload { Workload }
 
@@ -24,7 +25,7 @@ type Slot {
   is_under_way: Bool,
   // Whether it would fall inside a round that he began at this moment.
   is_soon: Bool,
-  day: Int,
+  shift: Shift,
   rounds_left: Int,
 }
 
@@ -49,20 +50,22 @@ pub fn choose_rounds(rooms: [Prospect], workload: Workload, first: Int, previous
 }
 
 fn slot_at(workload: Workload, due: Moment) -> Slot {
-  day = workload.routine.day_of(max(due, workload.now))
+  shift = workload.shift_at(max(due, workload.now))
   Slot {
     is_available: workload.is_awake_for(due) and not workload.is_resting(due),
     is_under_way: workload.is_under_way(due),
     is_soon: due < workload.now + round_length,
-    day,
-    rounds_left: workload.routine.rounds_per_day - workload.made_on(day),
+    shift,
+    rounds_left: workload.left_in(shift),
   }
 }
 
 fn is_allowed(times: [Size], slots: [Slot]) -> Bool {
   new_rounds = times.map(time => slots[time]).filter(slot => not slot.is_under_way)
   times.all(time => slots[time].is_available)
-    and new_rounds.all(slot => new_rounds.count(other => other.day == slot.day) <= slot.rounds_left)
+    and new_rounds.all(
+      slot => new_rounds.count(other => other.shift == slot.shift) <= slot.rounds_left
+    )
 }
 
 // As many of these as are allowed together, with the first ones preferred.

@@ -1,10 +1,11 @@
+import ./diary { Press }
 import ./fixtures { bedroom_at_noon, example_house, hours, july }
 import ./routine { Routine }
 
 fn at_noon(rounds_per_day: Size, made: List<Moment> = []) -> Workload {
   Workload {
     routine: Routine { ..example_house().routine, rounds_per_day },
-    made,
+    made: made.map(at => Press { at, by: :caretaker }),
     now: july(1, "12:00"),
   }
 }

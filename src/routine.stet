@@ -41,6 +41,11 @@ pub data Porter { on_duty: Hours, rounds_per_night: Size, rooms: List<Text>? = n
 
 pub Porter is Json
 
+pub type Worker = caretaker | porter
+
+// One of the caretaker's days or the porter's nights, each of which has its own limit of rounds.
+pub data Shift { worker: Worker, date: Int }
+
 pub data Routine {
   zone: Zone,
   sleep: Hours,
@@ -73,24 +78,98 @@ pub fn Routine.day_of(self, at: Moment) -> Int {
   (@wall_minutes(at) - first_minute).floor_div(minutes_per_day)
 }
 
+// Numbers the nights. One gives way to the next halfway through the caretaker's waking hours, so
+// that editing anyone's hours doesn't move a round to another night.
+pub fn Routine.night_of(self, at: Moment) -> Int {
+  claim every night: Int { (result == night) == @is_in_night(at, night) }
+
+  @night_of_minute(@wall_minutes(at))
+}
+
+fn Routine.night_of_minute(self, wall_minute: Int) -> Int {
+  waking = minute_of_day(@sleep.until)
+  minutes_awake = (minute_of_day(@sleep.from) - waking).floor_mod(minutes_per_day)
+  midday = (waking + minutes_awake / 2).floor_mod(minutes_per_day)
+  (wall_minute - midday).floor_div(minutes_per_day)
+}
+
+// The night of the porter's present duty or, between duties, of his next. It's none with no porter.
+pub fn Routine.tonight(self, now: Moment) -> Int? {
+  (porter, minute) = (try @porter, @wall_minutes(now))
+  to_last_minute = (minute_of_day(porter.on_duty.until) - 1 - minute).floor_mod(minutes_per_day)
+  @night_of_minute(minute + to_last_minute)
+}
+
+// Whose round it is, if its first key comes at this time.
+pub fn Routine.worker_at(self, at: Moment) -> Worker {
+  claim result == @whose_time(at)
+
+  if @porter is some(porter) and porter.on_duty.includes(@minute_at(at)) {
+    :porter
+  } else {
+    :caretaker
+  }
+}
+
+// The shift that a round of his counts for, if it begins at this time.
+pub fn Routine.shift_of(self, worker: Worker, at: Moment) -> Shift {
+  claim every shift: Shift { (result == shift) == @is_in_shift(worker, at, shift) }
+
+  date = match worker {
+    :caretaker => @day_of(at)
+    :porter => @night_of(at)
+  }
+
+  Shift { worker, date }
+}
+
+pub fn Routine.limit_of(self, worker: Worker) -> Size {
+  match worker {
+    :caretaker => @rounds_per_day
+    :porter => @porter?.rounds_per_night else 0
+  }
+}
+
 pub fn Routine.clock(self, at: Moment) -> Text { @zone.format("%H:%M", at) }
 
-// The rest is what claims mean by his hours. It calls none of the code above, so that a slip there
-// can't change the rules too.
+// The rest is what claims mean by their hours. It calls none of the code above, so that a slip
+// there can't change the rules too.
 
 spec fn seconds_after_midnight(clock: TimeOfDay) -> Int { 3600 * clock.hour + 60 * clock.minute }
 
 spec fn Routine.wall_seconds(self, at: Moment) -> Int { at.seconds() + @zone.offset_at(at).seconds }
 
-pub spec fn Routine.is_in_sleeping_hours(self, at: Moment) -> Bool {
-  (bedtime, waking) = (seconds_after_midnight(@sleep.from), seconds_after_midnight(@sleep.until))
-  (@wall_seconds(at) - bedtime).floor_mod(86_400) < (waking - bedtime).floor_mod(86_400)
+spec fn Routine.is_during(self, hours: Hours, at: Moment) -> Bool {
+  (from, until) = (seconds_after_midnight(hours.from), seconds_after_midnight(hours.until))
+  (@wall_seconds(at) - from).floor_mod(86_400) < (until - from).floor_mod(86_400)
+}
+
+pub spec fn Routine.is_in_sleeping_hours(self, at: Moment) -> Bool { @is_during(@sleep, at) }
+
+pub spec fn Routine.whose_time(self, at: Moment) -> Worker {
+  if @porter is some(porter) and @is_during(porter.on_duty, at) { :porter } else { :caretaker }
 }
 
 // Whether it's on that day, counted from 1970, which begins twenty minutes before he wakes.
 pub spec fn Routine.is_on_day(self, at: Moment, day: Int) -> Bool {
   start = 86_400 * day + seconds_after_midnight(@sleep.until) - 20 * 60
   start <= @wall_seconds(at) < start + 86_400
+}
+
+// Whether it's in that night, which begins on the minute that's halfway from waking to bedtime.
+spec fn Routine.is_in_night(self, at: Moment, night: Int) -> Bool {
+  (bedtime, waking) = (seconds_after_midnight(@sleep.from), seconds_after_midnight(@sleep.until))
+  halfway = waking + (bedtime - waking).floor_mod(86_400) / 120 * 60
+  start = 86_400 * night + halfway.floor_mod(86_400)
+  start <= @wall_seconds(at) < start + 86_400
+}
+
+// Whether a round that this man begins at this time counts for that shift.
+pub spec fn Routine.is_in_shift(self, worker: Worker, at: Moment, shift: Shift) -> Bool {
+  worker == shift.worker and match worker {
+    :caretaker => @is_on_day(at, shift.date)
+    :porter => @is_in_night(at, shift.date)
+  }
 }
 
 // This is true of every zone on Earth. A made-up one could stretch a day over more than two weeks.

@@ -1,4 +1,4 @@
-import ./fixtures { example_house, hours, july }
+import ./fixtures { example_house, hours, july, porter_house, porter_json }
 
 test "sleep runs past midnight, from its first minute up to its last" {
   routine = example_house().routine
@@ -24,4 +24,19 @@ test "the hours follow the wall clock when it changes" {
   expect routine.clock(summer) == "07:00" and not routine.is_asleep(summer)
   expect routine.clock(summer + 24h) == "06:00" and routine.is_asleep(summer + 24h)
   expect routine.day_of(summer + 24h) == routine.day_of(summer)
+}
+
+test "a key is the porter's from his first minute up to his last" {
+  routine = porter_house(porter_json("23:45", "05:00")).routine
+  expect routine.worker_at(july(1, each("23:45", "00:00", "04:59"))) == :porter
+  expect routine.worker_at(july(1, each("23:44", "05:00", "12:00"))) == :caretaker
+}
+
+test "tonight is his present duty or, between duties, his next" {
+  routine = porter_house(porter_json("23:45", "05:00")).routine
+  night = routine.night_of(july(1, "23:45"))
+  expect routine.night_of(july(2, "04:59")) == night
+  expect routine.tonight(july(1, each("05:00", "12:00", "23:45"))) == night
+  expect routine.tonight(july(2, "04:59")) == night
+    and routine.tonight(july(2, "05:00")) == night + 1
 }

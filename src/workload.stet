@@ -1,21 +1,21 @@
-// When the caretaker may be asked to make a round.
-import ./diary { Diary, is_in_round, round_length, round_starts }
-import ./routine { Routine }
+// When the caretaker or the porter may be asked to make a round.
+import ./diary { Diary, Press, is_in_round, round_length, round_starts }
+import ./routine { Routine, Shift, Worker }
 
 pub data Workload {
   routine: Routine,
-  // The start of each round that he has made.
-  made: List<Moment>,
+  // The first key of each round that has been made.
+  made: List<Press>,
   now: Moment,
-  // This is false once he has done all that his last round called for.
+  // This is false once all that the last round called for has been done.
   is_walking: Bool = true,
   // Whether he has been told NOW, and that round's time isn't up.
   is_called: Bool = false,
 }
 
 pub fn Workload.of(diary: Diary, routine: Routine, now: Moment) -> Workload {
-  claim every day: Int {
-    result.made_on(day) == rounds_made(diary.presses(), routine, day)
+  claim every shift: Shift {
+    result.made_in(shift) == rounds_made(diary.presses(), routine, shift)
   }
 
   Workload {
@@ -27,51 +27,62 @@ pub fn Workload.of(diary: Diary, routine: Routine, now: Moment) -> Workload {
   }
 }
 
-// How many rounds these keys make on that day.
-pub spec fn rounds_made(presses: [Moment], routine: Routine, day: Int) -> Int {
-  round_starts(presses).count(start => routine.is_on_day(start, day))
+// How many rounds these keys make in that shift.
+pub spec fn rounds_made(presses: [Press], routine: Routine, shift: Shift) -> Int {
+  round_starts(presses).count(start => routine.is_in_shift(start.by, start.at, shift))
 }
 
-// Today's count depends only on the last two weeks' rounds.
-pub proof fn today_is_recent(presses: [Moment], routine: Routine, now: Moment, today: Int) {
-  require routine.is_on_day(now, today)
+// A present shift's count depends only on the last two weeks' rounds.
+pub proof fn shift_is_recent(presses: [Press], routine: Routine, now: Moment, shift: Shift) {
+  require routine.is_in_shift(shift.worker, now, shift)
 
   claim if routine.is_within_a_day_of_utc() {
-    recent = round_starts(presses).filter(start => start >= now - 24h * 14)
-    rounds_made(presses, routine, today) == recent.count(start => routine.is_on_day(start, today))
+    recent = round_starts(presses).filter(start => start.at >= now - 24h * 14)
+    rounds_made(presses, routine, shift)
+      == recent.count(start => routine.is_in_shift(start.by, start.at, shift))
   }
 
   if not routine.is_within_a_day_of_utc() { return }
   prove every start in round_starts(presses) {
-    if routine.is_on_day(start, today) { start >= now - 24h * 14 }
+    if routine.is_in_shift(start.by, start.at, shift) { start.at >= now - 24h * 14 }
   }
 }
 
-pub fn Workload.made_on(self, day: Int) -> Size {
-  claim result == @made.count(start => @routine.is_on_day(start, day))
+pub fn Workload.made_in(self, shift: Shift) -> Size {
+  claim result == @made.count(start => @routine.is_in_shift(start.by, start.at, shift))
 
-  @made.count(start => @routine.day_of(start) == day)
+  @made.count(start => @routine.shift_of(start.by, start.at) == shift)
 }
+
+// This is negative if he has gone past his limit unasked.
+pub fn Workload.left_in(self, shift: Shift) -> Int {
+  @routine.limit_of(shift.worker) - @made_in(shift)
+}
+
+pub fn Workload.worker_at(self, at: Moment) -> Worker { @routine.worker_at(at) }
+
+// The shift that a round would count for, if it began at this time.
+pub fn Workload.shift_at(self, at: Moment) -> Shift { @routine.shift_of(@worker_at(at), at) }
 
 // Whether a round that's due at this time is just the rest of one that he's in the middle of.
 pub fn Workload.is_under_way(self, due: Moment) -> Bool {
-  claim result == (due <= @now and @made.last() is some(start) and 0s <= @now - start < 20m)
+  claim result == (due <= @now and @made.last() is some(start) and 0s <= @now - start.at < 20m)
 
-  due <= @now and @made.last() is some(start) and is_in_round(start, @now)
+  due <= @now and @made.last() is some(start) and is_in_round(start.at, @now)
 }
 
-// Whether it's too soon to send him out again, since the diary would take the two trips for one.
+// Whether it's too soon to send anyone out again, since the diary would take the two trips for one.
 pub fn Workload.is_resting(self, due: Moment) -> Bool {
   @made.last() is some(start)
-    and is_in_round(start, max(due, @now))
+    and is_in_round(start.at, max(due, @now))
     and not (due <= @now and @may_go_on(start))
 }
 
 // Whether he may be asked for the rest of the round that he began at `start`. It has to be one that
-// today's limit allows for, since he can begin one unasked.
-fn Workload.may_go_on(self, start: Moment) -> Bool {
-  today = @routine.day_of(@now)
-  @is_walking and @routine.day_of(start) == today and @made_on(today) <= @routine.rounds_per_day
+// the present shift's limit allows for, since he can begin one unasked.
+fn Workload.may_go_on(self, start: Press) -> Bool {
+  shift = @shift_at(@now)
+  @is_walking and @routine.shift_of(start.by, start.at) == shift and @left_in(shift) >= 0
 }
 
 // Whether he's awake for a round that's due at this time. It has to end before he sleeps, unless he

@@ -14,7 +14,7 @@ test "a round that was set in time stays due while he's late for it" {
 test "a round that's under way may go on until bedtime" {
   late = Workload {
     routine: example_house().routine,
-    made: [july(1, "23:15")],
+    made: [Press { at: july(1, "23:15"), by: :caretaker }],
     now: july(1, "23:29"),
   }
 

@@ -19,21 +19,21 @@ proof fn tests_match_terms(
   claim (workload.is_awake_for(proposal.at) and not workload.is_resting(proposal.at))
     == is_free_for(proposal.at, facts)
 
-  claim every day: Int {
-    counts = is_feasible(proposal, plan, facts) and is_new_on(day, at, facts)
-    count_feasible(plan.rounds[..index + 1], day, plan, facts)
-      == count_feasible(plan.rounds[..index], day, plan, facts) + (if counts { 1 } else { 0 })
+  claim every shift: Shift {
+    counts = is_feasible(proposal, plan, facts) and is_new_in(shift, at, facts)
+    count_feasible(plan.rounds[..index + 1], shift, plan, facts)
+      == count_feasible(plan.rounds[..index], shift, plan, facts) + (if counts { 1 } else { 0 })
   }
 
-  spec its_day = facts.house.routine.day_of(at)
+  spec its_shift = workload.shift_at(at)
   claim can_add(kept, at, workload)
     == (continues_his_round(at, facts)
-      or kept.count(round => is_new_on(its_day, round.at, facts)) < rounds_left(its_day, facts))
+      or kept.count(round => is_new_in(its_shift, round.at, facts)) < rounds_left(its_shift, facts))
 
-  today = facts.house.routine.day_of(facts.now)
-  prove is_over_limit_at(facts.now, facts)
-    == (workload.made_on(today) > workload.routine.rounds_per_day)
+  present = workload.shift_at(facts.now)
+  prove is_over_limit_at(facts.now, facts) == (workload.left_in(present) < 0)
   if workload.made.last() is some(start) {
-    prove his_last_round_began_today(facts) == (facts.house.routine.day_of(start) == today)
+    prove last_round_is_of_this_shift(facts)
+      == (facts.house.routine.shift_of(start.by, start.at) == present)
   }
 }

@@ -12,8 +12,10 @@ proof fn same_start_same_end(one: [Entry], other: [Entry], rest: [Entry], room: 
   claim stands_open(one + rest, room) == stands_open(other + rest, room)
 }
 
-proof fn pause_splits_rounds(before: [Moment], after: [Moment]) {
-  require every at in before { not (after.first() is some(next) and 0s <= next - at < 20m) }
+proof fn pause_splits_rounds(before: [Press], after: [Press]) {
+  require every press in before {
+    not (after.first() is some(next) and 0s <= next.at - press.at < 20m)
+  }
 
   claim round_starts(before + after) == round_starts(before) + round_starts(after)
 }
@@ -23,12 +25,13 @@ proof fn old_rounds_drop_out(earlier: [Entry], recent: [Entry], cutoff: Moment) 
     entry.at < cutoff and not (recent.first() is some(next) and 0s <= next.at - entry.at < 20m)
   }
 
-  claim round_starts((earlier + recent).map(entry => entry.at)).filter(start => start >= cutoff)
-    == round_starts(recent.map(entry => entry.at)).filter(start => start >= cutoff)
+  claim round_starts((earlier + recent).map(entry => entry.press()))
+      .filter(start => start.at >= cutoff)
+    == round_starts(recent.map(entry => entry.press())).filter(start => start.at >= cutoff)
 
-  (before, after) = (earlier.map(entry => entry.at), recent.map(entry => entry.at))
-  prove (earlier + recent).map(entry => entry.at) == before + after
+  (before, after) = (earlier.map(entry => entry.press()), recent.map(entry => entry.press()))
+  prove (earlier + recent).map(entry => entry.press()) == before + after
   pause_splits_rounds(before, after)
-  prove every start in round_starts(before) { start < cutoff }
-  prove round_starts(before).filter(start => start >= cutoff).is_empty()
+  prove every start in round_starts(before) { start.at < cutoff }
+  prove round_starts(before).filter(start => start.at >= cutoff).is_empty()
 }
