@@ -1,4 +1,4 @@
-// The last word on what the caretaker is told. The planner proposes rounds from projections that
+// The last word on what the two men are told. The planner proposes rounds from projections that
 // may be a minute old, and this module keeps only what the rules allow at this instant.
 part advice_terms, proofs/advice
 
@@ -12,6 +12,7 @@ import ./workload { Workload, rounds_made }
 // Opening or shutting one room.
 pub data Change { room: Room, opens: Bool }
 
+// It's for the man whose time it is then, just as a key would be.
 pub data Round { at: Moment, changes: List<Change> }
 
 // Only `Advice.vet` can make one, so the screen can't show a round that hasn't been through it.
@@ -30,9 +31,16 @@ pub fn Advice.vet(plan: Plan, facts: Facts) -> Advice {
     every change in round.changes { is_heard_from(change.room, facts) }
   }
 
-  // **Sleep.** No round is in the past or in his sleeping hours.
+  // **Sleep.** No round is in the past, and none of the caretaker's is in his sleeping hours.
   claim every round in result.rounds {
-    round.at >= facts.now and not facts.house.routine.is_in_sleeping_hours(round.at)
+    round.at >= facts.now
+      and (whose(round.at, facts) == :porter
+        or not facts.house.routine.is_in_sleeping_hours(round.at))
+  }
+
+  // **The porter.** He's sent only to his own rooms.
+  claim every round in result.rounds {
+    every change in round.changes { is_within_reach(change.room, round.at, facts) }
   }
 
   // **The limit.** No shift has more new rounds than its man's limit leaves after those that he has
@@ -47,13 +55,24 @@ pub fn Advice.vet(plan: Plan, facts: Facts) -> Advice {
     if continues_his_round(round.at, facts) { last_round_is_of_this_shift(facts) }
   }
 
+  // Nor does one man get a round inside the twenty minutes of one that the other has begun.
+  claim if round_starts(facts.diary.presses()).last() is some(start) {
+    every round in result.rounds {
+      whose(round.at, facts) == start.by or not is_in_his_last_round(round.at, facts)
+    }
+  }
+
   // **Rest.** Once he has finished a round, no other falls inside its twenty minutes.
   claim if facts.diary.has_finished_round() {
     every round in result.rounds { not is_in_his_last_round(round.at, facts) }
   }
 
+  // **Handing over.** No round of the porter's shares its twenty minutes with any other.
+  claim are_apart(result.rounds, facts)
+
   // **Nothing else is withheld.** A round that he can make is kept, unless the rounds before it use
-  // up its shift's limit. It keeps every change that isn't ruled out by silence or warm air.
+  // up its shift's limit or overlap it. It keeps every change that isn't ruled out by silence, warm
+  // air or the porter's reach.
   claim every index, proposal in plan.rounds {
     if is_owed(proposal, plan.rounds[..index], plan, facts) {
       any round in result.rounds { is_kept_from(round, proposal, plan, facts) }
@@ -77,8 +96,11 @@ pub fn Advice.vet(plan: Plan, facts: Facts) -> Advice {
     }
 
     invariant every shift: Shift { is_within_limit(rounds, shift, facts) }
+    invariant are_apart(rounds, facts)
     invariant every round in rounds {
-      any earlier in plan.rounds[..index] { is_kept_from(round, earlier, plan, facts) }
+      any earlier in plan.rounds[..index] {
+        is_kept_from(round, earlier, plan, facts) and is_feasible(earlier, plan, facts)
+      }
     }
 
     invariant every done in 0..index {
@@ -92,6 +114,7 @@ pub fn Advice.vet(plan: Plan, facts: Facts) -> Advice {
     if not round.changes.is_empty()
         and workload.is_awake_for(proposal.at)
         and not workload.is_resting(proposal.at)
+        and not rounds.any(kept => workload.overlap(kept.at, round.at))
         and can_add(rounds, round.at, workload) {
       rounds.push(round)
     }
@@ -109,6 +132,7 @@ fn vet_changes(proposal: Round, plan: Plan, facts: Facts) -> Round {
 
 fn Change.is_allowed(self, at: Moment, plan: Plan, facts: Facts) -> Bool {
   if not facts.house.rooms.has(@room) { return false }
+  if not facts.house.routine.can_reach(facts.worker_at(at), @room.name) { return false }
   inside = facts.thermometers.current(@room.name, facts.now) else return false
   outside = facts.thermometers.current(@room.faces.name, facts.now) else return false
   if not @opens { return true }

@@ -1,7 +1,7 @@
 import ./airing { Point }
 import ./diary { Diary }
-import ./fixtures { example_house, july }
-import ./house { Celsius }
+import ./fixtures { example_house, july, porter_house, porter_json }
+import ./house { Celsius, House }
 import ./outlook { Projection }
 import ./thermometers { Reading }
 
@@ -30,8 +30,9 @@ fn vetted(
   made: [Str] = [],
   projections: Map<Text, Projection> = cool_day(),
   has_finished: Bool = false,
+  house: House = example_house(),
 ) -> List<Text> {
-  (house, now) = (example_house(), july(1, "21:05"))
+  now = july(1, "21:05")
   var readings = Thermometers.new(house)
   for (name, celsius) in reports { readings.record(name, Reading { at: now, celsius }, now) }
   var diary = Diary.new(july(1, "00:00"))
@@ -106,4 +107,24 @@ test "he may finish the day's last round, but gets no other until tomorrow" {
 test "after a round that he has finished, the next is at least twenty minutes from its start" {
   proposed = ["21:00", "21:10", "21:20"].map(clock => opening(july(1, clock)))
   expect vetted(proposed, made: ["21:00"], has_finished: true) == ["21:20 Jasmine Cedar"]
+}
+
+test "the porter keeps only his own rooms, and only in rounds that fit his duty" {
+  house = porter_house(porter_json("01:00", "05:00", 9))
+  proposed = ["00:50", "01:00", "04:40", "04:50", "05:00"].map(clock => opening(july(2, clock)))
+  expect vetted(proposed, house: house) == ["01:00 Cedar", "04:40 Cedar"]
+}
+
+test "the porter's limit is for his whole duty, across midnight and the caretaker's new day" {
+  proposed = [july(1, "23:30"), july(2, "03:00"), july(2, "06:10"), july(2, "06:30")]
+  expect vetted(proposed.map(opening), made: ["07:00", "12:00", "20:00"], house: porter_house())
+    == ["23:30 Cedar", "03:00 Cedar", "06:30 Jasmine Cedar"]
+}
+
+test "the porter gets no round inside the twenty minutes of the caretaker's, planned or made" {
+  described = porter_json("21:10", "06:30", 9).replace("23:30", "21:10")
+  proposed = ["20:50", "21:10", "21:20", "21:30"].map(clock => opening(july(1, clock)))
+  expect vetted(proposed, house: porter_house(described)) == ["21:05 Jasmine Cedar", "21:30 Cedar"]
+  expect vetted(proposed, made: ["21:00"], house: porter_house(described))
+    == ["21:05 Jasmine Cedar", "21:20 Cedar"]
 }

@@ -28,6 +28,12 @@ spec fn has_spoken(readings: Thermometers, name: Str, now: Moment) -> Bool {
 
 spec fn whose(at: Moment, facts: Facts) -> Worker { facts.house.routine.whose_time(at) }
 
+spec fn is_within_reach(room: Room, at: Moment, facts: Facts) -> Bool {
+  if whose(at, facts) == :caretaker { return true }
+  his = facts.house.routine.porter?.rooms else return true
+  any name in his { name == room.name }
+}
+
 // Whether a round that began then would count for that shift.
 spec fn falls_in(shift: Shift, at: Moment, facts: Facts) -> Bool {
   facts.house.routine.is_in_shift(whose(at, facts), at, shift)
@@ -73,7 +79,9 @@ spec fn is_within_limit(rounds: [Round], shift: Shift, facts: Facts) -> Bool {
 spec fn lawful_changes(proposal: Round, plan: Plan, facts: Facts) -> [Change] {
   at = max(proposal.at, facts.now)
   proposal.changes.filter(
-    change => is_heard_from(change.room, facts) and admits_no_warmth(change, at, plan, facts)
+    change => is_heard_from(change.room, facts)
+      and is_within_reach(change.room, at, facts)
+      and admits_no_warmth(change, at, plan, facts)
   )
 }
 
@@ -85,11 +93,13 @@ spec fn is_over_limit_at(at: Moment, facts: Facts) -> Bool {
   any shift: Shift { falls_in(shift, at, facts) and rounds_left(shift, facts) < 0 }
 }
 
-// He can go on with an unfinished round until bedtime, if it's within this shift's limit. A new one
-// needs twenty waking minutes from the time that it was set for, unless he has been called to it.
+// He can go on with an unfinished round until his hours end, if it's within this shift's limit. A
+// new one needs twenty minutes of his hours from the time that it was set for, unless he has been
+// called to it.
 spec fn is_free_for(due: Moment, facts: Facts) -> Bool {
   (routine, at) = (facts.house.routine, max(due, facts.now))
-  if routine.is_in_sleeping_hours(at) { return false }
+  worker = whose(at, facts)
+  if not routine.is_in_his_hours(worker, at) { return false }
   if continues_his_round(at, facts) {
     return not facts.diary.has_finished_round()
       and last_round_is_of_this_shift(facts)
@@ -98,14 +108,16 @@ spec fn is_free_for(due: Moment, facts: Facts) -> Bool {
 
   not is_in_his_last_round(at, facts)
     and ((due <= facts.now and has_been_called(facts))
-      or every minute in 0..20 { not routine.is_in_sleeping_hours(due + 1m * minute) })
+      or every minute in 0..20 { routine.is_in_his_hours(worker, due + 1m * minute) })
 }
 
 spec fn has_been_called(facts: Facts) -> Bool {
-  facts.diary.due_round is some(round) and 0s <= facts.now - round.from < 20m
+  facts.diary.due_round is some(round)
+    and 0s <= facts.now - round.from < 20m
+    and facts.house.routine.is_in_his_hours(round.by, facts.now)
 }
 
-// Whether only the limit could rule it out.
+// Whether only the limit or another round could rule it out.
 spec fn is_feasible(proposal: Round, plan: Plan, facts: Facts) -> Bool {
   is_free_for(proposal.at, facts) and not lawful_changes(proposal, plan, facts).is_empty()
 }
@@ -117,8 +129,27 @@ spec fn count_feasible(proposed: [Round], shift: Shift, plan: Plan, facts: Facts
   )
 }
 
+// The rest of a round that's under way is left out, as its twenty minutes run from its first key.
+spec fn are_too_close(one: Moment, other: Moment, facts: Facts) -> Bool {
+  (whose(one, facts) == :porter or whose(other, facts) == :porter)
+    and -20m < one - other < 20m
+    and not continues_his_round(one, facts)
+    and not continues_his_round(other, facts)
+}
+
+spec fn are_apart(rounds: [Round], facts: Facts) -> Bool {
+  every index, round in rounds {
+    every earlier in rounds[..index] { not are_too_close(earlier.at, round.at, facts) }
+  }
+}
+
 spec fn is_owed(proposal: Round, earlier: [Round], plan: Plan, facts: Facts) -> Bool {
-  is_feasible(proposal, plan, facts) and every shift: Shift {
+  is_crowded = any other in earlier {
+    is_feasible(other, plan, facts)
+      and are_too_close(max(other.at, facts.now), max(proposal.at, facts.now), facts)
+  }
+
+  is_feasible(proposal, plan, facts) and not is_crowded and every shift: Shift {
     if is_new_in(shift, max(proposal.at, facts.now), facts) {
       count_feasible(earlier, shift, plan, facts) < rounds_left(shift, facts)
     }

@@ -27,6 +27,8 @@ pub data Prospect {
   response: Response,
   heat: Heat,
   is_open: Bool,
+  // Whether the porter's rounds reach it, as well as the caretaker's.
+  is_porters: Bool = false,
   // Whether a round that's already due has to leave it open or shut, if it's one of that round's.
   is_asked_open: Bool? = none,
   // The air that it would admit, at the start of each step and at the end of the last.
@@ -42,7 +44,7 @@ pub data Point { air: F64, outside: F64, is_open: Bool }
 
 pub data Course { points: List<Point>, end: Heat, cost: F64 }
 
-// The room's course if the caretaker passes at these steps from now, which have to be in order.
+// The room's course if someone passes it at these steps from now, which have to be in order.
 pub fn Prospect.course(self, rounds: [Size]) -> Course {
   require rounds.is_sorted(), rounds.all(round => round < horizon)
 

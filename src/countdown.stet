@@ -85,6 +85,14 @@ pub fn time_of(round: Round, panel: Panel) -> Text {
   if round.at <= panel.facts.now { "now" } else { panel.facts.house.routine.clock(round.at) }
 }
 
+// What comes before the words of a round, or of one of its rooms, to say whose it is.
+pub fn address(round: Round, panel: Panel) -> Str {
+  match panel.facts.worker_at(round.at) {
+    :caretaker => ""
+    :porter => "porter: "
+  }
+}
+
 fn show_round(round: Round, panel: Panel) {
   var runs = List<Run>()
   for (opens, verb, style) in [(true, "open", open_style), (false, "shut", shut_style)] {
@@ -97,6 +105,7 @@ fn show_round(round: Round, panel: Panel) {
     runs.push(Run { text: if is_whole_house { " every room" } else { " {names.join(", ")}" } })
   }
 
+  runs.insert(0, Run { text: address(round, panel) })
   ui.row(() => {
     ui.label(time_of(round, panel), width: :fixed(6))
     ui.styled_text(runs, width: :fill)

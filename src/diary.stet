@@ -4,7 +4,7 @@ part proofs/diary
 
 import json { Json }
 import ./due_round { DueRound }
-import ./routine { Worker }
+import ./routine { Routine, Worker }
 import ./weather { Forecast }
 
 // How far back the panel remembers, and so learns from.
@@ -106,10 +106,10 @@ pub fn Diary.is_taking_back(self, room: Str, now: Moment) -> Bool {
   @can_take_back(now) and leaves_open(@entries[..@entries.size - 1], room) != @is_open(room)
 }
 
-// The round that he has been called to, unless its time is up.
-pub fn Diary.due_round_at(self, now: Moment) -> DueRound? {
+// The round that a man has been called to, unless its time is up or his hours have ended.
+pub fn Diary.due_round_at(self, now: Moment, routine: Routine) -> DueRound? {
   due = try @due_round
-  if is_in_round(due.from, now) { due } else { none }
+  if is_in_round(due.from, now) and routine.is_at_work(due.by, now) { due } else { none }
 }
 
 // Whether he has done all that his last round called for.

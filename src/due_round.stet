@@ -1,14 +1,18 @@
-// What a round has asked of the caretaker since it showed NOW, so that later plans keep to it.
+// What a round has asked of its man since it showed NOW, so that later plans keep to it.
+import json { Json }
 import ./advice { Change, is_heard_from }
 import ./diary { Diary }
 import ./house { Room }
 import ./outlook { Facts }
+import ./routine { Worker }
 
 pub data Request { room: Text, opens: Bool }
 
 // It lasts twenty minutes from `from`, which is when it fell due, and later its first key. The
 // requests that he has met are kept until he has met them all, so that he isn't asked to undo one.
-pub data DueRound { from: Moment, requests: List<Request> }
+pub data DueRound { from: Moment, requests: List<Request>, by: Worker = :caretaker }
+
+pub DueRound is Json { omits_defaults = true }
 
 pub fn Request.is_met(self, diary: Diary) -> Bool { diary.is_open(@room) == @opens }
 
@@ -19,8 +23,9 @@ pub fn DueRound.leaves_open(self, room: Str) -> Bool? {
 
 // The due round after a key for this room, which the diary already has.
 pub fn after_key(facts: Facts, room: Str) -> DueRound? {
-  due = try facts.diary.due_round_at(facts.now)
+  due = try facts.due_round()
   DueRound {
+    ..due,
     from: max(due.from, facts.diary.rounds().last()?.at else due.from),
     requests: due.requests.filter(request => request.room != room or request.is_met(facts.diary)),
   }
@@ -41,8 +46,7 @@ fn Request.is_suspended(self, facts: Facts) -> Bool {
 pub fn has_suspended_room(facts: Facts) -> Bool {
   claim result == any room in facts.house.rooms { is_awaited_in_silence(room, facts.diary, facts) }
 
-  facts.diary.due_round_at(facts.now) is some(due)
-    and due.requests.any(request => request.is_suspended(facts))
+  facts.due_round() is some(due) and due.requests.any(request => request.is_suspended(facts))
 }
 
 // The due round once these are all the changes that are due now.
@@ -61,8 +65,9 @@ pub fn after_advice(facts: Facts, shown: [Change]) -> DueRound? {
   }
 
   asked = shown.map(change => Request { room: change.room.name, opens: change.opens })
-  due = facts.diary.due_round_at(facts.now) else {
-    return if asked.is_empty() { none } else { DueRound { from: facts.now, requests: asked } }
+  due = facts.due_round() else {
+    if asked.is_empty() { return none }
+    return DueRound { from: facts.now, requests: asked, by: facts.worker_at(facts.now) }
   }
 
   is_begun = facts.diary.rounds().last()?.at == due.from
@@ -79,7 +84,7 @@ pub fn after_advice(facts: Facts, shown: [Change]) -> DueRound? {
   // A NOW for none of the round's own rooms is a new call, and gets its full time.
   is_new_call =
     not is_begun and not asked.is_empty() and not asked.any(request => due.requests.has(request))
-  DueRound { from: if is_new_call { facts.now } else { due.from }, requests: kept + asked }
+  DueRound { ..due, from: if is_new_call { facts.now } else { due.from }, requests: kept + asked }
 }
 
 // Whether that round still waits for him to open or shut this room.
@@ -90,5 +95,8 @@ pub spec fn is_awaited(room: Room, round: DueRound?, diary: Diary, now: Moment) 
 }
 
 pub spec fn is_awaited_in_silence(room: Room, diary: Diary, facts: Facts) -> Bool {
-  is_awaited(room, diary.due_round, diary, facts.now) and not is_heard_from(room, facts)
+  is_awaited(room, diary.due_round, diary, facts.now)
+    and diary.due_round is some(due)
+    and facts.house.routine.is_in_his_hours(due.by, facts.now)
+    and not is_heard_from(room, facts)
 }

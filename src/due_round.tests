@@ -1,4 +1,4 @@
-import ./fixtures { example_house, july, panel_at, report }
+import ./fixtures { example_house, july, late_sleeper_json, panel_at, porter_house, report }
 import ./house { Celsius }
 import ./panel { Panel }
 import ./weather { Forecast }
@@ -177,4 +177,50 @@ test "a room that he has opened is shut again at once if warm air comes in" {
   panel.toggle("Fig")
   report(edit panel, july(1, "21:04"), 28.0)
   expect panel.rooms_due() == 1 and not panel.advice().rounds[0].changes[0].opens
+}
+
+test "the porter's round waits for him and for its silent rooms, as the caretaker's does" {
+  var panel = panel_at("01:02", 20.0, porter_house())
+  report(edit panel, july(1, "01:21"), 26.9, silent: "Cedar")
+  expect panel.rooms_due() == 2
+  for room in ["Roof room", "Salon"] { panel.toggle(room) }
+  report(edit panel, july(1, "01:40"), 26.9)
+  expect panel.rooms_due() == 1 and panel.workload().made.size == 1
+}
+
+test "a round that the caretaker never began goes at bedtime, and the porter's is a new one" {
+  var panel = panel_at("23:13", 22.0, porter_house())
+  expect panel.rooms_due() == 5
+  report(edit panel, july(1, "23:30"), 22.0, silent: "Fig")
+  expect panel.rooms_due() == 3
+  expect panel.facts.due_round() is some(due) and due.by == :porter and due.requests.size == 3
+  report(edit panel, july(1, "23:49"), 26.9)
+  expect panel.rooms_due() == 3
+}
+
+test "the caretaker isn't asked for the rest of a round that the porter began" {
+  var panel = panel_at("06:12", 17.0, porter_house())
+  report(edit panel, july(1, "06:25"), 17.0)
+  panel.toggle("Cedar")
+  expect panel.rooms_due() == 2
+  for clock in ["06:30", "06:44"] {
+    report(edit panel, july(1, clock), 17.0)
+    expect panel.rooms_due() == 0
+  }
+
+  report(edit panel, july(1, "06:50"), 17.0)
+  expect panel.rooms_due() == 4
+}
+
+test "an opening that only the caretaker could shut isn't kept due on the porter's account" {
+  now = july(1, "00:42")
+  var diary = Diary.new(now)
+  diary.forecast = Forecast { entered_at: now, low: 16.0, high: 33.0 }
+  requests = example_house().rooms.map(room => Request { room: room.name, opens: true })
+  diary.due_round = DueRound { from: now, requests }
+  var panel = Panel.new(porter_house(late_sleeper_json()), diary, now)
+  report(edit panel, now, 26.9)
+  expect panel.advice().rounds[0].changes.map(change => "{change.room.name}")
+    == ["Cedar", "Roof room", "Salon"]
+  expect panel.rooms_due() == 3
 }

@@ -30,6 +30,11 @@ pub fn porter_house(described: Str = porter_json()) -> House {
   House.parse(described, Zone.new_utc()) catch e { panic("the house is invalid: {e}") }
 }
 
+// The caretaker sleeps into the afternoon's heat, and the porter has one round in those hours.
+pub fn late_sleeper_json() -> Text {
+  porter_json("01:00", "14:00", 1).replace("23:30", "01:00").replace("06:30", "14:00")
+}
+
 // A time such as "18:30", in UTC, on that day of July 2027.
 pub fn july(day: Int, clock: Str) -> Moment {
   time.parse("2027-07-{day.zero_pad(2)}T{clock}:00Z") else panic("that isn't a time")
@@ -70,9 +75,9 @@ pub fn report(edit panel: Panel, at: Moment, outside: Celsius, silent: Str = "")
 }
 
 // A panel that has just been installed on July 1, and has been given a forecast.
-pub fn panel_at(clock: Str, outside: Celsius) -> Panel {
+pub fn panel_at(clock: Str, outside: Celsius, house: House = example_house()) -> Panel {
   now = july(1, clock)
-  var panel = Panel.new(example_house(), Diary.new(now), now)
+  var panel = Panel.new(house, Diary.new(now), now)
   report(edit panel, now, outside)
   panel.enter_forecast(Forecast { entered_at: now, low: 17.0, high: 35.0 })
   panel

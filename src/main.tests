@@ -2,7 +2,7 @@
 import tasks
 import extra/tui
 import server/scenarios { HostProcess, becomes_true, run_command, start_command, write_file }
-import ./fixtures { example_house, house_json, july, porter_json }
+import ./fixtures { example_house, house_json, july, late_sleeper_json, porter_json }
 
 fn with_house(scene: fn()) { with_house_in("UTC", scene) }
 
@@ -282,7 +282,9 @@ fn leave_every_room_open() {
 fn rounds_at(process: HostProcess, clock: Str) -> Text {
   expect shows(process, "Thu {clock}")
   _ = tasks.sleep(2s)
-  rows = screen(process).lines()[2..6].map(row => row.char_list()[30..79].map(char => "{char}"))
+  lines = screen(process).lines()
+  bottom = lines.find_where(line => line.starts_with("╰")) else panic("the box has no end")
+  rows = lines[2..bottom].map(row => row.char_list()[30..79].map(char => "{char}"))
   rows.map(row => row.join("")).join(" ").words().list().join(" ")
 }
 
@@ -490,5 +492,144 @@ test "the rounds in a diary from before there were porters are the caretaker's" 
     move_to("01:02")
     process = start_panel()
     expect shows(process, "1 of 3 rounds made today") and shows(process, "porter: 0 of 2 tonight")
+  })
+}
+
+// Starts the panel in this house at that time, with the rooms at 27 degrees.
+fn start_in(described: Str, clock: Str, outside: F64) -> HostProcess {
+  write_file("riad/house.json", described)
+  read_at(clock, 27.0, outside)
+  start_with_forecast()
+}
+
+// The rounds that are shown for before `end`, if it's now `clock`.
+fn rounds_before(process: HostProcess, clock: Str, end: Str) -> Text {
+  var kept = List<Text>(), is_next_day = false, last = Text(clock)
+  for word in rounds_at(process, clock).words() {
+    if word.size == 5 and word[2] == ':' {
+      is_next_day = is_next_day or word < last
+      last = word
+      if (is_next_day, word) >= (end < clock, end) { break }
+    }
+
+    kept.push(word)
+  }
+
+  kept.join(" ")
+}
+
+const porter_opens = "now porter: open Cedar, Roof room, Salon"
+
+test "the porter is sent to his own rooms, and the round is his after a power cut" with scenarios {
+  with_house(() => {
+    process = start_in(porter_json(), "01:02", 20.0)
+    expect rounds_before(process, "01:02", "06:30") == porter_opens
+    expect screen(process).count("porter: open now") == 3
+    press(process, "245", "Salon OPEN")
+    expect shows(process, "porter: 1 of 2 tonight") and shows(process, "0 of 3 rounds made today")
+    scenarios.power_loss()
+    restarted = start_panel()
+    expect shows(restarted, "porter: 1 of 2 tonight")
+      and shows(restarted, "0 of 3 rounds made today")
+  })
+}
+
+test "with no porter, the same night has no round" with scenarios {
+  with_house(() => {
+    expect rounds_before(start_in(house_json.utf8_lossy(), "01:02", 20.0), "01:02", "06:30") == ""
+  })
+}
+
+test "warm air takes an opening out of the porter's round" with scenarios {
+  with_house(() => {
+    process = start_in(porter_json(), "01:02", 20.0)
+    expect shows(process, porter_opens)
+    log_readings(["street 28"])
+    _ = tasks.sleep(2s)
+    expect screen(process).lines().filter(line => line.contains("open now")).map(line => line[..9])
+      == [" 5  Salon"]
+  })
+}
+
+test "a silent room is left out of the porter's round" with scenarios {
+  with_house(() => {
+    write_file("riad/house.json", porter_json())
+    read_at("00:02", 27.0, 20.0)
+    move_to("01:02")
+    log_readings(["street 20", "courtyard 20", "Jasmine 27", "Fig 27", "Roof room 27", "Salon 27"])
+    process = start_with_forecast()
+    expect shows(process, "suspended: Cedar silent")
+    expect shows(process, "now porter: open Roof room, Salon")
+  })
+}
+
+// Moves to that time on June 30, and presses these keys.
+fn press_the_day_before(process: HostProcess, clock: Str, keys: Str, expected: Str) {
+  scenarios.move_clock(july(1, clock) - 24h - Clock.now())
+  expect shows(process, "Wed {clock}")
+  press(process, keys, expected)
+}
+
+test "the porter is called though the caretaker has made all of his rounds" with scenarios {
+  with_house(() => {
+    write_file("riad/house.json", porter_json())
+    process = start_with_forecast()
+    for made, (clock, keys) in [("10:00", "1"), ("15:00", "13"), ("20:00", "3")] {
+      press_the_day_before(process, clock, keys, "{made + 1} of 3 rounds made today")
+    }
+
+    read_at("01:02", 27.0, 20.0)
+    expect shows(process, porter_opens) and shows(process, "3 of 3 rounds made today")
+  })
+}
+
+test "the porter's unasked trips use up his limit, and not the caretaker's" with scenarios {
+  with_house(() => {
+    write_file("riad/house.json", porter_json())
+    process = start_with_forecast()
+    press_the_day_before(process, "23:40", "5", "Salon OPEN")
+    press_at(process, "00:20", "5", "Salon shut")
+    read_at("01:02", 27.0, 20.0)
+    expect rounds_before(process, "01:02", "06:30") == ""
+    expect shows(process, "porter: 2 of 2 tonight") and shows(process, "0 of 3 rounds made today")
+  })
+}
+
+test "the caretaker opens only the rooms that the porter can shut for him" with scenarios {
+  with_house(() => {
+    rounds = rounds_before(start_in(late_sleeper_json(), "00:42", 21.0), "00:42", "14:00")
+    expect rounds.starts_with("now open Cedar, Roof room, Salon ")
+    expect rounds[38..] == " porter: shut Cedar, Roof room, Salon"
+  })
+}
+
+test "with no porter to shut them, he opens none" with scenarios {
+  with_house(() => {
+    described = house_json.utf8_lossy().replace("23:30", "01:00").replace("06:30", "14:00")
+    expect rounds_before(start_in(described, "00:42", 21.0), "00:42", "14:00") == ""
+  })
+}
+
+test "what's left of the caretaker's last round waits out its time, and goes to the porter"
+    with scenarios {
+  with_house(() => {
+    write_file("riad/house.json", porter_json())
+    read_at("23:13", 27.0, 22.0)
+    process = start_with_forecast()
+    expect shows(process, "now open every room")
+    read_at("23:25", 27.0, 22.0)
+    press_at(process, "23:25", "1", "Jasmine OPEN")
+    read_at("23:30", 27.0, 22.0)
+    expect rounds_before(process, "23:30", "23:45") == ""
+    press_at(process, "23:32", "3", "Fig OPEN")
+    expect shows(process, "1 of 3 rounds made today") and shows(process, "porter: 0 of 2 tonight")
+    for clock in ["23:33", "23:44"] {
+      read_at(clock, 27.0, 22.0)
+      expect rounds_before(process, clock, "23:45") == ""
+    }
+
+    read_at("23:51", 27.0, 22.0)
+    expect shows(process, porter_opens)
+    press(process, "245", "porter: 1 of 2 tonight")
   })
 }

@@ -2,11 +2,12 @@
 import ./advice { Change, Round }
 import ./airing { Point, Prospect, horizon }
 import ./diary { Diary, memory }
+import ./due_round { DueRound }
 import ./heat { Heat }
 import ./house { House, Room, Side }
 import ./learning { Lesson, Past, Sample }
 import ./planner
-import ./routine { Routine }
+import ./routine { Routine, Worker }
 import ./steps
 import ./thermometers { Thermometers }
 import ./weather { UsualDay }
@@ -70,6 +71,10 @@ fn Facts.past(self, room: Room, count: Size) -> Past {
   Past { first, samples }
 }
 
+pub fn Facts.worker_at(self, at: Moment) -> Worker { @house.routine.worker_at(at) }
+
+pub fn Facts.due_round(self) -> DueRound? { @diary.due_round_at(@now, @house.routine) }
+
 // The name of a silent thermometer that the room depends on, if there is one.
 pub fn Facts.silent_thermometer(self, room: Room) -> Text? {
   if @thermometers.current(room.name, @now) is none { return room.name }
@@ -105,11 +110,13 @@ pub fn Facts.plan(self, knowledge: Knowledge, workload: Workload, previous: [Rou
     rounds: times.map(time => Round { at: steps.start(first + time), changes: [] }),
   }
 
+  caretakers_times =
+    times.filter(time => @worker_at(max(steps.start(first + time), @now)) == :caretaker)
   for index, prospect in prospects {
     invariant @are_projected_by(plan, knowledge)
     invariant every done in rooms[..index] { plan.projections.has(done.name) }
 
-    points = prospect.course(times).points
+    points = prospect.course(if prospect.is_porters { times } else { caretakers_times }).points
     var was_open = prospect.is_open
     for round, time in times {
       is_open = points[time].is_open
@@ -181,7 +188,8 @@ fn Facts.prospect(self, room: Room, lesson: Lesson, usual_day: UsualDay) -> Pros
     // With no record to go by, the walls are taken to be as warm as the air.
     heat: Heat { air, walls: @past(room, steps.per_day).walls(lesson.response) else air },
     is_open: @diary.is_open(room.name),
-    is_asked_open: @diary.due_round_at(@now)?.leaves_open(room.name),
+    is_porters: @house.routine.can_reach(:porter, room.name),
+    is_asked_open: @due_round()?.leaves_open(room.name),
     outside: usual_day.project(forecast, room.faces, outside, first, horizon + 1),
     importance: if room.bedroom { 1.0 } else { other_room_importance },
     weights: List.filled_by(

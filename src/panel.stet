@@ -28,7 +28,8 @@ pub type Panel {
   // Only a room's key changes which rooms are open or the rounds made, or resumes a finished round.
   claim every method except [toggle] { keeps_his_record((old self).facts.diary, @facts.diary) }
 
-  // A room that's silent stays in its round until the time is up, and keeps the round unfinished.
+  // A room that's silent stays in its round until the time is up or its man's hours end, and keeps
+  // the round unfinished.
   claim every method except [toggle] { outlasts_silence((old self).facts.diary, @facts) }
 
   // A plan is only ever replaced by one that's projected from the panel's own facts.
@@ -93,7 +94,7 @@ pub fn Panel.advance(edit self, now: Moment) {
 
 // Its time may be up, or a reading may show that an opening would let in warm air later.
 fn Panel.due_round_needs_review(self) -> Bool {
-  due = @facts.diary.due_round_at(@facts.now) else return @facts.diary.due_round is not none
+  due = @facts.due_round() else return @facts.diary.due_round is not none
   @has_unplanned_readings and due.requests.any(request => request.opens)
 }
 

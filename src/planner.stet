@@ -19,42 +19,62 @@ const shifts = [-9, -6, -3, -2, -1, 1, 2, 3, 6, 9]
 // The rounds of a plan, as steps from now, in order.
 pub type Times = List<Size>
 
-// What the caretaker's routine says about each step ahead, worked out once for the whole search.
+// What the two men's hours and limits say about each step ahead, worked out once for the whole
+// search.
 type Slot {
   is_available: Bool,
   is_under_way: Bool,
   // Whether it would fall inside a round that he began at this moment.
   is_soon: Bool,
+  // A round can't be made here as well as at any of these earlier steps.
+  overlapped: List<Size>,
   shift: Shift,
   rounds_left: Int,
 }
 
+// The last steps by which a round has to follow the one that's due, to shut the rooms that it
+// opens. Only one of the caretaker's will do for a room that isn't the porter's.
+type Deadline { for_anyone: Size, for_caretaker: Size }
+
 // Chooses the rounds from step `first` on, starting from those of the `previous` plan.
 pub fn choose_rounds(rooms: [Prospect], workload: Workload, first: Int, previous: [Size]) -> Times {
-  slots = List.filled_by(horizon, index => slot_at(workload, steps.start(first + index)))
+  slots = slots_from(workload, first)
   deadline = deadline_after_due_round(rooms, slots)
   var best = allowed_among(previous, slots)
-  if deadline is some(last) and not keeps_due_round(best, deadline) {
-    best = allowed_among([0, last].filter(time => time < horizon) + previous, slots)
+  if deadline is some(last) and not keeps_due_round(best, deadline, slots) {
+    needed = [0, last.for_anyone, last.for_caretaker].filter(time => time < horizon)
+    best = allowed_among(needed + previous, slots)
   }
 
-  is_under_way = slots[0].is_under_way
   loop {
     candidates = neighbors(best, anchors(slots))
-      .filter(times => is_allowed(times, slots) and keeps_due_round(times, deadline))
-    costs = candidates.map(times => cost(rooms, times, is_under_way))
+      .filter(times => is_allowed(times, slots) and keeps_due_round(times, deadline, slots))
+    costs = candidates.map(times => cost(rooms, times, slots))
     cheapest = costs.find_min_by(amount => amount) else return best
-    if not (costs[cheapest] < cost(rooms, best, is_under_way) - least_gain) { return best }
+    if not (costs[cheapest] < cost(rooms, best, slots) - least_gain) { return best }
     best = candidates[cheapest]
   }
 }
 
-fn slot_at(workload: Workload, due: Moment) -> Slot {
+fn slots_from(workload: Workload, first: Int) -> List<Slot> {
+  List.filled_by(horizon, time => slot_at(workload, first, time))
+}
+
+fn slot_at(workload: Workload, first: Int, time: Size) -> Slot {
+  due = steps.start(first + time)
+  var overlapped = List<Size>()
+  for earlier in max(time - round_length / steps.length, 0)..time {
+    if workload.overlap(max(steps.start(first + earlier), workload.now), due) {
+      overlapped.push(earlier)
+    }
+  }
+
   shift = workload.shift_at(max(due, workload.now))
   Slot {
     is_available: workload.is_awake_for(due) and not workload.is_resting(due),
     is_under_way: workload.is_under_way(due),
     is_soon: due < workload.now + round_length,
+    overlapped,
     shift,
     rounds_left: workload.left_in(shift),
   }
@@ -62,7 +82,9 @@ fn slot_at(workload: Workload, due: Moment) -> Slot {
 
 fn is_allowed(times: [Size], slots: [Slot]) -> Bool {
   new_rounds = times.map(time => slots[time]).filter(slot => not slot.is_under_way)
-  times.all(time => slots[time].is_available)
+  times.all(
+    time => slots[time].is_available and not slots[time].overlapped.any(other => times.has(other))
+  )
     and new_rounds.all(
       slot => new_rounds.count(other => other.shift == slot.shift) <= slot.rounds_left
     )
@@ -78,11 +100,15 @@ fn allowed_among(wanted: [Size], slots: [Slot]) -> Times {
   times
 }
 
-// The last step for the round after the one that's due, if that's to leave its rooms open. It's the
-// horizon if they needn't be shut, and none if no round is due or none of its rooms can be kept.
-fn deadline_after_due_round(rooms: [Prospect], slots: [Slot]) -> Size? {
+// A step of it is the horizon if those rooms needn't be shut. It's none if no round is due, or none
+// of its rooms can be kept.
+fn deadline_after_due_round(rooms: [Prospect], slots: [Slot]) -> Deadline? {
   if not is_allowed([0], slots) { return none }
-  rooms.filter_map(room => deadline_for(room, slots)).min()
+  out_of_reach = rooms.filter(room => not room.is_porters)
+  Deadline {
+    for_anyone: try rooms.filter_map(room => deadline_for(room, slots)).min(),
+    for_caretaker: out_of_reach.filter_map(room => deadline_for(room, slots)).min() else horizon,
+  }
 }
 
 // This is none for an opening that no round could shut before the air turns warm.
@@ -91,24 +117,34 @@ fn deadline_for(room: Prospect, slots: [Slot]) -> Size? {
   warm = room.turns_warm_at() else return horizon
   for time in reverse 1..warm {
     is_too_soon = slots[time].is_soon and not slots[0].is_under_way
-    if not is_too_soon and is_allowed([0, time], slots) { return time }
+    can_reach = room.is_porters or slots[time].shift.worker == :caretaker
+    if can_reach and not is_too_soon and is_allowed([0, time], slots) { return time }
   }
 
   none
 }
 
-fn keeps_due_round(times: [Size], deadline: Size?) -> Bool {
+fn keeps_due_round(times: [Size], deadline: Deadline?, slots: [Slot]) -> Bool {
   last = deadline else return true
-  times.first() == 0 and (times.get(1) else horizon) <= last
+  times.first() == 0
+    and (times.get(1) else horizon) <= last.for_anyone
+    and (caretakers_among(times[1..], slots).first() else horizon) <= last.for_caretaker
+}
+
+fn caretakers_among(times: [Size], slots: [Slot]) -> Times {
+  times.filter(time => slots[time].shift.worker == :caretaker)
 }
 
 // Finishing a round that's under way is free.
-fn cost(rooms: [Prospect], times: [Size], is_under_way: Bool = false) -> F64 {
-  new_rounds = times.count(time => time > 0 or not is_under_way)
-  round_cost * F64(new_rounds) + rooms.sum(room => room.course(times).cost)
+fn cost(rooms: [Prospect], times: [Size], slots: [Slot]) -> F64 {
+  new_rounds = times.count(time => not slots[time].is_under_way)
+  caretakers = caretakers_among(times, slots)
+  round_cost * F64(new_rounds)
+    + rooms.sum(room => room.course(if room.is_porters { times } else { caretakers }).cost)
 }
 
-// Where a new round is worth trying: now, on waking, at bedtime, and every few hours between.
+// Where a new round is worth trying: now, at each end of a man's hours, and every few hours
+// between.
 fn anchors(slots: [Slot]) -> Times {
   var times = Times()
   for time, slot in slots {

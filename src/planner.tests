@@ -51,17 +51,18 @@ test "a late sleeper isn't told to leave a room open into the morning's heat" {
 test "the search gains nearly as much as trying every plan of three rounds" {
   rooms = [bedroom_at_noon(each(23.0, 26.0)), bedroom_at_noon(each(26.0, 30.0))]
   workload = at_noon(2, [july(1, "07:00")])
+  slots = slots_from(workload, rooms[0].first)
 
   // Every half hour: one round before bed today, and two after waking tomorrow.
   var best = F64.infinity()
   for tonight in 0..=67 by 3 {
     for morning in 111..=211 by 3 {
       for evening in morning..=211 by 3 {
-        best = min(best, cost(rooms, [tonight, morning, evening]))
+        best = min(best, cost(rooms, [tonight, morning, evening], slots))
       }
     }
   }
 
-  idle = cost(rooms, [])
-  expect idle - cost(rooms, plan(rooms, workload)) >= 0.98 * (idle - best)
+  idle = cost(rooms, [], slots)
+  expect idle - cost(rooms, plan(rooms, workload), slots) >= 0.98 * (idle - best)
 }

@@ -111,6 +111,15 @@ pub fn Routine.worker_at(self, at: Moment) -> Worker {
   }
 }
 
+pub fn Routine.is_at_work(self, worker: Worker, at: Moment) -> Bool {
+  claim result == @is_in_his_hours(worker, at)
+
+  match worker {
+    :caretaker => not @is_asleep(at)
+    :porter => @worker_at(at) == :porter
+  }
+}
+
 // The shift that a round of his counts for, if it begins at this time.
 pub fn Routine.shift_of(self, worker: Worker, at: Moment) -> Shift {
   claim every shift: Shift { (result == shift) == @is_in_shift(worker, at, shift) }
@@ -127,6 +136,13 @@ pub fn Routine.limit_of(self, worker: Worker) -> Size {
   match worker {
     :caretaker => @rounds_per_day
     :porter => @porter?.rounds_per_night else 0
+  }
+}
+
+pub fn Routine.can_reach(self, worker: Worker, room: Str) -> Bool {
+  match worker {
+    :caretaker => true
+    :porter => @porter is some(porter) and not (porter.rooms is some(his) and not his.has(room))
   }
 }
 
@@ -148,6 +164,13 @@ pub spec fn Routine.is_in_sleeping_hours(self, at: Moment) -> Bool { @is_during(
 
 pub spec fn Routine.whose_time(self, at: Moment) -> Worker {
   if @porter is some(porter) and @is_during(porter.on_duty, at) { :porter } else { :caretaker }
+}
+
+pub spec fn Routine.is_in_his_hours(self, worker: Worker, at: Moment) -> Bool {
+  match worker {
+    :caretaker => not @is_in_sleeping_hours(at)
+    :porter => @whose_time(at) == :porter
+  }
 }
 
 // Whether it's on that day, counted from 1970, which begins twenty minutes before he wakes.

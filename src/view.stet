@@ -159,12 +159,13 @@ fn advice_for(panel: Panel, rounds: [Round], room: Room) -> (Text, Style) {
     and outside > inside
   for round in rounds {
     change = round.changes.first_where(other => other.room == room) else continue
-    time = countdown.time_of(round, panel)
-    if change.opens { return ("open {time}", open_style) }
-    return if is_warming {
-      ("shut {time}, warm air in", alarm)
-    } else {
-      ("shut {time}", shut_style)
+    (who, time) = (countdown.address(round, panel), countdown.time_of(round, panel))
+    if change.opens { return ("{who}open {time}", open_style) }
+    if not is_warming { return ("{who}shut {time}", shut_style) }
+
+    return match panel.facts.worker_at(round.at) {
+      :caretaker => ("shut {time}, warm air in", alarm)
+      :porter => ("porter shut {time}, warm air", alarm)  // No more fits in 80 columns.
     }
   }
 

@@ -1,5 +1,5 @@
 import ./diary { Diary }
-import ./fixtures { example_house, july, panel_at, report }
+import ./fixtures { example_house, july, panel_at, porter_house, report }
 import ./thermometers { Reading }
 
 type Screen {
@@ -107,4 +107,13 @@ test "no keys or screen size make it panic" (choices: List<u8>, columns: u8, row
 test "a narrow screen keeps the advice and drops the details" {
   var screen = Screen { panel: panel_at("22:00", 22.0), session: ui.Session.new((50, 14)) }
   expect screen.after("").contains("Salon shut 27.0° open now")
+}
+
+test "a porter's shutting keeps its warning of warm air, in 80 columns" {
+  var screen = Screen { panel: panel_at("01:02", 20.0, porter_house()) }
+  _ = screen.after("245")
+  report(edit screen.panel, july(1, "01:05"), 35.0)
+  expect screen.after("").contains(
+    each("01:30 porter: shut Cedar, Roof room, Salon", "° porter shut 01:30, warm air 3 Fig")
+  )
 }

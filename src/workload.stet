@@ -23,7 +23,7 @@ pub fn Workload.of(diary: Diary, routine: Routine, now: Moment) -> Workload {
     made: diary.rounds(),
     now,
     is_walking: not diary.has_finished_round(),
-    is_called: diary.due_round_at(now) is not none,
+    is_called: diary.due_round_at(now, routine) is not none,
   }
 }
 
@@ -78,6 +78,14 @@ pub fn Workload.is_resting(self, due: Moment) -> Bool {
     and not (due <= @now and @may_go_on(start))
 }
 
+// Whether new rounds at these times would share their twenty minutes, and either is the porter's.
+// He'd lose a round to the other, and might be the only one who could shut a room in time.
+pub fn Workload.overlap(self, one: Moment, other: Moment) -> Bool {
+  (one - other).abs() < round_length
+    and (@worker_at(one) == :porter or @worker_at(other) == :porter)
+    and not (@is_under_way(one) or @is_under_way(other))
+}
+
 // Whether he may be asked for the rest of the round that he began at `start`. It has to be one that
 // the present shift's limit allows for, since he can begin one unasked.
 fn Workload.may_go_on(self, start: Press) -> Bool {
@@ -85,20 +93,22 @@ fn Workload.may_go_on(self, start: Press) -> Bool {
   @is_walking and @routine.shift_of(start.by, start.at) == shift and @left_in(shift) >= 0
 }
 
-// Whether he's awake for a round that's due at this time. It has to end before he sleeps, unless he
-// has begun it or been called to it.
+// Whether the man whose time it is can make a round that's due then. It has to end before his hours
+// do, unless he has begun it or been called to it.
 pub fn Workload.is_awake_for(self, due: Moment) -> Bool {
-  claim if result { not @routine.is_asleep(max(due, @now)) }
+  spec at = max(due, @now)
+  claim if result { @worker_at(at) == :porter or not @routine.is_asleep(at) }
 
-  not @routine.is_asleep(max(due, @now))
-    and (@is_under_way(due) or (due <= @now and @is_called) or @has_time_to_finish(due))
+  worker = @worker_at(max(due, @now))
+  @routine.is_at_work(worker, max(due, @now))
+    and (@is_under_way(due) or (due <= @now and @is_called) or @has_time_to_finish(worker, due))
 }
 
-fn Workload.has_time_to_finish(self, start: Moment) -> Bool {
-  claim result == every minute in 0..20 { not @routine.is_in_sleeping_hours(start + 1m * minute) }
+fn Workload.has_time_to_finish(self, worker: Worker, start: Moment) -> Bool {
+  claim result == every minute in 0..20 { @routine.is_in_his_hours(worker, start + 1m * minute) }
 
   for minute in 0..round_length / 1m {
-    if @routine.is_asleep(start + 1m * minute) { return false }
+    if not @routine.is_at_work(worker, start + 1m * minute) { return false }
   }
 
   true
