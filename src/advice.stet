@@ -31,7 +31,8 @@ pub fn Advice.vet(plan: Plan, facts: Facts) -> Advice {
     every change in round.changes { is_heard_from(change.room, facts) }
   }
 
-  // **Sleep.** No round is in the past, and none of the caretaker's is in his sleeping hours.
+  // **Sleep.** No round is in the past, and none is in the caretaker's sleeping hours unless it's
+  // the porter's, who has to be on duty and not away.
   claim every round in result.rounds {
     round.at >= facts.now
       and (whose(round.at, facts) == :porter

@@ -26,7 +26,13 @@ spec fn has_spoken(readings: Thermometers, name: Str, now: Moment) -> Bool {
   readings.latest(name) is some(reading) and -1m <= now - reading.at <= readings.silent_after
 }
 
-spec fn whose(at: Moment, facts: Facts) -> Worker { facts.house.routine.whose_time(at) }
+spec fn whose(at: Moment, facts: Facts) -> Worker {
+  facts.house.routine.whose_time(at, facts.diary.night_off)
+}
+
+pub spec fn is_working(worker: Worker, at: Moment, facts: Facts) -> Bool {
+  facts.house.routine.is_in_his_hours(worker, at, facts.diary.night_off)
+}
 
 spec fn is_within_reach(room: Room, at: Moment, facts: Facts) -> Bool {
   if whose(at, facts) == :caretaker { return true }
@@ -97,9 +103,9 @@ spec fn is_over_limit_at(at: Moment, facts: Facts) -> Bool {
 // new one needs twenty minutes of his hours from the time that it was set for, unless he has been
 // called to it.
 spec fn is_free_for(due: Moment, facts: Facts) -> Bool {
-  (routine, at) = (facts.house.routine, max(due, facts.now))
+  at = max(due, facts.now)
   worker = whose(at, facts)
-  if not routine.is_in_his_hours(worker, at) { return false }
+  if not is_working(worker, at, facts) { return false }
   if continues_his_round(at, facts) {
     return not facts.diary.has_finished_round()
       and last_round_is_of_this_shift(facts)
@@ -108,13 +114,13 @@ spec fn is_free_for(due: Moment, facts: Facts) -> Bool {
 
   not is_in_his_last_round(at, facts)
     and ((due <= facts.now and has_been_called(facts))
-      or every minute in 0..20 { routine.is_in_his_hours(worker, due + 1m * minute) })
+      or every minute in 0..20 { is_working(worker, due + 1m * minute, facts) })
 }
 
 spec fn has_been_called(facts: Facts) -> Bool {
   facts.diary.due_round is some(round)
     and 0s <= facts.now - round.from < 20m
-    and facts.house.routine.is_in_his_hours(round.by, facts.now)
+    and is_working(round.by, facts.now, facts)
 }
 
 // Whether only the limit or another round could rule it out.

@@ -69,6 +69,7 @@ fn round_counts(workload: Workload) -> List<Text> {
   (routine, now) = (workload.routine, workload.now)
   today = "{tally(workload, routine.shift_of(:caretaker, now))} rounds made today"
   night = routine.tonight(now) else return [today]
+  if workload.night_off == night { return [today, "porter away tonight"] }
   [today, "porter: {tally(workload, Shift { worker: :porter, date: night })} tonight"]
 }
 

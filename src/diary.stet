@@ -41,6 +41,8 @@ pub type Diary {
   entries: List<Entry> = [],
   pub forecast: Forecast? = none,
   pub due_round: DueRound? = none,
+  // The night that the porter is marked as away for. It lapses as the next one becomes tonight.
+  pub night_off: Int? = none,
 }
 
 pub Diary is Json { is_saved = true }
@@ -109,7 +111,11 @@ pub fn Diary.is_taking_back(self, room: Str, now: Moment) -> Bool {
 // The round that a man has been called to, unless its time is up or his hours have ended.
 pub fn Diary.due_round_at(self, now: Moment, routine: Routine) -> DueRound? {
   due = try @due_round
-  if is_in_round(due.from, now) and routine.is_at_work(due.by, now) { due } else { none }
+  if is_in_round(due.from, now) and routine.is_at_work(due.by, now, @night_off) {
+    due
+  } else {
+    none
+  }
 }
 
 // Whether he has done all that his last round called for.

@@ -1,6 +1,6 @@
 // What a round has asked of its man since it showed NOW, so that later plans keep to it.
 import json { Json }
-import ./advice { Change, is_heard_from }
+import ./advice { Change, is_heard_from, is_working }
 import ./diary { Diary }
 import ./house { Room }
 import ./outlook { Facts }
@@ -97,6 +97,6 @@ pub spec fn is_awaited(room: Room, round: DueRound?, diary: Diary, now: Moment) 
 pub spec fn is_awaited_in_silence(room: Room, diary: Diary, facts: Facts) -> Bool {
   is_awaited(room, diary.due_round, diary, facts.now)
     and diary.due_round is some(due)
-    and facts.house.routine.is_in_his_hours(due.by, facts.now)
+    and is_working(due.by, facts.now, facts)
     and not is_heard_from(room, facts)
 }

@@ -224,3 +224,26 @@ test "an opening that only the caretaker could shut isn't kept due on the porter
     == ["Cedar", "Roof room", "Salon"]
   expect panel.rooms_due() == 3
 }
+
+test "the porter's round goes when he's marked as away, even if it's waiting in silence" {
+  var panel = panel_at("01:02", 20.0, porter_house())
+  report(edit panel, july(1, "01:18"), 20.0, silent: "Cedar")
+  panel.toggle_porter()
+  expect panel.rooms_due() == 0 and panel.facts.diary.due_round is none
+}
+
+test "the porter's key plans the caretaker's due round afresh" {
+  var panel = panel_at("21:02", 22.0, porter_house())
+  report(edit panel, july(1, "21:03"), 26.9)
+  expect panel.rooms_due() == 5
+  panel.toggle_porter()
+  expect panel.rooms_due() == 0 and panel.workload().made.is_empty()
+}
+
+test "taking back a slip doesn't call a porter who has been marked as away since" {
+  var panel = panel_at("01:02", 20.0, porter_house())
+  panel.toggle("Cedar")
+  panel.toggle_porter()
+  panel.toggle("Cedar")
+  expect panel.rooms_due() == 0 and panel.workload().made.is_empty()
+}

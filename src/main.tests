@@ -633,3 +633,63 @@ test "what's left of the caretaker's last round waits out its time, and goes to 
     press(process, "245", "porter: 1 of 2 tonight")
   })
 }
+
+test "if the porter is marked as away, the caretaker shuts what was left for him" with scenarios {
+  with_house(() => {
+    write_file("riad/house.json", late_sleeper_json())
+    process = start_with_forecast()
+    press_the_day_before(process, "23:00", "245", "Salon OPEN")
+    read_at("00:02", 26.0, 21.0)
+    expect rounds_before(process, "00:02", "14:00").contains("porter: shut Cedar, Roof room, Salon")
+    press(process, "p", "porter away tonight")
+    expect not rounds_before(process, "00:02", "14:00").contains("porter")
+    expect rounds_before(process, "00:02", "01:00").ends_with("00:40 shut every room")
+    expect shows(process, "1 of 3 rounds made today")
+  })
+}
+
+// The porter was marked as away before a power cut, and the caretaker has since got up for Cedar.
+fn start_on_a_night_off() -> HostProcess {
+  write_file("riad/house.json", porter_json())
+  press_the_day_before(start_with_forecast(), "15:00", "p", "porter away tonight")
+  scenarios.move_clock(1h)
+  scenarios.power_loss()
+  read_at("01:02", 27.0, 20.0)
+  process = start_panel()
+  expect rounds_before(process, "01:02", "06:30") == "" and shows(process, "porter away tonight")
+  press_at(process, "01:05", "2", "1 of 3 rounds made today")
+  process
+}
+
+test "bringing the porter back doesn't give him the rounds made while he was away" with scenarios {
+  with_house(() => {
+    process = start_on_a_night_off()
+    read_at("01:30", 27.0, 20.0)
+    press_at(process, "01:30", "p", "porter: 0 of 2 tonight")
+    expect shows(process, "1 of 3 rounds made today")
+    expect shows(process, "now porter: open Roof room, Salon")
+  })
+}
+
+test "a night off lapses when that duty ends" with scenarios {
+  with_house(() => {
+    process = start_on_a_night_off()
+    move_to("06:29")
+    expect shows(process, "Thu 06:29") and shows(process, "porter away tonight")
+    move_to("06:30")
+    expect shows(process, "porter: 0 of 2 tonight")
+    read_at("23:32", 27.0, 20.0)
+    expect shows(process, "now porter: open Roof room, Salon")
+  })
+}
+
+test "a night off stays that night's when the hours are edited" with scenarios {
+  with_house(() => {
+    write_file("riad/house.json", porter_json(until: "05:00"))
+    press_at(start_panel(), "06:00", "p", "porter away tonight")
+    scenarios.power_loss()
+    write_file("riad/house.json", porter_json(until: "06:30"))
+    move_to("23:40")
+    expect shows(start_panel(), "porter away tonight")
+  })
+}

@@ -71,7 +71,9 @@ fn Facts.past(self, room: Room, count: Size) -> Past {
   Past { first, samples }
 }
 
-pub fn Facts.worker_at(self, at: Moment) -> Worker { @house.routine.worker_at(at) }
+pub fn Facts.worker_at(self, at: Moment) -> Worker {
+  @house.routine.worker_at(at, @diary.night_off)
+}
 
 pub fn Facts.due_round(self) -> DueRound? { @diary.due_round_at(@now, @house.routine) }
 

@@ -28,6 +28,11 @@ pub type Panel {
   // Only a room's key changes which rooms are open or the rounds made, or resumes a finished round.
   claim every method except [toggle] { keeps_his_record((old self).facts.diary, @facts.diary) }
 
+  // Only the porter's key marks him as away, or brings him back.
+  claim every method except [toggle_porter] {
+    @facts.diary.night_off == (old self).facts.diary.night_off
+  }
+
   // A room that's silent stays in its round until the time is up or its man's hours end, and keeps
   // the round unfinished.
   claim every method except [toggle] { outlasts_silence((old self).facts.diary, @facts) }
@@ -121,7 +126,8 @@ pub fn Panel.toggle(edit self, room: Str) {
   // what they would be if nothing were forgotten.
   spec was = old @facts
   spec routine = was.house.routine
-  spec unforgotten = was.diary.presses_after(room, was.now, routine.whose_time(was.now))
+  spec unforgotten =
+    was.diary.presses_after(room, was.now, routine.whose_time(was.now, was.diary.night_off))
   spec today = routine.shift_of(:caretaker, was.now)
   spec tonight = routine.shift_of(:porter, was.now)
   claim if routine.is_within_a_day_of_utc() {
@@ -146,7 +152,7 @@ pub fn Panel.toggle(edit self, room: Str) {
     @snapshots.push(Snapshot { due_round: @facts.diary.due_round, rounds: @plan.rounds })
   }
 
-  @facts.diary.toggle(room, @facts.now, @workload().worker_at(@facts.now))
+  @facts.diary.toggle(room, @facts.now, @facts.worker_at(@facts.now))
   proof shift_is_recent(@facts.diary.presses(), routine, @facts.now, today)
   proof shift_is_recent(@facts.diary.presses(), routine, @facts.now, tonight)
   @facts.diary.forget_old(@facts.now)
@@ -167,8 +173,24 @@ pub fn Panel.toggle(edit self, room: Str) {
 
 pub fn Panel.enter_forecast(edit self, forecast: Forecast) {
   @facts.diary.forecast = forecast
+  @plan_afresh()
+}
 
-  // What he was asked to do rested on the old forecast. Only a silent room can't be planned afresh.
+// Marks the porter as away tonight, or brings him back.
+pub fn Panel.toggle_porter(edit self) {
+  claim every night: Int {
+    if @facts.house.routine.is_tonight(@facts.now, night) {
+      (@facts.diary.night_off == night) != ((old @facts).diary.night_off == night)
+    }
+  }
+
+  tonight = @facts.house.routine.tonight(@facts.now)
+  @facts.diary.night_off = if @facts.diary.night_off == tonight { none } else { tonight }
+  @plan_afresh()
+}
+
+// Lets go of the due round, when what it rested on has changed. Only a silent room stays in it.
+fn Panel.plan_afresh(edit self) {
   @facts.diary.due_round = due_round.after_advice(@facts, [])
   @replan()
 }

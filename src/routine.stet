@@ -95,28 +95,31 @@ fn Routine.night_of_minute(self, wall_minute: Int) -> Int {
 
 // The night of the porter's present duty or, between duties, of his next. It's none with no porter.
 pub fn Routine.tonight(self, now: Moment) -> Int? {
+  claim every night: Int { (result == night) == @is_tonight(now, night) }
+
   (porter, minute) = (try @porter, @wall_minutes(now))
   to_last_minute = (minute_of_day(porter.on_duty.until) - 1 - minute).floor_mod(minutes_per_day)
   @night_of_minute(minute + to_last_minute)
 }
 
-// Whose round it is, if its first key comes at this time.
-pub fn Routine.worker_at(self, at: Moment) -> Worker {
-  claim result == @whose_time(at)
+// Whose round it is, if its first key comes at this time. The porter isn't on duty on `night_off`.
+pub fn Routine.worker_at(self, at: Moment, night_off: Int?) -> Worker {
+  claim result == @whose_time(at, night_off)
 
-  if @porter is some(porter) and porter.on_duty.includes(@minute_at(at)) {
+  porter = @porter else return :caretaker
+  if porter.on_duty.includes(@minute_at(at)) and night_off != @tonight(at) {
     :porter
   } else {
     :caretaker
   }
 }
 
-pub fn Routine.is_at_work(self, worker: Worker, at: Moment) -> Bool {
-  claim result == @is_in_his_hours(worker, at)
+pub fn Routine.is_at_work(self, worker: Worker, at: Moment, night_off: Int?) -> Bool {
+  claim result == @is_in_his_hours(worker, at, night_off)
 
   match worker {
     :caretaker => not @is_asleep(at)
-    :porter => @worker_at(at) == :porter
+    :porter => @worker_at(at, night_off) == :porter
   }
 }
 
@@ -162,14 +165,15 @@ spec fn Routine.is_during(self, hours: Hours, at: Moment) -> Bool {
 
 pub spec fn Routine.is_in_sleeping_hours(self, at: Moment) -> Bool { @is_during(@sleep, at) }
 
-pub spec fn Routine.whose_time(self, at: Moment) -> Worker {
+pub spec fn Routine.whose_time(self, at: Moment, night_off: Int?) -> Worker {
+  if night_off is some(night) and @is_tonight(at, night) { return :caretaker }
   if @porter is some(porter) and @is_during(porter.on_duty, at) { :porter } else { :caretaker }
 }
 
-pub spec fn Routine.is_in_his_hours(self, worker: Worker, at: Moment) -> Bool {
+pub spec fn Routine.is_in_his_hours(self, worker: Worker, at: Moment, night_off: Int?) -> Bool {
   match worker {
     :caretaker => not @is_in_sleeping_hours(at)
-    :porter => @whose_time(at) == :porter
+    :porter => @whose_time(at, night_off) == :porter
   }
 }
 
@@ -179,12 +183,23 @@ pub spec fn Routine.is_on_day(self, at: Moment, day: Int) -> Bool {
   start <= @wall_seconds(at) < start + 86_400
 }
 
-// Whether it's in that night, which begins on the minute that's halfway from waking to bedtime.
-spec fn Routine.is_in_night(self, at: Moment, night: Int) -> Bool {
+// A night begins on the minute that's halfway from waking to bedtime.
+spec fn Routine.night_has(self, night: Int, wall_second: Int) -> Bool {
   (bedtime, waking) = (seconds_after_midnight(@sleep.from), seconds_after_midnight(@sleep.until))
   halfway = waking + (bedtime - waking).floor_mod(86_400) / 120 * 60
   start = 86_400 * night + halfway.floor_mod(86_400)
-  start <= @wall_seconds(at) < start + 86_400
+  start <= wall_second < start + 86_400
+}
+
+spec fn Routine.is_in_night(self, at: Moment, night: Int) -> Bool {
+  @night_has(night, @wall_seconds(at))
+}
+
+// Whether that's the night in which the porter next comes off duty.
+pub spec fn Routine.is_tonight(self, now: Moment, night: Int) -> Bool {
+  porter = @porter else return false
+  last_second = seconds_after_midnight(porter.on_duty.until) - 1
+  @night_has(night, @wall_seconds(now) + (last_second - @wall_seconds(now)).floor_mod(86_400))
 }
 
 // Whether a round that this man begins at this time counts for that shift.

@@ -28,8 +28,8 @@ test "the hours follow the wall clock when it changes" {
 
 test "a key is the porter's from his first minute up to his last" {
   routine = porter_house(porter_json("23:45", "05:00")).routine
-  expect routine.worker_at(july(1, each("23:45", "00:00", "04:59"))) == :porter
-  expect routine.worker_at(july(1, each("23:44", "05:00", "12:00"))) == :caretaker
+  expect routine.worker_at(july(1, each("23:45", "00:00", "04:59")), none) == :porter
+  expect routine.worker_at(july(1, each("23:44", "05:00", "12:00")), none) == :caretaker
 }
 
 test "tonight is his present duty or, between duties, his next" {
@@ -39,4 +39,15 @@ test "tonight is his present duty or, between duties, his next" {
   expect routine.tonight(july(1, each("05:00", "12:00", "23:45"))) == night
   expect routine.tonight(july(2, "04:59")) == night
     and routine.tonight(july(2, "05:00")) == night + 1
+}
+
+test "a night off takes one whole duty, however long the clocks make it, and no other" {
+  madrid = zone.parse_posix("CET-1CEST,M3.5.0,M10.5.0/3") else panic("that's a zone")
+  routine = Routine { ..porter_house().routine, zone: madrid }
+  (day, duty_hours) = each(("2027-03-27", 6), ("2027-07-01", 7), ("2027-10-30", 8))
+  noon = time.parse("{day}T12:00:00Z") else panic("that's a time")
+  night_off = routine.tonight(noon)
+  minutes = List.filled_by(3 * minutes_per_day, minute => noon - 24h + 1m * minute)
+  lost = minutes.filter(at => routine.worker_at(at, none) != routine.worker_at(at, night_off))
+  expect lost.size == 60 * duty_hours and lost.all(at => noon < at < noon + 24h)
 }

@@ -4,7 +4,7 @@ import extra/tui { Style }
 import ./advice { Round }
 import ./chart
 import ./countdown { muted, open_style, shut_style }
-import ./house { Room, Side }
+import ./house { Room, Side, porter_key }
 import ./panel { Panel }
 import ./steps
 import ./weather { Forecast }
@@ -66,6 +66,11 @@ fn handle_keys(edit panel: Panel, edit controls: Controls) {
       panel.toggle(room.name)
       controls.selected = index
     }
+  }
+
+  if panel.facts.house.routine.tonight(panel.facts.now) is some(night) {
+    help = if panel.facts.diary.night_off == night { "porter back" } else { "porter off" }
+    if ui.is_pressed(:char(porter_key), help: help) { panel.toggle_porter() }
   }
 
   if ui.is_pressed(:char('f'), help: "forecast") { controls.form = Form {} }

@@ -11,6 +11,7 @@ pub data Workload {
   is_walking: Bool = true,
   // Whether he has been told NOW, and that round's time isn't up.
   is_called: Bool = false,
+  night_off: Int? = none,
 }
 
 pub fn Workload.of(diary: Diary, routine: Routine, now: Moment) -> Workload {
@@ -24,6 +25,7 @@ pub fn Workload.of(diary: Diary, routine: Routine, now: Moment) -> Workload {
     now,
     is_walking: not diary.has_finished_round(),
     is_called: diary.due_round_at(now, routine) is not none,
+    night_off: diary.night_off,
   }
 }
 
@@ -59,7 +61,7 @@ pub fn Workload.left_in(self, shift: Shift) -> Int {
   @routine.limit_of(shift.worker) - @made_in(shift)
 }
 
-pub fn Workload.worker_at(self, at: Moment) -> Worker { @routine.worker_at(at) }
+pub fn Workload.worker_at(self, at: Moment) -> Worker { @routine.worker_at(at, @night_off) }
 
 // The shift that a round would count for, if it began at this time.
 pub fn Workload.shift_at(self, at: Moment) -> Shift { @routine.shift_of(@worker_at(at), at) }
@@ -100,15 +102,17 @@ pub fn Workload.is_awake_for(self, due: Moment) -> Bool {
   claim if result { @worker_at(at) == :porter or not @routine.is_asleep(at) }
 
   worker = @worker_at(max(due, @now))
-  @routine.is_at_work(worker, max(due, @now))
+  @routine.is_at_work(worker, max(due, @now), @night_off)
     and (@is_under_way(due) or (due <= @now and @is_called) or @has_time_to_finish(worker, due))
 }
 
 fn Workload.has_time_to_finish(self, worker: Worker, start: Moment) -> Bool {
-  claim result == every minute in 0..20 { @routine.is_in_his_hours(worker, start + 1m * minute) }
+  claim result == every minute in 0..20 {
+    @routine.is_in_his_hours(worker, start + 1m * minute, @night_off)
+  }
 
   for minute in 0..round_length / 1m {
-    if not @routine.is_at_work(worker, start + 1m * minute) { return false }
+    if not @routine.is_at_work(worker, start + 1m * minute, @night_off) { return false }
   }
 
   true

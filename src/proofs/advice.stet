@@ -12,6 +12,7 @@ proof fn tests_match_terms(
   require identical(workload.routine, facts.house.routine), workload.now == facts.now
   require workload.made == round_starts(facts.diary.presses())
   require workload.is_walking != facts.diary.has_finished_round()
+  require workload.night_off == facts.diary.night_off
   require workload.is_called == has_been_called(facts)
 
   spec proposal = plan.rounds[index]
