@@ -4,8 +4,8 @@ import extra/tui { Frame, Run, Style }
 import ./airing { Point }
 import ./countdown { muted, open_style }
 import ./learning { Lesson }
+import ./outlook { Facts }
 import ./panel { Panel }
-import ./routine { Routine }
 import ./steps
 
 // The rows that it needs to be worth showing.
@@ -29,20 +29,19 @@ pub fn show(panel: Panel, room_index: Size) {
     points = projection.points[..steps.per_day + 1]
     ui.canvas((edit frame) => if frame.columns > margin and frame.rows > 2 {
       draw_curves(edit frame, points)
-      draw_timeline(
-        edit frame,
-        points,
-        steps.containing(panel.facts.now),
-        panel.facts.house.routine,
-      )
+      draw_timeline(edit frame, points, panel.facts)
     })
 
-    legend: List<Run> = [
+    var legend: List<Run> = [
       Run { text: "⠒⠒ room  ", style: room_style },
       Run { text: "⠂⠂ {room.faces.name}  ", style: outside_style },
       Run { text: "━ open  ", style: open_style },
       Run { text: "─ shut  z asleep ", style: muted },
     ]
+    if panel.facts.house.routine.porter is not none {
+      legend.push(Run { text: " p porter ", style: muted })
+    }
+
     ui.styled_text(legend, wraps: false, align: :right)
   })
 }
@@ -96,14 +95,29 @@ fn draw_curve(edit frame: Frame, depths: [F64], style: Style, is_dotted: Bool) {
   }
 }
 
-// Fills the last two rows with when the room is open and he's asleep, and the time of day.
-fn draw_timeline(edit frame: Frame, points: [Point], first: Int, routine: Routine) {
+// Fills the last two rows with when the room is open, the porter is on duty and the caretaker is
+// asleep, and the time of day.
+fn draw_timeline(edit frame: Frame, points: [Point], facts: Facts) {
+  (routine, first) = (facts.house.routine, steps.containing(facts.now))
   width = frame.columns - margin
+  var was_on_duty = false
   for column in 0..width {
     index = column * points.size / width
+    at = steps.start(first + index)
     (line, style) = if points[index].is_open { ("━", open_style) } else { ("─", muted) }
-    snores = column % 3 == 0 and routine.is_asleep(steps.start(first + index))
-    frame.put(margin + column, frame.rows - 2, if snores { "z" } else { line }, style)
+
+    // His first column is marked too, or a short duty could fall between two marks.
+    is_on_duty = facts.worker_at(at) == :porter
+    mark = if is_on_duty and (column % 3 == 0 or not was_on_duty) {
+      "p"
+    } else if column % 3 == 0 and routine.is_asleep(at) {
+      "z"
+    } else {
+      line
+    }
+
+    frame.put(margin + column, frame.rows - 2, mark, style)
+    was_on_duty = is_on_duty
   }
 
   label_minutes = if width < 60 { 360 } else { 180 }

@@ -1,4 +1,4 @@
-import ./fixtures { panel_at }
+import ./fixtures { panel_at, porter_house, porter_json }
 
 expect describe(Lesson { hours_seen: 5.0 }) == "still learning, after 5 h (0 h open)"
 
@@ -16,4 +16,20 @@ test "the timeline has the room shut in the afternoon, and open while he sleeps"
   var session = ui.Session.new((80, 10))
   text = session.render((edit provider) => with ui.View = edit provider { show(panel, 0) }).text()
   expect text.contains(each("│     ────", "━━z━━z━━", "╵15:00", "╵03:00"))
+}
+
+// The marks on the timeline. From 15:00, the night has one at about ten to each hour.
+fn marks(panel: Panel) -> Text {
+  var frame = Frame.new((78, 3))
+  points = List.filled(steps.per_day + 1, Point { air: 27.0, outside: 20.0, is_open: false })
+  draw_timeline(edit frame, points, panel.facts)
+  frame.text().lines()[1].trim().replace("─", "")
+}
+
+test "the timeline marks the porter's hours, however few, unless he's away" {
+  (until, expected) = each(("05:00", "zzzppppz"), ("02:30", "zzzpzzzz"))
+  var panel = panel_at("15:00", 35.0, porter_house(porter_json("02:10", until)))
+  expect marks(panel) == expected
+  panel.toggle_porter()
+  expect marks(panel) == "zzzzzzz"
 }

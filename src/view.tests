@@ -117,3 +117,26 @@ test "a porter's shutting keeps its warning of warm air, in 80 columns" {
     each("01:30 porter: shut Cedar, Roof room, Salon", "° porter shut 01:30, warm air 3 Fig")
   )
 }
+
+test "with a porter, five rooms and a warning, it all fits 80 by 24" {
+  var panel = panel_at("01:02", 20.0, porter_house()), controls = Controls { selected: 3 }
+  var session = ui.Session.new((80, 24))
+  text = session
+    .render((edit provider) => with ui.View = edit provider {
+      show(edit panel, edit controls, "Not saved")
+    })
+    .text()
+  expect not text.contains("…")
+    and text.contains(
+      each(
+        "now   porter: open Cedar, Roof room, Salon",
+        "0 of 3 rounds made today",
+        "porter: 0 of 2 tonight",
+        " 5  Salon ",
+        "━p━━p━",
+        "z asleep  p porter",
+        "Not saved",
+        "4 opened or shut Roof room  p porter off  f forecast  q quit",
+      )
+    )
+}
