@@ -2,7 +2,9 @@ import json
 import random
 import time
 import ./advice { Change, Round }
-import ./fixtures { example_house, july, panel_at, report }
+import ./fixtures { example_house, july, panel_at, porter_house, porter_json, report }
+import ./routine { Shift, Worker }
+import ./steps
 
 fn Panel.next_round(self) -> Round { @advice().rounds[0] }
 
@@ -182,10 +184,20 @@ test "whatever happens, the planner proposes nothing that has to be withheld" (
 }
 
 // A round that he has been called to, and the changes that he can still count on.
-type Call { fell_due: Moment, changes: List<Change> }
+type Call { by: Worker, fell_due: Moment, changes: List<Change> }
 
 // `is_last` is set once nothing is due after that key, and no room that was called for is silent.
-type Press { at: Moment, room: Text, call_before: Call?, is_last: Bool = false }
+type Press { at: Moment, by: Worker, room: Text, call_before: Call?, is_last: Bool = false }
+
+type Trip { at: Moment, by: Worker }
+
+// The porter's hours, and how long after the caretaker's waking they begin and end.
+table Duty  | from: Str | until: Str | begins: Duration | ends: Duration {
+  all_night | "23:30"   | "06:30"    | 17h              | 24h
+  part_time | "23:45"   | "04:05"    | 17h + 15m        | 21h + 35m
+}
+
+fn Duty.house(self, limit: Size) -> House { porter_house(porter_json(@from, @until, limit)) }
 
 // The caretaker's own account of a few days, kept without any of the panel's code.
 type Notebook {
@@ -194,6 +206,34 @@ type Notebook {
   readings: Map<Text, Reading> = Map(),
   call: Call? = none,
   has_steady_rooms: Bool = false,
+  duty: Duty? = none,
+  // When the duty ends that the porter is away for.
+  away_until: Moment? = none,
+}
+
+// When the porter next comes off duty.
+fn Duty.end_after(self, at: Moment) -> Moment {
+  end = at - time_up(at) + @ends
+  if at < end { end } else { end + 24h }
+}
+
+fn Notebook.whose(self, at: Moment) -> Worker {
+  duty = @duty else return :caretaker
+  is_on_duty = duty.begins <= time_up(at) < duty.ends and @away_until != duty.end_after(at)
+  if is_on_duty { :porter } else { :caretaker }
+}
+
+fn Notebook.can_go(self, by: Worker, at: Moment) -> Bool {
+  if by == :porter { @whose(at) == :porter } else { time_up(at) < 17h }
+}
+
+// Only a silent room stays in the call.
+fn Notebook.press_p(edit self) {
+  end = (@duty else panic("there's no porter")).end_after(@now)
+  @away_until = if @away_until == end { none } else { end }
+  call = @call else return
+  silent = call.changes.filter(change => @is_warmer_outside(change.room) is none)
+  @call = Call { ..call, changes: silent }
 }
 
 fn Notebook.press(edit self, room: Str) {
@@ -201,7 +241,7 @@ fn Notebook.press(edit self, room: Str) {
     @call = last.call_before
     _ = @presses.pop()
   } else {
-    @presses.push(Press { at: @now, room, call_before: @call })
+    @presses.push(Press { at: @now, by: @whose(@now), room, call_before: @call })
     if edit @call is some(call) { call.changes.retain(change => change.room.name != room) }
   }
 }
@@ -210,10 +250,12 @@ fn Notebook.is_open(self, room: Str) -> Bool {
   @presses.count(press => press.room == room) % 2 == 1
 }
 
-fn Notebook.trips(self) -> List<Moment> {
-  var starts = List<Moment>()
+fn Notebook.trips(self) -> List<Trip> {
+  var starts = List<Trip>()
   for press in @presses {
-    if starts.all(start => press.at >= start + 20m) { starts.push(press.at) }
+    if starts.all(start => press.at >= start.at + 20m) {
+      starts.push(Trip { at: press.at, by: press.by })
+    }
   }
 
   starts
@@ -232,29 +274,50 @@ fn Notebook.is_warmer_outside(self, room: Room) -> Bool? {
 // A clock that shows midnight as he wakes at 06:30. By it he's up until 17:00.
 fn by_his_clock(at: Moment) -> Moment { at - 6h - 30m }
 
-// A trip belongs to the day in which its twenty minutes end.
-fn count_on_day_of(at: Moment, trips: [Moment]) -> Size {
-  trips.count(trip => time.date(by_his_clock(trip + 20m)) == time.date(by_his_clock(at + 20m)))
+// How long it is since 06:30.
+fn time_up(at: Moment) -> Duration { by_his_clock(at) - by_his_clock(at).round_down(24h) }
+
+// The caretaker's trip belongs to the day in which its twenty minutes end. By that clock, all of a
+// porter's duty has one date.
+fn Trip.date(self) -> time.Date {
+  time.date(by_his_clock(if @by == :caretaker { @at + 20m } else { @at }))
+}
+
+fn Trip.count_with(self, trips: [Trip]) -> Size {
+  trips.count(other => other.by == @by and other.date() == @date())
+}
+
+fn Panel.limit_of(self, by: Worker) -> Size {
+  routine = @facts.house.routine
+  if by == :caretaker { return routine.rounds_per_day }
+  (routine.porter else panic("there's no porter")).rounds_per_night
 }
 
 fn Notebook.check(edit self, panel: Panel) {
   (rounds, made, workload) = (panel.advice().rounds, @trips(), panel.workload())
-  expect workload.made_in(workload.shift_at(@now)) == count_on_day_of(@now, made)
+  expect workload.made_in(workload.routine.shift_of(:caretaker, @now))
+    == Trip { at: @now, by: :caretaker }.count_with(made)
+  if @duty is some(duty) { @check_porter(panel, duty) }
   for room in panel.facts.house.rooms {
     expect panel.facts.diary.is_open(room.name) == @is_open(room.name)
   }
 
   expect rounds.map(round => round.changes) == panel.plan.rounds.map(round => round.changes)
   expect rounds.map(round => round.at).is_sorted()
-  asked = rounds.map(round => round.at).filter(at => made.all(start => at >= start + 20m))
-  for round in rounds {
-    expect count_on_day_of(round.at, made + asked) <= workload.routine.rounds_per_day
+  planned = rounds.map(round => Trip { at: round.at, by: @whose(round.at) })
+  asked = planned.filter(trip => made.all(start => trip.at >= start.at + 20m))
+  for trip in planned {
+    expect trip.count_with(made + asked) <= panel.limit_of(trip.by)
+    expect @can_go(trip.by, trip.at) and panel.facts.worker_at(trip.at) == trip.by
+    for other in made + asked {
+      if other.by != trip.by { expect not (other.at <= trip.at < other.at + 20m) }
+    }
   }
 
   if @presses.last() is some(last) and last.is_last { expect asked.size == rounds.size }
   for round in rounds {
-    expect time.time_of_day(by_his_clock(round.at)).hour < 17
     for change in round.changes {
+      if @whose(round.at) == :porter { expect change.room.name is "Cedar" | "Roof room" | "Salon" }
       is_warmer = @is_warmer_outside(change.room) else panic("{change.room.name} is silent")
       if round.at > @now { continue }
       expect change.opens != @is_open(change.room.name)
@@ -262,19 +325,39 @@ fn Notebook.check(edit self, panel: Panel) {
     }
   }
 
-  @check_call(panel.due_now(), workload.routine.rounds_per_day)
+  @check_call(panel)
   is_idle = not (@call is some(call) and not call.changes.is_empty())
   if is_idle and edit @presses.last() is some(last) { last.is_last = true }
 }
 
+fn Notebook.check_porter(self, panel: Panel, duty: Duty) {
+  end = duty.end_after(@now)
+  night = panel.facts.house.routine.tonight(@now) else panic("there's a porter")
+  expect (panel.facts.diary.night_off == night) == (@away_until == end)
+  expect panel.workload().made_in(Shift { worker: :porter, date: night })
+    == Trip { at: end - 1m, by: :porter }.count_with(@trips())
+
+  // Whatever a room's projection counts on, a round that someone can be sent on does it.
+  rounds = panel.advice().rounds
+  for room in panel.facts.house.rooms {
+    var is_open = @is_open(room.name)
+    for index, point in (panel.projection(room) else continue).points {
+      at = max(steps.start(steps.containing(@now) + index), @now)
+      change = Change { room, opens: not is_open }
+      if rounds.any(round => round.at == at and round.changes.has(change)) { is_open = not is_open }
+      expect point.is_open == is_open
+    }
+  }
+}
+
 // He notes each NOW that he sees, and holds the panel to it.
-fn Notebook.check_call(edit self, shown: [Change], limit: Size) {
-  trips = @trips()
+fn Notebook.check_call(edit self, panel: Panel) {
+  (trips, shown) = (@trips(), panel.due_now())
   if @call is some(call) {
-    began = trips.first_where(trip => call.fell_due <= trip < call.fell_due + 20m)
-    is_new_trip = trips.all(trip => @now >= trip + 20m)
-    is_forbidden = time.time_of_day(by_his_clock(@now)).hour >= 17
-      or count_on_day_of(@now, trips) + (if is_new_trip { 1 } else { 0 }) > limit
+    began = trips.first_where(trip => call.fell_due <= trip.at < call.fell_due + 20m)?.at
+    is_new_trip = trips.all(trip => @now >= trip.at + 20m)
+    count = Trip { at: @now, by: call.by }.count_with(trips) + (if is_new_trip { 1 } else { 0 })
+    is_forbidden = not @can_go(call.by, @now) or count > panel.limit_of(call.by)
     changes = call.changes.filter(change => not @rules_out(change, shown))
     is_over = @now >= (began else call.fell_due) + 20m
       or is_forbidden
@@ -282,21 +365,24 @@ fn Notebook.check_call(edit self, shown: [Change], limit: Size) {
     is_new_call =
       began is none and not shown.is_empty() and not shown.any(change => changes.has(change))
     fell_due = if is_new_call { @now } else { call.fell_due }
-    @call = if is_over { none } else { Call { fell_due, changes } }
+    @call = if is_over { none } else { Call { ..call, fell_due, changes } }
   }
 
-  if @call is none and not shown.is_empty() { @call = Call { fell_due: @now, changes: [] } }
+  if @call is none and not shown.is_empty() {
+    @call = Call { by: @whose(@now), fell_due: @now, changes: [] }
+  }
+
   edit call = @call else return
   for change in shown { call.changes.push_unique(change) }
   missing = call.changes.filter(change => not shown.has(change))
   expect missing.filter(change => @is_warmer_outside(change.room) is not none) == []
 }
 
-// After 22:00 the air cools until he wakes, so it can't be projected to turn warm, unless readings
+// After 22:00 the air cools until dawn, so it can't be projected to turn warm, unless readings
 // that jump about make the walls look cold.
 fn Notebook.rules_out(self, change: Change, shown: [Change]) -> Bool {
   is_warmer = @is_warmer_outside(change.room) else return false
-  may_turn_warm = time.time_of_day(@now).hour < 22 or not @has_steady_rooms
+  may_turn_warm = 6 <= time.time_of_day(@now).hour < 22 or not @has_steady_rooms
   change.opens and (is_warmer or (may_turn_warm and not shown.has(change)))
 }
 
@@ -318,15 +404,28 @@ table Happening      | weight: Size {
   he_presses_any_key | 1
   he_repeats_his_key | 1
   restart            | 2
+  p_is_pressed       | 1
 }
 
 test "through slips, silences and restarts, the panel agrees with his own notebook" {
   set_time_limit(120s)
-  var rng = random.new(each(1, 2, 3, 4)), notebook = Notebook { now: july(1, "21:00") }
-  var panel = Panel.new(example_house(), Diary.new(notebook.now), notebook.now)
+  live_some_days(example_house(), none, each(1, 2, 3, 4))
+}
+
+test "with a porter, and his nights off, it still agrees with the notebook" {
+  set_time_limit(120s)
+  (duty, limit, seed) = each((Duty.all_night, 2, 1), (:all_night, 1, 2), (:part_time, 2, 3))
+  live_some_days(duty.house(limit), duty, u64(seed))
+}
+
+fn live_some_days(house: House, duty: Duty?, seed: u64) {
+  var rng = random.new(seed), notebook = Notebook { now: july(1, "21:00"), duty }
+  var panel = Panel.new(house, Diary.new(notebook.now), notebook.now)
   panel.enter_forecast(Forecast { entered_at: notebook.now, low: 16.0, high: 33.0 })
   rooms = example_house().rooms.map(room => "{room.name}")
-  deck = Happening.all.flat_map(happening => List.filled(happening.weight, happening))
+  deck = Happening.all
+    .filter(happening => duty is not none or happening != :p_is_pressed)
+    .flat_map(happening => List.filled(happening.weight, happening))
   for _ in 0..300 {
     happening = deck[rng.below(deck.size)]
     var key: Text? = none
@@ -349,6 +448,10 @@ test "through slips, silences and restarts, the panel agrees with his own notebo
       :he_presses_any_key => key = rooms[rng.below(rooms.size)]
       :he_repeats_his_key => if notebook.presses.last() is some(last) and last.at == notebook.now {
         key = last.room
+      }
+      :p_is_pressed => {
+        notebook.press_p()
+        panel.toggle_porter()
       }
       :restart => {
         panel = panel.restarted(notebook)
@@ -402,11 +505,13 @@ table Scene | clock: Str | is_open: Bool | coolest: Int | warmest: Int {
   bedtime   | "23:07"    | false         | 245          | 273
   dawn      | "07:02"    | false         | 170          | 250
   morning   | "09:32"    | true          | 240          | 280
+  night     | "03:32"    | false         | 200          | 273
+  waking    | "06:02"    | false         | 170          | 250
 }
 
-fn Watch.new(scene: Scene, limit: Size) -> Watch {
-  var house = example_house(), diary = Diary.new(july(1, "00:00"))
-  var notebook = Notebook { now: diary.since, has_steady_rooms: true }
+fn Watch.new(scene: Scene, limit: Size, duty: Duty?) -> Watch {
+  var house = duty?.house(limit) else example_house(), diary = Diary.new(july(1, "00:00"))
+  var notebook = Notebook { now: diary.since, has_steady_rooms: true, duty }
   house.routine.rounds_per_day = limit
   for room in house.rooms.filter(_ => scene.is_open) {
     diary.toggle(room.name, notebook.now)
@@ -425,15 +530,33 @@ table Turn     | weight: Size {
   slips        | 3
   goes_unasked | 1
   restarts     | 2
+  presses_p    | 1
 }
 
 test "once he's told NOW, each room stays due for the round's twenty minutes" {
   set_time_limit(120s)
-  (scene, limit) = (each(Scene.all), each(1, 3))
-  var rng = random.new(each(1, 2, 3) + u64(10 * Int(scene) + 100 * limit))
-  var watch = Watch.new(scene, limit)
-  deck = Turn.all.flat_map(turn => List.filled(turn.weight, turn))
-  has_silences = each(false, true)
+  scene: Scene = each(:evening, :bedtime, :dawn, :morning)
+  watch_an_hour(scene, each(1, 3), none, each(1, 2, 3), each(false, true))
+}
+
+test "a NOW waits for the porter too, and goes when its man's hours end" {
+  set_time_limit(120s)
+  (scene, duty) = each(
+    (Scene.bedtime, Duty.all_night),
+    (:bedtime, :part_time),
+    (:night, :part_time),
+    (:waking, :all_night),
+  )
+
+  watch_an_hour(scene, each(1, 3), duty, each(1, 2), each(false, true))
+}
+
+fn watch_an_hour(scene: Scene, limit: Size, duty: Duty?, seed: u64, has_silences: Bool) {
+  var rng = random.new(seed + u64(10 * Int(scene) + 100 * limit))
+  var watch = Watch.new(scene, limit, duty)
+  deck = Turn.all
+    .filter(turn => duty is not none or turn != :presses_p)
+    .flat_map(turn => List.filled(turn.weight, turn))
   for _ in 0..25 {
     names: List<Text> = ["courtyard", "street", "Cedar", "Fig"]
     silent = names.filter(_ => has_silences and rng.below(3) == 0)
@@ -455,6 +578,11 @@ test "once he's told NOW, each room stays due for the round's twenty minutes" {
       }
       :restarts => {
         watch.panel = watch.panel.restarted(watch.notebook)
+        watch.notebook.check(watch.panel)
+      }
+      :presses_p => {
+        watch.notebook.press_p()
+        watch.panel.toggle_porter()
         watch.notebook.check(watch.panel)
       }
       :goes_unasked => watch.press(any_room)
