@@ -1,10 +1,10 @@
 // The whole panel runs the pretend house, from the day that it's installed.
 import time
 import ./advice { Change }
-import ./fixtures { example_house, hours, july }
+import ./fixtures { example_house, hours, july, late_sleeper_json, porter_house, porter_json }
 import ./panel { Panel }
 
-// `trips` has the time of each round that the caretaker was sent on.
+// `trips` has the time of each round that anyone was sent on.
 type Trial { world: PretendHouse, panel: Panel, trips: List<Moment> = [] }
 
 fn Trial.new(house: House, seed: u64 = 1) -> Trial {
@@ -22,7 +22,7 @@ fn Trial.pass_ten_minutes(edit self) {
   @panel.advance(@world.now)
 }
 
-// The caretaker does whatever is due, for so many hours.
+// The caretaker and any porter do whatever is due, for so many hours.
 fn Trial.obey(edit self, hour_count: Int) {
   for _ in 0..hour_count * 6 {
     @pass_ten_minutes()
@@ -122,4 +122,26 @@ test "a caretaker who takes ten minutes to answer finds each room still due, but
   expect round_count >= 8
   never_aired = by_habit(trial.world.now, [])
   for index, inside in trial.world.rooms { expect inside.air < never_aired.rooms[index].air - 2.0 }
+}
+
+test "a porter cools his rooms when the caretaker's hours miss the cool air" {
+  set_time_limit(120s)
+  (described, bedtime, waking) = each(
+    (porter_json("21:00", "06:00", 1).replace("23:30", "21:00").replace("06:30", "06:00"), 21, 6),
+    (late_sleeper_json(), 1, 14),
+  )
+
+  var house = porter_house(described), trial = Trial.new(house)
+  house.routine.porter = none
+  var alone = Trial.new(house)
+  trial.obey(3 * 24)
+  alone.obey(3 * 24)
+  for index in [1, 3, 4] {
+    expect trial.world.rooms[index].air < alone.world.rooms[index].air - 0.5
+  }
+
+  // On a clock that shows midnight at the caretaker's bedtime, each duty is the start of a day.
+  trips = trial.trips.map(trip => trip - 1h * bedtime)
+  porters = trips.filter(trip => time.time_of_day(trip).hour < (waking - bedtime).floor_mod(24))
+  expect porters.size == 3 and Set.of(porters.map(time.date)).size == 3
 }
