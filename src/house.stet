@@ -87,6 +87,10 @@ fn Description.check_porter(self) {
 }
 
 pub fn House.parse(text: [u8], take local_zone: Zone) -> House {
+  claim if succeeds and result.routine.porter is some(porter) {
+    result.routine.sleep.has_all_of(porter.on_duty)
+  }
+
   given = json.decode_strict<Description>(text)
   given.check_porter()
   House {

@@ -29,6 +29,8 @@ pub fn Hours.includes(self, minute: Int) -> Bool {
 }
 
 pub fn Hours.covers(self, other: Hours) -> Bool {
+  claim result == @has_all_of(other)
+
   for minute in 0..minutes_per_day {
     if other.includes(minute) and not @includes(minute) { return false }
   }
@@ -158,6 +160,10 @@ spec fn seconds_after_midnight(clock: TimeOfDay) -> Int { 3600 * clock.hour + 60
 
 spec fn Routine.wall_seconds(self, at: Moment) -> Int { at.seconds() + @zone.offset_at(at).seconds }
 
+pub spec fn Hours.has_all_of(self, other: Hours) -> Bool {
+  every minute in 0..1440 { @includes(minute) or not other.includes(minute) }
+}
+
 spec fn Routine.is_during(self, hours: Hours, at: Moment) -> Bool {
   (from, until) = (seconds_after_midnight(hours.from), seconds_after_midnight(hours.until))
   (@wall_seconds(at) - from).floor_mod(86_400) < (until - from).floor_mod(86_400)
@@ -213,4 +219,19 @@ pub spec fn Routine.is_in_shift(self, worker: Worker, at: Moment, shift: Shift) 
 // This is true of every zone on Earth. A made-up one could stretch a day over more than two weeks.
 pub spec fn Routine.is_within_a_day_of_utc(self) -> Bool {
   every at: Moment { -86_400 <= @zone.offset_at(at).seconds <= 86_400 }
+}
+
+// A duty is never split between two nights, where it would get two limits. So the rounds that the
+// porter begins on duty are the ones that are counted as tonight's.
+pub proof fn duty_is_one_night(routine: Routine, porter: Porter, at: Moment, night: Int) {
+  require routine.porter == porter, routine.sleep.has_all_of(porter.on_duty)
+  require routine.is_during(porter.on_duty, at)
+
+  claim routine.is_in_night(at, night) == routine.is_tonight(at, night)
+
+  (bedtime, waking) = (minute_of_day(routine.sleep.from), minute_of_day(routine.sleep.until))
+  prove not porter.on_duty.includes(waking)
+  prove not porter.on_duty.includes(
+    (waking + (bedtime - waking).floor_mod(1440) / 2).floor_mod(1440)
+  )
 }
