@@ -31,7 +31,8 @@ fn write_log() {
   )
 }
 
-fn main() {
+// Starts the program, types each of these keys and waits for its text, and then quits.
+fn run_panel(exchanges: [(Str, Str)]) {
   program = settings.program("PROGRAM") else panic("PROGRAM isn't set")
   options = exec.Start {
     input: :terminal,
@@ -41,21 +42,34 @@ fn main() {
     input_permit: exec.any_input(),
   }
 
-  io.save("house.json", house_json)
-  write_log()
   :started(child) = exec.start("{program} .", options) else panic("it didn't start")
   terminal = Exec.stream(child, :input) else panic("it has no terminal")
   var screen = tui.Pane.new(80, 24, 0)
   wait_for(terminal, edit screen, "street 21.0°")
-  terminal.add("f15\r22\r".bytes)
-  wait_for(terminal, edit screen, "forecast 15.0° to 22.0°")
-  wait_for(terminal, edit screen, "z asleep")
-  terminal.add("3".bytes)
-  wait_for(terminal, edit screen, "OPEN")
+  for (keys, text) in exchanges {
+    terminal.add(keys.bytes)
+    wait_for(terminal, edit screen, text)
+  }
+
   if not io.read_text("diary.json").contains("Fig") { panic("the change wasn't saved") }
   terminal.add("q".bytes)
 
   // Read to the end, since it can't end while the terminal's buffer is full.
   while tasks.limit_waits(30s, () => terminal.next()) is not none {}
   if not exec.wait_for_end(child) is :exited(0) { panic("it didn't end cleanly") }
+}
+
+fn main() {
+  io.save("house.json", house_json)
+  write_log()
+  run_panel([("f15\r22\r", "forecast 15.0° to 22.0°"), ("", "z asleep"), ("3", "OPEN")])
+
+  // The same house then takes on a porter.
+  porter = `"porter": {"on_duty": {"from": "23:30", "until": "06:30"}, "rounds_per_night": 2}`
+  io.save("house.json", house_json.replace(`"sleep"`, porter + `, "sleep"`))
+  run_panel([
+    ("", "porter: 0 of 2 tonight"),
+    ("", "z asleep  p porter"),
+    ("p", "porter away tonight"),
+  ])
 }
