@@ -68,7 +68,7 @@ pub fn Advice.vet(plan: Plan, facts: Facts) -> Advice {
     every round in result.rounds { not is_in_his_last_round(round.at, facts) }
   }
 
-  // **Handing over.** No round of the porter's shares its twenty minutes with any other.
+  // **Handing over.** No new round of the porter's shares its twenty minutes with any other.
   claim are_apart(result.rounds, facts)
 
   // **Nothing else is withheld.** A round that he can make is kept, unless the rounds before it use

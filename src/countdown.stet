@@ -43,25 +43,21 @@ pub fn show(panel: Panel, rounds: [Round]) {
   }
 
   counts = round_counts(panel.workload())
-  ui.panel(
-    "Next round",
-    height: :fixed(5 + counts.size),
-    padding: (1, 0),
-    () => ui.row(gap: 1, () => {
-      ui.column(width: :fixed(28), () => {
-        for row in 0..3 {
-          ui.label(figure.char_list().map(char => glyph(char)[row]).join(" "), style: style)
-        }
+  height = Size(5 + counts.size)
+  ui.panel("Next round", height: :fixed(height), padding: (1, 0), () => ui.row(gap: 1, () => {
+    ui.column(width: :fixed(28), () => {
+      for row in 0..3 {
+        ui.label(figure.char_list().map(char => glyph(char)[row]).join(" "), style: style)
+      }
 
-        for count in counts { ui.label(count, style: muted) }
-      })
+      for count in counts { ui.label(count, style: muted) }
+    })
 
-      ui.column(width: :fill, () => {
-        if rounds.is_empty() { ui.text(why_no_round(panel)) }
-        for round in rounds { show_round(round, panel) }
-      })
-    }),
-  )
+    ui.column(width: :fill, () => {
+      if rounds.is_empty() { ui.text(why_no_round(panel)) }
+      for round in rounds { show_round(round, panel) }
+    })
+  }))
 }
 
 // A line for the caretaker, and one for the porter if there is one.

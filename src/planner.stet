@@ -100,8 +100,8 @@ fn allowed_among(wanted: [Size], slots: [Slot]) -> Times {
   times
 }
 
-// A step of it is the horizon if those rooms needn't be shut. It's none if no round is due, or none
-// of its rooms can be kept.
+// Either step is the horizon if its rooms needn't be shut. There's no deadline if no round is due,
+// or none of its rooms can be kept.
 fn deadline_after_due_round(rooms: [Prospect], slots: [Slot]) -> Deadline? {
   if not is_allowed([0], slots) { return none }
   out_of_reach = rooms.filter(room => not room.is_porters)
