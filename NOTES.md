@@ -1,11 +1,11 @@
 # Notes
 
 ## Open questions about the spec
-- **Should p, pressed twice in the middle of the porter's round, leave him the rest of it?** Here the
-  first p leaves nothing due, so the round is finished, as it can be by a forecast. The rest costs
-  him another round, unless he presses a room's key in its twenty minutes.
-- **Should p in the caretaker's last twenty minutes still send him to shut the porter's rooms?** Here
-  it doesn't, unless he's in the middle of a round, since no new round is set so near bedtime.
+- **Should p, pressed twice in the middle of the porter's round, leave him the rest of it?** Here
+  the first p leaves nothing due, so the round is finished, as it can be by a forecast. The rest
+  costs him another round, unless he presses a room's key in its twenty minutes.
+- **Should p in the caretaker's last twenty minutes still send him to shut the porter's rooms?**
+  Here it doesn't, unless he's in the middle of a round, since no new round is set so near bedtime.
 
 ## Rules that must always hold
 1. I'm never told to air a room while the air that it would let in is warmer than its own.
@@ -66,6 +66,8 @@
   porter's own rounds are kept as far apart.
 - A porter's round counts for the night in which it began, and p marks one night, even if the hours
   are then edited. One night gives way to the next halfway through the caretaker's waking hours.
+- No round is held back for an open room while it's silent, so either man's last round may be spent
+  without it.
 - There's no advice until a forecast has been entered. One that's over a day old, or dated over a
   day ahead, is flagged and still used.
 - Every room is taken to be shut when the panel first runs, and rooms aren't learned from readings

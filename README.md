@@ -41,6 +41,7 @@ The demo is a pretend house on a July evening. Space skips ahead.
 |-|-|
 | a room's key | Says that you've just opened or shut that room. Press it again to take back a slip. |
 | f | Asks for the forecast: the night's low and the day's high. Enter one each day. |
+| p | Marks the porter as away tonight, or brings him back, if the house has one. |
 | Up, Down | Chooses the room that's charted. |
 | q | Quits. |
 
@@ -71,12 +72,44 @@ silent. A restart picks up the round that was saved, but forgets how it stood be
 | `rounds_per_day` | The caretaker's daily limit. |
 | `cool_enough` | The temperature to aim for. It's 20 °C if left out. |
 | `silent_after_minutes` | How long a reading stays good. It's 15 if left out. |
+| `porter` | A night porter, if there is one. See below. |
 
 **readings.log** is written by whatever collects your thermometers. Each line is an RFC 3339 time,
 then `street`, `courtyard` or a room's name, then degrees Celsius. The panel learns from its last
 two weeks, so keep those if you trim it. It can't be a link to a file outside the folder.
 
-**diary.json** is where the panel saves the caretaker's keys, the forecast and the round that's due.
+**diary.json** is where the panel saves the keys, the forecast, the round that's due and the
+porter's night off.
+
+## A night porter
+
+    "porter": {
+      "on_duty": { "from": "23:30", "until": "06:30" },
+      "rounds_per_night": 2,
+      "rooms": ["Cedar", "Roof room", "Salon"]
+    }
+
+`rooms` are those that he can reach without waking a guest, and are all rooms if left out. The panel
+won't start if any of his hours is outside the caretaker's sleep, one of his rooms isn't the
+house's, or a room has the key p.
+
+There's one plan for both men, so either may open a room that the other will shut. Only the
+caretaker shuts a room that isn't the porter's. His rounds read "00:40 porter: open Cedar, Roof
+room", his count is under the caretaker's, and the chart marks his hours with p. "Tonight" is his
+present duty or, between duties, his next.
+
+**The clock decides whose round it is,** since they share the room keys. A round is the porter's if
+its first key comes while he's on duty, and otherwise the caretaker's, whoever pressed it. Keys
+within twenty minutes of the first are still that round, whatever their room. It counts toward that
+man's limit alone, asked for or not, and stays his even if the hours are edited.
+
+**Handing over.** The end of his duty is the porter's bedtime. A due round goes when its man's hours
+end. What's left is planned afresh, and costs the other man a round of his own. Neither is given a
+round inside the twenty minutes of the other's.
+
+**A night off.** After p he isn't on duty, and the panel plans afresh without him, as it does for a
+forecast. The caretaker is told to shut what was left for the porter, if he still has a round for
+it. The mark outlasts a power cut, and lapses when that duty ends.
 
 ## What's proved
 
@@ -86,25 +119,31 @@ The proofs cover calls that return. They don't rule out a panic.
 
 - A room is only to be opened now if the latest reading outside it is no warmer than its own. An
   opening in a later round meets the same test by that room's projection for that time.
-- No round is due in the sleeping hours.
-- No day gets more new rounds than the limit leaves after those that the diary's keys show. He's
-  asked to finish a round only if it counts for today, and is within the limit. A day begins twenty
-  minutes before he wakes.
+- No round is due in the caretaker's sleep, unless the porter is on duty then and isn't away. Such a
+  round is the porter's, and has only his rooms.
+- No day of the caretaker's or night of the porter's gets more new rounds than his limit leaves
+  after those that the diary's keys show. A man is asked to finish a round only if it's his, counts
+  for the present day or night, and is within his limit. A day begins twenty minutes before the
+  caretaker wakes, and a duty is never split between two nights.
+- Neither man gets a round inside the twenty minutes of the other's last round, or of one that's
+  planned for the other.
 - A room gets no advice unless its thermometer and the one outside it have both reported lately.
 - Once the diary has a round as finished, no other falls inside its twenty minutes. Only a room's
   key takes that mark away.
 - Nothing else is withheld. A planned round is kept if it keeps those rules, is set at least twenty
-  minutes before bedtime or is the one that the diary has as due, and the rounds before it leave it
-  room in the limit. It keeps each shutting and opening that silence or warm air doesn't rule out,
-  and gains none.
+  minutes before its man's hours end or is the one that the diary has as due, and the rounds before
+  it leave it room in the limit. If it or one of those is the porter's, they also have to be twenty
+  minutes apart. It keeps each shutting and opening that silence, warm air or the porter's reach
+  doesn't rule out, and gains none.
 
 These take the computer's clock, its time zone and the dates in the log on trust. The chart and "On
 return" show the plan as it was before the filter.
 
 **The due round.** It goes through the same filter, so keeping it due breaks none of those rules. A
-room that it's waiting for stays in it while silent, until its time is up, and keeps it from being
-marked as finished. That holds through readings, forecasts and other rooms' keys, but for one that
-takes back a slip. That its rooms stay on the screen, or come back to it, is only tested.
+room that it's waiting for stays in it while silent, until its time is up or its man is no longer
+at work, and keeps it from being marked as finished. That holds through readings, forecasts, p and
+other rooms' keys, but for one that takes back a slip. That its rooms stay on the screen, or come
+back to it, is only tested.
 
 **The projections.** Each starts from its own room's latest reading, and follows the response that
 was learned for that room and the air that's expected on its side. From the first of the rounds that
@@ -118,11 +157,14 @@ latest.
 
 **The diary.**
 
-- A key flips its own room and no other. Nothing else in the panel changes which rooms are open, or
-  the rounds made.
+- A key flips its own room and no other. Nothing else in the panel changes which rooms are open, the
+  rounds made, or whose they were.
 - Every key is in a counted round unless it's taken back, and every counted round begins with a key.
-- Forgetting old entries changes neither which rooms are open nor today's count of rounds, in any
-  time zone within a day of UTC. "Today" is by the computer's clock as the key is pressed.
+- A round counts for just one man, the one whose time its first key came in. Forgetting old entries
+  changes neither which rooms are open nor the present day's or night's count of rounds. Those
+  counts are proved for any time zone within a day of UTC, by the computer's clock as the key is
+  pressed.
+- Only p marks the porter as away or brings him back, and it flips tonight's mark.
 - A save writes the whole diary, and one that fails is never taken for done.
 
 ## What's only tested
@@ -134,16 +176,20 @@ latest.
   an opening leaves if no round could shut it in time, and that taking back a slip restores the
   round.
 - That the rounds carry out what's projected, and so that he's told to shut a room before the air
-  outside it turns warm.
-- That the screen shows the advice as it is, and that each key reaches its room.
+  outside it turns warm. That includes leaving no room for the porter to shut unless he can be sent
+  to shut it, and having the caretaker shut it on a night off.
+- That what's left of a round is planned afresh for the other man.
+- That the screen shows the advice as it is, with whose round it is and both counts, and that each
+  key reaches its room.
 - Learning, the air that's expected outside, and choosing good rounds. On a simulated house with
   different physics, four days of advice leave every room over 2° cooler than keeping it shut, and a
   six-hour projection is within 1°. It hasn't been tried on a real house.
-- That the open rooms, the count of rounds and a due or finished round outlast a restart. Saving is
-  tried with a kill, a power cut or a failing disk partway through, and with a second panel.
+- That the open rooms, both counts of rounds, a night off and a due or finished round outlast a
+  restart, and that editing the porter's hours moves no round and no night off. Saving is tried with
+  a kill, a power cut or a failing disk partway through, and with a second panel.
 - That old entries and readings do get dropped.
 
 ## What's checked as it runs
 
-A temperature's range, a forecast's low against its high, and that rooms have their own names and
-keys, are checked as each is read.
+A temperature's range, a forecast's low against its high, that rooms have their own names and keys,
+and that the porter fits the house, are checked as each is read.
