@@ -32,6 +32,5 @@ proof fn old_rounds_drop_out(earlier: [Entry], recent: [Entry], cutoff: Moment) 
   (before, after) = (earlier.map(entry => entry.press()), recent.map(entry => entry.press()))
   prove (earlier + recent).map(entry => entry.press()) == before + after
   pause_splits_rounds(before, after)
-  prove every start in round_starts(before) { start.at < cutoff }
   prove round_starts(before).filter(start => start.at >= cutoff).is_empty()
 }
