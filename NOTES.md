@@ -4,8 +4,9 @@
 - **Should p, pressed twice in the middle of the porter's round, leave him the rest of it?** Here
   the first p leaves nothing due, so the round is finished, as it can be by a forecast. The rest
   costs him another round, unless he presses a room's key in its twenty minutes.
-- **Should p in the caretaker's last twenty minutes still send him to shut the porter's rooms?**
-  Here it doesn't, unless he's in the middle of a round, since no new round is set so near bedtime.
+- **Should p always send the caretaker to shut the porter's rooms, if he's up and in his limit?**
+  Here it doesn't in his last twenty minutes, unless he has been told NOW or is in the middle of a
+  round, nor inside a round that he has finished. The rooms then stay open until he wakes.
 
 ## Rules that must always hold
 1. I'm never told to air a room while the air that it would let in is warmer than its own.
@@ -15,7 +16,7 @@
 5. The panel doesn't forget which rooms I opened or how many rounds I made, even after a power cut.
 6. If I follow the advice, the guests come back to cooler bedrooms than if I'd left them shut.
 7. Once I'm told NOW, the round waits twenty minutes for me, unless warm air, silence, bedtime or my
-   limit forbids it, or there's a new forecast or a restart.
+   limit forbids it, or there's a new forecast, a press of p or a restart.
 8. A thermometer that falls silent and comes back during my round doesn't cost me the rest of it.
 9. Keeping a round due never breaks any of these rules.
 10. The porter is never sent out off duty, on a night that he's away, past his limit, or to a room

@@ -31,6 +31,22 @@ pub fn after_key(facts: Facts, room: Str) -> DueRound? {
   }
 }
 
+// The porter's key lets go of what was asked, as a forecast does. But a caretaker who has been
+// called stays called for the new plan, since it may be too near his bedtime to set another round.
+pub fn after_porter_key(facts: Facts) -> DueRound? {
+  // A silent room stays in the round, which keeps its man and its time.
+  claim every room in facts.house.rooms {
+    if is_awaited_in_silence(room, facts.diary, facts) {
+      is_awaited(room, result, facts.diary, facts.now)
+        and result?.from == facts.diary.due_round?.from
+        and result?.by == facts.diary.due_round?.by
+    }
+  }
+
+  due = try facts.due_round()
+  if has_suspended_room(facts) { after_advice(facts, []) } else { DueRound { ..due, requests: [] } }
+}
+
 // Whether he has still to do this, but can't be told so for now.
 fn Request.is_suspended(self, facts: Facts) -> Bool {
   claim result

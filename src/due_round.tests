@@ -247,3 +247,15 @@ test "taking back a slip doesn't call a porter who has been marked as away since
   panel.toggle("Cedar")
   expect panel.rooms_due() == 0 and panel.workload().made.is_empty()
 }
+
+test "a caretaker who's already called can shut the porter's rooms in his last minutes" {
+  var panel = panel_at("23:00", 21.0, porter_house(late_sleeper_json()))
+  for room in example_house().rooms { panel.toggle(room.name) }
+  for clock in ["00:42", "00:55"] {
+    report(edit panel, july(2, clock), 21.0)
+    expect panel.rooms_due() == 2
+  }
+
+  panel.toggle_porter()
+  expect panel.rooms_due() == 5 and panel.advice().rounds[0].changes.all(change => not change.opens)
+}

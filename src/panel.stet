@@ -173,7 +173,10 @@ pub fn Panel.toggle(edit self, room: Str) {
 
 pub fn Panel.enter_forecast(edit self, forecast: Forecast) {
   @facts.diary.forecast = forecast
-  @plan_afresh()
+
+  // What he was asked to do rested on the old forecast. Only a silent room can't be planned afresh.
+  @facts.diary.due_round = due_round.after_advice(@facts, [])
+  @replan()
 }
 
 // Marks the porter as away tonight, or brings him back.
@@ -186,12 +189,7 @@ pub fn Panel.toggle_porter(edit self) {
 
   tonight = @facts.house.routine.tonight(@facts.now)
   @facts.diary.night_off = if @facts.diary.night_off == tonight { none } else { tonight }
-  @plan_afresh()
-}
-
-// Lets go of the due round, when what it rested on has changed. Only a silent room stays in it.
-fn Panel.plan_afresh(edit self) {
-  @facts.diary.due_round = due_round.after_advice(@facts, [])
+  @facts.diary.due_round = due_round.after_porter_key(@facts)
   @replan()
 }
 
