@@ -1,12 +1,9 @@
 # Notes
 
 ## Open questions about the spec
-- **Should p, pressed twice in the middle of the porter's round, leave him the rest of it?** Here
-  the first p leaves nothing due, so the round is finished, as it can be by a forecast. The rest
-  costs him another round, unless he presses a room's key in its twenty minutes.
-- **Should p always send the caretaker to shut the porter's rooms, if he's up and in his limit?**
-  Here it doesn't in his last twenty minutes, unless he has been told NOW or is in the middle of a
-  round, nor inside a round that he has finished. The rooms then stay open until he wakes.
+- **Should a room be left out of rounds for twenty minutes before its do-not-disturb hours?** Here
+  it can be in a round until the last minute, and leaves as its hours begin. So a shutting that's
+  set for 20:50 waits only ten minutes, and if he misses it the room stands open through them.
 
 ## Rules that must always hold
 1. I'm never told to air a room while the air that it would let in is warmer than its own.
@@ -16,26 +13,32 @@
 5. The panel doesn't forget which rooms I opened or how many rounds I made, even after a power cut.
 6. If I follow the advice, the guests come back to cooler bedrooms than if I'd left them shut.
 7. Once I'm told NOW, the round waits twenty minutes for me, unless warm air, silence, bedtime or my
-   limit forbids it, or there's a new forecast, a press of p or a restart.
+   limit forbids it, or there's a new forecast, a press of p or a restart. A room leaves it when its
+   do-not-disturb hours begin.
 8. A thermometer that falls silent and comes back during my round doesn't cost me the rest of it.
 9. Keeping a round due never breaks any of these rules.
 10. The porter is never sent out off duty, on a night that he's away, past his limit, or to a room
     that isn't his. Rules 1, 4, 5, 7 and 8 hold for him too, with the end of his duty for bedtime.
 11. Every round counts for exactly one of us, even after a power cut.
 12. No room is left for the porter to shut unless he can be sent to shut it.
+13. Nobody is told to open or shut a room in its do-not-disturb hours.
+14. If no later round could shut a room that was left for the porter, p calls me to shut it now,
+    provided I'm up, my limit allows, and rules 4 and 13 do.
+15. The screen fits 80 by 24 with five rooms.
 
 ## Other rules
 - The thermometers come by a text log, which a logger appends to and the panel follows.
 - Each room lets air in from one side, the courtyard or the street.
 - "Never" allows no warm air at all. A room that no porter can reach stays shut all night if the air
   outside is still warmer at bedtime, or will be warmer again before he wakes, even if airing would
-  cool it on balance.
+  cool it on balance. Nor is a room opened before its do-not-disturb hours, if the air would turn
+  warm before a round could shut it again.
 - A trip that the panel didn't ask for counts toward the limit. If it takes him past the limit, he's
   asked for no other room.
 - The limit's day begins twenty minutes before he wakes. A round that he begins earlier still counts
   for the day before.
-- Rounds are set for whole ten minutes, at least twenty before bedtime. One that has shown NOW can
-  be made until bedtime.
+- Rounds are set for whole ten minutes, at least twenty before bedtime, but for one that p calls.
+  One that has shown NOW can be made until bedtime.
 - Each room of a round that shows NOW stays due until he presses its key. That lasts twenty minutes
   from when NOW first showed or, if he begins the round in that time, twenty from its first key.
   Then the panel plans afresh. It may add a room in that time, which gets no longer than the others.
@@ -50,8 +53,9 @@
   again.
 - While a round is unfinished, he isn't asked to undo what it had him do, but to shut out warm air.
 - Keys pressed within twenty minutes of a round's first are one round. He has finished it once
-  nothing is due after his last key, and none of its rooms is silent. He then isn't sent out again
-  inside those twenty minutes, even after a restart, or a slip that he takes back.
+  nothing is due after his last key, and none of its rooms is silent. Unless p calls him, he then
+  isn't sent out again inside those twenty minutes, even after a restart, or a slip that he takes
+  back.
 - An unasked key within those twenty minutes resumes a finished round that's within the limit.
   Whatever has become worth doing is then due at once, and costs no new round.
 - Pressing the last key again within ten seconds takes it back. That costs no round, and leaves the
@@ -67,6 +71,15 @@
   porter's own rounds are kept as far apart.
 - A porter's round counts for the night in which it began, and p marks one night, even if the hours
   are then edited. One night gives way to the next halfway through the caretaker's waking hours.
+- Pressing p twice in the middle of the porter's round finishes that round. The rest costs him
+  another, unless he presses a room's key in its twenty minutes.
+- A room was "left for the porter" if it's open, and its next change was to be in a round of his. A
+  silent room has no next change, so p calls nobody for it. A later round "could shut" it only if
+  that would come before the air outside is projected to turn warm.
+- A NOW that p calls is like any other: other rooms may join it, and a forecast lets it go. It waits
+  its full twenty minutes even in a round that he has begun, if his limit allows. Keys that come
+  over twenty minutes after that round's first then count as another.
+- Taking back a slip that was made just before p doesn't take back p's call.
 - No round is held back for an open room while it's silent, so either man's last round may be spent
   without it.
 - There's no advice until a forecast has been entered. One that's over a day old, or dated over a
