@@ -35,6 +35,16 @@ pub fn late_sleeper_json() -> Text {
   porter_json("01:00", "14:00", 1).replace("23:30", "01:00").replace("06:30", "14:00")
 }
 
+// That description, with hours in which Cedar isn't to be disturbed.
+pub fn quiet_json(
+  from: Str = "21:00",
+  until: Str = "08:00",
+  described: Str = house_json.utf8_lossy(),
+) -> Text {
+  field = `"do_not_disturb": {"from": "FROM", "until": "UNTIL"}, "name": "Cedar"`
+  described.replace(`"name": "Cedar"`, field.replace("FROM", from).replace("UNTIL", until))
+}
+
 // A time such as "18:30", in UTC, on that day of July 2027.
 pub fn july(day: Int, clock: Str) -> Moment {
   time.parse("2027-07-{day.zero_pad(2)}T{clock}:00Z") else panic("that isn't a time")

@@ -26,7 +26,14 @@ fn is_room_key(key: Str) -> Bool {
   key.char_list() is [char] and char is not 'f' | 'q' | ' ' and not char.is_unsafe_to_print()
 }
 
-pub data Room { key: RoomKey, name: RoomName, faces: Side, bedroom: Bool = true }
+pub data Room {
+  key: RoomKey,
+  name: RoomName,
+  faces: Side,
+  bedroom: Bool = true,
+  // No round opens or shuts it in these hours.
+  do_not_disturb: Hours? = none,
+}
 
 pub fn Room.key_char(self) -> Char { @key.char_list()[0] }
 

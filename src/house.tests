@@ -1,4 +1,4 @@
-import ./fixtures { example_house, hours, house_json, porter_house, porter_json }
+import ./fixtures { example_house, hours, house_json, porter_house, porter_json, quiet_json }
 
 test "the example is read, with the defaults" {
   house = example_house()
@@ -57,4 +57,9 @@ test "a porter may have any part of the caretaker's sleep" {
 test "a porter may have no waking minute, even between two sleeping ones" {
   (from, until) = each(("23:29", "06:30"), ("23:30", "06:31"), ("05:00", "01:00"))
   expect House.parse(porter_json(from, until), Zone.new_utc()) fails PorterError.outside_sleep
+}
+
+test "a room's do-not-disturb hours are read, and are its own" {
+  rooms = House.parse(quiet_json(), Zone.new_utc()).rooms
+  expect rooms.map(room => room.do_not_disturb) == [none, hours("21:00", "08:00"), none, none, none]
 }

@@ -2,7 +2,7 @@
 import tasks
 import extra/tui
 import server/scenarios { HostProcess, becomes_true, run_command, start_command, write_file }
-import ./fixtures { example_house, house_json, july, late_sleeper_json, porter_json }
+import ./fixtures { example_house, house_json, july, late_sleeper_json, porter_json, quiet_json }
 
 fn with_house(scene: fn()) { with_house_in("UTC", scene) }
 
@@ -691,5 +691,14 @@ test "a night off stays that night's when the hours are edited" with scenarios {
     write_file("riad/house.json", porter_json(until: "06:30"))
     move_to("23:40")
     expect shows(start_panel(), "porter away tonight")
+  })
+}
+
+test "it won't start on bad do-not-disturb hours, and names the field" with scenarios {
+  until = each("21:00", "25:00", "08:00:30", "")
+  with_house(() => {
+    write_file("riad/house.json", quiet_json("21:00", until))
+    ended = run_command("riad")
+    expect ended.exit_code == 1 and ended.stderr.contains("rooms[1].do_not_disturb")
   })
 }
