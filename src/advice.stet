@@ -44,6 +44,11 @@ pub fn Advice.vet(plan: Plan, facts: Facts) -> Advice {
     every change in round.changes { is_within_reach(change.room, round.at, facts) }
   }
 
+  // **Do not disturb.** No round opens or shuts a room in its hours, whoever's round it is.
+  claim every round in result.rounds {
+    every change in round.changes { not disturbs_guest(change.room, round.at, facts) }
+  }
+
   // **The limit.** No shift has more new rounds than its man's limit leaves after those that he has
   // made.
   claim every shift: Shift { is_within_limit(result.rounds, shift, facts) }
@@ -73,7 +78,7 @@ pub fn Advice.vet(plan: Plan, facts: Facts) -> Advice {
 
   // **Nothing else is withheld.** A round that he can make is kept, unless the rounds before it use
   // up its shift's limit or overlap it. It keeps every change that isn't ruled out by silence, warm
-  // air or the porter's reach.
+  // air, do-not-disturb hours or the porter's reach.
   claim every index, proposal in plan.rounds {
     if is_owed(proposal, plan.rounds[..index], plan, facts) {
       any round in result.rounds { is_kept_from(round, proposal, plan, facts) }
@@ -134,6 +139,7 @@ fn vet_changes(proposal: Round, plan: Plan, facts: Facts) -> Round {
 fn Change.is_allowed(self, at: Moment, plan: Plan, facts: Facts) -> Bool {
   if not facts.house.rooms.has(@room) { return false }
   if not facts.house.routine.can_reach(facts.worker_at(at), @room.name) { return false }
+  if facts.house.routine.is_quiet(@room.do_not_disturb, at) { return false }
   inside = facts.thermometers.current(@room.name, facts.now) else return false
   outside = facts.thermometers.current(@room.faces.name, facts.now) else return false
   if not @opens { return true }

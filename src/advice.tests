@@ -1,6 +1,6 @@
 import ./airing { Point }
 import ./diary { Diary }
-import ./fixtures { example_house, july, porter_house, porter_json }
+import ./fixtures { example_house, july, porter_house, porter_json, quiet_house, quiet_json }
 import ./house { Celsius, House }
 import ./outlook { Projection }
 import ./thermometers { Reading }
@@ -8,6 +8,11 @@ import ./thermometers { Reading }
 // A round that opens Jasmine to the courtyard and Cedar to the street.
 fn opening(at: Moment) -> Round {
   Round { at, changes: example_house().rooms[..2].map(room => Change { room, opens: true }) }
+}
+
+// A round that opens or shuts those two rooms, as that house describes them.
+fn changing(house: House, at: Moment, opens: Bool) -> Round {
+  Round { at, changes: house.rooms[..2].map(room => Change { room, opens }) }
 }
 
 // A day of cooler air outside both of those rooms, from 21:00.
@@ -127,4 +132,21 @@ test "the porter gets no round inside the twenty minutes of the caretaker's, pla
   expect vetted(proposed, house: porter_house(described)) == ["21:05 Jasmine Cedar", "21:30 Cedar"]
   expect vetted(proposed, made: ["21:00"], house: porter_house(described))
     == ["21:05 Jasmine Cedar", "21:20 Cedar"]
+}
+
+test "a room is left out from the first minute of its do-not-disturb hours to the last" {
+  (house, opens) = (quiet_house(quiet_json("22:00", "08:00")), each(false, true))
+  times = [july(1, "21:59"), july(1, "22:00"), july(2, "07:59"), july(2, "08:00")]
+  expect vetted(times.map(at => changing(house, at, opens)), house: house)
+    == ["21:59 Jasmine Cedar", "22:00 Jasmine", "07:59 Jasmine", "08:00 Jasmine Cedar"]
+}
+
+test "an overdue round goes by the present time, and the porter keeps those hours too" {
+  house = quiet_house(quiet_json("21:05", "08:00", porter_json()))
+  proposed = [july(1, "21:00"), july(2, "01:00")].map(at => changing(house, at, true))
+  expect vetted(proposed, house: house) == ["21:05 Jasmine"]
+}
+
+test "a proposal can't say that a room has no such hours" {
+  expect vetted([opening(july(1, "22:00"))], house: quiet_house()) == ["22:00 Jasmine"]
 }

@@ -40,6 +40,10 @@ spec fn is_within_reach(room: Room, at: Moment, facts: Facts) -> Bool {
   any name in his { name == room.name }
 }
 
+spec fn disturbs_guest(room: Room, at: Moment, facts: Facts) -> Bool {
+  room.do_not_disturb is some(hours) and facts.house.routine.is_during(hours, at)
+}
+
 // Whether a round that began then would count for that shift.
 spec fn falls_in(shift: Shift, at: Moment, facts: Facts) -> Bool {
   facts.house.routine.is_in_shift(whose(at, facts), at, shift)
@@ -87,6 +91,7 @@ spec fn lawful_changes(proposal: Round, plan: Plan, facts: Facts) -> [Change] {
   proposal.changes.filter(
     change => is_heard_from(change.room, facts)
       and is_within_reach(change.room, at, facts)
+      and not disturbs_guest(change.room, at, facts)
       and admits_no_warmth(change, at, plan, facts)
   )
 }

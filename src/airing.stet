@@ -2,6 +2,7 @@
 part proofs/airing
 
 import ./heat { Heat, Response }
+import ./routine { Worker }
 import ./steps
 
 // Plans look this many steps ahead, so that tomorrow's guests count in tonight's rounds.
@@ -29,6 +30,8 @@ pub data Prospect {
   is_open: Bool,
   // Whether the porter's rounds reach it, as well as the caretaker's.
   is_porters: Bool = false,
+  // Whether a round at each step would fall in its do-not-disturb hours.
+  is_quiet: List<Bool> = List.filled(horizon, false),
   // Whether a round that's already due has to leave it open or shut, if it's one of that round's.
   is_asked_open: Bool? = none,
   // The air that it would admit, at the start of each step and at the end of the last.
@@ -37,12 +40,17 @@ pub data Prospect {
   importance: F64,
   weights: List<F64>,
   comfortable: F64,
-} where outside.size == horizon + 1 and weights.size == horizon
+} where outside.size == horizon + 1 and weights.size == horizon and is_quiet.size == horizon
 
 // A room at the start of a step.
 pub data Point { air: F64, outside: F64, is_open: Bool }
 
 pub data Course { points: List<Point>, end: Heat, cost: F64 }
+
+// Whether this man may open or shut it in a round at that step.
+pub fn Prospect.is_reached(self, time: Size, by: Worker) -> Bool {
+  (by == :caretaker or @is_porters) and not @is_quiet[time]
+}
 
 // The room's course if someone passes it at these steps from now, which have to be in order.
 pub fn Prospect.course(self, rounds: [Size]) -> Course {

@@ -1,4 +1,6 @@
-import ./fixtures { example_house, july, late_sleeper_json, panel_at, porter_house, report }
+import ./fixtures {
+  example_house, july, late_sleeper_json, panel_at, porter_house, quiet_house, quiet_json, report,
+}
 import ./house { Celsius }
 import ./panel { Panel }
 import ./weather { Forecast }
@@ -258,4 +260,46 @@ test "a caretaker who's already called can shut the porter's rooms in his last m
 
   panel.toggle_porter()
   expect panel.rooms_due() == 5 and panel.advice().rounds[0].changes.all(change => not change.opens)
+}
+
+test "a room leaves a due round the second that its do-not-disturb hours begin" {
+  var panel = panel_at("20:52", 20.0, quiet_house())
+  report(edit panel, july(1, "21:00") - 1s, 20.0)
+  expect panel.rooms_due() == 5
+  panel.advance(july(1, "21:00"))
+  expect panel.rooms_due() == 4
+  for room in ["Jasmine", "Fig", "Roof room", "Salon"] { panel.toggle(room) }
+  expect panel.facts.diary.has_finished_round()
+}
+
+test "a room joins a due round when those hours end, even between two steps" {
+  var panel = panel_at("22:02", 22.0, quiet_house(quiet_json("14:00", "22:05")))
+  panel.toggle("Fig")
+  expect panel.rooms_due() == 3
+  report(edit panel, july(1, "22:05"), 22.0)
+  expect panel.rooms_due() == 4
+}
+
+// He was told at 09:02 to open every room, and the air will be warm by the afternoon.
+fn asked_to_open(from: Str, until: Str) -> Panel {
+  now = july(1, "09:02")
+  var diary = Diary.new(now)
+  diary.forecast = Forecast { entered_at: now, low: 14.0, high: 25.0 }
+  requests = example_house().rooms.map(room => Request { room: room.name, opens: true })
+  diary.due_round = DueRound { from: now, requests }
+  var panel = Panel.new(quiet_house(quiet_json(from, until)), diary, now)
+  report(edit panel, now, 26.5)
+  panel
+}
+
+test "an opening leaves if its do-not-disturb hours would keep it open to warm air" {
+  expect asked_to_open("09:15", "20:00").rooms_due() == 4
+}
+
+test "an opening stays if a round can shut it before those hours, and that round is planned" {
+  panel = asked_to_open("09:35", "20:00")
+  expect panel.rooms_due() == 5
+  shutting = panel.advice().rounds[1]
+  expect shutting.at == july(1, "09:30")
+  expect shutting.changes.any(change => change.room.name == "Cedar" and not change.opens)
 }

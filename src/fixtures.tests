@@ -45,6 +45,8 @@ pub fn quiet_json(
   described.replace(`"name": "Cedar"`, field.replace("FROM", from).replace("UNTIL", until))
 }
 
+pub fn quiet_house(described: Str = quiet_json()) -> House { porter_house(described) }
+
 // A time such as "18:30", in UTC, on that day of July 2027.
 pub fn july(day: Int, clock: Str) -> Moment {
   time.parse("2027-07-{day.zero_pad(2)}T{clock}:00Z") else panic("that isn't a time")

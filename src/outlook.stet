@@ -112,13 +112,12 @@ pub fn Facts.plan(self, knowledge: Knowledge, workload: Workload, previous: [Rou
     rounds: times.map(time => Round { at: steps.start(first + time), changes: [] }),
   }
 
-  caretakers_times =
-    times.filter(time => @worker_at(max(steps.start(first + time), @now)) == :caretaker)
   for index, prospect in prospects {
     invariant @are_projected_by(plan, knowledge)
     invariant every done in rooms[..index] { plan.projections.has(done.name) }
 
-    points = prospect.course(if prospect.is_porters { times } else { caretakers_times }).points
+    visits = times.filter(time => prospect.is_reached(time, @worker_at(@time_of_round(time))))
+    points = prospect.course(visits).points
     var was_open = prospect.is_open
     for round, time in times {
       is_open = points[time].is_open
@@ -134,6 +133,11 @@ pub fn Facts.plan(self, knowledge: Knowledge, workload: Workload, previous: [Rou
 
   plan.rounds.retain(round => not round.changes.is_empty())
   plan
+}
+
+// When a round would be made that's set for so many steps from now.
+fn Facts.time_of_round(self, time: Size) -> Moment {
+  max(steps.start(steps.containing(@now) + time), @now)
 }
 
 spec fn Facts.can_project(self, room: Room) -> Bool {
@@ -191,6 +195,10 @@ fn Facts.prospect(self, room: Room, lesson: Lesson, usual_day: UsualDay) -> Pros
     heat: Heat { air, walls: @past(room, steps.per_day).walls(lesson.response) else air },
     is_open: @diary.is_open(room.name),
     is_porters: @house.routine.can_reach(:porter, room.name),
+    is_quiet: List.filled_by(
+      horizon,
+      time => @house.routine.is_quiet(room.do_not_disturb, @time_of_round(time)),
+    ),
     is_asked_open: @due_round()?.leaves_open(room.name),
     outside: usual_day.project(forecast, room.faces, outside, first, horizon + 1),
     importance: if room.bedroom { 1.0 } else { other_room_importance },

@@ -32,23 +32,23 @@ type Slot {
   rounds_left: Int,
 }
 
-// The last steps by which a round has to follow the one that's due, to shut the rooms that it
-// opens. Only one of the caretaker's will do for a room that isn't the porter's.
-type Deadline { for_anyone: Size, for_caretaker: Size }
+// The last step by which a round that reaches the room at this index has to follow the one that's
+// due, to shut it again. It's the horizon if the room needn't be shut.
+type Deadline { room: Size, last: Size }
 
 // Chooses the rounds from step `first` on, starting from those of the `previous` plan.
 pub fn choose_rounds(rooms: [Prospect], workload: Workload, first: Int, previous: [Size]) -> Times {
   slots = slots_from(workload, first)
-  deadline = deadline_after_due_round(rooms, slots)
+  deadlines = deadlines_after_due_round(rooms, slots)
   var best = allowed_among(previous, slots)
-  if deadline is some(last) and not keeps_due_round(best, deadline, slots) {
-    needed = [0, last.for_anyone, last.for_caretaker].filter(time => time < horizon)
-    best = allowed_among(needed + previous, slots)
+  if not keeps_due_round(best, deadlines, rooms, slots) {
+    best = allowed_among(rounds_to_meet(deadlines, rooms, slots) + previous, slots)
   }
 
+  places = anchors(rooms, slots)
   loop {
-    candidates = neighbors(best, anchors(slots))
-      .filter(times => is_allowed(times, slots) and keeps_due_round(times, deadline, slots))
+    candidates = neighbors(best, places)
+      .filter(times => is_allowed(times, slots) and keeps_due_round(times, deadlines, rooms, slots))
     costs = candidates.map(times => cost(rooms, times, slots))
     cheapest = costs.find_min_by(amount => amount) else return best
     if not (costs[cheapest] < cost(rooms, best, slots) - least_gain) { return best }
@@ -100,58 +100,80 @@ fn allowed_among(wanted: [Size], slots: [Slot]) -> Times {
   times
 }
 
-// Either step is the horizon if its rooms needn't be shut. There's no deadline if no round is due,
-// or none of its rooms can be kept.
-fn deadline_after_due_round(rooms: [Prospect], slots: [Slot]) -> Deadline? {
-  if not is_allowed([0], slots) { return none }
-  out_of_reach = rooms.filter(room => not room.is_porters)
-  Deadline {
-    for_anyone: try rooms.filter_map(room => deadline_for(room, slots)).min(),
-    for_caretaker: out_of_reach.filter_map(room => deadline_for(room, slots)).min() else horizon,
+// The soonest comes first. There are none if no round is due, or none of its rooms can be kept.
+fn deadlines_after_due_round(rooms: [Prospect], slots: [Slot]) -> List<Deadline> {
+  if not is_allowed([0], slots) { return [] }
+  var deadlines = List<Deadline>()
+  for index, room in rooms {
+    deadlines.push(Deadline { room: index, last: deadline_for(room, slots) else continue })
   }
+
+  deadlines.sorted_by(deadline => deadline.last)
 }
 
-// This is none for an opening that no round could shut before the air turns warm.
+// This is none for a room whose do-not-disturb hours have begun, and for an opening that no round
+// could shut before the air turns warm.
 fn deadline_for(room: Prospect, slots: [Slot]) -> Size? {
+  if room.is_quiet[0] { return none }
   if not (try room.is_asked_open) { return horizon }
   warm = room.turns_warm_at() else return horizon
   for time in reverse 1..warm {
     is_too_soon = slots[time].is_soon and not slots[0].is_under_way
-    can_reach = room.is_porters or slots[time].shift.worker == :caretaker
-    if can_reach and not is_too_soon and is_allowed([0, time], slots) { return time }
+    if reaches(room, time, slots) and not is_too_soon and is_allowed([0, time], slots) {
+      return time
+    }
   }
 
   none
 }
 
-fn keeps_due_round(times: [Size], deadline: Deadline?, slots: [Slot]) -> Bool {
-  last = deadline else return true
-  times.first() == 0
-    and (times.get(1) else horizon) <= last.for_anyone
-    and (caretakers_among(times[1..], slots).first() else horizon) <= last.for_caretaker
+fn Deadline.is_met_by(self, times: [Size], rooms: [Prospect], slots: [Slot]) -> Bool {
+  @last == horizon or times.any(time => 0 < time <= @last and reaches(rooms[@room], time, slots))
 }
 
-fn caretakers_among(times: [Size], slots: [Slot]) -> Times {
-  times.filter(time => slots[time].shift.worker == :caretaker)
+fn keeps_due_round(times: [Size], deadlines: [Deadline], rooms: [Prospect], slots: [Slot]) -> Bool {
+  deadlines.all(deadline => times.has(0) and deadline.is_met_by(times, rooms, slots))
+}
+
+// The due round, the soonest deadline, the soonest that needs the caretaker, and any that those
+// miss by falling in its room's do-not-disturb hours.
+fn rounds_to_meet(deadlines: [Deadline], rooms: [Prospect], slots: [Slot]) -> List<Size> {
+  for_caretaker = deadlines.filter(deadline => not rooms[deadline.room].is_porters)
+  var needed: List<Size> = [0]
+  for deadline in deadlines.first_items(1) + for_caretaker.first_items(1) {
+    if deadline.last < horizon { needed.push(deadline.last) }
+  }
+
+  for deadline in deadlines {
+    if not deadline.is_met_by(needed, rooms, slots) { needed.push(deadline.last) }
+  }
+
+  needed
+}
+
+fn reaches(room: Prospect, time: Size, slots: [Slot]) -> Bool {
+  room.is_reached(time, slots[time].shift.worker)
 }
 
 // Finishing a round that's under way is free.
 fn cost(rooms: [Prospect], times: [Size], slots: [Slot]) -> F64 {
   new_rounds = times.count(time => not slots[time].is_under_way)
-  caretakers = caretakers_among(times, slots)
   round_cost * F64(new_rounds)
-    + rooms.sum(room => room.course(if room.is_porters { times } else { caretakers }).cost)
+    + rooms.sum(room => room.course(times.filter(time => reaches(room, time, slots))).cost)
 }
 
-// Where a new round is worth trying: now, at each end of a man's hours, and every few hours
-// between.
-fn anchors(slots: [Slot]) -> Times {
+// Where a new round is worth trying: now, at each end of a man's hours, on either side of a room's
+// do-not-disturb hours, and every few hours between.
+fn anchors(rooms: [Prospect], slots: [Slot]) -> Times {
   var times = Times()
   for time, slot in slots {
     is_edge = time == 0
       or time + 1 == slots.size
       or not slots[time - 1].is_available
       or not slots[time + 1].is_available
+      or rooms.any(
+        room => not room.is_quiet[time] and (room.is_quiet[time - 1] or room.is_quiet[time + 1])
+      )
     if slot.is_available and (is_edge or time % anchor_spacing == 0) { times.push(time) }
   }
 

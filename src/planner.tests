@@ -66,3 +66,26 @@ test "the search gains nearly as much as trying every plan of three rounds" {
   idle = cost(rooms, [], slots)
   expect idle - cost(rooms, plan(rooms, workload), slots) >= 0.98 * (idle - best)
 }
+
+// The bedroom, with do-not-disturb hours that begin and end so many hours after noon.
+fn quiet_bedroom(from: Int, until: Int) -> Prospect {
+  is_quiet = List.filled_by(horizon, time => from <= time / steps.per_hour % 24 < until)
+  Prospect { ..bedroom_at_noon(), is_quiet }
+}
+
+test "a room that's open to the heat is shut as soon as its do-not-disturb hours end" {
+  room = Prospect { ..quiet_bedroom(0, 2), is_open: true }
+  expect plan([room], at_noon(3)).first() == 2 * steps.per_hour
+}
+
+test "a room is opened before its do-not-disturb hours, and shut after them" {
+  times = plan([quiet_bedroom(11, 19)], at_noon(3))
+  expect times[0] < 11 * steps.per_hour and 19 * steps.per_hour <= times[1] < 22 * steps.per_hour
+}
+
+test "it isn't opened for the night if the air would turn warm before those hours end" {
+  (room, workload) = (quiet_bedroom(11, 23), at_noon(3))
+  slots = slots_from(workload, room.first)
+  visits = plan([room, bedroom_at_noon()], workload).filter(time => reaches(room, time, slots))
+  expect not room.course(visits).points[three_at_night].is_open
+}

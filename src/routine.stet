@@ -71,6 +71,13 @@ pub fn Routine.is_asleep(self, at: Moment) -> Bool {
 
 pub fn Routine.has_guests(self, at: Moment) -> Bool { @guests_in.includes(@minute_at(at)) }
 
+// Whether it's in a room's do-not-disturb hours, if it has any.
+pub fn Routine.is_quiet(self, do_not_disturb: Hours?, at: Moment) -> Bool {
+  claim result == (do_not_disturb is some(hours) and @is_during(hours, at))
+
+  do_not_disturb is some(hours) and hours.includes(@minute_at(at))
+}
+
 // Numbers the caretaker's days. Each begins a round's length before he wakes, so that a round which
 // he starts a little early counts for the day in which he finishes it.
 pub fn Routine.day_of(self, at: Moment) -> Int {
@@ -164,7 +171,7 @@ pub spec fn Hours.has_all_of(self, other: Hours) -> Bool {
   every minute in 0..1440 { @includes(minute) or not other.includes(minute) }
 }
 
-spec fn Routine.is_during(self, hours: Hours, at: Moment) -> Bool {
+pub spec fn Routine.is_during(self, hours: Hours, at: Moment) -> Bool {
   (from, until) = (seconds_after_midnight(hours.from), seconds_after_midnight(hours.until))
   (@wall_seconds(at) - from).floor_mod(86_400) < (until - from).floor_mod(86_400)
 }
