@@ -702,3 +702,89 @@ test "it won't start on bad do-not-disturb hours, and names the field" with scen
     expect ended.exit_code == 1 and ended.stderr.contains("rooms[1].do_not_disturb")
   })
 }
+
+// The last column of Cedar's row.
+fn cedars_advice(process: HostProcess) -> Text {
+  lines = screen(process).lines()
+  row = lines.first_where(line => line.starts_with(" 2  Cedar")) else panic("Cedar has no row")
+  row.char_list()[51..].map(char => "{char}").join("").trim()
+}
+
+// Whether a round that's shown for before 08:00 has Cedar in it.
+fn disturbs_cedar(process: HostProcess, clock: Str) -> Bool {
+  rounds = rounds_before(process, clock, "08:00")
+  rounds.contains("Cedar") or rounds.contains("every room")
+}
+
+test "a guest's room is left out of the evening's round, though its key works" with scenarios {
+  with_house(() => {
+    process = start_in(quiet_json(), "22:02", 22.0)
+    expect shows(process, "now open Jasmine, Fig, Roof room, Salon")
+    expect cedars_advice(process) == "do not disturb until 08:00"
+    expect not disturbs_cedar(process, "22:02")
+    press(process, "2", "Cedar OPEN")
+    expect shows(process, "1 of 3 rounds made today")
+    expect shows(process, "now open Jasmine, Fig, Roof room, Salon")
+  })
+}
+
+test "without those hours, the same round has every room" with scenarios {
+  with_house(() => {
+    expect shows(start_in(house_json.utf8_lossy(), "22:02", 22.0), "now open every room")
+  })
+}
+
+test "a guest's room is opened before its hours, and stands open through them" with scenarios {
+  with_house(() => {
+    process = start_in(quiet_json(), "20:02", 20.0)
+    expect shows(process, "now open every room") and cedars_advice(process) == "open now"
+    expect rounds_before(process, "20:02", "08:00") == "now open every room"
+    press(process, "12345", "Salon OPEN")
+    expect not disturbs_cedar(process, "20:02")
+  })
+}
+
+test "the porter leaves a guest's room alone too" with scenarios {
+  with_house(() => {
+    process = start_in(quiet_json(described: porter_json()), "01:02", 20.0)
+    expect shows(process, "now porter: open Roof room, Salon")
+    expect cedars_advice(process) == "do not disturb until 08:00"
+    expect not disturbs_cedar(process, "01:02")
+  })
+}
+
+test "a silent room says so in its do-not-disturb hours" with scenarios {
+  with_house(() => {
+    write_file("riad/house.json", quiet_json())
+    read_at("21:02", 27.0, 22.0)
+    move_to("22:02")
+    log_readings(["street 22", "courtyard 22", "Jasmine 27", "Fig 27", "Roof room 27", "Salon 27"])
+    expect cedars_advice(start_with_forecast()) == "suspended: Cedar silent"
+  })
+}
+
+// Cedar's key opened it at 21:10, and by that time the street is the warmer.
+fn start_with_cedar_warming(at: Moment) -> HostProcess {
+  write_file("riad/house.json", quiet_json())
+  process = start_with_forecast()
+  press_at(process, "21:10", "2", "Cedar OPEN")
+  scenarios.move_clock(at - Clock.now())
+  log_readings(["street 29", "courtyard 22"])
+  log_readings(["Jasmine 27", "Cedar 27", "Fig 27", "Roof room 27", "Salon 27"])
+  process
+}
+
+test "warm air is pointed out in those hours, but nobody is sent to shut it out" with scenarios {
+  with_house(() => {
+    process = start_with_cedar_warming(july(1, "22:02"))
+    expect not disturbs_cedar(process, "22:02")
+    expect cedars_advice(process) == "warm air is coming in"
+  })
+}
+
+test "once those hours are over, it's to be shut at once" with scenarios {
+  with_house(() => {
+    process = start_with_cedar_warming(july(2, "08:02"))
+    expect shows(process, "shut now") and cedars_advice(process) == "shut now, warm air in"
+  })
+}

@@ -162,6 +162,13 @@ fn advice_for(panel: Panel, rounds: [Round], room: Room) -> (Text, Style) {
     and panel.temperature(room.name) is some(inside)
     and panel.temperature(room.faces.name) is some(outside)
     and outside > inside
+  if room.do_not_disturb is some(hours)
+      and panel.facts.house.routine.is_quiet(hours, panel.facts.now) {
+    if is_warming { return warm_air_warning() }
+    until = "{hours.until.hour.zero_pad(2)}:{hours.until.minute.zero_pad(2)}"
+    return ("do not disturb until {until}", muted)
+  }
+
   for round in rounds {
     change = round.changes.first_where(other => other.room == room) else continue
     (who, time) = (countdown.address(round, panel), countdown.time_of(round, panel))
@@ -174,8 +181,10 @@ fn advice_for(panel: Panel, rounds: [Round], room: Room) -> (Text, Style) {
     }
   }
 
-  if is_warming { ("warm air is coming in", alarm) } else { ("no change", muted) }
+  if is_warming { warm_air_warning() } else { ("no change", muted) }
 }
+
+fn warm_air_warning() -> (Text, Style) { ("warm air is coming in", alarm) }
 
 // Returns true once the form is done with.
 fn ask_for_forecast(edit panel: Panel, edit form: Form) -> Bool {

@@ -1,5 +1,7 @@
 import ./diary { Diary }
-import ./fixtures { example_house, july, panel_at, porter_house, report }
+import ./fixtures {
+  example_house, july, panel_at, porter_house, porter_json, quiet_house, quiet_json, report,
+}
 import ./thermometers { Reading }
 
 type Screen {
@@ -139,4 +141,19 @@ test "with a porter, five rooms and a warning, it all fits 80 by 24" {
         "4 opened or shut Roof room  p porter off  f forecast  q quit",
       )
     )
+}
+
+test "a room's advice gives its do-not-disturb hours for just as long as they last" {
+  (clock, is_quiet) = each(("20:59", false), ("21:00", true), ("08:04", true), ("08:05", false))
+  var screen = Screen { panel: panel_at(clock, 20.0, quiet_house(quiet_json("21:00", "08:05"))) }
+  expect screen.after("").contains("° do not disturb until 08:05 3 Fig") == is_quiet
+  expect screen.after("").count("disturb") == (if is_quiet { 1 } else { 0 })
+}
+
+test "with those hours and a porter, five rooms still fit 80 by 24" {
+  house = quiet_house(quiet_json(described: porter_json()))
+  var screen = Screen { panel: panel_at("01:02", 20.0, house) }
+  expect not screen.after("").contains("…")
+    and screen.after("")
+      .contains(each("do not disturb until 08:00", "5 Salon", "z asleep", "q quit"))
 }
