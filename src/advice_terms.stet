@@ -40,7 +40,7 @@ spec fn is_within_reach(room: Room, at: Moment, facts: Facts) -> Bool {
   any name in his { name == room.name }
 }
 
-spec fn disturbs_guest(room: Room, at: Moment, facts: Facts) -> Bool {
+pub spec fn disturbs_guest(room: Room, at: Moment, facts: Facts) -> Bool {
   room.do_not_disturb is some(hours) and facts.house.routine.is_during(hours, at)
 }
 

@@ -1,6 +1,6 @@
 // What a round has asked of its man since it showed NOW, so that later plans keep to it.
 import json { Json }
-import ./advice { Change, is_heard_from, is_working }
+import ./advice { Change, disturbs_guest, is_heard_from, is_working }
 import ./diary { Diary }
 import ./house { Room }
 import ./outlook { Facts }
@@ -47,15 +47,21 @@ pub fn after_porter_key(facts: Facts) -> DueRound? {
   if has_suspended_room(facts) { after_advice(facts, []) } else { DueRound { ..due, requests: [] } }
 }
 
-// Whether he has still to do this, but can't be told so for now.
+// Whether he has still to do this, but can't be told so for now. He hasn't, once the room's
+// do-not-disturb hours have begun.
 fn Request.is_suspended(self, facts: Facts) -> Bool {
   claim result
-    == (not @is_met(facts.diary)
-      and any room in facts.house.rooms { room.name == @room and not is_heard_from(room, facts) })
+    == (not @is_met(facts.diary) and any room in facts.house.rooms {
+      room.name == @room
+        and not is_heard_from(room, facts)
+        and not disturbs_guest(room, facts.now, facts)
+    })
 
   not @is_met(facts.diary)
     and facts.house.rooms.any(
-      room => room.name == @room and facts.silent_thermometer(room) is not none
+      room => room.name == @room
+        and facts.silent_thermometer(room) is not none
+        and not facts.house.routine.is_quiet(room.do_not_disturb, facts.now)
     )
 }
 
@@ -115,4 +121,5 @@ pub spec fn is_awaited_in_silence(room: Room, diary: Diary, facts: Facts) -> Boo
     and diary.due_round is some(due)
     and is_working(due.by, facts.now, facts)
     and not is_heard_from(room, facts)
+    and not disturbs_guest(room, facts.now, facts)
 }

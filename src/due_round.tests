@@ -272,6 +272,15 @@ test "a room leaves a due round the second that its do-not-disturb hours begin" 
   expect panel.facts.diary.has_finished_round()
 }
 
+test "a silent room keeps a round unfinished only until those hours begin" {
+  var panel = panel_at("20:42", 20.0, quiet_house())
+  report(edit panel, july(1, "20:58"), 20.0, silent: "Cedar")
+  for room in ["Jasmine", "Fig", "Roof room", "Salon"] { panel.toggle(room) }
+  expect not panel.facts.diary.has_finished_round()
+  report(edit panel, july(1, "21:00"), 20.0, silent: "Cedar")
+  expect panel.facts.diary.has_finished_round()
+}
+
 test "a room joins a due round when those hours end, even between two steps" {
   var panel = panel_at("22:02", 22.0, quiet_house(quiet_json("14:00", "22:05")))
   panel.toggle("Fig")

@@ -33,8 +33,8 @@ pub type Panel {
     @facts.diary.night_off == (old self).facts.diary.night_off
   }
 
-  // A room that's silent stays in its round until the time is up or its man's hours end, and keeps
-  // the round unfinished.
+  // A room that's silent stays in its round until the time is up, its man's hours end or its
+  // do-not-disturb hours begin, and keeps the round unfinished.
   claim every method except [toggle] { outlasts_silence((old self).facts.diary, @facts) }
 
   // A plan is only ever replaced by one that's projected from the panel's own facts.
