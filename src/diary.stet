@@ -129,6 +129,16 @@ pub fn Diary.finish_round(edit self) {
   if edit @entries.last() is some(last) { last.ends_round = true }
 }
 
+// Takes up the last round again, if its twenty minutes aren't over.
+pub fn Diary.resume_round(edit self, now: Moment) {
+  claim every room: Text { @is_open(room) == (old self).is_open(room) }
+  claim @presses() == (old self).presses()
+  claim (old self).has_finished_round() or not @has_finished_round()
+
+  start = @rounds().last() else return
+  if is_in_round(start.at, now) and edit @entries.last() is some(last) { last.ends_round = false }
+}
+
 // Drops the entries that no longer say how a room stood at any time that's remembered.
 pub fn Diary.forget_old(edit self, now: Moment) {
   // The same rooms are open, and the last two weeks have the same keys and the same rounds.

@@ -47,6 +47,21 @@ pub fn after_porter_key(facts: Facts) -> DueRound? {
   if has_suspended_room(facts) { after_advice(facts, []) } else { DueRound { ..due, requests: [] } }
 }
 
+// The due round once the caretaker is called to shut these rooms. It gets its full time, even
+// inside a round that he has begun.
+pub fn after_call(facts: Facts, rooms: [Room]) -> DueRound {
+  claim every room in facts.house.rooms {
+    if is_awaited_in_silence(room, facts.diary, facts) {
+      is_awaited(room, result, facts.diary, facts.now)
+    }
+  }
+
+  shuttings = rooms.map(room => Request { room: room.name, opens: false })
+  due = facts.due_round() else return DueRound { from: facts.now, requests: shuttings }
+  suspended = due.requests.filter(request => request.is_suspended(facts))
+  DueRound { from: facts.now, requests: suspended + shuttings }
+}
+
 // Whether he has still to do this, but can't be told so for now. He hasn't, once the room's
 // do-not-disturb hours have begun.
 fn Request.is_suspended(self, facts: Facts) -> Bool {

@@ -312,3 +312,87 @@ test "an opening stays if a round can shut it before those hours, and that round
   expect shutting.at == july(1, "09:30")
   expect shutting.changes.any(change => change.room.name == "Cedar" and not change.opens)
 }
+
+const porters_rooms: List<Text> = ["Cedar", "Roof room", "Salon"]
+
+// The house has only the porter's rooms. The caretaker, who goes to bed at 01:00, has just opened
+// them all.
+fn left_for_porter(clock: Str, described: Str = late_sleeper_json()) -> Panel {
+  var house = porter_house(described)
+  house.rooms.retain(room => porters_rooms.has(room.name))
+  var panel = panel_at(clock, 21.0, house)
+  for room in porters_rooms { panel.toggle(room) }
+  panel.enter_forecast(Forecast { entered_at: panel.facts.now, low: 16.0, high: 33.0 })
+  expect panel.facts.diary.has_finished_round()
+  panel
+}
+
+fn Panel.shuts_now(self) -> List<Text> {
+  due = @advice().rounds.filter(round => round.at <= @facts.now).flat_map(round => round.changes)
+  due.filter(change => not change.opens).map(change => "{change.room.name}")
+}
+
+fn with_one_round() -> Text {
+  late_sleeper_json().replace(`"rounds_per_day": 3`, `"rounds_per_day": 1`)
+}
+
+test "p's call outlasts the round that it resumes, unless his limit forbids it" {
+  (described, later) = each((late_sleeper_json(), 3), (with_one_round(), 0))
+  var panel = left_for_porter("00:33", described)
+  report(edit panel, july(1, "00:52"), 21.0)
+  panel.toggle_porter()
+  expect panel.shuts_now() == porters_rooms
+  report(edit panel, july(1, "00:59"), 21.0)
+  expect panel.rooms_due() == later
+  report(edit panel, july(1, "01:00"), 21.0)
+  expect panel.rooms_due() == 0
+}
+
+test "p leaves a round finished if a later one can shut the rooms, and not if it was his last" {
+  (described, count) = each((late_sleeper_json(), 0), (with_one_round(), 3))
+  var panel = left_for_porter("00:12", described)
+  report(edit panel, july(1, "00:15"), 21.0)
+  panel.toggle_porter()
+  expect panel.rooms_due() == count
+  expect panel.advice().rounds[0].at <= july(1, "00:40")
+}
+
+test "p calls him for no room that's silent, or not to be disturbed" {
+  (described, silent) =
+    each((late_sleeper_json(), "Cedar"), (quiet_json("00:45", "05:00", late_sleeper_json()), ""))
+  var panel = left_for_porter("00:32", described)
+  report(edit panel, july(1, "00:55"), 21.0, silent)
+  panel.toggle_porter()
+  expect panel.shuts_now() == ["Roof room", "Salon"]
+}
+
+test "p calls him at once for a room whose do-not-disturb hours begin before any later round" {
+  var panel = left_for_porter("00:12", quiet_json("00:30", "05:00", late_sleeper_json()))
+  report(edit panel, july(1, "00:15"), 21.0)
+  panel.toggle_porter()
+  expect panel.shuts_now().has("Cedar")
+}
+
+test "p doesn't call him for rooms that he can shut in time when he wakes" {
+  var panel = panel_at("22:02", 22.0, porter_house())
+  for room in example_house().rooms { panel.toggle(room.name) }
+  report(edit panel, july(1, "23:25"), 21.0)
+  panel.toggle_porter()
+  expect panel.rooms_due() == 0
+}
+
+test "bringing the porter back lets the caretaker go, and p then calls him again" {
+  var panel = left_for_porter("00:42")
+  for count in [3, 0, 3] {
+    report(edit panel, panel.facts.now + 1m, 21.0)
+    panel.toggle_porter()
+    expect panel.rooms_due() == count and panel.facts.diary.has_finished_round() == (count == 0)
+  }
+}
+
+test "p twice in the middle of the porter's round finishes it" {
+  var panel = panel_at("01:02", 20.0, porter_house())
+  panel.toggle("Cedar")
+  for _ in 0..2 { panel.toggle_porter() }
+  expect panel.rooms_due() == 0 and panel.facts.diary.has_finished_round()
+}

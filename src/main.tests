@@ -788,3 +788,64 @@ test "once those hours are over, it's to be shut at once" with scenarios {
     expect shows(process, "shut now") and cedars_advice(process) == "shut now, warm air in"
   })
 }
+
+const shut_his_rooms = "now shut Cedar, Roof room, Salon"
+
+// The porter's rooms have been open since 23:00, which was the last of so many rounds.
+fn start_with_rooms_left_for_porter(clock: Str, rounds_made: Int = 1) -> HostProcess {
+  write_file("riad/house.json", late_sleeper_json())
+  process = start_with_forecast()
+  for made, earlier in ["15:00", "16:00"][..rounds_made - 1] {
+    press_the_day_before(process, earlier, "1", "{made + 1} of 3 rounds made today")
+  }
+
+  press_the_day_before(process, "23:00", "245", "Salon OPEN")
+  read_at(clock, 26.0, 21.0)
+  expect rounds_before(process, clock, "14:00").ends_with("porter: shut Cedar, Roof room, Salon")
+  process
+}
+
+test "in his last twenty minutes, p calls the caretaker to shut the porter's rooms" with scenarios {
+  loses_power = each(false, true)
+  with_house(() => {
+    var process = start_with_rooms_left_for_porter("00:52")
+    press(process, "p", "porter away tonight")
+    if loses_power {
+      scenarios.power_loss()
+      process = start_panel()
+    }
+
+    expect rounds_before(process, "00:52", "14:00") == shut_his_rooms
+    press(process, "245", "Salon shut")
+    expect shows(process, "2 of 3 rounds made today")
+  })
+}
+
+test "p doesn't call him past his limit, or out of bed" with scenarios {
+  (clock, rounds_made) = each(("00:52", 3), ("01:02", 1))
+  with_house(() => {
+    process = start_with_rooms_left_for_porter(clock, rounds_made)
+    press(process, "p", "porter away tonight")
+    expect rounds_before(process, clock, "14:00") == ""
+  })
+}
+
+test "p resumes a round that he has finished, which costs no new one" with scenarios {
+  loses_power = each(false, true)
+  with_house(() => {
+    var process = start_in(late_sleeper_json(), "00:42", 21.0)
+    press(process, "245", "Salon OPEN")
+    expect not rounds_at(process, "00:42").contains("now")
+    read_at("00:45", 27.0, 21.0)
+    press_at(process, "00:45", "p", "porter away tonight")
+    if loses_power {
+      scenarios.power_loss()
+      process = start_panel()
+    }
+
+    expect rounds_before(process, "00:45", "14:00") == shut_his_rooms
+    press(process, "245", "Salon shut")
+    expect shows(process, "1 of 3 rounds made today")
+    expect rounds_before(process, "00:45", "14:00") == ""
+  })
+}

@@ -135,6 +135,30 @@ pub fn Facts.plan(self, knowledge: Knowledge, workload: Workload, previous: [Rou
   plan
 }
 
+// The open rooms that `rounds` left for the porter, if only calling the caretaker now could shut
+// them in time without him.
+pub fn Facts.stranded_rooms(self, knowledge: Knowledge, rounds: [Round]) -> List<Room> {
+  called = Workload {
+    ..Workload.of(@diary, @house.routine, @now),
+    is_walking: true,
+    is_called: true,
+  }
+
+  var stranded = List<Room>()
+  for index, room in @house.rooms {
+    next =
+      rounds.first_where(round => round.changes.any(change => change.room == room)) else continue
+    if @diary.is_open(room.name)
+        and @house.routine.worker_at(max(next.at, @now), night_off: none) == :porter
+        and @prospect(room, knowledge.lessons[index], knowledge.usual_day) is some(prospect)
+        and planner.is_last_chance(prospect, called) {
+      stranded.push(room)
+    }
+  }
+
+  stranded
+}
+
 // When a round would be made that's set for so many steps from now.
 fn Facts.time_of_round(self, time: Size) -> Moment {
   max(steps.start(steps.containing(@now) + time), @now)

@@ -25,8 +25,13 @@ pub type Panel {
 }
   claim @facts.thermometers.silent_after == @facts.house.silent_after
 
-  // Only a room's key changes which rooms are open or the rounds made, or resumes a finished round.
+  // Only a room's key changes which rooms are open or the rounds made.
   claim every method except [toggle] { keeps_his_record((old self).facts.diary, @facts.diary) }
+
+  // Only a room's key or the porter's resumes a finished round.
+  claim every method except [toggle, toggle_porter] {
+    stays_finished((old self).facts.diary, @facts.diary)
+  }
 
   // Only the porter's key marks him as away, or brings him back.
   claim every method except [toggle_porter] {
@@ -49,15 +54,18 @@ spec fn outlasts_silence(before: Diary, facts: Facts) -> Bool {
         and before.due_round is some(earlier)
         and facts.diary.due_round is some(due)
         and due.from >= earlier.from
-        and facts.diary.has_finished_round() == before.has_finished_round()
+        and (before.has_finished_round() or not facts.diary.has_finished_round())
     }
   }
 }
 
 spec fn keeps_his_record(before: Diary, after: Diary) -> Bool {
   after.presses() == before.presses()
-    and (after.has_finished_round() or not before.has_finished_round())
     and every room: Text { after.is_open(room) == before.is_open(room) }
+}
+
+spec fn stays_finished(before: Diary, after: Diary) -> Bool {
+  after.has_finished_round() or not before.has_finished_round()
 }
 
 pub fn Panel.new(take house: House, take diary: Diary, now: Moment) -> Panel {
@@ -187,14 +195,27 @@ pub fn Panel.toggle_porter(edit self) {
     }
   }
 
+  // Bringing him back resumes no round.
+  claim if @facts.diary.night_off is none { stays_finished((old @facts).diary, @facts.diary) }
+
   tonight = @facts.house.routine.tonight(@facts.now)
   @facts.diary.night_off = if @facts.diary.night_off == tonight { none } else { tonight }
   @facts.diary.due_round = due_round.after_porter_key(@facts)
+  if @facts.diary.night_off is not none { @call_for_porters_rooms() }
   @replan()
+}
+
+// Calls the caretaker to shut what the last plan left for the porter, if no later round could.
+fn Panel.call_for_porters_rooms(edit self) {
+  stranded = @facts.stranded_rooms(@knowledge, @plan.rounds)
+  if stranded.is_empty() { return }
+  @facts.diary.due_round = due_round.after_call(@facts, stranded)
+  @facts.diary.resume_round(@facts.now)
 }
 
 fn Panel.replan(edit self) {
   claim keeps_his_record((old @facts).diary, @facts.diary)
+  claim stays_finished((old @facts).diary, @facts.diary)
   claim @facts.are_projected_by(@plan, @knowledge)
 
   // A round is finished as soon as nothing is due and none of its rooms is silent, and no sooner.

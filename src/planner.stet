@@ -56,6 +56,18 @@ pub fn choose_rounds(rooms: [Prospect], workload: Workload, first: Int, previous
   }
 }
 
+// Whether a round that's due now could shut this room, and no later one could before the air
+// outside turns warm.
+pub fn is_last_chance(room: Prospect, workload: Workload) -> Bool {
+  warm = room.turns_warm_at() else return false
+  slots = slots_from(workload, room.first)
+  for time in 1..warm {
+    if reaches(room, time, slots) and is_allowed([time], slots) { return false }
+  }
+
+  reaches(room, 0, slots) and is_allowed([0], slots)
+}
+
 fn slots_from(workload: Workload, first: Int) -> List<Slot> {
   List.filled_by(horizon, time => slot_at(workload, first, time))
 }
