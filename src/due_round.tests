@@ -396,3 +396,14 @@ test "p twice in the middle of the porter's round finishes it" {
   for _ in 0..2 { panel.toggle_porter() }
   expect panel.rooms_due() == 0 and panel.facts.diary.has_finished_round()
 }
+
+test "taking back a slip from just before p, or just after it, leaves him called" {
+  (clock, is_before) = (each("00:12", "00:42"), each(false, true))
+  var panel = left_for_porter(clock)
+  report(edit panel, july(1, "00:52"), 21.0)
+  if not is_before { panel.toggle_porter() }
+  panel.toggle("Cedar")
+  if is_before { panel.toggle_porter() }
+  panel.toggle("Cedar")
+  expect panel.shuts_now() == porters_rooms and panel.workload().made.size == 1
+}

@@ -12,7 +12,7 @@ import ./workload { Workload, rounds_made, shift_is_recent }
 const learning_interval = 3h
 
 // How the rounds stood before a key.
-type Snapshot { due_round: DueRound?, rounds: List<Round> }
+type Snapshot { due_round: DueRound?, rounds: List<Round>, night_off: Int? }
 
 pub type Panel {
   pub readonly facts: Facts,
@@ -157,7 +157,11 @@ pub fn Panel.toggle(edit self, room: Str) {
 
   is_taking_back = @facts.diary.is_taking_back(room, @facts.now)
   if not is_taking_back {
-    @snapshots.push(Snapshot { due_round: @facts.diary.due_round, rounds: @plan.rounds })
+    @snapshots.push(Snapshot {
+      due_round: @facts.diary.due_round,
+      rounds: @plan.rounds,
+      night_off: @facts.diary.night_off,
+    })
   }
 
   @facts.diary.toggle(room, @facts.now, @facts.worker_at(@facts.now))
@@ -171,6 +175,9 @@ pub fn Panel.toggle(edit self, room: Str) {
   } else if @snapshots.pop() is some(before) {
     // The search starts from the last plan, which the slip may have brought forward.
     (@facts.diary.due_round, @plan.rounds) = (before.due_round, before.rounds)
+
+    // The porter's key may have come since, and its call isn't taken back.
+    if @facts.diary.night_off != before.night_off { @call_for_porters_rooms() }
   } else {
     // The slip was made before a restart, and there's no telling what it added to the round.
     @facts.diary.due_round = none
@@ -201,12 +208,14 @@ pub fn Panel.toggle_porter(edit self) {
   tonight = @facts.house.routine.tonight(@facts.now)
   @facts.diary.night_off = if @facts.diary.night_off == tonight { none } else { tonight }
   @facts.diary.due_round = due_round.after_porter_key(@facts)
-  if @facts.diary.night_off is not none { @call_for_porters_rooms() }
+  @call_for_porters_rooms()
   @replan()
 }
 
-// Calls the caretaker to shut what the last plan left for the porter, if no later round could.
+// If the porter's away, this calls the caretaker to shut what the last plan left for him, unless a
+// later round could.
 fn Panel.call_for_porters_rooms(edit self) {
+  if @facts.diary.night_off is none { return }
   stranded = @facts.stranded_rooms(@knowledge, @plan.rounds)
   if stranded.is_empty() { return }
   @facts.diary.due_round = due_round.after_call(@facts, stranded)
