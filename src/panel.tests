@@ -2,7 +2,9 @@ import json
 import random
 import time
 import ./advice { Change, Round }
-import ./fixtures { example_house, july, panel_at, porter_house, porter_json, report }
+import ./fixtures {
+  example_house, hours, july, late_sleeper_json, panel_at, porter_house, porter_json, report,
+}
 import ./routine { Shift, Worker }
 import ./steps
 
@@ -199,6 +201,17 @@ table Duty  | from: Str | until: Str | begins: Duration | ends: Duration {
 
 fn Duty.house(self, limit: Size) -> House { porter_house(porter_json(@from, @until, limit)) }
 
+// Cedar's do-not-disturb hours, how long after the caretaker's waking they begin, and their length.
+table Guest    | from: Str | until: Str | begins: Duration | length: Duration {
+  sleeps_early | "22:25"   | "07:15"    | 15h + 55m        | 8h + 50m
+  sleeps_late  | "03:45"   | "14:00"    | 21h + 15m        | 10h + 15m
+}
+
+fn with_guest(take house: House, guest: Guest?) -> House {
+  house.rooms[1].do_not_disturb = guest.map(his => hours(his.from, his.until))
+  house
+}
+
 // The caretaker's own account of a few days, kept without any of the panel's code.
 type Notebook {
   now: Moment,
@@ -207,6 +220,7 @@ type Notebook {
   call: Call? = none,
   has_steady_rooms: Bool = false,
   duty: Duty? = none,
+  guest: Guest? = none,
   // When the duty ends that the porter is away for.
   away_until: Moment? = none,
 }
@@ -227,10 +241,23 @@ fn Notebook.can_go(self, by: Worker, at: Moment) -> Bool {
   if by == :porter { @whose(at) == :porter } else { time_up(at) < 17h }
 }
 
-// Only a silent room stays in the call.
-fn Notebook.press_p(edit self) {
+fn Notebook.disturbs(self, room: Room, at: Moment) -> Bool {
+  room.name == "Cedar" and @guest is some(guest) and time_up(at - guest.begins) < guest.length
+}
+
+// Only a silent room stays in the call. If he's now to shut a room that was left for the porter,
+// his last round may be resumed.
+fn Notebook.press_p(edit self, edit panel: Panel) {
+  left_for_porter = panel.advice().rounds
+    .filter(round => @whose(round.at) == :porter)
+    .flat_map(round => round.changes.filter(change => not change.opens))
+  panel.toggle_porter()
   end = (@duty else panic("there's no porter")).end_after(@now)
   @away_until = if @away_until == end { none } else { end }
+  if @away_until is not none and panel.due_now().any(change => left_for_porter.has(change)) {
+    if edit @presses.last() is some(last) { last.is_last = false }
+  }
+
   call = @call else return
   silent = call.changes.filter(change => @is_warmer_outside(change.room) is none)
   @call = Call { ..call, changes: silent }
@@ -318,6 +345,7 @@ fn Notebook.check(edit self, panel: Panel) {
   for round in rounds {
     for change in round.changes {
       if @whose(round.at) == :porter { expect change.room.name is "Cedar" | "Roof room" | "Salon" }
+      expect not @disturbs(change.room, round.at)
       is_warmer = @is_warmer_outside(change.room) else panic("{change.room.name} is silent")
       if round.at > @now { continue }
       expect change.opens != @is_open(change.room.name)
@@ -379,10 +407,13 @@ fn Notebook.check_call(edit self, panel: Panel) {
 }
 
 // After 22:00 the air cools until dawn, so it can't be projected to turn warm, unless readings
-// that jump about make the walls look cold.
+// that jump about make the walls look cold, or a guest sleeps into the day's heat.
 fn Notebook.rules_out(self, change: Change, shown: [Change]) -> Bool {
+  if @disturbs(change.room, @now) { return true }
   is_warmer = @is_warmer_outside(change.room) else return false
-  may_turn_warm = 6 <= time.time_of_day(@now).hour < 22 or not @has_steady_rooms
+  may_turn_warm = 6 <= time.time_of_day(@now).hour < 22
+    or not @has_steady_rooms
+    or (change.room.name == "Cedar" and @guest == :sleeps_late)
   change.opens and (is_warmer or (may_turn_warm and not shown.has(change)))
 }
 
@@ -418,8 +449,14 @@ test "with a porter, and his nights off, it still agrees with the notebook" {
   live_some_days(duty.house(limit), duty, u64(seed))
 }
 
-fn live_some_days(house: House, duty: Duty?, seed: u64) {
-  var rng = random.new(seed), notebook = Notebook { now: july(1, "21:00"), duty }
+test "with a guest who isn't to be disturbed, it still agrees with the notebook" {
+  set_time_limit(120s)
+  (duty, guest, seed) = each((some(Duty.all_night), Guest.sleeps_late, 1), (none, :sleeps_early, 2))
+  live_some_days(with_guest(duty?.house(2) else example_house(), guest), duty, u64(seed), guest)
+}
+
+fn live_some_days(house: House, duty: Duty?, seed: u64, guest: Guest? = none) {
+  var rng = random.new(seed), notebook = Notebook { now: july(1, "21:00"), duty, guest }
   var panel = Panel.new(house, Diary.new(notebook.now), notebook.now)
   panel.enter_forecast(Forecast { entered_at: notebook.now, low: 16.0, high: 33.0 })
   rooms = example_house().rooms.map(room => "{room.name}")
@@ -449,10 +486,7 @@ fn live_some_days(house: House, duty: Duty?, seed: u64) {
       :he_repeats_his_key => if notebook.presses.last() is some(last) and last.at == notebook.now {
         key = last.room
       }
-      :p_is_pressed => {
-        notebook.press_p()
-        panel.toggle_porter()
-      }
+      :p_is_pressed => notebook.press_p(edit panel)
       :restart => {
         panel = panel.restarted(notebook)
 
@@ -509,9 +543,10 @@ table Scene | clock: Str | is_open: Bool | coolest: Int | warmest: Int {
   waking    | "06:02"    | false         | 170          | 250
 }
 
-fn Watch.new(scene: Scene, limit: Size, duty: Duty?) -> Watch {
-  var house = duty?.house(limit) else example_house(), diary = Diary.new(july(1, "00:00"))
-  var notebook = Notebook { now: diary.since, has_steady_rooms: true, duty }
+fn Watch.new(scene: Scene, limit: Size, duty: Duty?, guest: Guest?) -> Watch {
+  var house = with_guest(duty?.house(limit) else example_house(), guest)
+  var diary = Diary.new(july(1, "00:00"))
+  var notebook = Notebook { now: diary.since, has_steady_rooms: true, duty, guest }
   house.routine.rounds_per_day = limit
   for room in house.rooms.filter(_ => scene.is_open) {
     diary.toggle(room.name, notebook.now)
@@ -551,9 +586,28 @@ test "a NOW waits for the porter too, and goes when its man's hours end" {
   watch_an_hour(scene, each(1, 3), duty, each(1, 2), each(false, true))
 }
 
-fn watch_an_hour(scene: Scene, limit: Size, duty: Duty?, seed: u64, has_silences: Bool) {
+test "a NOW loses a room as its do-not-disturb hours begin, and nothing else" {
+  set_time_limit(120s)
+  (scene, guest) = each(
+    (Scene.evening, Guest.sleeps_early),
+    (:dawn, :sleeps_early),
+    (:bedtime, :sleeps_late),
+    (:night, :sleeps_late),
+  )
+
+  watch_an_hour(scene, each(1, 3), :all_night, each(1, 2), each(false, true), guest)
+}
+
+fn watch_an_hour(
+  scene: Scene,
+  limit: Size,
+  duty: Duty?,
+  seed: u64,
+  has_silences: Bool,
+  guest: Guest? = none,
+) {
   var rng = random.new(seed + u64(10 * Int(scene) + 100 * limit))
-  var watch = Watch.new(scene, limit, duty)
+  var watch = Watch.new(scene, limit, duty, guest)
   deck = Turn.all
     .filter(turn => duty is not none or turn != :presses_p)
     .flat_map(turn => List.filled(turn.weight, turn))
@@ -581,11 +635,38 @@ fn watch_an_hour(scene: Scene, limit: Size, duty: Duty?, seed: u64, has_silences
         watch.notebook.check(watch.panel)
       }
       :presses_p => {
-        watch.notebook.press_p()
-        watch.panel.toggle_porter()
+        watch.notebook.press_p(edit watch.panel)
         watch.notebook.check(watch.panel)
       }
       :goes_unasked => watch.press(any_room)
     }
   }
+}
+
+// He does all that's due.
+fn Panel.obey(edit self) {
+  for change in @due_now() { @toggle(change.room.name) }
+}
+
+test "whenever p comes before bedtime, he can go to bed with no room open to the morning's heat" {
+  set_time_limit(120s)
+  (start, minutes_to_p) =
+    (each("00:02", "00:21", "00:33", "00:42"), each(0, 1, 9, 17, 19, 20, 38, 57))
+  p_at = july(1, start) + 1m * minutes_to_p
+  if p_at >= july(1, "01:00") { return }
+  var panel = panel_at(start, 21.0, porter_house(late_sleeper_json()))
+  while panel.facts.now < july(1, "01:00") {
+    panel.obey()
+    if panel.facts.now == p_at {
+      // The rooms have been open too long for his next keys to be taken for slips.
+      report(edit panel, p_at + 15s, 21.0)
+      panel.toggle_porter()
+      panel.obey()
+    }
+
+    report(edit panel, panel.facts.now.round_down(1m) + 1m, 21.0)
+  }
+
+  expect example_house().rooms.all(room => not panel.facts.diary.is_open(room.name))
+  expect 1 <= panel.workload().made.size <= 3
 }

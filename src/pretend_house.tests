@@ -1,11 +1,18 @@
 // The whole panel runs the pretend house, from the day that it's installed.
 import time
 import ./advice { Change }
-import ./fixtures { example_house, hours, july, late_sleeper_json, porter_house, porter_json }
+import ./fixtures {
+  example_house, hours, july, late_sleeper_json, porter_house, porter_json, quiet_house, quiet_json,
+}
 import ./panel { Panel }
 
-// `trips` has the time of each round that anyone was sent on.
-type Trial { world: PretendHouse, panel: Panel, trips: List<Moment> = [] }
+// `trips` has the time of each round that anyone was sent on, and `visits` each room of those.
+type Trial {
+  world: PretendHouse,
+  panel: Panel,
+  trips: List<Moment> = [],
+  visits: List<(Text, Moment)> = [],
+}
 
 fn Trial.new(house: House, seed: u64 = 1) -> Trial {
   start = july(1, "18:00")
@@ -32,6 +39,7 @@ fn Trial.obey(edit self, hour_count: Int) {
     for change in due.changes {
       inside =
         @world.rooms.first_where(other => other.room == change.room) else panic("no such room")
+      @visits.push((change.room.name, @world.now))
       if change.opens { expect @world.outside(change.room.faces) < inside.air }
       @panel.toggle(change.room.name)
     }
@@ -144,4 +152,14 @@ test "a porter cools his rooms when the caretaker's hours miss the cool air" {
   trips = trial.trips.map(trip => trip - 1h * bedtime)
   porters = trips.filter(trip => time.time_of_day(trip).hour < (waking - bedtime).floor_mod(24))
   expect porters.size == 3 and Set.of(porters.map(time.date)).size == 3
+}
+
+test "a guest is never disturbed, and still comes back to a cooler room" {
+  set_time_limit(120s)
+  var trial = Trial.new(quiet_house(quiet_json(described: porter_json())))
+  trial.obey(3 * 24)
+  cedars = trial.visits.filter(((room, _)) => room == "Cedar")
+  expect cedars.size >= 4 and cedars.all(((_, at)) => 8 <= time.time_of_day(at).hour < 21)
+  never_aired = by_habit(trial.world.now, [])
+  for index, inside in trial.world.rooms { expect inside.air < never_aired.rooms[index].air - 1.0 }
 }

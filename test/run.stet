@@ -4,6 +4,7 @@ import io
 import net
 import settings
 import tasks
+import time
 import extra/tui
 
 const house_json: [u8] = embed "../example/house.json"
@@ -72,4 +73,11 @@ fn main() {
     ("", "z asleep  p porter"),
     ("p", "porter away tonight"),
   ])
+
+  // Cedar's guest then asks not to be disturbed, for all but a minute that's twelve hours off.
+  hour = ((time.time_of_day(Clock.now()).hour + 12) % 24).zero_pad(2)
+  quiet =
+    `"do_not_disturb": {"from": "HH:01", "until": "HH:00"}, "name": "Cedar"`.replace("HH", hour)
+  io.save("house.json", house_json.replace(`"name": "Cedar"`, quiet))
+  run_panel([("", "do not disturb until {hour}:00")])
 }
