@@ -59,7 +59,7 @@ pub fn after_call(facts: Facts, rooms: [Room]) -> DueRound {
   shuttings = rooms.map(room => Request { room: room.name, opens: false })
   due = facts.due_round() else return DueRound { from: facts.now, requests: shuttings }
   suspended = due.requests.filter(request => request.is_suspended(facts))
-  DueRound { from: facts.now, requests: suspended + shuttings }
+  DueRound { ..due, from: facts.now, requests: suspended + shuttings }
 }
 
 // Whether he has still to do this, but can't be told so for now. He hasn't, once the room's

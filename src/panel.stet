@@ -177,7 +177,9 @@ pub fn Panel.toggle(edit self, room: Str) {
     (@facts.diary.due_round, @plan.rounds) = (before.due_round, before.rounds)
 
     // The porter's key may have come since, and its call isn't taken back.
-    if @facts.diary.night_off != before.night_off { @call_for_porters_rooms() }
+    if @facts.diary.night_off != before.night_off {
+      call_for_porters_rooms(edit @facts, @knowledge, @plan.rounds)
+    }
   } else {
     // The slip was made before a restart, and there's no telling what it added to the round.
     @facts.diary.due_round = none
@@ -208,18 +210,25 @@ pub fn Panel.toggle_porter(edit self) {
   tonight = @facts.house.routine.tonight(@facts.now)
   @facts.diary.night_off = if @facts.diary.night_off == tonight { none } else { tonight }
   @facts.diary.due_round = due_round.after_porter_key(@facts)
-  @call_for_porters_rooms()
+  call_for_porters_rooms(edit @facts, @knowledge, @plan.rounds)
   @replan()
 }
 
 // If the porter's away, this calls the caretaker to shut what the last plan left for him, unless a
 // later round could.
-fn Panel.call_for_porters_rooms(edit self) {
-  if @facts.diary.night_off is none { return }
-  stranded = @facts.stranded_rooms(@knowledge, @plan.rounds)
+fn call_for_porters_rooms(edit facts: Facts, knowledge: Knowledge, last_plan: [Round]) {
+  claim outlasts_silence((old facts).diary, facts)
+  claim every room in facts.house.rooms {
+    if is_awaited_in_silence(room, (old facts).diary, facts) {
+      is_awaited_in_silence(room, facts.diary, facts)
+    }
+  }
+
+  if facts.diary.night_off is none { return }
+  stranded = facts.stranded_rooms(knowledge, last_plan)
   if stranded.is_empty() { return }
-  @facts.diary.due_round = due_round.after_call(@facts, stranded)
-  @facts.diary.resume_round(@facts.now)
+  facts.diary.due_round = due_round.after_call(facts, stranded)
+  facts.diary.resume_round(facts.now)
 }
 
 fn Panel.replan(edit self) {
