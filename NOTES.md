@@ -79,6 +79,7 @@
 - A NOW that p calls is like any other: other rooms may join it, and a forecast lets it go. It waits
   its full twenty minutes even in a round that he has begun, if his limit allows. Keys that come
   over twenty minutes after that round's first then count as another.
+- A silent room keeps a round unfinished only until its do-not-disturb hours begin.
 - Taking back a slip that was made just before p doesn't take back p's call.
 - No round is held back for an open room while it's silent, so either man's last round may be spent
   without it.

@@ -50,7 +50,8 @@ projected temperature when the guests next come back.
 
 Once a round shows NOW, it waits twenty minutes for you, or twenty from its first key if you begin
 it in that time. Warm air takes an opening out of it, and bedtime or your limit ends it. A room
-whose thermometer falls silent is due again if it speaks in time.
+whose thermometer falls silent is due again if it speaks in time. A room leaves the round as its
+do-not-disturb hours begin.
 
 A new forecast or a restart may plan afresh. A forecast always does, for every room that isn't
 silent. A restart picks up the round that was saved, but forgets how it stood before a slip.
@@ -66,7 +67,7 @@ silent. A restart picks up the round that was saved, but forgets how it stood be
 
 | Field | Meaning |
 |-|-|
-| `rooms` | Each has a `key`, a `name`, and `faces`, which is `courtyard` or `street`. A room with `"bedroom": false` counts for less. |
+| `rooms` | Each has a `key`, a `name`, and `faces`, which is `courtyard` or `street`. A room with `"bedroom": false` counts for less. It may have `do_not_disturb` hours. See below. |
 | `sleep` | When the caretaker sleeps. |
 | `guests_in` | From when the guests return until they go out. |
 | `rounds_per_day` | The caretaker's daily limit. |
@@ -80,6 +81,19 @@ two weeks, so keep those if you trim it. It can't be a link to a file outside th
 
 **diary.json** is where the panel saves the keys, the forecast, the round that's due and the
 porter's night off.
+
+## Leaving a guest alone
+
+    { "key": "2", "name": "Cedar", "faces": "street",
+      "do_not_disturb": { "from": "21:00", "until": "08:00" } }
+
+In those hours no round opens or shuts the room, whoever's round it is. It may stand open or shut
+through them, and the other rooms are planned around it. Its advice reads "do not disturb until
+08:00", unless it's suspended or warm air is coming in. Its key works at any hour and counts as any
+key does, since a guest may ask for air.
+
+Like the house's other hours, they may run past midnight, and include `from` but not `until`. The
+panel won't start on bad ones.
 
 ## A night porter
 
@@ -109,7 +123,10 @@ round inside the twenty minutes of the other's.
 
 **A night off.** After p he isn't on duty, and the panel plans afresh without him, as it does for a
 forecast. The caretaker is told to shut what was left for the porter, if he still has a round for
-it. The mark outlasts a power cut, and lapses when that duty ends.
+it. If no later round could shut such a room before the air turns warm, p calls him to shut it now,
+provided he's up and his limit allows. That holds in his last twenty minutes, and inside a round
+that he has finished, which then resumes and costs no new one. The mark outlasts a power cut, and
+lapses when that duty ends.
 
 ## What's proved
 
@@ -121,6 +138,8 @@ The proofs cover calls that return. They don't rule out a panic.
   opening in a later round meets the same test by that room's projection for that time.
 - No round is due in the caretaker's sleep, unless the porter is on duty then and isn't away. Such a
   round is the porter's, and has only his rooms.
+- No round opens or shuts a room at a time that's in its do-not-disturb hours. A round that's due
+  goes by the present time.
 - No day of the caretaker's or night of the porter's gets more new rounds than his limit leaves
   after those that the diary's keys show. A man is asked to finish a round only if it's his, counts
   for the present day or night, and is within his limit. A day begins twenty minutes before the
@@ -129,21 +148,21 @@ The proofs cover calls that return. They don't rule out a panic.
   planned for the other.
 - A room gets no advice unless its thermometer and the one outside it have both reported lately.
 - Once the diary has a round as finished, no other falls inside its twenty minutes. Only a room's
-  key takes that mark away.
+  key takes that mark away, or p as it marks the porter as away.
 - Nothing else is withheld. A planned round is kept if it keeps those rules, is set at least twenty
   minutes before its man's hours end or is the one that the diary has as due, and the rounds before
   it leave it room in the limit. If it or one of those is the porter's, they also have to be twenty
-  minutes apart. It keeps each shutting and opening that silence, warm air or the porter's reach
-  doesn't rule out, and gains none.
+  minutes apart. It keeps each shutting and opening that silence, warm air, do-not-disturb hours
+  or the porter's reach doesn't rule out, and gains none.
 
 These take the computer's clock, its time zone and the dates in the log on trust. The chart and "On
 return" show the plan as it was before the filter.
 
 **The due round.** It goes through the same filter, so keeping it due breaks none of those rules. A
-room that it's waiting for stays in it while silent, until its time is up or its man is no longer
-at work, and keeps it from being marked as finished. That holds through readings, forecasts, p and
-other rooms' keys, but for one that takes back a slip. That its rooms stay on the screen, or come
-back to it, is only tested.
+room that it's waiting for stays in it while silent, until its time is up, its man is no longer at
+work or the room's do-not-disturb hours begin, and keeps it from being marked as finished. That
+holds through readings, forecasts, p and other rooms' keys, but for one that takes back a slip. That
+its rooms stay on the screen, or come back to it, is only tested.
 
 **The projections.** Each starts from its own room's latest reading, and follows the response that
 was learned for that room and the air that's expected on its side. From the first of the rounds that
@@ -177,10 +196,12 @@ latest.
   round.
 - That the rounds carry out what's projected, and so that he's told to shut a room before the air
   outside it turns warm. That includes leaving no room for the porter to shut unless he can be sent
-  to shut it, and having the caretaker shut it on a night off.
+  to shut it, having the caretaker shut it on a night off, and planning around do-not-disturb hours.
+- That p calls the caretaker when no later round could shut one of the porter's rooms, and not
+  otherwise. The call goes through the filter, so it breaks none of the proved rules.
 - That what's left of a round is planned afresh for the other man.
-- That the screen shows the advice as it is, with whose round it is and both counts, and that each
-  key reaches its room.
+- That the screen shows the advice as it is, with whose round it is, both counts and "do not
+  disturb", that it fits 80 by 24, and that each key reaches its room.
 - Learning, the air that's expected outside, and choosing good rounds. On a simulated house with
   different physics, four days of advice leave every room over 2° cooler than keeping it shut, and a
   six-hour projection is within 1°. It hasn't been tried on a real house.
