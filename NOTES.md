@@ -4,6 +4,8 @@
 - **Should a room be left out of rounds for twenty minutes before its do-not-disturb hours?** Here
   it can be in a round until the last minute, and leaves as its hours begin. So a shutting that's
   set for 20:50 waits only ten minutes, and if he misses it the room stands open through them.
+  Rule 7 gives way to rule 13 there, as rule 9 says it must. Leaving the room out would keep both
+  whole, but nobody could then be told at 20:45 to shut out warm air.
 
 ## Rules that must always hold
 1. I'm never told to air a room while the air that it would let in is warmer than its own.
