@@ -130,45 +130,47 @@ lapses when that duty ends.
 
 ## What's proved
 
-The proofs cover calls that return. They don't rule out a panic.
+The proofs cover calls that return, and don't rule out a panic. They take the computer's clock, its
+time zone and the dates in the log on trust. They limit what anyone can be told to do. That he's
+told to shut a room in time is only tested, and so is what the screen shows.
 
-**The advice.** Every round on the screen has been through one filter, src/advice.stet.
+**The rounds.** A planner proposes them, and each has to pass one filter, src/advice.stet, before
+it's shown. These rules hold for the time that a round is set for or, once it's due, the present.
 
-- A room is only to be opened now if the latest reading outside it is no warmer than its own. An
-  opening in a later round meets the same test by that room's projection for that time.
+- A room is only to be opened now if the latest reading outside it is no warmer than its own. A
+  later opening meets the same test by that room's projection, which may turn out wrong.
 - No round is due in the caretaker's sleep, unless the porter is on duty then and isn't away. Such a
   round is the porter's, and has only his rooms.
-- No round opens or shuts a room at a time that's in its do-not-disturb hours. A round that's due
-  goes by the present time.
-- No day of the caretaker's or night of the porter's gets more new rounds than his limit leaves
-  after those that the diary's keys show. A man is asked to finish a round only if it's his, counts
-  for the present day or night, and is within his limit. A day begins twenty minutes before the
-  caretaker wakes, and a duty is never split between two nights.
+- No round opens or shuts a room in its do-not-disturb hours.
+- No round has a room unless its thermometer and the one outside it have both reported lately.
+- Neither man is given more rounds than his limit, counting those that the diary shows he has made.
+  The caretaker's day begins twenty minutes before he wakes, and a porter's duty is all one night.
+- A man is asked to finish a round only if it's his, counts for the present day or night, and is
+  within his limit.
 - Neither man gets a round inside the twenty minutes of the other's last round, or of one that's
   planned for the other.
-- A room gets no advice unless its thermometer and the one outside it have both reported lately.
 - Once the diary has a round as finished, no other falls inside its twenty minutes. Only a room's
-  key takes that mark away, or p as it marks the porter as away.
-- Nothing else is withheld. A planned round is kept if it keeps those rules, is set at least twenty
-  minutes before its man's hours end or is the one that the diary has as due, and the rounds before
-  it leave it room in the limit. If it or one of those is the porter's, they also have to be twenty
-  minutes apart. It keeps each shutting and opening that silence, warm air, do-not-disturb hours
-  or the porter's reach doesn't rule out, and gains none.
+  key can resume it, or p as it marks the porter as away.
+- The filter adds nothing to the plan, and drops only what those rules forbid, with two exceptions.
+  It may drop a round that's set for a man's last twenty minutes, unless he has been called to it.
+  It may also drop one that's within twenty minutes of an earlier one, if either is the porter's.
 
-These take the computer's clock, its time zone and the dates in the log on trust. The chart and "On
-return" show the plan as it was before the filter.
+The chart and "On return" show the plan as it was before the filter.
 
-**The due round.** It goes through the same filter, so keeping it due breaks none of those rules. A
-room that it's waiting for stays in it while silent, until its time is up, its man is no longer at
-work or the room's do-not-disturb hours begin, and keeps it from being marked as finished. That
-holds through readings, forecasts, p and other rooms' keys, but for one that takes back a slip. That
-its rooms stay on the screen, or come back to it, is only tested.
+**The due round.** It passes the same filter, so keeping it due breaks none of those rules. If one
+of its rooms falls silent, the round keeps that room and isn't marked as finished. That lasts until
+the round's time is up, its man's hours end or the room's do-not-disturb hours begin. Readings,
+forecasts, p and other rooms' keys don't end it, though taking back a slip may. That the room then
+comes back to the screen is only tested.
 
 **The projections.** Each starts from its own room's latest reading, and follows the response that
-was learned for that room and the air that's expected on its side. From the first of the rounds that
-it's projected for, no ten-minute step begins with it open to warmer air. Whenever the panel takes
-the time, it's left with a plan that was made in that minute. None of this says that a projection
-comes true.
+was learned for that room and the air that's expected on its side. They're made afresh in every
+minute in which the panel takes the time. None of this says that a projection comes true.
+
+Given the rounds that reach a room, the code that projects it never has it open to warmer air at the
+start of a ten-minute step, from the first of those rounds on. That the panel gives it the right
+rounds, and uses its answer, is only tested. Until a round reaches it, as in his sleep or its
+do-not-disturb hours, an open room can let in warm air.
 
 **The readings.** A late reading doesn't replace a newer one, unless the clock has been set back.
 One that's dated over a minute ahead silences its thermometer. None changes another thermometer's
@@ -184,7 +186,8 @@ latest.
   counts are proved for any time zone within a day of UTC, by the computer's clock as the key is
   pressed.
 - Only p marks the porter as away or brings him back, and it flips tonight's mark.
-- A save writes the whole diary, and one that fails is never taken for done.
+- A save writes the whole diary, and one that fails is never taken for done. That each change is
+  followed by a save is only tested.
 
 ## What's only tested
 
