@@ -77,3 +77,88 @@ and the screen just gives a later time for shutting it.
 - **Should one key on a fast clock lose the day's count?** After two rounds, a key is pressed while
   the clock is a month fast. Once it's set right, the count is "1 of 3", so he can be sent on more
   rounds than his limit.
+
+## 2027-01-08, a second look, at 8e696d0
+
+The program is as it was for the review above, so its bugs stand, and aren't repeated here.
+
+**Tried.** Mostly the learning and the weather: rainy days, storms, sun on a thermometer, stray
+readings, short records and gaps. In 82 ten-day runs with other physics, changing weather and coarse
+thermometers, every room ended cooler than if it had stayed shut. Also time zones, the night that
+the clocks go back, the log's time formats, edits to house.json, extreme settings, letters as room
+keys, a held key, pasting, resizing, a hangup, and 20 rooms with their own do-not-disturb hours.
+Nothing panicked. Each case below was seen through the real main.
+
+The example house, the late house and the forecast of 16° to 33° are as above. Past readings are
+five minutes apart, with the rooms at 27.0°.
+
+### Bugs
+
+**1. After wet days, the night's low is projected for midday, and the day's high for the night.**
+- Input: the example house, first started at 22:02 on two days of readings. Both sides have been at
+  23.0°, but for rain that held them at 19.0° from 10:00 until 18:00.
+- Right: open now and shut at about 10:00, which is what it says if those days were a flat 23.0°.
+  He entered 16 as "Night's low" and 33 as "Day's high".
+- Seen: the chart has the air rising to about 33° by 07:00, and at about 16° from 10:00 until 18:00.
+  The rounds are "now open every room", "23:10 shut every room", "10:00 open every room" and "17:50
+  shut every room". So the house is shut for the cool night. "On return" is 20.9°, where the flat
+  days give 25.8°. Nothing flags the projection.
+- In the late house, let both sides have been at 20.0°, and at 23.0° from 16:00 until 23:00. Then
+  it's "now open every room" and "15:50 shut every room", so they stand open through his sleep and
+  the heat of a 33° day.
+
+**2. An hour of sun on the street's thermometer leaves the courtyard's rooms open all day.** This
+may share a cause with bug 2 above, but it needs no change of weather, and two weeks don't cure it.
+- Input: the late house, first started at 00:12 on two weeks of readings. Each day the street has
+  run smoothly from 16° at 06:00 to 33° at 15:00, and the courtyard from 16° to 31°. From 15:00
+  until 16:00 the street reads 12° too high. He opens every room, as he's told.
+- Right: "00:40 shut every room". The courtyard has reached 31° on all fourteen days, the forecast
+  is for another such day, and NOTES.md leaves no room open at bedtime if the air will be warmer
+  before he wakes. Started at 22:02, that's what the panel says if there was no sun.
+- Seen: the courtyard is projected to reach only about 25°. At 00:40 it's "now shut Cedar, Roof
+  room", and Jasmine, Fig and Salon are to stand open until 00:40 the next night.
+- With two days of readings and no sun, one stray line of `street 45.0` at yesterday's 15:00 also
+  leaves those three out of the 00:40 round.
+
+**3. After a gap in the readings, he's told to shut out the cool night twenty minutes after he let
+it in.**
+- Input: the example house, running since 16:45 with a reading every ten minutes, the rooms at 27.0°
+  and both sides at 19.0°. There's none between 21:20 and 22:50, as in a power cut. At 22:50 he
+  opens every room, as he's told. A breeze takes them to 24.0° at 23:00 and 22.8° at 23:10, when
+  it's 18.9° and 18.8° outside.
+- Right: they stay open. The air outside is 4° cooler and falling. With no gap, the same readings
+  give walls of 27.2° and "10:00 shut every room".
+- Seen: at 23:10, "Walls" is 17.5°, which is colder than any thermometer has read, and it says "now
+  shut every room". That costs a round and the night's airing, since he's asleep by 23:30.
+- It's the same on a first start at 22:45, even if the rooms only fall to 24.5° and 23.1°.
+
+**4. Editing the caretaker's hours can bring back a porter who's away.**
+- Input: the caretaker sleeps from 07:00 until 15:00, and README.md's porter is on duty from 08:00
+  until 15:00. At 06:02 it's 17.0° outside. Someone presses p and quits, moves the sleep to 08:00
+  until 16:00, and starts the panel again.
+- Right: "porter away tonight". NOTES.md says that "p marks one night, even if the hours are then
+  edited", and rule 10 never sends him out on a night that he's away.
+- Seen: "porter: 0 of 2 tonight", "now open every room" and "09:30 porter: shut Cedar, Roof room,
+  Salon". Nobody will be there to shut them.
+
+**5. The round that's due loses a room at 80 by 24, to make way for tomorrow's rounds.**
+- Input: the example house, with no past readings, and Cedar and Roof room open since the day
+  before. At 22:32 the rooms are at 27.0°, the street at 29.0° and the courtyard at 22.0°.
+- Right: "now open Jasmine, Fig, Salon; shut Cedar, Roof room", as it shows at 22:02, when there are
+  only two later rounds. Rule 15 says that the screen fits with five rooms.
+- Seen: "now open Jasmine, Fig, Salon; shut Cedar, …", above three later rounds in full, the last of
+  them nearly a day off. Only Roof room's own row says to shut it, though warm air is coming in.
+
+### For the owner to decide
+
+- **Should the day's last round open the house in an afternoon shower?** He has made two rounds, and
+  at 16:02 it's 19.0° on both sides. He's told "now open every room", and does. At 18:02 it's 29.0°
+  again and the rooms are at 25.0°, and each has "shut 09:30, warm air in". In the ten-day runs, a
+  room stood open to air that was up to 4° warmer.
+- **Should a NOW to shut rooms last until bedtime?** In the late house, warm air brings on "now shut
+  every room" at 00:31. At 00:52 he's still up and has two rounds left, but it has become "14:00
+  shut every room". NOTES.md says both that a NOW "can be made until bedtime" and that it lasts
+  twenty minutes.
+- **Should a room that's renamed stay open?** Cedar is open, and is renamed "Cèdre" in house.json
+  and the log, with the same key. After the restart it's shown as shut, with no warning, and is left
+  out of the morning's shutting.
