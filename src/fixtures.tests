@@ -94,3 +94,39 @@ pub fn panel_at(clock: Str, outside: Celsius, house: House = example_house()) ->
   panel.enter_forecast(Forecast { entered_at: now, low: 17.0, high: 35.0 })
   panel
 }
+
+// The caretaker sleeps into the afternoon's heat, and there's no porter.
+pub fn late_json() -> Text {
+  house_json.utf8_lossy().replace("23:30", "01:00").replace("06:30", "14:00")
+}
+
+// The hours since midnight in UTC.
+pub fn hour_of(at: Moment) -> F64 { F64(at.seconds().floor_mod(86_400)) / 3600.0 }
+
+// The air at that hour, on a day that runs smoothly up from `low` to `high` at 15:00, and back.
+pub fn smooth_day(hour: F64, low: F64, high: F64, low_hour: F64 = 6.0) -> F64 {
+  (since_low, rise) =
+    (hour - low_hour + (if hour < low_hour { 24.0 } else { 0.0 }), 15.0 - low_hour)
+  phase = if since_low < rise { since_low / rise } else { (24.0 - since_low) / (24.0 - rise) }
+  low + (high - low) * (1.0 - (pi * phase).cos()) / 2.0
+}
+
+// Readings five minutes apart for the days before `end`, with every room at 27 degrees. `outside`
+// gives the street's and the courtyard's air at each hour.
+pub fn past_readings(
+  end: Moment,
+  days: Size,
+  outside: fn(F64) -> (F64, F64),
+) -> List<(Text, Reading)> {
+  var readings = List<(Text, Reading)>()
+  rooms = example_house().rooms.map(room => ("{room.name}", 27.0))
+  for ago in reverse 0..days * 24 * 12 + 1 {
+    at = end.round_down(5m) - 5m * ago
+    (street, courtyard) = outside(hour_of(at))
+    for (name, celsius) in rooms + [("street", street), ("courtyard", courtyard)] {
+      readings.push((name, Reading { at, celsius: (celsius * 10.0).round() / 10.0 }))
+    }
+  }
+
+  readings
+}

@@ -2,7 +2,10 @@
 import tasks
 import extra/tui
 import server/scenarios { HostProcess, becomes_true, run_command, start_command, write_file }
-import ./fixtures { example_house, house_json, july, late_sleeper_json, porter_json, quiet_json }
+import ./fixtures {
+  example_house, house_json, july, late_json, late_sleeper_json, past_readings, porter_json,
+  quiet_json, smooth_day,
+}
 
 fn with_house(scene: fn()) { with_house_in("UTC", scene) }
 
@@ -605,8 +608,7 @@ test "the caretaker opens only the rooms that the porter can shut for him" with 
 
 test "with no porter to shut them, he opens none" with scenarios {
   with_house(() => {
-    described = house_json.utf8_lossy().replace("23:30", "01:00").replace("06:30", "14:00")
-    expect rounds_before(start_in(described, "00:42", 21.0), "00:42", "14:00") == ""
+    expect rounds_before(start_in(late_json(), "00:42", 21.0), "00:42", "14:00") == ""
   })
 }
 
@@ -847,5 +849,51 @@ test "p resumes a round that he has finished, which costs no new one" with scena
     press(process, "245", "Salon shut")
     expect shows(process, "1 of 3 rounds made today")
     expect rounds_before(process, "00:45", "14:00") == ""
+  })
+}
+
+// Starts the panel for the first time at 22:32, on so many days of readings.
+fn start_after_days(described: Str, days: Size, outside: fn(F64) -> (F64, F64)) -> HostProcess {
+  write_file("riad/house.json", described)
+  move_to("22:32")
+  lines = past_readings(Clock.now(), days, outside)
+    .map(((name, reading)) => "{reading.at} {name} {reading.celsius}\n")
+  write_file("riad/readings.log", lines.join(""))
+  start_with_forecast()
+}
+
+test "wet days don't move the night's low to midday" with scenarios {
+  days = each(0, 2)
+  with_house(() => {
+    process = start_after_days(house_json.utf8_lossy(), days, hour => {
+      if 10.0 <= hour < 18.0 { (19.0, 19.0) } else { (23.0, 23.0) }
+    })
+
+    expect rounds_before(process, "22:32", "14:00") == "now open every room 10:00 shut every room"
+  })
+}
+
+test "dull days don't leave the courtyard's rooms open through a hot one" with scenarios {
+  days = each(0, 2)
+  with_house(() => {
+    process = start_after_days(late_json(), days, hour => {
+      street = smooth_day(hour, 21.5, 24.5, low_hour: 3.0)
+      (street, street - 2.0)
+    })
+
+    expect rounds_before(process, "22:32", "14:00") == "now open every room 00:40 shut every room"
+  })
+}
+
+test "nor does sun on the street's thermometer" with scenarios {
+  set_time_limit(120s)
+  days = each(0, 14)
+  with_house(() => {
+    process = start_after_days(late_json(), days, hour => {
+      sun = if 15.0 <= hour < 16.0 { 12.0 } else { 0.0 }
+      (smooth_day(hour, 16.0, 33.0) + sun, smooth_day(hour, 16.0, 31.0))
+    })
+
+    expect rounds_before(process, "22:32", "14:00") == "now open every room 00:40 shut every room"
   })
 }

@@ -3,7 +3,8 @@ import random
 import time
 import ./advice { Change, Round }
 import ./fixtures {
-  example_house, hours, july, late_sleeper_json, panel_at, porter_house, porter_json, report,
+  example_house, hours, july, late_sleeper_json, panel_at, past_readings, porter_house, porter_json,
+  report, smooth_day,
 }
 import ./routine { Shift, Worker }
 import ./steps
@@ -154,6 +155,23 @@ test "a forecast that was entered while the clock was fast is flagged" {
   })
 
   expect panel.facts.diary.forecast is some(forecast) and forecast.is_old(panel.facts.now)
+}
+
+test "past days that were like the forecast still show that the courtyard stays cooler" {
+  now = july(1, "22:32")
+  var panel = Panel.new(example_house(), Diary.new(now), now)
+  readings =
+    past_readings(now, 2, hour => (smooth_day(hour, 16.0, 33.0), smooth_day(hour, 16.0, 25.0)))
+  for (name, reading) in readings { panel.record(name, reading, now) }
+  panel.advance(now)
+
+  // Each forecast is held against the days afresh.
+  for (high, courtyard) in [(33.0, 25.0), (45.0, 45.0), (33.0, 25.0)] {
+    panel.enter_forecast(Forecast { entered_at: now, low: 16.0, high })
+    jasmine = panel.projection(example_house().rooms[0]) else panic("Jasmine is projected")
+    expect jasmine.points.map(point => point.outside).max() is some(peak)
+      and (peak - courtyard).abs() < 0.3
+  }
 }
 
 type RoomIndex = Int where 0 <= it < 5
