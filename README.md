@@ -82,6 +82,14 @@ two weeks, so keep those if you trim it. It can't be a link to a file outside th
 **diary.json** is where the panel saves the keys, the forecast, the round that's due and the
 porter's night off.
 
+## What the projections go by
+
+The forecast gives the street's low and high. Past days give the shape of the day between them, and
+how the courtyard differs from the street. A past day counts only if it was like the forecast: the
+street was warmer at 15:00 than at 06:00, and its swing from low to high differed from the
+forecast's by at most a third of the forecast's. With no such day, the panel expects what it would
+with no past readings: on both sides, the low at 06:00 and the high at 15:00.
+
 ## Leaving a guest alone
 
     { "key": "2", "name": "Cedar", "faces": "street",

@@ -10,7 +10,7 @@ import ./planner
 import ./routine { Routine, Worker }
 import ./steps
 import ./thermometers { Thermometers }
-import ./weather { UsualDay }
+import ./weather { PastDays }
 import ./workload { Workload }
 
 // How much these matter, beside a step that guests spend in a bedroom.
@@ -22,7 +22,7 @@ const homecoming_weight = 4.0
 pub data Facts { house: House, diary: Diary, thermometers: Thermometers, now: Moment }
 
 // `lessons` is in the order of the house's rooms.
-pub data Knowledge { learned_at: Moment, lessons: List<Lesson>, usual_day: UsualDay }
+pub data Knowledge { learned_at: Moment, lessons: List<Lesson>, past_days: PastDays }
 
 // `points` begins at the step in which the plan was made.
 pub data Projection { walls: F64, points: List<Point> }
@@ -48,7 +48,7 @@ pub fn Facts.learn(self) -> Knowledge {
   Knowledge {
     learned_at: @now,
     lessons: @house.rooms.map(room => @past(room, count).learn()),
-    usual_day: UsualDay.learn(first, street, courtyard, @house.routine),
+    past_days: PastDays.learn(first, street, courtyard, @house.routine),
   }
 }
 
@@ -96,7 +96,7 @@ pub fn Facts.plan(self, knowledge: Knowledge, workload: Workload, previous: [Rou
     invariant rooms.size == prospects.size
       and every at, prospect in prospects { @is_prospect_of(rooms[at], prospect, knowledge) }
 
-    prospects.push(@prospect(room, knowledge.lessons[index], knowledge.usual_day) else continue)
+    prospects.push(@prospect(room, knowledge.lessons[index], knowledge.past_days) else continue)
     rooms.push(room)
   }
 
@@ -150,7 +150,7 @@ pub fn Facts.stranded_rooms(self, knowledge: Knowledge, rounds: [Round]) -> List
       rounds.first_where(round => round.changes.any(change => change.room == room)) else continue
     if @diary.is_open(room.name)
         and @house.routine.worker_at(max(next.at, @now), night_off: none) == :porter
-        and @prospect(room, knowledge.lessons[index], knowledge.usual_day) is some(prospect)
+        and @prospect(room, knowledge.lessons[index], knowledge.past_days) is some(prospect)
         and planner.is_last_chance(prospect, called) {
       stranded.push(room)
     }
@@ -193,7 +193,7 @@ spec fn Facts.is_prospect_of(self, room: Room, prospect: Prospect, knowledge: Kn
     and prospect.is_open == @diary.is_open(room.name)
     and identical(
       prospect.outside,
-      knowledge.usual_day.project(
+      knowledge.past_days.project(
         forecast,
         room.faces,
         outside.celsius,
@@ -207,7 +207,7 @@ spec fn Facts.is_prospect_of(self, room: Room, prospect: Prospect, knowledge: Kn
 }
 
 // This is none until there's a forecast, and while either of the room's thermometers is silent.
-fn Facts.prospect(self, room: Room, lesson: Lesson, usual_day: UsualDay) -> Prospect? {
+fn Facts.prospect(self, room: Room, lesson: Lesson, past_days: PastDays) -> Prospect? {
   forecast = try @diary.forecast
   air = try @thermometers.current(room.name, @now)
   outside = try @thermometers.current(room.faces.name, @now)
@@ -224,7 +224,7 @@ fn Facts.prospect(self, room: Room, lesson: Lesson, usual_day: UsualDay) -> Pros
       time => @house.routine.is_quiet(room.do_not_disturb, @time_of_round(time)),
     ),
     is_asked_open: @due_round()?.leaves_open(room.name),
-    outside: usual_day.project(forecast, room.faces, outside, first, horizon + 1),
+    outside: past_days.project(forecast, room.faces, outside, first, horizon + 1),
     importance: if room.bedroom { 1.0 } else { other_room_importance },
     weights: List.filled_by(
       horizon,

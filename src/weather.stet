@@ -1,5 +1,6 @@
-// Projects the air outside. The forecast gives the street's low and high, and the past days give
-// the shape of the day between them, and how the courtyard differs from the street.
+// Projects the air outside. The forecast gives the street's low and high, and the past days that
+// were like it give the shape of the day between them, and how the courtyard differs from the
+// street.
 import math { pi }
 import ./house { Celsius, Side }
 import ./routine { Routine, minutes_per_day }
@@ -10,6 +11,9 @@ const fading_steps = 4 * steps.per_hour
 
 // A day whose range is smaller than this has no shape worth stretching.
 const least_range = 2.0
+
+// Tenths of a degree aren't exact as floats, which mustn't decide whether a day counts.
+const rounding_error = 1e-9
 
 pub data Forecast { entered_at: Moment, low: Celsius, high: Celsius } where low <= high
 
@@ -42,23 +46,28 @@ pub fn Outdoors.on(self, side: Side) -> [F64] {
   }
 }
 
-// One day's steps, from midnight UTC.
-pub type UsualDay { day: Outdoors }
+// One day's steps from midnight UTC, with what the street's thermometer did before they were
+// leveled. `has_warmed` is whether it was warmer at 15:00 than at 06:00.
+type PastDay { leveled: Outdoors, swing: F64, has_warmed: Bool }
 
-// Averages the whole days of two histories that begin at step `first`.
-pub fn UsualDay.learn(first: Int, street: [F64?], courtyard: [F64?], routine: Routine) -> UsualDay {
-  var days = List<Outdoors>()
+// `textbook` stands in for the days if none was like the forecast.
+pub type PastDays { days: List<PastDay>, textbook: List<F64> }
+
+// Keeps the whole days of two histories that begin at step `first`.
+pub fn PastDays.learn(first: Int, street: [F64?], courtyard: [F64?], routine: Routine) -> PastDays {
+  var days = List<PastDay>()
   for midnight in (-first).floor_mod(steps.per_day)..street.size - steps.per_day by steps.per_day {
-    days.push(Outdoors {
+    leveled = Outdoors {
       street: level_day(street[midnight..]) else continue,
       courtyard: level_day(courtyard[midnight..]) else continue,
-    })
-  }
+    }
 
-  if not days.is_empty() {
-    day = Outdoors { street: mean_day(days, :street), courtyard: mean_day(days, :courtyard) }
-    (low, high) = extremes(day.street)
-    if high - low >= least_range { return UsualDay { day } }
+    readings = street[midnight..midnight + steps.per_day].filter_map(celsius => celsius)
+    (low, high) = extremes(readings)
+    has_warmed = step_at_hour(6, first + midnight, routine) is some(dawn)
+      and step_at_hour(15, first + midnight, routine) is some(afternoon)
+      and readings[afternoon] > readings[dawn]
+    days.push(PastDay { leveled, swing: high - low, has_warmed })
   }
 
   textbook = List.filled_by(steps.per_day, step => {
@@ -67,7 +76,33 @@ pub fn UsualDay.learn(first: Int, street: [F64?], courtyard: [F64?], routine: Ro
     )
   })
 
-  UsualDay { day: Outdoors { street: textbook, courtyard: textbook } }
+  PastDays { days, textbook }
+}
+
+// How far into the day from step `first` the wall clock reaches this hour, unless it skips it.
+fn step_at_hour(hour: Int, first: Int, routine: Routine) -> Size? {
+  for step in 0..steps.per_day {
+    if 0 <= routine.minute_at(steps.start(first + step)) - hour * 60 < steps.minutes { return step }
+  }
+
+  none
+}
+
+fn PastDay.is_like(self, forecast: Forecast) -> Bool {
+  swing = forecast.high - forecast.low
+  @has_warmed and (@swing - swing).abs() <= swing / 3.0 + rounding_error
+}
+
+// The mean of the days that were like this forecast.
+fn PastDays.usual_day(self, forecast: Forecast) -> Outdoors {
+  days = @days.filter(day => day.is_like(forecast)).map(day => day.leveled)
+  if not days.is_empty() {
+    day = Outdoors { street: mean_day(days, :street), courtyard: mean_day(days, :courtyard) }
+    (low, high) = extremes(day.street)
+    if high - low >= least_range { return day }
+  }
+
+  Outdoors { street: @textbook, courtyard: @textbook }
 }
 
 // A history's first day, tilted so that it ends where it began. It's none if the day has a gap.
@@ -97,7 +132,7 @@ fn extremes(day: [F64]) -> (F64, F64) {
 
 // One side's temperature at each of `count` steps from `first`, when its thermometer says
 // `current`.
-pub fn UsualDay.project(
+pub fn PastDays.project(
   self,
   forecast: Forecast,
   side: Side,
@@ -105,10 +140,11 @@ pub fn UsualDay.project(
   first: Int,
   count: Size,
 ) -> List<F64> {
-  (usual_low, usual_high) = extremes(@day.street)
+  usual = @usual_day(forecast)
+  (usual_low, usual_high) = extremes(usual.street)
   stretch = (forecast.high - forecast.low) / (usual_high - usual_low)
   expected = List.filled_by(count, index => {
-    forecast.low + stretch * (@day.on(side)[(first + index).floor_mod(steps.per_day)] - usual_low)
+    forecast.low + stretch * (usual.on(side)[(first + index).floor_mod(steps.per_day)] - usual_low)
   })
 
   List.filled_by(count, index => {

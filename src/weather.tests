@@ -15,12 +15,12 @@ fn three_days(swing: F64, peak_hour: Int) -> List<F64?> {
   })
 }
 
-fn learned_from(street: [F64?], courtyard: [F64?]) -> UsualDay {
-  UsualDay.learn(steps.containing(july(1, "00:00")), street, courtyard, example_house().routine)
+fn learned_from(street: [F64?], courtyard: [F64?]) -> PastDays {
+  PastDays.learn(steps.containing(july(1, "00:00")), street, courtyard, example_house().routine)
 }
 
 // The temperature at each hour of the second day, by when the thermometer's reading has faded.
-fn UsualDay.hourly(self, side: Side) -> List<F64> {
+fn PastDays.hourly(self, side: Side) -> List<F64> {
   projected =
     @project(forecast(), side, 25.0, steps.containing(july(4, "00:00")), 2 * steps.per_day)
   List.filled_by(24, hour => projected[steps.per_day + hour * steps.per_hour])
@@ -31,7 +31,7 @@ expect Forecast.parse(each("", "hot", "99", "NaN"), "38", july(4, "00:00")) fail
 expect Forecast.parse("38", "18", july(4, "00:00")) fails :low_above_high
 
 test "the street's own day is stretched to the forecast, and the courtyard lags as it did" {
-  usual = learned_from(three_days(5.0, 17), three_days(2.5, 19))
+  usual = learned_from(three_days(8.0, 17), three_days(4.0, 19))
   expect is_near(usual.hourly(:street)[5], 18.0) and is_near(usual.hourly(:street)[17], 38.0)
   expect is_near(usual.hourly(:courtyard)[7], 23.0) and is_near(usual.hourly(:courtyard)[19], 33.0)
 }
@@ -40,6 +40,13 @@ test "with no whole day, or only flat ones, the low is at six and the high at th
   history = each<List<F64?>>([], List.filled(500, none), three_days(0.0, 17))
   hourly = learned_from(history, history).hourly(each(Side.all))
   expect is_near(hourly[6], 18.0) and is_near(hourly[15], 38.0)
+}
+
+test "a day counts if its swing is within a third of the forecast's, to the tenth of a degree" {
+  (high, counts) = each((28.0, false), (28.1, true), (40.1, true), (40.2, false))
+  street = List.filled_by(steps.per_day + 1, step => some(if step == 90 { high } else { 16.1 }))
+  given = Forecast { ..forecast(), low: 15.0, high: 33.0 }
+  expect learned_from(street, street).days[0].is_like(given) == counts
 }
 
 test "a projection starts from what the thermometer says" {
@@ -79,7 +86,7 @@ fn expected_after(
   street.push(25.0)
   courtyard.push(25.0)
   first = steps.containing(july(1, "00:00"))
-  learned = UsualDay.learn(first, street, courtyard, routine)
+  learned = PastDays.learn(first, street, courtyard, routine)
   Side.all.flat_map(side => learned.project(forecast(), side, 25.0, first, steps.per_day))
 }
 
