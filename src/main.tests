@@ -897,3 +897,81 @@ test "nor does sun on the street's thermometer" with scenarios {
     expect rounds_before(process, "22:32", "14:00") == "now open every room 00:40 shut every room"
   })
 }
+
+// Every room has been open since 23:00, which was the last of so many rounds.
+fn start_late_with_every_room_open(rounds_made: Int = 1) -> HostProcess {
+  write_file("riad/house.json", late_json())
+  process = start_with_forecast()
+  for made, earlier in ["15:00", "16:00"][..rounds_made - 1] {
+    press_the_day_before(process, earlier, "1", "{made + 1} of 3 rounds made today")
+  }
+
+  press_the_day_before(process, "23:00", "12345", "Salon OPEN")
+  process
+}
+
+// Enters a forecast, and waits for its dialog to close.
+fn enter_forecast(process: HostProcess, low: Int = 16, high: Int = 33) {
+  press(process, "f", "Night's low")
+  process.type_text("{low}\r{high}\r")
+  expect becomes_true(3s, () => not screen(process).contains("Night's low"))
+}
+
+test "a forecast just before bedtime keeps a shutting due, if it's needed" with scenarios {
+  (clock, low, high, rounds) =
+    each(("00:52", 16, 33, "now shut every room"), ("00:52", 15, 20, ""), ("01:02", 16, 33, ""))
+
+  with_house(() => {
+    process = start_late_with_every_room_open()
+    read_at("00:41", 26.0, 21.0)
+    expect rounds_before(process, "00:41", "14:00") == "now shut every room"
+    read_at(clock, 26.0, 21.0)
+    expect shows(process, "Thu {clock}")
+    enter_forecast(process, low, high)
+    expect rounds_before(process, clock, "14:00") == rounds
+  })
+}
+
+test "a panel that comes on just before bedtime calls him, if his limit allows" with scenarios {
+  (rounds_made, rounds) = each((1, "now shut every room"), (3, ""))
+  with_house(() => {
+    _ = start_late_with_every_room_open(rounds_made)
+    _ = tasks.sleep(1s)
+    scenarios.power_loss()
+    read_at("00:52", 26.0, 21.0)
+    expect rounds_before(start_panel(), "00:52", "14:00") == rounds
+  })
+}
+
+test "a shutting that has shown for twenty minutes stays due until bedtime" with scenarios {
+  with_house(() => {
+    process = start_late_with_every_room_open()
+    for clock in ["00:31", "00:45", "00:52", "00:59"] {
+      read_at(clock, 26.0, 27.0)
+      expect rounds_before(process, clock, "14:00") == "now shut every room"
+    }
+  })
+}
+
+test "a forecast doesn't lose p's call" with scenarios {
+  with_house(() => {
+    process = start_with_rooms_left_for_porter("00:52")
+    press(process, "p", "porter away tonight")
+    enter_forecast(process)
+    expect rounds_before(process, "00:52", "14:00") == shut_his_rooms
+  })
+}
+
+test "rooms that were silent when p was pressed are due once they speak" with scenarios {
+  with_house(() => {
+    write_file("riad/house.json", late_sleeper_json())
+    process = start_with_forecast()
+    press_the_day_before(process, "23:00", "245", "Salon OPEN")
+    move_to("00:52")
+    log_readings(["street 21", "courtyard 21", "Jasmine 26", "Fig 26"])
+    press_at(process, "00:52", "p", "porter away tonight")
+    expect rounds_before(process, "00:52", "14:00") == ""
+    read_at("00:55", 26.0, 21.0)
+    expect rounds_before(process, "00:55", "14:00") == shut_his_rooms
+  })
+}
