@@ -276,6 +276,10 @@ fn Notebook.press_p(edit self, edit panel: Panel) {
     if edit @presses.last() is some(last) { last.is_last = false }
   }
 
+  @let_call_go()
+}
+
+fn Notebook.let_call_go(edit self) {
   call = @call else return
   silent = call.changes.filter(change => @is_warmer_outside(change.room) is none)
   @call = Call { ..call, changes: silent }
@@ -371,6 +375,7 @@ fn Notebook.check(edit self, panel: Panel) {
     }
   }
 
+  @check_open_rooms(panel)
   @check_call(panel)
   is_idle = not (@call is some(call) and not call.changes.is_empty())
   if is_idle and edit @presses.last() is some(last) { last.is_last = true }
@@ -392,6 +397,35 @@ fn Notebook.check_porter(self, panel: Panel, duty: Duty) {
       change = Change { room, opens: not is_open }
       if rounds.any(round => round.at == at and round.changes.has(change)) { is_open = not is_open }
       expect point.is_open == is_open
+    }
+  }
+}
+
+// Whether anyone could be sent to this room then, whatever else is planned.
+fn Notebook.could_send(self, panel: Panel, room: Room, at: Moment) -> Bool {
+  (trip, made) = (Trip { at, by: @whose(at) }, @trips())
+  is_his = trip.by == :caretaker or room.name is "Cedar" | "Roof room" | "Salon"
+  if not is_his or not @can_go(trip.by, at) or @disturbs(room, at) { return false }
+  if at > @now and not @can_go(trip.by, at + 19m) { return false }
+  rounds_left = panel.limit_of(trip.by) - trip.count_with(made)
+  begun = made.first_where(start => at < start.at + 20m) else return rounds_left > 0
+  is_finished = @presses.last() is some(last) and last.is_last
+  at == @now and not is_finished and trip.count_with([begun]) == 1 and rounds_left >= 0
+}
+
+// If a room is to stand open until the air is warmer, and only a round now could shut it before
+// then, that round is due.
+fn Notebook.check_open_rooms(self, panel: Panel) {
+  for room in panel.facts.house.rooms {
+    if not @is_open(room.name) or not @could_send(panel, room, @now) { continue }
+    for index, point in (panel.projection(room) else continue).points {
+      if point.outside > point.air {
+        expect panel.due_now().has(Change { room, opens: false })
+        break
+      }
+
+      at = steps.start(steps.containing(@now) + index)
+      if not point.is_open or (index > 0 and @could_send(panel, room, at)) { break }
     }
   }
 }
@@ -552,13 +586,16 @@ fn Watch.press(edit self, room: Str) {
 }
 
 // The air outside wanders between `coolest` and `warmest`, in tenths of a degree.
-table Scene | clock: Str | is_open: Bool | coolest: Int | warmest: Int {
-  evening   | "22:02"    | false         | 245          | 273
-  bedtime   | "23:07"    | false         | 245          | 273
-  dawn      | "07:02"    | false         | 170          | 250
-  morning   | "09:32"    | true          | 240          | 280
-  night     | "03:32"    | false         | 200          | 273
-  waking    | "06:02"    | false         | 170          | 250
+table Scene    | clock: Str | is_open: Bool | coolest: Int | warmest: Int {
+  evening      | "22:02"    | false         | 245          | 273
+  bedtime      | "23:07"    | false         | 245          | 273
+  dawn         | "07:02"    | false         | 170          | 250
+  morning      | "09:32"    | true          | 240          | 280
+  night        | "03:32"    | false         | 200          | 273
+  waking       | "06:02"    | false         | 170          | 250
+  warm_bedtime | "22:52"    | true          | 255          | 280
+  warm_night   | "03:32"    | true          | 255          | 280
+  warm_waking  | "05:52"    | true          | 255          | 280
 }
 
 fn Watch.new(scene: Scene, limit: Size, duty: Duty?, guest: Guest?) -> Watch {
@@ -584,6 +621,7 @@ table Turn     | weight: Size {
   goes_unasked | 1
   restarts     | 2
   presses_p    | 1
+  forecasts    | 1
 }
 
 test "once he's told NOW, each room stays due for the round's twenty minutes" {
@@ -614,6 +652,18 @@ test "a NOW loses a room as its do-not-disturb hours begin, and nothing else" {
   )
 
   watch_an_hour(scene, each(1, 3), :all_night, each(1, 2), each(false, true), guest)
+}
+
+test "until his hours end, a man is called to shut any room that no later round could" {
+  set_time_limit(120s)
+  (scene, duty, guest) = each<(Scene, Duty?, Guest?)>(
+    (:warm_bedtime, none, none),
+    (:warm_bedtime, :part_time, :sleeps_late),
+    (:warm_night, :part_time, :sleeps_late),
+    (:warm_waking, :all_night, none),
+  )
+
+  watch_an_hour(scene, 3, duty, each(1, 2, 3), each(false, true), guest)
 }
 
 fn watch_an_hour(
@@ -654,6 +704,16 @@ fn watch_an_hour(
       }
       :presses_p => {
         watch.notebook.press_p(edit watch.panel)
+        watch.notebook.check(watch.panel)
+      }
+      :forecasts => {
+        watch.panel.enter_forecast(Forecast {
+          entered_at: watch.notebook.now,
+          low: 16.0,
+          high: 33.0,
+        })
+
+        watch.notebook.let_call_go()
         watch.notebook.check(watch.panel)
       }
       :goes_unasked => watch.press(any_room)
