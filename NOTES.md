@@ -27,6 +27,9 @@
 14. If no later round could shut a room that was left for the porter, p calls me to shut it now,
     provided I'm up, my limit allows, and rules 4 and 13 do.
 15. The screen fits 80 by 24 with five rooms.
+16. Until bedtime, I'm called to shut any open room that no later round could shut in time, unless
+    my limit, silence, its do-not-disturb hours or a finished round forbids it. So is the porter,
+    for his rooms, until his duty ends.
 
 ## Other rules
 - The thermometers come by a text log, which a logger appends to and the panel follows.
@@ -39,8 +42,8 @@
   asked for no other room.
 - The limit's day begins twenty minutes before he wakes. A round that he begins earlier still counts
   for the day before.
-- Rounds are set for whole ten minutes, at least twenty before bedtime, but for one that p calls.
-  One that has shown NOW can be made until bedtime.
+- Rounds are set for whole ten minutes, at least twenty before bedtime, but for one that rule 14 or
+  16 calls. One that has shown NOW can be made until bedtime.
 - Each room of a round that shows NOW stays due until he presses its key. That lasts twenty minutes
   from when NOW first showed or, if he begins the round in that time, twenty from its first key.
   Then the panel plans afresh. It may add a room in that time, which gets no longer than the others.
@@ -70,17 +73,19 @@
   begun it, the other man may be called at once.
 - Neither man is given a round inside the twenty minutes of the other's. Those run from its first
   key or its planned time, or from the present while it shows NOW and hasn't been begun. Two of the
-  porter's own rounds are kept as far apart.
+  porter's own rounds are kept as far apart. For rule 16, the other man's round counts as finished.
 - A porter's round counts for the night in which it began, and p marks one night, even if the hours
   are then edited. One night gives way to the next halfway through the caretaker's waking hours.
 - Pressing p twice in the middle of the porter's round finishes that round. The rest costs him
   another, unless he presses a room's key in its twenty minutes.
 - A room was "left for the porter" if it's open, and its next change was to be in a round of his. A
-  silent room has no next change, so p calls nobody for it. A later round "could shut" it only if
-  that would come before the air outside is projected to turn warm.
-- A NOW that p calls is like any other: other rooms may join it, and a forecast lets it go. It waits
-  its full twenty minutes even in a round that he has begun, if his limit allows. Keys that come
-  over twenty minutes after that round's first then count as another.
+  silent room has no next change, so p resumes no round for it.
+- A later round "could shut" a room only if it can be set for before the air outside is projected to
+  turn warm, whatever else is planned.
+- A NOW that rule 14 or 16 calls is like any other, and other rooms may join it. A forecast or the
+  end of its twenty minutes lets it go, but he's called again at once if the rule still holds.
+- A NOW that p calls waits its full twenty minutes even in a round that he has begun, if his limit
+  allows. Keys that come over twenty minutes after that round's first then count as another.
 - A silent room keeps a round unfinished only until its do-not-disturb hours begin.
 - Taking back a slip that was made just before p doesn't take back p's call.
 - No round is held back for an open room while it's silent, so either man's last round may be spent

@@ -53,6 +53,10 @@ it in that time. Warm air takes an opening out of it, and bedtime or your limit 
 whose thermometer falls silent is due again if it speaks in time. A room leaves the round as its
 do-not-disturb hours begin.
 
+Until bedtime, an open room that no later round could shut before the air turns warm is due now, if
+your limit allows. That holds in your last twenty minutes, whatever was shown before, and in the
+porter's for his rooms. It doesn't resume a round that you've finished. Only a room's key or p does.
+
 A new forecast or a restart may plan afresh. A forecast always does, for every room that isn't
 silent. A restart picks up the round that was saved, but forgets how it stood before a slip.
 
@@ -208,6 +212,7 @@ latest.
 - That the rounds carry out what's projected, and so that he's told to shut a room before the air
   outside it turns warm. That includes leaving no room for the porter to shut unless he can be sent
   to shut it, having the caretaker shut it on a night off, and planning around do-not-disturb hours.
+- That a man is called, until his hours end, to shut a room that no later round could.
 - That p calls the caretaker when no later round could shut one of the porter's rooms, and not
   otherwise. The call goes through the filter, so it breaks none of the proved rules.
 - That what's left of a round is planned afresh for the other man.

@@ -1,7 +1,7 @@
 import ./fixtures {
   example_house, july, late_sleeper_json, panel_at, porter_house, quiet_house, quiet_json, report,
 }
-import ./house { Celsius }
+import ./house { Celsius, House }
 import ./panel { Panel }
 import ./weather { Forecast }
 
@@ -406,4 +406,34 @@ test "taking back a slip from just before p, or just after it, leaves him called
   if is_before { panel.toggle_porter() }
   panel.toggle("Cedar")
   expect panel.shuts_now() == porters_rooms and panel.workload().made.size == 1
+}
+
+// Every room has been open since 22:02, and the air is still cool at that time.
+fn open_all_night(house: House, at: Moment) -> Panel {
+  var panel = panel_at("22:02", 22.0, house)
+  for room in house.rooms { panel.toggle(room.name) }
+  report(edit panel, at, 22.0)
+  expect panel.rooms_due() == 0
+  panel
+}
+
+test "warm air calls him even in his last minute" {
+  var panel = open_all_night(example_house(), july(1, "23:29"))
+  report(edit panel, july(1, "23:29") + 10s, 28.0)
+  expect panel.shuts_now().size == 5
+}
+
+test "in the porter's last twenty minutes, it calls him for his own rooms" {
+  var panel = open_all_night(porter_house(), july(2, "06:21"))
+  report(edit panel, july(2, "06:22"), 28.0)
+  expect panel.shuts_now() == porters_rooms and panel.facts.due_round()?.by == :porter
+}
+
+test "it doesn't resume a round that he has finished, but calls him once that round's time is up" {
+  var panel = panel_at("23:02", 22.0)
+  for room in example_house().rooms { panel.toggle(room.name) }
+  for (clock, count) in [("23:21", 0), ("23:22", 5)] {
+    report(edit panel, july(1, clock), 28.0)
+    expect panel.shuts_now().size == count
+  }
 }

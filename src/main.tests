@@ -918,8 +918,11 @@ fn enter_forecast(process: HostProcess, low: Int = 16, high: Int = 33) {
 }
 
 test "a forecast just before bedtime keeps a shutting due, if it's needed" with scenarios {
-  (clock, low, high, rounds) =
-    each(("00:52", 16, 33, "now shut every room"), ("00:52", 15, 20, ""), ("01:02", 16, 33, ""))
+  (clock, low, high, rounds) = each(
+    ("00:52", 16, 33, "now shut every room"),
+    ("00:52", 15, 20, "No round is planned for the next 24 hours."),
+    ("01:02", 16, 33, ""),
+  )
 
   with_house(() => {
     process = start_late_with_every_room_open()

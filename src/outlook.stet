@@ -84,7 +84,14 @@ pub fn Facts.silent_thermometer(self, room: Room) -> Text? {
   none
 }
 
-pub fn Facts.plan(self, knowledge: Knowledge, workload: Workload, previous: [Round]) -> Plan {
+// The `stranded` rooms are to be shut now, whatever else that costs.
+pub fn Facts.plan(
+  self,
+  knowledge: Knowledge,
+  workload: Workload,
+  previous: [Round],
+  stranded: [Room],
+) -> Plan {
   claim @are_projected_by(result, knowledge)
 
   // Once there's a forecast, only silence leaves a room out.
@@ -96,7 +103,10 @@ pub fn Facts.plan(self, knowledge: Knowledge, workload: Workload, previous: [Rou
     invariant rooms.size == prospects.size
       and every at, prospect in prospects { @is_prospect_of(rooms[at], prospect, knowledge) }
 
-    prospects.push(@prospect(room, knowledge.lessons[index], knowledge.past_days) else continue)
+    prospects.push(
+      @prospect(room, knowledge.lessons[index], knowledge.past_days, stranded.has(room))
+        else continue
+    )
     rooms.push(room)
   }
 
@@ -135,28 +145,27 @@ pub fn Facts.plan(self, knowledge: Knowledge, workload: Workload, previous: [Rou
   plan
 }
 
-// The open rooms that `rounds` left for the porter, if only calling the caretaker now could shut
-// them in time without him.
-pub fn Facts.stranded_rooms(self, knowledge: Knowledge, rounds: [Round]) -> List<Room> {
-  called = Workload {
-    ..Workload.of(@diary, @house.routine, @now),
-    is_walking: true,
-    is_called: true,
-  }
-
+// The open rooms that a call could have shut now, and that no later round could shut before the air
+// turns warm.
+pub fn Facts.stranded_rooms(self, knowledge: Knowledge, workload: Workload) -> List<Room> {
+  called = Workload { ..workload, is_called: true }
   var stranded = List<Room>()
   for index, room in @house.rooms {
-    next =
-      rounds.first_where(round => round.changes.any(change => change.room == room)) else continue
     if @diary.is_open(room.name)
-        and @house.routine.worker_at(max(next.at, @now), night_off: none) == :porter
-        and @prospect(room, knowledge.lessons[index], knowledge.past_days) is some(prospect)
+        and @prospect(room, knowledge.lessons[index], knowledge.past_days, must_shut: true)
+          is some(prospect)
         and planner.is_last_chance(prospect, called) {
       stranded.push(room)
     }
   }
 
   stranded
+}
+
+// Whether the room's next change in `rounds` falls in the porter's duty.
+pub fn Facts.is_left_for_porter(self, room: Room, rounds: [Round]) -> Bool {
+  rounds.first_where(round => round.changes.any(change => change.room == room)) is some(next)
+    and @house.routine.worker_at(max(next.at, @now), night_off: none) == :porter
 }
 
 // When a round would be made that's set for so many steps from now.
@@ -207,7 +216,13 @@ spec fn Facts.is_prospect_of(self, room: Room, prospect: Prospect, knowledge: Kn
 }
 
 // This is none until there's a forecast, and while either of the room's thermometers is silent.
-fn Facts.prospect(self, room: Room, lesson: Lesson, past_days: PastDays) -> Prospect? {
+fn Facts.prospect(
+  self,
+  room: Room,
+  lesson: Lesson,
+  past_days: PastDays,
+  must_shut: Bool,
+) -> Prospect? {
   forecast = try @diary.forecast
   air = try @thermometers.current(room.name, @now)
   outside = try @thermometers.current(room.faces.name, @now)
@@ -223,7 +238,7 @@ fn Facts.prospect(self, room: Room, lesson: Lesson, past_days: PastDays) -> Pros
       horizon,
       time => @house.routine.is_quiet(room.do_not_disturb, @time_of_round(time)),
     ),
-    is_asked_open: @due_round()?.leaves_open(room.name),
+    is_asked_open: if must_shut { false } else { @due_round()?.leaves_open(room.name) },
     outside: past_days.project(forecast, room.faces, outside, first, horizon + 1),
     importance: if room.bedroom { 1.0 } else { other_room_importance },
     weights: List.filled_by(

@@ -19,7 +19,7 @@ pub type Panel {
   pub readonly knowledge: Knowledge,
   // This is private so that its rounds can only be seen through `advice`.
   plan: Plan,
-  has_unplanned_readings: Bool = false,
+  has_new_readings: Bool = false,
   // There's one for each of the latest keys, for as long as they can be taken back.
   snapshots: List<Snapshot> = [],
 }
@@ -81,7 +81,7 @@ pub fn Panel.new(take house: House, take diary: Diary, now: Moment) -> Panel {
 // Call `advance` after a batch of these.
 pub fn Panel.record(edit self, name: Str, reading: Reading, now: Moment) {
   @facts.thermometers.record(name, reading, now)
-  @has_unplanned_readings = true
+  @has_new_readings = true
 }
 
 pub fn Panel.advance(edit self, now: Moment) {
@@ -100,15 +100,23 @@ pub fn Panel.advance(edit self, now: Moment) {
   if is_new_minute
       or not @plan_has_the_right_rooms()
       or @plan_is_overruled()
-      or @due_round_needs_review() {
+      or @due_round_needs_review()
+      or @readings_strand_a_room() {
     @replan()
   }
+
+  @has_new_readings = false
+}
+
+// This can't wait for the next minute, which may be his bedtime.
+fn Panel.readings_strand_a_room(self) -> Bool {
+  @has_new_readings and shuttings(@stranded_rooms()).any(change => not @due_now().has(change))
 }
 
 // Its time may be up, or a reading may show that an opening would let in warm air later.
 fn Panel.due_round_needs_review(self) -> Bool {
   due = @facts.due_round() else return @facts.diary.due_round is not none
-  @has_unplanned_readings and due.requests.any(request => request.opens)
+  @has_new_readings and due.requests.any(request => request.opens)
 }
 
 fn Panel.plan_is_overruled(self) -> Bool {
@@ -215,7 +223,7 @@ pub fn Panel.toggle_porter(edit self) {
 }
 
 // If the porter's away, this calls the caretaker to shut what the last plan left for him, unless a
-// later round could.
+// later round could. Unlike any other call, it resumes a round that he has finished.
 fn call_for_porters_rooms(edit facts: Facts, knowledge: Knowledge, last_plan: [Round]) {
   claim outlasts_silence((old facts).diary, facts)
   claim every room in facts.house.rooms {
@@ -225,7 +233,13 @@ fn call_for_porters_rooms(edit facts: Facts, knowledge: Knowledge, last_plan: [R
   }
 
   if facts.diary.night_off is none { return }
-  stranded = facts.stranded_rooms(knowledge, last_plan)
+  resumed = Workload {
+    ..Workload.of(facts.diary, facts.house.routine, facts.now),
+    is_walking: true,
+  }
+
+  stranded = facts.stranded_rooms(knowledge, resumed)
+    .filter(room => facts.is_left_for_porter(room, last_plan))
   if stranded.is_empty() { return }
   facts.diary.due_round = due_round.after_call(facts, stranded)
   facts.diary.resume_round(facts.now)
@@ -245,13 +259,23 @@ fn Panel.replan(edit self) {
         })
   }
 
-  @plan = @facts.plan(@knowledge, @workload(), @plan.rounds)
-  @has_unplanned_readings = false
-  is_finished =
-    @plan.rounds.all(round => round.at > @facts.now) and not due_round.has_suspended_room(@facts)
+  has_suspended_room = due_round.has_suspended_room(@facts)
+
+  // It may be too near the end of his hours for a round that he hasn't been called to.
+  stranded = @stranded_rooms()
+  if @facts.due_round() is none {
+    @facts.diary.due_round = due_round.after_advice(@facts, shuttings(stranded))
+  }
+
+  @plan = @facts.plan(@knowledge, @workload(), @plan.rounds, stranded)
+  is_finished = @plan.rounds.all(round => round.at > @facts.now) and not has_suspended_room
   @facts.diary.due_round = due_round.after_advice(@facts, @due_now())
   if is_finished { @facts.diary.finish_round() }
 }
+
+fn Panel.stranded_rooms(self) -> List<Room> { @facts.stranded_rooms(@knowledge, @workload()) }
+
+fn shuttings(rooms: [Room]) -> List<Change> { rooms.map(room => Change { room, opens: false }) }
 
 fn Panel.due_now(self) -> List<Change> {
   @advice().rounds.filter(round => round.at <= @facts.now).flat_map(round => round.changes)

@@ -604,7 +604,7 @@ fn Watch.new(scene: Scene, limit: Size, duty: Duty?, guest: Guest?) -> Watch {
   var notebook = Notebook { now: diary.since, has_steady_rooms: true, duty, guest }
   house.routine.rounds_per_day = limit
   for room in house.rooms.filter(_ => scene.is_open) {
-    diary.toggle(room.name, notebook.now)
+    diary.toggle(room.name, notebook.now, notebook.whose(notebook.now))
     notebook.press(room.name)
   }
 
