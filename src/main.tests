@@ -978,3 +978,40 @@ test "rooms that were silent when p was pressed are due once they speak" with sc
     expect rounds_before(process, "00:55", "14:00") == shut_his_rooms
   })
 }
+
+test "a guest's room is in no round just before its hours, nor left open through them"
+    with scenarios {
+  with_house(() => {
+    process = start_in(quiet_json("21:00", "12:00"), "20:02", 20.0)
+    rounds = rounds_before(process, "20:02", "12:00")
+    if cedars_advice(process) == "open now" {
+      expect rounds.contains(" 20:40 shut Cedar ") and rounds.count("Cedar") == 1
+    } else {
+      expect not rounds.contains("Cedar") and not rounds.contains("every room")
+    }
+  })
+}
+
+test "a guest's room isn't opened in the last minutes before its hours" with scenarios {
+  with_house(() => {
+    process = start_in(quiet_json(), "20:52", 20.0)
+    expect shows(process, "now open Jasmine, Fig, Roof room, Salon")
+    expect not disturbs_cedar(process, "20:52")
+
+    // Nor does it join the round once he has begun.
+    press_at(process, "20:53", "1", "Jasmine OPEN")
+    expect not disturbs_cedar(process, "20:53")
+  })
+}
+
+test "it's still shut in those minutes, if no later round could keep warm air out" with scenarios {
+  with_house(() => {
+    write_file("riad/house.json", quiet_json())
+    process = start_with_forecast()
+    press_at(process, "19:00", "2", "Cedar OPEN")
+    move_to("20:52")
+    log_readings(["street 29", "courtyard 20"])
+    log_readings(["Jasmine 27", "Cedar 27", "Fig 27", "Roof room 27", "Salon 27"])
+    expect shows(process, "shut now") and cedars_advice(process) == "shut now, warm air in"
+  })
+}
