@@ -49,6 +49,11 @@ pub fn Advice.vet(plan: Plan, facts: Facts) -> Advice {
     every change in round.changes { not disturbs_guest(change.room, round.at, facts) }
   }
 
+  // Nor do they cut short the twenty minutes of a round that's still to come.
+  claim every round in result.rounds {
+    every change in round.changes { ends_before_guest_rests(change.room, round.at, facts) }
+  }
+
   // **The limit.** No shift has more new rounds than its man's limit leaves after those that he has
   // made.
   claim every shift: Shift { is_within_limit(result.rounds, shift, facts) }

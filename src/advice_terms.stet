@@ -44,6 +44,10 @@ pub spec fn disturbs_guest(room: Room, at: Moment, facts: Facts) -> Bool {
   room.do_not_disturb is some(hours) and facts.house.routine.is_during(hours, at)
 }
 
+spec fn ends_before_guest_rests(room: Room, at: Moment, facts: Facts) -> Bool {
+  at <= facts.now or every minute in 0..20 { not disturbs_guest(room, at + 1m * minute, facts) }
+}
+
 // Whether a round that began then would count for that shift.
 spec fn falls_in(shift: Shift, at: Moment, facts: Facts) -> Bool {
   facts.house.routine.is_in_shift(whose(at, facts), at, shift)

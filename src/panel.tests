@@ -368,6 +368,11 @@ fn Notebook.check(edit self, panel: Panel) {
     for change in round.changes {
       if @whose(round.at) == :porter { expect change.room.name is "Cedar" | "Roof room" | "Salon" }
       expect not @disturbs(change.room, round.at)
+      if @disturbs(change.room, round.at.round_down(10m) + 19m) {
+        was_shown = @call is some(call) and call.changes.has(change)
+        expect round.at == @now and (was_shown or not change.opens)
+      }
+
       is_warmer = @is_warmer_outside(change.room) else panic("{change.room.name} is silent")
       if round.at > @now { continue }
       expect change.opens != @is_open(change.room.name)
@@ -406,7 +411,7 @@ fn Notebook.could_send(self, panel: Panel, room: Room, at: Moment) -> Bool {
   (trip, made) = (Trip { at, by: @whose(at) }, @trips())
   is_his = trip.by == :caretaker or room.name is "Cedar" | "Roof room" | "Salon"
   if not is_his or not @can_go(trip.by, at) or @disturbs(room, at) { return false }
-  if at > @now and not @can_go(trip.by, at + 19m) { return false }
+  if at > @now and (not @can_go(trip.by, at + 19m) or @disturbs(room, at + 19m)) { return false }
   rounds_left = panel.limit_of(trip.by) - trip.count_with(made)
   begun = made.first_where(start => at < start.at + 20m) else return rounds_left > 0
   is_finished = @presses.last() is some(last) and last.is_last
