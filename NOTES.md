@@ -1,11 +1,7 @@
 # Notes
 
 ## Open questions about the spec
-- **Should a room be left out of rounds for twenty minutes before its do-not-disturb hours?** Here
-  it can be in a round until the last minute, and leaves as its hours begin. So a shutting that's
-  set for 20:50 waits only ten minutes, and if he misses it the room stands open through them.
-  Rule 7 gives way to rule 13 there, as rule 9 says it must. Leaving the room out would keep both
-  whole, but nobody could then be told at 20:45 to shut out warm air.
+None.
 
 ## Rules that must always hold
 1. I'm never told to air a room while the air that it would let in is warmer than its own.
@@ -30,6 +26,8 @@
 16. Until bedtime, I'm called to shut any open room that no later round could shut in time, unless
     my limit, silence, its do-not-disturb hours or a finished round forbids it. So is the porter,
     for his rooms, until his duty ends.
+17. No room's round is set under twenty minutes before its do-not-disturb hours, but for such a
+    shutting.
 
 ## Other rules
 - The thermometers come by a text log, which a logger appends to and the panel follows.
@@ -44,6 +42,9 @@
   for the day before.
 - Rounds are set for whole ten minutes, at least twenty before bedtime, but for one that rule 14 or
   16 calls. One that has shown NOW can be made until bedtime.
+- A NOW that first shows between whole ten minutes counts as set for the earlier of them. So at
+  20:42 it may have a room whose hours begin at 21:00. From 20:50 the room joins no round,
+  even one that's due or under way, but for rule 16.
 - Each room of a round that shows NOW stays due until he presses its key. That lasts twenty minutes
   from when NOW first showed or, if he begins the round in that time, twenty from its first key.
   Then the panel plans afresh. It may add a room in that time, which gets no longer than the others.

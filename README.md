@@ -104,6 +104,10 @@ through them, and the other rooms are planned around it. Its advice reads "do no
 08:00", unless it's suspended or warm air is coming in. Its key works at any hour and counts as any
 key does, since a guest may ask for air.
 
+A room's hours are like bedtime. Its rounds are set at least twenty minutes before them, and one that
+has shown NOW can be made until they begin. Only a shutting that no later round could make in time
+may come later.
+
 Like the house's other hours, they may run past midnight, and include `from` but not `until`. The
 panel won't start on bad ones.
 
@@ -153,7 +157,8 @@ it's shown. These rules hold for the time that a round is set for or, once it's 
   later opening meets the same test by that room's projection, which may turn out wrong.
 - No round is due in the caretaker's sleep, unless the porter is on duty then and isn't away. Such a
   round is the porter's, and has only his rooms.
-- No round opens or shuts a room in its do-not-disturb hours.
+- No round opens or shuts a room in its do-not-disturb hours. One that's still to come has no room
+  whose hours begin in its twenty minutes.
 - No round has a room unless its thermometer and the one outside it have both reported lately.
 - Neither man is given more rounds than his limit, counting those that the diary shows he has made.
   The caretaker's day begins twenty minutes before he wakes, and a porter's duty is all one night.
@@ -213,6 +218,7 @@ latest.
   outside it turns warm. That includes leaving no room for the porter to shut unless he can be sent
   to shut it, having the caretaker shut it on a night off, and planning around do-not-disturb hours.
 - That a man is called, until his hours end, to shut a room that no later round could.
+- That a room joins a due round in the last minutes before its hours only for such a shutting.
 - That p calls the caretaker when no later round could shut one of the porter's rooms, and not
   otherwise. The call goes through the filter, so it breaks none of the proved rules.
 - That what's left of a round is planned afresh for the other man.

@@ -145,6 +145,10 @@ fn Change.is_allowed(self, at: Moment, plan: Plan, facts: Facts) -> Bool {
   if not facts.house.rooms.has(@room) { return false }
   if not facts.house.routine.can_reach(facts.worker_at(at), @room.name) { return false }
   if facts.house.routine.is_quiet(@room.do_not_disturb, at) { return false }
+  if at > facts.now and facts.house.routine.is_quiet_in_round(@room.do_not_disturb, at, facts.now) {
+    return false
+  }
+
   inside = facts.thermometers.current(@room.name, facts.now) else return false
   outside = facts.thermometers.current(@room.faces.name, facts.now) else return false
   if not @opens { return true }

@@ -134,11 +134,16 @@ test "the porter gets no round inside the twenty minutes of the caretaker's, pla
     == ["21:05 Jasmine Cedar", "21:20 Cedar"]
 }
 
-test "a room is left out from the first minute of its do-not-disturb hours to the last" {
+test "a room is left out from twenty minutes before its do-not-disturb hours to their end" {
   (house, opens) = (quiet_house(quiet_json("22:00", "08:00")), each(false, true))
-  times = [july(1, "21:59"), july(1, "22:00"), july(2, "07:59"), july(2, "08:00")]
-  expect vetted(times.map(at => changing(house, at, opens)), house: house)
-    == ["21:59 Jasmine Cedar", "22:00 Jasmine", "07:59 Jasmine", "08:00 Jasmine Cedar"]
+  times = [july(1, "21:40"), july(1, "21:41"), july(1, "22:00"), july(2, "07:59"), july(2, "08:00")]
+  expect vetted(times.map(at => changing(house, at, opens)), house: house) == [
+    "21:40 Jasmine Cedar",
+    "21:41 Jasmine",
+    "22:00 Jasmine",
+    "07:59 Jasmine",
+    "08:00 Jasmine Cedar",
+  ]
 }
 
 test "an overdue round goes by the present time, and the porter keeps those hours too" {

@@ -96,6 +96,7 @@ spec fn lawful_changes(proposal: Round, plan: Plan, facts: Facts) -> [Change] {
     change => is_heard_from(change.room, facts)
       and is_within_reach(change.room, at, facts)
       and not disturbs_guest(change.room, at, facts)
+      and ends_before_guest_rests(change.room, at, facts)
       and admits_no_warmth(change, at, plan, facts)
   )
 }

@@ -30,7 +30,7 @@ pub data Prospect {
   is_open: Bool,
   // Whether the porter's rounds reach it, as well as the caretaker's.
   is_porters: Bool = false,
-  // Whether a round at each step would fall in its do-not-disturb hours.
+  // Whether its do-not-disturb hours keep it out of a round at each step.
   is_quiet: List<Bool> = List.filled(horizon, false),
   // Whether a round that's already due has to leave it open or shut, if it's one of that round's.
   is_asked_open: Bool? = none,

@@ -263,7 +263,7 @@ test "a caretaker who's already called can shut the porter's rooms in his last m
 }
 
 test "a room leaves a due round the second that its do-not-disturb hours begin" {
-  var panel = panel_at("20:52", 20.0, quiet_house())
+  var panel = panel_at("20:42", 20.0, quiet_house())
   report(edit panel, july(1, "21:00") - 1s, 20.0)
   expect panel.rooms_due() == 5
   panel.advance(july(1, "21:00"))
@@ -306,7 +306,7 @@ test "an opening leaves if its do-not-disturb hours would keep it open to warm a
 }
 
 test "an opening stays if a round can shut it before those hours, and that round is planned" {
-  panel = asked_to_open("09:35", "20:00")
+  panel = asked_to_open("09:55", "20:00")
   expect panel.rooms_due() == 5
   shutting = panel.advice().rounds[1]
   expect shutting.at == july(1, "09:30")
@@ -436,4 +436,20 @@ test "it doesn't resume a round that he has finished, but calls him once that ro
     report(edit panel, july(1, clock), 28.0)
     expect panel.shuts_now().size == count
   }
+}
+
+test "an open room is due in the last minutes before its hours, only if they'd keep it open too long" {
+  (until, shut) = each<(Str, List<Text>)>(("08:00", []), ("12:00", ["Cedar"]))
+  var panel = panel_at("19:02", 20.0, quiet_house(quiet_json("21:00", until)))
+  for room in example_house().rooms { panel.toggle(room.name) }
+  report(edit panel, july(1, "20:59"), 20.0)
+  expect panel.shuts_now() == shut
+  panel.advance(july(1, "21:00"))
+  expect panel.rooms_due() == 0
+}
+
+test "hours that last just a few minutes keep a room out of the round that they'd interrupt" {
+  (clock, has_cedar) = each(("22:02", false), ("22:12", false), ("22:15", true))
+  panel = panel_at(clock, 22.0, quiet_house(quiet_json("22:13", "22:15")))
+  expect (panel.facts.due_round()?.leaves_open("Cedar") == true) == has_cedar
 }

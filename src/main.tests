@@ -983,12 +983,8 @@ test "a guest's room is in no round just before its hours, nor left open through
     with scenarios {
   with_house(() => {
     process = start_in(quiet_json("21:00", "12:00"), "20:02", 20.0)
-    rounds = rounds_before(process, "20:02", "12:00")
-    if cedars_advice(process) == "open now" {
-      expect rounds.contains(" 20:40 shut Cedar ") and rounds.count("Cedar") == 1
-    } else {
-      expect not rounds.contains("Cedar") and not rounds.contains("every room")
-    }
+    expect rounds_before(process, "20:02", "12:00")
+      == "now open every room 20:40 shut Cedar 09:50 shut Jasmine, Fig, Roof room, Salon"
   })
 }
 

@@ -227,18 +227,17 @@ fn Facts.prospect(
   air = try @thermometers.current(room.name, @now)
   outside = try @thermometers.current(room.faces.name, @now)
   first = steps.containing(@now)
+  is_open = @diary.is_open(room.name)
+  is_asked_open: Bool? = if must_shut { false } else { @due_round()?.leaves_open(room.name) }
   Prospect {
     first,
     response: lesson.response,
     // With no record to go by, the walls are taken to be as warm as the air.
     heat: Heat { air, walls: @past(room, steps.per_day).walls(lesson.response) else air },
-    is_open: @diary.is_open(room.name),
+    is_open,
     is_porters: @house.routine.can_reach(:porter, room.name),
-    is_quiet: List.filled_by(
-      horizon,
-      time => @house.routine.is_quiet(room.do_not_disturb, @time_of_round(time)),
-    ),
-    is_asked_open: if must_shut { false } else { @due_round()?.leaves_open(room.name) },
+    is_quiet: @quiet_steps(room, is_called_for: is_asked_open == some(not is_open)),
+    is_asked_open,
     outside: past_days.project(forecast, room.faces, outside, first, horizon + 1),
     importance: if room.bedroom { 1.0 } else { other_room_importance },
     weights: List.filled_by(
@@ -247,6 +246,16 @@ fn Facts.prospect(
     ),
     comfortable: @house.cool_enough,
   }
+}
+
+// Whether the room's do-not-disturb hours keep it out of a round at each step. They're like
+// bedtime, so a round needs twenty minutes before them, unless he has been called for this room.
+fn Facts.quiet_steps(self, room: Room, is_called_for: Bool) -> List<Bool> {
+  (routine, first) = (@house.routine, steps.containing(@now))
+  List.filled_by(horizon, time => {
+    if time == 0 and is_called_for { return routine.is_quiet(room.do_not_disturb, @now) }
+    routine.is_quiet_in_round(room.do_not_disturb, steps.start(first + time), @now)
+  })
 }
 
 // Comfort counts most in the hour when the guests return.

@@ -123,7 +123,7 @@ fn deadlines_after_due_round(rooms: [Prospect], slots: [Slot]) -> List<Deadline>
   deadlines.sorted_by(deadline => deadline.last)
 }
 
-// This is none for a room whose do-not-disturb hours have begun, and for an opening that no round
+// This is none for a room that its do-not-disturb hours keep out, and for an opening that no round
 // could shut before the air turns warm.
 fn deadline_for(room: Prospect, slots: [Slot]) -> Size? {
   if room.is_quiet[0] { return none }

@@ -78,6 +78,20 @@ pub fn Routine.is_quiet(self, do_not_disturb: Hours?, at: Moment) -> Bool {
   do_not_disturb is some(hours) and hours.includes(@minute_at(at))
 }
 
+// Whether those hours take any of what's left at `now` of a round that's set for `start`.
+pub fn Routine.is_quiet_in_round(self, do_not_disturb: Hours?, start: Moment, now: Moment) -> Bool {
+  claim result
+    == (do_not_disturb is some(hours)
+      and any minute in 0..20 { @is_during(hours, max(start + 1m * minute, now)) })
+
+  if do_not_disturb is none { return false }
+  for minute in 0..round_length / 1m {
+    if @is_quiet(do_not_disturb, max(start + 1m * minute, now)) { return true }
+  }
+
+  false
+}
+
 // Numbers the caretaker's days. Each begins a round's length before he wakes, so that a round which
 // he starts a little early counts for the day in which he finishes it.
 pub fn Routine.day_of(self, at: Moment) -> Int {
