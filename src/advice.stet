@@ -54,6 +54,12 @@ pub fn Advice.vet(plan: Plan, facts: Facts) -> Advice {
     every change in round.changes { ends_before_guest_rests(change.room, round.at, facts) }
   }
 
+  // **Time to air.** No room is to be opened now if it's to be shut within twenty minutes, nor later
+  // if it's to be shut within forty.
+  claim every round in result.rounds {
+    every change in round.changes { has_time_to_air(change, round.at, plan, facts) }
+  }
+
   // **The limit.** No shift has more new rounds than its man's limit leaves after those that he has
   // made.
   claim every shift: Shift { is_within_limit(result.rounds, shift, facts) }

@@ -48,6 +48,13 @@ spec fn ends_before_guest_rests(room: Room, at: Moment, facts: Facts) -> Bool {
   at <= facts.now or every minute in 0..20 { not disturbs_guest(room, at + 1m * minute, facts) }
 }
 
+spec fn has_time_to_air(change: Change, at: Moment, plan: Plan, facts: Facts) -> Bool {
+  least = if at <= facts.now { 20m } else { 40m }
+  not change.opens or every other in plan.rounds {
+    not (other.changes.has(Change { room: change.room, opens: false }) and at <= max(other.at, facts.now) < at + least)
+  }
+}
+
 // Whether a round that began then would count for that shift.
 spec fn falls_in(shift: Shift, at: Moment, facts: Facts) -> Bool {
   facts.house.routine.is_in_shift(whose(at, facts), at, shift)

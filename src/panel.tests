@@ -3,8 +3,8 @@ import random
 import time
 import ./advice { Change, Round }
 import ./fixtures {
-  example_house, hours, july, late_sleeper_json, panel_at, past_readings, porter_house, porter_json,
-  report, smooth_day,
+  example_house, hours, july, late_json, late_sleeper_json, panel_at, past_readings, porter_house,
+  porter_json, quiet_json, report, smooth_day,
 }
 import ./routine { Shift, Worker }
 import ./steps
@@ -373,6 +373,7 @@ fn Notebook.check(edit self, panel: Panel) {
         expect round.at == @now and (was_shown or not change.opens)
       }
 
+      if change.opens { @check_airing(change.room, round.at, rounds) }
       is_warmer = @is_warmer_outside(change.room) else panic("{change.room.name} is silent")
       if round.at > @now { continue }
       expect change.opens != @is_open(change.room.name)
@@ -384,6 +385,15 @@ fn Notebook.check(edit self, panel: Panel) {
   @check_call(panel)
   is_idle = not (@call is some(call) and not call.changes.is_empty())
   if is_idle and edit @presses.last() is some(last) { last.is_last = true }
+}
+
+// A new opening is set forty minutes before its shutting, and one that has shown keeps twenty.
+fn Notebook.check_airing(self, room: Room, at: Moment, rounds: [Round]) {
+  shutting = rounds.first_where(
+    round => round.at >= at and round.changes.has(Change { room, opens: false })
+  ) else return
+  was_shown = at == @now and @call is some(call) and call.changes.has(Change { room, opens: true })
+  expect shutting.at >= (if was_shown { at + 20m } else { at.round_down(10m) + 40m })
 }
 
 fn Notebook.check_porter(self, panel: Panel, duty: Duty) {
@@ -752,4 +762,29 @@ test "whenever p comes before bedtime, he can go to bed with no room open to the
 
   expect example_house().rooms.all(room => not panel.facts.diary.is_open(room.name))
   expect 1 <= panel.workload().made.size <= 3
+}
+
+test "whenever he comes to open a room, he isn't sent straight back to shut it" {
+  set_time_limit(120s)
+
+  // In each house, some room's last shutting can be set for 00:40.
+  described =
+    each(late_json(), late_sleeper_json(), quiet_json("01:00", "14:00", late_sleeper_json()))
+  (start, delay) = (each("00:02", "00:09", "00:12", "00:32"), each(0s, 11m, 11m + 1s, 18m + 1s))
+  var panel = panel_at(start, 21.0, porter_house(described))
+  came_at = july(1, start) + delay
+  for at in [came_at.round_down(1m), came_at] { report(edit panel, at, 21.0) }
+
+  // He takes three minutes over each room.
+  var opened = List<Room>()
+  while panel.facts.now < came_at + 20m {
+    due = panel.due_now()
+    expect due.all(change => not opened.has(change.room))
+    if due.first() is some(next) and (panel.facts.now == came_at or not opened.is_empty()) {
+      panel.toggle(next.room.name)
+      opened.push(next.room)
+    }
+
+    report(edit panel, panel.facts.now + 3m, 21.0)
+  }
 }
