@@ -12,7 +12,7 @@ None.
 6. If I follow the advice, the guests come back to cooler bedrooms than if I'd left them shut.
 7. Once I'm told NOW, the round waits twenty minutes for me, unless warm air, silence, bedtime or my
    limit forbids it, or there's a new forecast, a press of p or a restart. A room leaves it when its
-   do-not-disturb hours begin.
+   do-not-disturb hours begin, or when rule 18 says that it must.
 8. A thermometer that falls silent and comes back during my round doesn't cost me the rest of it.
 9. Keeping a round due never breaks any of these rules.
 10. The porter is never sent out off duty, on a night that he's away, past his limit, or to a room
@@ -28,6 +28,7 @@ None.
     for his rooms, until his duty ends.
 17. No room's round is set under twenty minutes before its do-not-disturb hours, but for such a
     shutting.
+18. I'm never sent out to open a room that the panel plans to shut within twenty minutes.
 
 ## Other rules
 - The thermometers come by a text log, which a logger appends to and the panel follows.
@@ -43,16 +44,16 @@ None.
 - Rounds are set for whole ten minutes, at least twenty before bedtime, but for one that rule 14 or
   16 calls. One that has shown NOW can be made until bedtime.
 - A NOW that first shows between whole ten minutes counts as set for the earlier of them. So at
-  20:42 it may have a room whose hours begin at 21:00. From 20:50 the room joins no round,
-  even one that's due or under way, but for rule 16.
+  20:42 it may have a room whose hours begin at 21:00, or open one that's to be shut at 21:20. From
+  20:50 the first of those joins no round, even one that's due or under way, but for rule 16.
 - Each room of a round that shows NOW stays due until he presses its key. That lasts twenty minutes
   from when NOW first showed or, if he begins the round in that time, twenty from its first key.
   Then the panel plans afresh. It may add a room in that time, which gets no longer than the others.
 - A NOW that first shows during an unasked trip waits its full twenty minutes, if his limit allows.
   Keys that come over twenty minutes after that trip's first then count as another round.
 - An opening leaves a due round at once if the air outside is warmer than the room's, or is
-  projected to be before any round could shut it. No round could until twenty minutes after this one
-  begins.
+  projected to be before any round could shut it. No round could in the next twenty minutes, even if
+  he has begun this one.
 - A room of a due round that falls silent is due again if it speaks in the round's time, and costs
   no new round. One that was silent all the while that the round was due isn't part of it.
 - If he hasn't begun a round, and NOW shows for none of its rooms but for others, its time starts

@@ -53,6 +53,10 @@ it in that time. Warm air takes an opening out of it, and bedtime or your limit 
 whose thermometer falls silent is due again if it speaks in time. A room leaves the round as its
 do-not-disturb hours begin.
 
+No opening is set under forty minutes before its shutting: twenty for you to come, and twenty for the
+round. One that has shown NOW leaves once under twenty minutes remain before the last round that
+could shut it in time.
+
 Until bedtime, an open room that no later round could shut before the air turns warm is due now, if
 your limit allows. That holds in your last twenty minutes, whatever was shown before, and in the
 porter's for his rooms. It doesn't resume a round that you've finished. Only a room's key or p does.
@@ -159,6 +163,8 @@ it's shown. These rules hold for the time that a round is set for or, once it's 
   round is the porter's, and has only his rooms.
 - No round opens or shuts a room in its do-not-disturb hours. One that's still to come has no room
   whose hours begin in its twenty minutes.
+- No room is to be opened now if the plan shuts it within twenty minutes, nor later if the plan shuts
+  it within forty.
 - No round has a room unless its thermometer and the one outside it have both reported lately.
 - Neither man is given more rounds than his limit, counting those that the diary shows he has made.
   The caretaker's day begins twenty minutes before he wakes, and a porter's duty is all one night.
@@ -218,6 +224,7 @@ latest.
   outside it turns warm. That includes leaving no room for the porter to shut unless he can be sent
   to shut it, having the caretaker shut it on a night off, and planning around do-not-disturb hours.
 - That a man is called, until his hours end, to shut a room that no later round could.
+- That an opening which is new to a due round is set forty minutes before its shutting.
 - That a room joins a due round in the last minutes before its hours only for such a shutting.
 - That p calls the caretaker when no later round could shut one of the porter's rooms, and not
   otherwise. The call goes through the filter, so it breaks none of the proved rules.

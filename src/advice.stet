@@ -2,7 +2,7 @@
 // may be a minute old, and this module keeps only what the rules allow at this instant.
 part advice_terms, proofs/advice
 
-import ./diary { round_starts }
+import ./diary { round_length, round_starts }
 import ./house { Room }
 import ./outlook { Facts, Plan }
 import ./routine { Shift, Worker }
@@ -54,8 +54,8 @@ pub fn Advice.vet(plan: Plan, facts: Facts) -> Advice {
     every change in round.changes { ends_before_guest_rests(change.room, round.at, facts) }
   }
 
-  // **Time to air.** No room is to be opened now if it's to be shut within twenty minutes, nor later
-  // if it's to be shut within forty.
+  // **Time to air.** No room is to be opened now if it's to be shut within twenty minutes, nor
+  // later if it's to be shut within forty.
   claim every round in result.rounds {
     every change in round.changes { has_time_to_air(change, round.at, plan, facts) }
   }
@@ -89,7 +89,7 @@ pub fn Advice.vet(plan: Plan, facts: Facts) -> Advice {
 
   // **Nothing else is withheld.** A round that he can make is kept, unless the rounds before it use
   // up its shift's limit or overlap it. It keeps every change that isn't ruled out by silence, warm
-  // air, do-not-disturb hours or the porter's reach.
+  // air, do-not-disturb hours, the porter's reach or a shutting that follows too soon.
   claim every index, proposal in plan.rounds {
     if is_owed(proposal, plan.rounds[..index], plan, facts) {
       any round in result.rounds { is_kept_from(round, proposal, plan, facts) }
@@ -158,8 +158,17 @@ fn Change.is_allowed(self, at: Moment, plan: Plan, facts: Facts) -> Bool {
   inside = facts.thermometers.current(@room.name, facts.now) else return false
   outside = facts.thermometers.current(@room.faces.name, facts.now) else return false
   if not @opens { return true }
+  if @is_undone_too_soon(at, plan, facts.now) { return false }
   if at <= facts.now { return outside <= inside }
   plan.point_at(@room, at) is some(point) and point.outside <= point.air
+}
+
+// An opening needs twenty minutes for its round, and one that's still to come needs twenty more for
+// him to answer it.
+fn Change.is_undone_too_soon(self, at: Moment, plan: Plan, now: Moment) -> Bool {
+  soonest = at + (if at <= now { round_length } else { round_length * 2 })
+  shutting = Change { room: @room, opens: false }
+  plan.rounds.any(round => at <= max(round.at, now) < soonest and round.changes.has(shutting))
 }
 
 fn can_add(rounds: [Round], at: Moment, workload: Workload) -> Bool {

@@ -155,3 +155,10 @@ test "an overdue round goes by the present time, and the porter keeps those hour
 test "a proposal can't say that a room has no such hours" {
   expect vetted([opening(july(1, "22:00"))], house: quiet_house()) == ["22:00 Jasmine"]
 }
+
+test "an opening needs forty minutes before its shutting, or twenty once it's due" {
+  (opens, shuts, count) =
+    each(("21:00", "21:24", 1), ("21:00", "21:25", 2), ("22:00", "22:39", 1), ("22:00", "22:40", 2))
+  shutting = changing(example_house(), july(1, shuts), opens: false)
+  expect vetted([opening(july(1, opens)), shutting]).size == count
+}

@@ -51,7 +51,8 @@ spec fn ends_before_guest_rests(room: Room, at: Moment, facts: Facts) -> Bool {
 spec fn has_time_to_air(change: Change, at: Moment, plan: Plan, facts: Facts) -> Bool {
   least = if at <= facts.now { 20m } else { 40m }
   not change.opens or every other in plan.rounds {
-    not (other.changes.has(Change { room: change.room, opens: false }) and at <= max(other.at, facts.now) < at + least)
+    not (other.changes.has(Change { room: change.room, opens: false })
+      and at <= max(other.at, facts.now) < at + least)
   }
 }
 
@@ -105,6 +106,7 @@ spec fn lawful_changes(proposal: Round, plan: Plan, facts: Facts) -> [Change] {
       and not disturbs_guest(change.room, at, facts)
       and ends_before_guest_rests(change.room, at, facts)
       and admits_no_warmth(change, at, plan, facts)
+      and has_time_to_air(change, at, plan, facts)
   )
 }
 

@@ -8,6 +8,10 @@ import ./steps
 // Plans look this many steps ahead, so that tomorrow's guests count in tonight's rounds.
 pub const horizon = 36 * steps.per_hour
 
+// An opening is set this many steps before its shutting, at least. That's twenty minutes for him to
+// come, and twenty for the round.
+pub const least_airing = 40 / steps.minutes
+
 // Costs are in units of one step that a guest spends one degree from comfort.
 const change_cost = 3.0
 
@@ -34,6 +38,8 @@ pub data Prospect {
   is_quiet: List<Bool> = List.filled(horizon, false),
   // Whether a round that's already due has to leave it open or shut, if it's one of that round's.
   is_asked_open: Bool? = none,
+  // The first step at which it may be shut again, if it's opened now.
+  soonest_shutting: Size = least_airing,
   // The air that it would admit, at the start of each step and at the end of the last.
   outside: List<F64>,
   // How much the room matters, and how much each step does.
@@ -64,6 +70,7 @@ pub fn Prospect.course(self, rounds: [Size]) -> Course {
   }
 
   var course = @hold(@heat, 0, rounds.first() else horizon, @is_open), was_open = @is_open
+  var open_until = 0
   for index, from in rounds {
     invariant course.points.size == (rounds.get(index) else horizon)
 
@@ -74,8 +81,28 @@ pub fn Prospect.course(self, rounds: [Size]) -> Course {
       admits_no_warmth(course.points[step])
     }
 
-    next = @best_stretch(course.end, from, rounds.get(index + 1) else horizon, was_open)
-    if next.points.last() is some(last) { was_open = last.is_open }
+    // An opening has to last past any rounds that come too soon to shut it.
+    until = rounds.get(index + 1) else horizon
+    soonest = if from == 0 { @soonest_shutting } else { from + least_airing }
+    shutting = rounds.first_where(round => round >= soonest) else horizon
+    wants_open: Bool? = if from < open_until {
+      true
+    } else if not was_open
+        and shutting > until
+        and not @stays_cooler(@hold(course.end, from, shutting, true), shutting) {
+      false
+    } else if from == 0 {
+      @is_asked_open
+    } else {
+      none
+    }
+
+    next = @best_stretch(course.end, from, until, was_open, wants_open)
+    if next.points.last() is some(last) {
+      if last.is_open and not was_open { open_until = shutting }
+      was_open = last.is_open
+    }
+
     proof stretches_join(self, course.points, next.points)
     course.points.extend(next.points)
     course.end = next.end
@@ -107,8 +134,16 @@ pub spec fn Prospect.is_followed_by(self, points: [Point], start: Heat, from: In
   }
 }
 
-// Chooses between open and shut, from one round to the next.
-fn Prospect.best_stretch(self, heat: Heat, from: Size, until: Size, was_open: Bool) -> Course {
+// Chooses between open and shut, from one round to the next. It keeps to `wants_open` if there's
+// one, unless that would let in warm air.
+fn Prospect.best_stretch(
+  self,
+  heat: Heat,
+  from: Size,
+  until: Size,
+  was_open: Bool,
+  wants_open: Bool?,
+) -> Course {
   require from <= until <= horizon
 
   claim result.points.size == until - from
@@ -116,18 +151,20 @@ fn Prospect.best_stretch(self, heat: Heat, from: Size, until: Size, was_open: Bo
   claim @is_followed_by(result.points, heat, from)
   claim identical(result.end, @heat_after(result.points, heat, from))
 
-  is_asked_open = if from == 0 { @is_asked_open } else { none }
   var shut = @hold(heat, from, until, false)
   if was_open { shut.cost += change_cost }
-  if @outside[from] > heat.air or is_asked_open == false { return shut }
+  if @outside[from] > heat.air or wants_open == false { return shut }
 
   var open = @hold(heat, from, until, true)
   if not was_open { open.cost += change_cost }
   if not was_open and @outside[from] > heat.air - clear_margin { open.cost += close_call_cost }
-  stays_cooler =
-    open.points.all(point => point.outside <= point.air) and @outside[until] <= open.end.air
   helps = open.cost + @cost_of_walls(open.end) < shut.cost + @cost_of_walls(shut.end)
-  if stays_cooler and (helps or is_asked_open == true) { open } else { shut }
+  if @stays_cooler(open, until) and (helps or wants_open == true) { open } else { shut }
+}
+
+// Whether the air outside is never the warmer, in a stretch that ends at step `until`.
+fn Prospect.stays_cooler(self, stretch: Course, until: Size) -> Bool {
+  stretch.points.all(point => point.outside <= point.air) and @outside[until] <= stretch.end.air
 }
 
 // The first step at which the air outside would be warmer, if the room stood open from now.

@@ -21,3 +21,14 @@ test "it stays shut if it's cool enough already" {
 test "a room that's open to the heat is shut at the first round" {
   expect open_hours(Prospect { ..bedroom_at_noon(), is_open: true }, [2]) == [0, 1]
 }
+
+test "a round that comes too soon after an opening leaves the room open" {
+  points = bedroom_at_noon().course([72, 74, 96]).points
+  expect points[72..96].all(point => point.is_open)
+}
+
+test "it stays shut if only such a round could shut it in time" {
+  for (shutting, is_opened) in [(Size(75), false), (76, true)] {
+    expect bedroom_at_noon().course([72, shutting]).points[72].is_open == is_opened
+  }
+}

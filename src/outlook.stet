@@ -1,7 +1,7 @@
 // Brings the record, the forecast and the planner together into a plan for the whole house.
 import ./advice { Change, Round }
-import ./airing { Point, Prospect, horizon }
-import ./diary { Diary, memory }
+import ./airing { Point, Prospect, horizon, least_airing }
+import ./diary { Diary, memory, round_length }
 import ./due_round { DueRound }
 import ./heat { Heat }
 import ./house { House, Room, Side }
@@ -238,6 +238,12 @@ fn Facts.prospect(
     is_porters: @house.routine.can_reach(:porter, room.name),
     is_quiet: @quiet_steps(room, is_called_for: is_asked_open == some(not is_open)),
     is_asked_open,
+    // An opening that has shown NOW only needs the time for its round.
+    soonest_shutting: if is_asked_open == true {
+      Size(steps.containing((@now + round_length).round_up(steps.length)) - first)
+    } else {
+      least_airing
+    },
     outside: past_days.project(forecast, room.faces, outside, first, horizon + 1),
     importance: if room.bedroom { 1.0 } else { other_room_importance },
     weights: List.filled_by(

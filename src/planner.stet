@@ -24,8 +24,6 @@ pub type Times = List<Size>
 type Slot {
   is_available: Bool,
   is_under_way: Bool,
-  // Whether it would fall inside a round that he began at this moment.
-  is_soon: Bool,
   // A round can't be made here as well as at any of these earlier steps.
   overlapped: List<Size>,
   shift: Shift,
@@ -85,7 +83,6 @@ fn slot_at(workload: Workload, first: Int, time: Size) -> Slot {
   Slot {
     is_available: workload.is_awake_for(due) and not workload.is_resting(due),
     is_under_way: workload.is_under_way(due),
-    is_soon: due < workload.now + round_length,
     overlapped,
     shift,
     rounds_left: workload.left_in(shift),
@@ -130,17 +127,19 @@ fn deadline_for(room: Prospect, slots: [Slot]) -> Size? {
   if not (try room.is_asked_open) { return horizon }
   warm = room.turns_warm_at() else return horizon
   for time in reverse 1..warm {
-    is_too_soon = slots[time].is_soon and not slots[0].is_under_way
-    if reaches(room, time, slots) and not is_too_soon and is_allowed([0, time], slots) {
-      return time
-    }
+    if can_shut_again(room, time, slots) and is_allowed([0, time], slots) { return time }
   }
 
   none
 }
 
+// Whether a round at that step could shut a room that the due round leaves open.
+fn can_shut_again(room: Prospect, time: Size, slots: [Slot]) -> Bool {
+  time >= (if room.is_open { 1 } else { room.soonest_shutting }) and reaches(room, time, slots)
+}
+
 fn Deadline.is_met_by(self, times: [Size], rooms: [Prospect], slots: [Slot]) -> Bool {
-  @last == horizon or times.any(time => 0 < time <= @last and reaches(rooms[@room], time, slots))
+  @last == horizon or times.any(time => time <= @last and can_shut_again(rooms[@room], time, slots))
 }
 
 fn keeps_due_round(times: [Size], deadlines: [Deadline], rooms: [Prospect], slots: [Slot]) -> Bool {
