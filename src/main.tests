@@ -1031,3 +1031,32 @@ test "an opening goes once under twenty minutes remain before its last shutting"
     expect rounds_before(process, "00:21", "14:00") == ""
   })
 }
+
+// What Jasmine's row says of its walls.
+fn jasmines_walls(process: HostProcess) -> F64 {
+  lines = screen(process).lines()
+  row = lines.first_where(line => line.starts_with(" 1  Jasmine")) else panic("Jasmine has no row")
+  row.words().get(4)?.trim_suffix("°").to_float() else panic("{row} has no walls")
+}
+
+test "a breeze after a gap in the readings isn't taken for cold walls" with scenarios {
+  set_time_limit(120s)
+  is_first_start = each(false, true)
+  with_house(() => {
+    move_to(if is_first_start { "22:45" } else { "16:45" })
+    process = start_with_forecast()
+    if not is_first_start {
+      for step in 0..=27 {
+        read_at(example_house().routine.clock(july(1, "16:50") + 10m * step), 27.0, 19.0)
+      }
+    }
+
+    read_at("22:50", 27.0, 19.0)
+    press_at(process, "22:52", "12345", "Salon OPEN")
+    for (clock, rooms, outside) in [("23:00", 24.0, 18.9), ("23:10", 22.8, 18.8)] {
+      read_at(clock, rooms, outside)
+      expect rounds_before(process, clock, "06:30") == ""
+        and 26.0 <= jasmines_walls(process) <= 28.0
+    }
+  })
+}
