@@ -97,6 +97,8 @@ None.
 - A past day runs from midnight UTC, and its 06:00 and 15:00 are by the wall clock. It's held
   against the latest forecast by its readings at whole ten minutes. Days that were like the forecast
   still aren't used if they average to a swing of under 2°.
+- A gap in the thermometer outside a room begins the walls' first hour too, as one in its own does.
+  A reading from under a minute before that gap ends, or before a first start, counts as the first.
 - Every room is taken to be shut when the panel first runs, and rooms aren't learned from readings
   before then. Until it has learned a room, the panel advises from a guess, and its chart says so.
 - A line of the log is skipped and reported if it's malformed, names no thermometer of the house, is

@@ -98,6 +98,10 @@ street was warmer at 15:00 than at 06:00, and its swing from low to high differe
 forecast's by at most a third of the forecast's. With no such day, the panel expects what it would
 with no past readings: on both sides, the low at 06:00 and the high at 15:00.
 
+The walls are estimated from how a room's air has moved, and a few readings can't tell cold walls
+from a breeze. So for the first hour of readings after a first start, or after a gap of over an
+hour, a room's walls are taken to be within 1° of the first of those readings.
+
 ## Leaving a guest alone
 
     { "key": "2", "name": "Cedar", "faces": "street",

@@ -18,6 +18,13 @@ const other_room_importance = 0.25
 const empty_house_weight = 0.05
 const homecoming_weight = 4.0
 
+// In a record's first hour, the walls are within this many degrees of its first reading.
+const short_record = 1h
+const wall_leeway = 1.0
+
+// A reading that's taken less than this before a record begins is its first.
+const same_time = 1m
+
 // All that the thermometers and the caretaker have reported, up to `now`.
 pub data Facts { house: House, diary: Diary, thermometers: Thermometers, now: Moment }
 
@@ -232,8 +239,7 @@ fn Facts.prospect(
   Prospect {
     first,
     response: lesson.response,
-    // With no record to go by, the walls are taken to be as warm as the air.
-    heat: Heat { air, walls: @past(room, steps.per_day).walls(lesson.response) else air },
+    heat: Heat { air, walls: @walls(room, lesson, air) },
     is_open,
     is_porters: @house.routine.can_reach(:porter, room.name),
     is_quiet: @quiet_steps(room, is_called_for: is_asked_open == some(not is_open)),
@@ -252,6 +258,29 @@ fn Facts.prospect(
     ),
     comfortable: @house.cool_enough,
   }
+}
+
+fn Facts.walls(self, room: Room, lesson: Lesson, air: F64) -> F64 {
+  // With no record to go by, the walls are taken to be as warm as the air.
+  estimate = @past(room, steps.per_day).walls(lesson.response) else air
+
+  // A short record can't tell cold walls from a breeze.
+  start = @start_of_short_record(room) else return estimate
+  estimate.clamp(start - wall_leeway, start + wall_leeway)
+}
+
+// The room's first reading since the panel first ran, or since a gap in either of its thermometers,
+// while it's in that first hour of readings.
+fn Facts.start_of_short_record(self, room: Room) -> F64? {
+  readings = @thermometers.unbroken_readings(room.name)
+  latest = try readings.last()
+  outside_from = (try @thermometers.unbroken_readings(room.faces.name).first()).at
+  for from in [@diary.known_from(), outside_from] {
+    first = readings.first_where(reading => reading.at > from - same_time) else continue
+    if latest.at - first.at <= short_record { return first.celsius }
+  }
+
+  none
 }
 
 // Whether the room's do-not-disturb hours keep it out of a round at each step. They're like

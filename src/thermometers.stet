@@ -10,6 +10,13 @@ const clock_slack = 1m
 // History is filled in across a gap of up to this many steps.
 const longest_bridge = steps.per_hour
 
+// A record begins afresh after a longer gap than this.
+const longest_gap = 1h
+
+// Every reading is kept for this long after it would fall silent. That's enough to see where a
+// record's first hour began, and the gap before it.
+const recent_time = 3h
+
 pub data Reading { at: Moment, celsius: Celsius }
 
 pub table Refusal | message: Str {
@@ -29,8 +36,13 @@ pub fn parse_line(line: [u8]) -> (Text, Reading) {
   (name.trim(), Reading { at, celsius: Celsius.of(number) else fail Refusal.impossible })
 }
 
-// `by_step` has the reading that was taken nearest to the start of each step.
-type Record { latest: Reading? = none, by_step: Map<Int, Reading> = Map() }
+// `by_step` has the reading that was taken nearest to the start of each step, and `recent` has all
+// those of the last few hours, in order.
+type Record {
+  latest: Reading? = none,
+  by_step: Map<Int, Reading> = Map(),
+  recent: List<Reading> = [],
+}
 
 pub type Thermometers { records: Map<Text, Record>, pub readonly silent_after: Duration }
 
@@ -77,6 +89,15 @@ pub fn Thermometers.record(edit self, name: Str, reading: Reading, now: Moment) 
 
   if reading.at < now - memory { return }
 
+  if now - reading.at <= @silent_after + recent_time {
+    place = record.recent.partition_point(held => held.at < reading.at)
+    if record.recent.get(place)?.at == reading.at {
+      record.recent[place] = reading
+    } else {
+      record.recent.insert(place, reading)
+    }
+  }
+
   step = steps.containing(reading.at + steps.length / 2)
   distance = (reading.at - steps.start(step)).abs()
   if record.by_step.get(step) is some(held) and (held.at - steps.start(step)).abs() < distance {
@@ -89,8 +110,10 @@ pub fn Thermometers.record(edit self, name: Str, reading: Reading, now: Moment) 
 pub fn Thermometers.forget_old(edit self, now: Moment) {
   claim every name: Text { identical(@latest(name), (old self).latest(name)) }
 
+  kept_for = @silent_after + recent_time
   for _, edit record in @records {
     record.by_step.retain((_, reading) => reading.at >= now - memory)
+    record.recent.retain(reading => now - reading.at <= kept_for)
   }
 }
 
@@ -106,6 +129,20 @@ pub fn Thermometers.current(self, name: Str, now: Moment) -> Celsius? {
 
   reading = try @latest(name)
   if -clock_slack <= now - reading.at <= @silent_after { reading.celsius } else { none }
+}
+
+// The last few hours' readings, as far back as they go with no gap of over an hour.
+pub fn Thermometers.unbroken_readings(self, name: Str) -> [Reading] {
+  record = @records.get(name) else panic("every room and side has a thermometer")
+  latest = record.latest else return []
+
+  // Some are dated after the latest if the clock has been set back.
+  readings = record.recent[..record.recent.partition_point(held => held.at <= latest.at)]
+  for index in reverse 1..readings.size {
+    if readings[index].at - readings[index - 1].at > longest_gap { return readings[index..] }
+  }
+
+  readings
 }
 
 // The temperature at the start of each of `count` steps from `first`, or none where it's unknown.
