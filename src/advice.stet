@@ -151,21 +151,28 @@ fn Change.is_allowed(self, at: Moment, plan: Plan, facts: Facts) -> Bool {
   if not facts.house.rooms.has(@room) { return false }
   if not facts.house.routine.can_reach(facts.worker_at(at), @room.name) { return false }
   if facts.house.routine.is_quiet(@room.do_not_disturb, at) { return false }
-  if at > facts.now and facts.house.routine.is_quiet_in_round(@room.do_not_disturb, at, facts.now) {
-    return false
-  }
-
+  if @is_cut_short(at, facts) { return false }
   inside = facts.thermometers.current(@room.name, facts.now) else return false
   outside = facts.thermometers.current(@room.faces.name, facts.now) else return false
   if not @opens { return true }
-  if @is_undone_too_soon(at, plan, facts.now) { return false }
+  if @is_undone_too_soon(at, plan, facts) { return false }
   if at <= facts.now { return outside <= inside }
   plan.point_at(@room, at) is some(point) and point.outside <= point.air
 }
 
+// Whether the room's do-not-disturb hours would interrupt a round that's still to come.
+fn Change.is_cut_short(self, at: Moment, facts: Facts) -> Bool {
+  claim result != ends_before_guest_rests(@room, at, facts)
+
+  at > facts.now and facts.house.routine.is_quiet_in_round(@room.do_not_disturb, at, facts.now)
+}
+
 // An opening needs twenty minutes for its round, and one that's still to come needs twenty more for
 // him to answer it.
-fn Change.is_undone_too_soon(self, at: Moment, plan: Plan, now: Moment) -> Bool {
+fn Change.is_undone_too_soon(self, at: Moment, plan: Plan, facts: Facts) -> Bool {
+  claim if @opens { result != has_time_to_air(self, at, plan, facts) }
+
+  now = facts.now
   soonest = at + (if at <= now { round_length } else { round_length * 2 })
   shutting = Change { room: @room, opens: false }
   plan.rounds.any(round => at <= max(round.at, now) < soonest and round.changes.has(shutting))
