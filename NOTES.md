@@ -1,7 +1,9 @@
 # Notes
 
 ## Open questions about the spec
-None.
+- **Should the day's last round wait for a guest's open room?** Rule 16 says not. With one round left
+  and warm air at 11:30, he's called to shut the other rooms then. A room whose do-not-disturb hours
+  end at 12:00 is left with no round, and stands open for the rest of the day.
 
 ## Rules that must always hold
 1. I'm never told to air a room while the air that it would let in is warmer than its own.

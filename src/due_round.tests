@@ -453,3 +453,12 @@ test "hours that last just a few minutes keep a room out of the round that they'
   panel = panel_at(clock, 22.0, quiet_house(quiet_json("22:13", "22:15")))
   expect (panel.facts.due_round()?.leaves_open("Cedar") == true) == has_cedar
 }
+
+test "his last round shuts the rooms that it still can, though a guest's has to stay open" {
+  var house = quiet_house(quiet_json("21:00", "12:00"))
+  house.routine.rounds_per_day = 1
+  var panel = panel_at("19:02", 20.0, house)
+  for room in house.rooms { panel.toggle(room.name) }
+  report(edit panel, july(2, "11:32"), 28.0)
+  expect panel.shuts_now() == ["Jasmine", "Fig", "Roof room", "Salon"]
+}
