@@ -1,9 +1,9 @@
 # Notes
 
 ## Open questions about the spec
-- **Should the day's last round wait for a guest's open room?** Rule 16 says not. With one round left
-  and warm air at 11:30, he's called to shut the other rooms then. A room whose do-not-disturb hours
-  end at 12:00 is left with no round, and stands open for the rest of the day.
+- **Should the day's last round wait for a guest's open room?** Rule 16 says not. With one round
+  left and warm air at 11:30, he's called to shut the other rooms then. A room whose do-not-disturb
+  hours end at 12:00 is left with no round, and stands open for the rest of the day.
 
 ## Rules that must always hold
 1. I'm never told to air a room while the air that it would let in is warmer than its own.
@@ -18,13 +18,14 @@
 8. A thermometer that falls silent and comes back during my round doesn't cost me the rest of it.
 9. Keeping a round due never breaks any of these rules.
 10. The porter is never sent out off duty, on a night that he's away, past his limit, or to a room
-    that isn't his. Rules 1, 4, 5, 7 and 8 hold for him too, with the end of his duty for bedtime.
+    that isn't his. Rules 1, 4, 5, 7, 8 and 18 hold for him too, with the end of his duty for
+    bedtime.
 11. Every round counts for exactly one of us, even after a power cut.
 12. No room is left for the porter to shut unless he can be sent to shut it.
 13. Nobody is told to open or shut a room in its do-not-disturb hours.
 14. If no later round could shut a room that was left for the porter, p calls me to shut it now,
     provided I'm up, my limit allows, and rules 4 and 13 do.
-15. The screen fits 80 by 24 with five rooms.
+15. The screen fits 80 by 24 with five rooms, though a long round or advice may be cut short.
 16. Until bedtime, I'm called to shut any open room that no later round could shut in time, unless
     my limit, silence, its do-not-disturb hours or a finished round forbids it. So is the porter,
     for his rooms, until his duty ends.
@@ -78,8 +79,9 @@
 - Neither man is given a round inside the twenty minutes of the other's. Those run from its first
   key or its planned time, or from the present while it shows NOW and hasn't been begun. Two of the
   porter's own rounds are kept as far apart. For rule 16, the other man's round counts as finished.
-- A porter's round counts for the night in which it began, and p marks one night, even if the hours
-  are then edited. One night gives way to the next halfway through the caretaker's waking hours.
+- A porter's round counts for the night in which it began, and p marks one night, even if his hours
+  are then edited. One night gives way to the next halfway through the caretaker's waking hours, so
+  editing those can drop the mark.
 - Pressing p twice in the middle of the porter's round finishes that round. The rest costs him
   another, unless he presses a room's key in its twenty minutes.
 - A room was "left for the porter" if it's open, and its next change was to be in a round of his. A

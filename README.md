@@ -53,8 +53,8 @@ it in that time. Warm air takes an opening out of it, and bedtime or your limit 
 whose thermometer falls silent is due again if it speaks in time. A room leaves the round as its
 do-not-disturb hours begin.
 
-No opening is set under forty minutes before its shutting: twenty for you to come, and twenty for the
-round. One that has shown NOW leaves once under twenty minutes remain before the last round that
+No opening is set under forty minutes before its shutting: twenty for you to come, and twenty for
+the round. One that has shown NOW leaves once under twenty minutes remain before the last round that
 could shut it in time.
 
 Until bedtime, an open room that no later round could shut before the air turns warm is due now, if
@@ -112,9 +112,9 @@ through them, and the other rooms are planned around it. Its advice reads "do no
 08:00", unless it's suspended or warm air is coming in. Its key works at any hour and counts as any
 key does, since a guest may ask for air.
 
-A room's hours are like bedtime. Its rounds are set at least twenty minutes before them, and one that
-has shown NOW can be made until they begin. Only a shutting that no later round could make in time
-may come later.
+A room's hours are like bedtime. Its rounds are set at least twenty minutes before them, and one
+that has shown NOW can be made until they begin. Only a shutting that no later round could make in
+time may come later.
 
 Like the house's other hours, they may run past midnight, and include `from` but not `until`. The
 panel won't start on bad ones.
@@ -149,8 +149,17 @@ round inside the twenty minutes of the other's.
 forecast. The caretaker is told to shut what was left for the porter, if he still has a round for
 it. If no later round could shut such a room before the air turns warm, p calls him to shut it now,
 provided he's up and his limit allows. That holds in his last twenty minutes, and inside a round
-that he has finished, which then resumes and costs no new one. The mark outlasts a power cut, and
-lapses when that duty ends.
+that he has finished, which then resumes for the rest of its twenty minutes and costs no new one.
+The mark outlasts a power cut, and lapses when that duty ends.
+
+## Watch out
+
+- **A renamed room is taken to be shut,** even if it keeps its key. If it's open, press its key.
+- **Editing your sleep can drop p's mark.** Check that the screen still says "porter away tonight".
+- **Keys that come over twenty minutes after a round's first cost another round,** even if p has
+  resumed it.
+- **80 columns can cut a long round or a room's advice short,** with "…". Widen the terminal to see
+  the rest.
 
 ## What's proved
 
@@ -167,8 +176,8 @@ it's shown. These rules hold for the time that a round is set for or, once it's 
   round is the porter's, and has only his rooms.
 - No round opens or shuts a room in its do-not-disturb hours. One that's still to come has no room
   whose hours begin in its twenty minutes.
-- No room is to be opened now if the plan shuts it within twenty minutes, nor later if the plan shuts
-  it within forty.
+- No room is to be opened now if the plan shuts it under twenty minutes later. In a round that's
+  still to come, that's forty.
 - No round has a room unless its thermometer and the one outside it have both reported lately.
 - Neither man is given more rounds than his limit, counting those that the diary shows he has made.
   The caretaker's day begins twenty minutes before he wakes, and a porter's duty is all one night.
@@ -235,6 +244,7 @@ latest.
 - That what's left of a round is planned afresh for the other man.
 - That the screen shows the advice as it is, with whose round it is, both counts and "do not
   disturb", that it fits 80 by 24, and that each key reaches its room.
+- Which past days count, and the limit on the walls in a record's first hour.
 - Learning, the air that's expected outside, and choosing good rounds. On a simulated house with
   different physics, four days of advice leave every room over 2° cooler than keeping it shut, and a
   six-hour projection is within 1°. It hasn't been tried on a real house.
