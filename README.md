@@ -154,6 +154,8 @@ The mark outlasts a power cut, and lapses when that duty ends.
 
 ## Watch out
 
+- **The day's last round doesn't wait for a guest's open room.** If it comes in that room's
+  do-not-disturb hours, the room can stand open until the next day, unless you shut it unasked.
 - **A renamed room is taken to be shut,** even if it keeps its key. If it's open, press its key.
 - **Editing your sleep can drop p's mark.** Check that the screen still says "porter away tonight".
 - **Keys that come over twenty minutes after a round's first cost another round,** even if p has
