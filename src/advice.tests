@@ -1,7 +1,8 @@
 import ./airing { Point }
 import ./diary { Diary }
-import ./fixtures { example_house, july, porter_house, porter_json, quiet_house, quiet_json }
+import ./fixtures { example_house, july }
 import ./house { Celsius, House }
+import ./houses { example }
 import ./outlook { Projection }
 import ./thermometers { Reading }
 
@@ -115,27 +116,29 @@ test "after a round that he has finished, the next is at least twenty minutes fr
 }
 
 test "the porter keeps only his own rooms, and only in rounds that fit his duty" {
-  house = porter_house(porter_json("01:00", "05:00", 9))
+  house = example().with_porter("01:00", "05:00", 9).house()
   proposed = ["00:50", "01:00", "04:40", "04:50", "05:00"].map(clock => opening(july(2, clock)))
   expect vetted(proposed, house: house) == ["01:00 Cedar", "04:40 Cedar"]
 }
 
 test "the porter's limit is for his whole duty, across midnight and the caretaker's new day" {
   proposed = [july(1, "23:30"), july(2, "03:00"), july(2, "06:10"), july(2, "06:30")]
-  expect vetted(proposed.map(opening), made: ["07:00", "12:00", "20:00"], house: porter_house())
-    == ["23:30 Cedar", "03:00 Cedar", "06:30 Jasmine Cedar"]
+  expect vetted(
+    proposed.map(opening),
+    made: ["07:00", "12:00", "20:00"],
+    house: example().with_porter().house(),
+  ) == ["23:30 Cedar", "03:00 Cedar", "06:30 Jasmine Cedar"]
 }
 
 test "the porter gets no round inside the twenty minutes of the caretaker's, planned or made" {
-  described = porter_json("21:10", "06:30", 9).replace("23:30", "21:10")
+  house = example().with_sleep("21:10", "06:30").with_porter("21:10", "06:30", 9).house()
   proposed = ["20:50", "21:10", "21:20", "21:30"].map(clock => opening(july(1, clock)))
-  expect vetted(proposed, house: porter_house(described)) == ["21:05 Jasmine Cedar", "21:30 Cedar"]
-  expect vetted(proposed, made: ["21:00"], house: porter_house(described))
-    == ["21:05 Jasmine Cedar", "21:20 Cedar"]
+  expect vetted(proposed, house: house) == ["21:05 Jasmine Cedar", "21:30 Cedar"]
+  expect vetted(proposed, made: ["21:00"], house: house) == ["21:05 Jasmine Cedar", "21:20 Cedar"]
 }
 
 test "a room is left out from twenty minutes before its do-not-disturb hours to their end" {
-  (house, opens) = (quiet_house(quiet_json("22:00", "08:00")), each(false, true))
+  (house, opens) = (example().with_guest("22:00", "08:00").house(), each(false, true))
   times = [july(1, "21:40"), july(1, "21:41"), july(1, "22:00"), july(2, "07:59"), july(2, "08:00")]
   expect vetted(times.map(at => changing(house, at, opens)), house: house) == [
     "21:40 Jasmine Cedar",
@@ -147,13 +150,14 @@ test "a room is left out from twenty minutes before its do-not-disturb hours to 
 }
 
 test "an overdue round goes by the present time, and the porter keeps those hours too" {
-  house = quiet_house(quiet_json("21:05", "08:00", porter_json()))
+  house = example().with_porter().with_guest("21:05", "08:00").house()
   proposed = [july(1, "21:00"), july(2, "01:00")].map(at => changing(house, at, true))
   expect vetted(proposed, house: house) == ["21:05 Jasmine"]
 }
 
 test "a proposal can't say that a room has no such hours" {
-  expect vetted([opening(july(1, "22:00"))], house: quiet_house()) == ["22:00 Jasmine"]
+  expect vetted([opening(july(1, "22:00"))], house: example().with_guest().house())
+    == ["22:00 Jasmine"]
 }
 
 test "an opening needs forty minutes before its shutting, or twenty once it's due" {

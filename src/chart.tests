@@ -1,4 +1,5 @@
-import ./fixtures { panel_at, porter_house, porter_json }
+import ./fixtures { panel_at }
+import ./houses { example }
 
 expect describe(Lesson { hours_seen: 5.0 }) == "still learning, after 5 h (0 h open)"
 
@@ -28,7 +29,7 @@ fn marks(panel: Panel) -> Text {
 
 test "the timeline marks the porter's hours, however few, unless he's away" {
   (until, expected) = each(("05:00", "zzzppppz"), ("02:30", "zzzpzzzz"))
-  var panel = panel_at("15:00", 35.0, porter_house(porter_json("02:10", until)))
+  var panel = panel_at("15:00", 35.0, example().with_porter("02:10", until).house())
   expect marks(panel) == expected
   panel.toggle_porter()
   expect marks(panel) == "zzzzzzz"

@@ -1,7 +1,6 @@
-import ./fixtures {
-  example_house, july, late_sleeper_json, panel_at, porter_house, quiet_house, quiet_json, report,
-}
+import ./fixtures { example_house, july, panel_at, report }
 import ./house { Celsius, House }
+import ./houses { HouseFile, example, late_sleeper_with_porter, porters_rooms }
 import ./panel { Panel }
 import ./weather { Forecast }
 
@@ -182,7 +181,7 @@ test "a room that he has opened is shut again at once if warm air comes in" {
 }
 
 test "the porter's round waits for him and for its silent rooms, as the caretaker's does" {
-  var panel = panel_at("01:02", 20.0, porter_house())
+  var panel = panel_at("01:02", 20.0, example().with_porter().house())
   report(edit panel, july(1, "01:21"), 26.9, silent: "Cedar")
   expect panel.rooms_due() == 2
   for room in ["Roof room", "Salon"] { panel.toggle(room) }
@@ -191,7 +190,7 @@ test "the porter's round waits for him and for its silent rooms, as the caretake
 }
 
 test "a round that the caretaker never began goes at bedtime, and the porter's is a new one" {
-  var panel = panel_at("23:13", 22.0, porter_house())
+  var panel = panel_at("23:13", 22.0, example().with_porter().house())
   expect panel.rooms_due() == 5
   report(edit panel, july(1, "23:30"), 22.0, silent: "Fig")
   expect panel.rooms_due() == 3
@@ -201,7 +200,7 @@ test "a round that the caretaker never began goes at bedtime, and the porter's i
 }
 
 test "the caretaker isn't asked for the rest of a round that the porter began" {
-  var panel = panel_at("06:12", 17.0, porter_house())
+  var panel = panel_at("06:12", 17.0, example().with_porter().house())
   report(edit panel, july(1, "06:25"), 17.0)
   panel.toggle("Cedar")
   expect panel.rooms_due() == 2
@@ -220,7 +219,7 @@ test "an opening that only the caretaker could shut isn't kept due on the porter
   diary.forecast = Forecast { entered_at: now, low: 16.0, high: 33.0 }
   requests = example_house().rooms.map(room => Request { room: room.name, opens: true })
   diary.due_round = DueRound { from: now, requests }
-  var panel = Panel.new(porter_house(late_sleeper_json()), diary, now)
+  var panel = Panel.new(late_sleeper_with_porter().house(), diary, now)
   report(edit panel, now, 26.9)
   expect panel.advice().rounds[0].changes.map(change => "{change.room.name}")
     == ["Cedar", "Roof room", "Salon"]
@@ -228,14 +227,14 @@ test "an opening that only the caretaker could shut isn't kept due on the porter
 }
 
 test "the porter's round goes when he's marked as away, even if it's waiting in silence" {
-  var panel = panel_at("01:02", 20.0, porter_house())
+  var panel = panel_at("01:02", 20.0, example().with_porter().house())
   report(edit panel, july(1, "01:18"), 20.0, silent: "Cedar")
   panel.toggle_porter()
   expect panel.rooms_due() == 0 and panel.facts.diary.due_round is none
 }
 
 test "the porter's key plans the caretaker's due round afresh" {
-  var panel = panel_at("21:02", 22.0, porter_house())
+  var panel = panel_at("21:02", 22.0, example().with_porter().house())
   report(edit panel, july(1, "21:03"), 26.9)
   expect panel.rooms_due() == 5
   panel.toggle_porter()
@@ -243,7 +242,7 @@ test "the porter's key plans the caretaker's due round afresh" {
 }
 
 test "taking back a slip doesn't call a porter who has been marked as away since" {
-  var panel = panel_at("01:02", 20.0, porter_house())
+  var panel = panel_at("01:02", 20.0, example().with_porter().house())
   panel.toggle("Cedar")
   panel.toggle_porter()
   panel.toggle("Cedar")
@@ -251,7 +250,7 @@ test "taking back a slip doesn't call a porter who has been marked as away since
 }
 
 test "a caretaker who's already called can shut the porter's rooms in his last minutes" {
-  var panel = panel_at("23:00", 21.0, porter_house(late_sleeper_json()))
+  var panel = panel_at("23:00", 21.0, late_sleeper_with_porter().house())
   for room in example_house().rooms { panel.toggle(room.name) }
   for clock in ["00:42", "00:55"] {
     report(edit panel, july(2, clock), 21.0)
@@ -263,7 +262,7 @@ test "a caretaker who's already called can shut the porter's rooms in his last m
 }
 
 test "a room leaves a due round the second that its do-not-disturb hours begin" {
-  var panel = panel_at("20:42", 20.0, quiet_house())
+  var panel = panel_at("20:42", 20.0, example().with_guest().house())
   report(edit panel, july(1, "21:00") - 1s, 20.0)
   expect panel.rooms_due() == 5
   panel.advance(july(1, "21:00"))
@@ -273,7 +272,7 @@ test "a room leaves a due round the second that its do-not-disturb hours begin" 
 }
 
 test "a silent room keeps a round unfinished only until those hours begin" {
-  var panel = panel_at("20:42", 20.0, quiet_house())
+  var panel = panel_at("20:42", 20.0, example().with_guest().house())
   report(edit panel, july(1, "20:58"), 20.0, silent: "Cedar")
   for room in ["Jasmine", "Fig", "Roof room", "Salon"] { panel.toggle(room) }
   expect not panel.facts.diary.has_finished_round()
@@ -282,7 +281,7 @@ test "a silent room keeps a round unfinished only until those hours begin" {
 }
 
 test "a room joins a due round when those hours end, even between two steps" {
-  var panel = panel_at("22:02", 22.0, quiet_house(quiet_json("14:00", "22:05")))
+  var panel = panel_at("22:02", 22.0, example().with_guest("14:00", "22:05").house())
   panel.toggle("Fig")
   expect panel.rooms_due() == 3
   report(edit panel, july(1, "22:05"), 22.0)
@@ -296,7 +295,7 @@ fn asked_to_open(from: Str, until: Str) -> Panel {
   diary.forecast = Forecast { entered_at: now, low: 14.0, high: 25.0 }
   requests = example_house().rooms.map(room => Request { room: room.name, opens: true })
   diary.due_round = DueRound { from: now, requests }
-  var panel = Panel.new(quiet_house(quiet_json(from, until)), diary, now)
+  var panel = Panel.new(example().with_guest(from, until).house(), diary, now)
   report(edit panel, now, 26.5)
   panel
 }
@@ -313,12 +312,10 @@ test "an opening stays if a round can shut it before those hours, and that round
   expect shutting.changes.any(change => change.room.name == "Cedar" and not change.opens)
 }
 
-const porters_rooms: List<Text> = ["Cedar", "Roof room", "Salon"]
-
 // The house has only the porter's rooms. The caretaker, who goes to bed at 01:00, has just opened
 // them all.
-fn left_for_porter(clock: Str, described: Str = late_sleeper_json()) -> Panel {
-  var house = porter_house(described)
+fn left_for_porter(clock: Str, described: HouseFile = late_sleeper_with_porter()) -> Panel {
+  var house = described.house()
   house.rooms.retain(room => porters_rooms.has(room.name))
   var panel = panel_at(clock, 21.0, house)
   for room in porters_rooms { panel.toggle(room) }
@@ -332,12 +329,9 @@ fn Panel.shuts_now(self) -> List<Text> {
   due.filter(change => not change.opens).map(change => "{change.room.name}")
 }
 
-fn with_one_round() -> Text {
-  late_sleeper_json().replace(`"rounds_per_day": 3`, `"rounds_per_day": 1`)
-}
-
 test "p's call outlasts the round that it resumes, unless his limit forbids it" {
-  (described, later) = each((late_sleeper_json(), 3), (with_one_round(), 0))
+  (described, later) =
+    each((late_sleeper_with_porter(), 3), (late_sleeper_with_porter().with_limit(1), 0))
   var panel = left_for_porter("00:33", described)
   report(edit panel, july(1, "00:52"), 21.0)
   panel.toggle_porter()
@@ -349,7 +343,8 @@ test "p's call outlasts the round that it resumes, unless his limit forbids it" 
 }
 
 test "p leaves a round finished if a later one can shut the rooms, and not if it was his last" {
-  (described, count) = each((late_sleeper_json(), 0), (with_one_round(), 3))
+  (described, count) =
+    each((late_sleeper_with_porter(), 0), (late_sleeper_with_porter().with_limit(1), 3))
   var panel = left_for_porter("00:12", described)
   report(edit panel, july(1, "00:15"), 21.0)
   panel.toggle_porter()
@@ -358,8 +353,10 @@ test "p leaves a round finished if a later one can shut the rooms, and not if it
 }
 
 test "p calls him for no room that's silent, or not to be disturbed" {
-  (described, silent) =
-    each((late_sleeper_json(), "Cedar"), (quiet_json("00:45", "05:00", late_sleeper_json()), ""))
+  (described, silent) = each(
+    (late_sleeper_with_porter(), "Cedar"),
+    (late_sleeper_with_porter().with_guest("00:45", "05:00"), ""),
+  )
   var panel = left_for_porter("00:32", described)
   report(edit panel, july(1, "00:55"), 21.0, silent)
   panel.toggle_porter()
@@ -367,14 +364,14 @@ test "p calls him for no room that's silent, or not to be disturbed" {
 }
 
 test "p calls him at once for a room whose do-not-disturb hours begin before any later round" {
-  var panel = left_for_porter("00:12", quiet_json("00:30", "05:00", late_sleeper_json()))
+  var panel = left_for_porter("00:12", late_sleeper_with_porter().with_guest("00:30", "05:00"))
   report(edit panel, july(1, "00:15"), 21.0)
   panel.toggle_porter()
   expect panel.shuts_now().has("Cedar")
 }
 
 test "p doesn't call him for rooms that he can shut in time when he wakes" {
-  var panel = panel_at("22:02", 22.0, porter_house())
+  var panel = panel_at("22:02", 22.0, example().with_porter().house())
   for room in example_house().rooms { panel.toggle(room.name) }
   report(edit panel, july(1, "23:25"), 21.0)
   panel.toggle_porter()
@@ -391,7 +388,7 @@ test "bringing the porter back lets the caretaker go, and p then calls him again
 }
 
 test "p twice in the middle of the porter's round finishes it" {
-  var panel = panel_at("01:02", 20.0, porter_house())
+  var panel = panel_at("01:02", 20.0, example().with_porter().house())
   panel.toggle("Cedar")
   for _ in 0..2 { panel.toggle_porter() }
   expect panel.rooms_due() == 0 and panel.facts.diary.has_finished_round()
@@ -424,7 +421,7 @@ test "warm air calls him even in his last minute" {
 }
 
 test "in the porter's last twenty minutes, it calls him for his own rooms" {
-  var panel = open_all_night(porter_house(), july(2, "06:21"))
+  var panel = open_all_night(example().with_porter().house(), july(2, "06:21"))
   report(edit panel, july(2, "06:22"), 28.0)
   expect panel.shuts_now() == porters_rooms and panel.facts.due_round()?.by == :porter
 }
@@ -440,7 +437,7 @@ test "it doesn't resume a round that he has finished, but calls him once that ro
 
 test "an open room is due in the last minutes before its hours, only if they'd keep it open too long" {
   (until, shut) = each<(Str, List<Text>)>(("08:00", []), ("12:00", ["Cedar"]))
-  var panel = panel_at("19:02", 20.0, quiet_house(quiet_json("21:00", until)))
+  var panel = panel_at("19:02", 20.0, example().with_guest("21:00", until).house())
   for room in example_house().rooms { panel.toggle(room.name) }
   report(edit panel, july(1, "20:59"), 20.0)
   expect panel.shuts_now() == shut
@@ -450,13 +447,12 @@ test "an open room is due in the last minutes before its hours, only if they'd k
 
 test "hours that last just a few minutes keep a room out of the round that they'd interrupt" {
   (clock, has_cedar) = each(("22:02", false), ("22:12", false), ("22:15", true))
-  panel = panel_at(clock, 22.0, quiet_house(quiet_json("22:13", "22:15")))
+  panel = panel_at(clock, 22.0, example().with_guest("22:13", "22:15").house())
   expect (panel.facts.due_round()?.leaves_open("Cedar") == true) == has_cedar
 }
 
 test "his last round shuts the rooms that it still can, though a guest's has to stay open" {
-  var house = quiet_house(quiet_json("21:00", "12:00"))
-  house.routine.rounds_per_day = 1
+  house = example().with_guest("21:00", "12:00").with_limit(1).house()
   var panel = panel_at("19:02", 20.0, house)
   for room in house.rooms { panel.toggle(room.name) }
   report(edit panel, july(2, "11:32"), 28.0)

@@ -1,51 +1,18 @@
 // What several modules' tests share.
 import math { pi }
 import time
-import zone { Zone }
 import ./airing { Prospect, horizon }
 import ./diary { Diary }
 import ./heat { Heat, Response }
 import ./house { Celsius, House }
+import ./houses { example }
 import ./panel { Panel }
 import ./routine { Hours }
 import ./steps
 import ./thermometers { Reading }
 import ./weather { Forecast }
 
-pub const house_json: [u8] = embed "../example/house.json"
-
-pub fn example_house() -> House {
-  House.parse(house_json, Zone.new_utc()) catch e { panic("the example is invalid: {e}") }
-}
-
-// The example's description, with a porter.
-pub fn porter_json(from: Str = "23:30", until: Str = "06:30", limit: Size = 2) -> Text {
-  porter = `"porter": {"on_duty": {"from": "FROM", "until": "UNTIL"}, "rounds_per_night": LIMIT, `
-    + `"rooms": ["Cedar", "Roof room", "Salon"]}, "sleep"`
-  filled = porter.replace("FROM", from).replace("UNTIL", until).replace("LIMIT", "{limit}")
-  house_json.utf8_lossy().replace(`"sleep"`, filled)
-}
-
-pub fn porter_house(described: Str = porter_json()) -> House {
-  House.parse(described, Zone.new_utc()) catch e { panic("the house is invalid: {e}") }
-}
-
-// The caretaker sleeps into the afternoon's heat, and the porter has one round in those hours.
-pub fn late_sleeper_json() -> Text {
-  porter_json("01:00", "14:00", 1).replace("23:30", "01:00").replace("06:30", "14:00")
-}
-
-// That description, with hours in which Cedar isn't to be disturbed.
-pub fn quiet_json(
-  from: Str = "21:00",
-  until: Str = "08:00",
-  described: Str = house_json.utf8_lossy(),
-) -> Text {
-  field = `"do_not_disturb": {"from": "FROM", "until": "UNTIL"}, "name": "Cedar"`
-  described.replace(`"name": "Cedar"`, field.replace("FROM", from).replace("UNTIL", until))
-}
-
-pub fn quiet_house(described: Str = quiet_json()) -> House { porter_house(described) }
+pub fn example_house() -> House { example().house() }
 
 // A time such as "18:30", in UTC, on that day of July 2027.
 pub fn july(day: Int, clock: Str) -> Moment {
@@ -93,11 +60,6 @@ pub fn panel_at(clock: Str, outside: Celsius, house: House = example_house()) ->
   report(edit panel, now, outside)
   panel.enter_forecast(Forecast { entered_at: now, low: 17.0, high: 35.0 })
   panel
-}
-
-// The caretaker sleeps into the afternoon's heat, and there's no porter.
-pub fn late_json() -> Text {
-  house_json.utf8_lossy().replace("23:30", "01:00").replace("06:30", "14:00")
 }
 
 // The hours since midnight in UTC.

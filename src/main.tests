@@ -2,10 +2,8 @@
 import tasks
 import extra/tui
 import server/scenarios { HostProcess, becomes_true, run_command, start_command, write_file }
-import ./fixtures {
-  example_house, house_json, july, late_json, late_sleeper_json, past_readings, porter_json,
-  quiet_json, smooth_day,
-}
+import ./fixtures { example_house, july, past_readings, smooth_day }
+import ./houses { HouseFile, example, example_json, late_sleeper, late_sleeper_with_porter }
 
 fn with_house(scene: fn()) { with_house_in("UTC", scene) }
 
@@ -14,10 +12,12 @@ fn with_house_in(time_zone: Str, scene: fn()) {
     main,
     autostart: false,
     settings: ["TZ={time_zone}"],
-    files: [("riad/house.json", house_json)],
+    files: [("riad/house.json", example_json)],
     scene,
   )
 }
+
+fn write_house(described: HouseFile) { write_file("riad/house.json", described.json()) }
 
 fn screen(process: HostProcess) -> Text {
   var pane = tui.Pane.new(80, 24, 0)
@@ -340,11 +340,6 @@ test "the evening's last round stays due until bedtime" with scenarios {
   })
 }
 
-fn allow_one_round() {
-  described = house_json.replace(`"rounds_per_day": 3`, `"rounds_per_day": 1`)
-  write_file("riad/house.json", described)
-}
-
 // A line that's dated ahead silences its thermometer at once.
 fn silence_both_sides(process: HostProcess) {
   log = scenarios.read_file("riad/readings.log") else ""
@@ -355,7 +350,7 @@ fn silence_both_sides(process: HostProcess) {
 
 test "a moment's silence doesn't end the day's last round" with scenarios {
   with_house(() => {
-    allow_one_round()
+    write_house(example().with_limit(1))
     leave_every_room_open()
     read_at("11:06", 27.0, 29.0)
     process = start_with_forecast()
@@ -371,7 +366,7 @@ test "a moment's silence doesn't end the day's last round" with scenarios {
 
 // He opens Jasmine on the day's only round, and then both sides fall silent.
 fn start_and_fall_silent() -> HostProcess {
-  allow_one_round()
+  write_house(example().with_limit(1))
   read_at("22:06", 27.0, 22.0)
   process = start_with_forecast()
   press(process, "1", "Jasmine OPEN")
@@ -436,13 +431,22 @@ test "a room that was silent all along doesn't keep a round unfinished" with sce
 
 test "it won't start with a porter who doesn't fit the house, and says why" with scenarios {
   (described, reason) = each(
-    (porter_json(from: "22:00"), "porter's on_duty hours must all be within the caretaker's sleep"),
-    (porter_json().replace(`"Salon"]`, `"Attic"]`), "porter's room Attic isn't one of the house's"),
-    (porter_json().replace(`"3"`, `"p"`), `"Fig" can't have the key p, which marks the porter`),
+    (
+      example().with_porter(from: "22:00"),
+      "porter's on_duty hours must all be within the caretaker's sleep",
+    ),
+    (
+      example().with_porter(rooms: ["Cedar", "Roof room", "Attic"]),
+      "porter's room Attic isn't one of the house's",
+    ),
+    (
+      example().with_porter().with_key("Fig", "p"),
+      `"Fig" can't have the key p, which marks the porter`,
+    ),
   )
 
   with_house(() => {
-    write_file("riad/house.json", described)
+    write_house(described)
     ended = run_command("riad")
     expect ended.exit_code == 1 and ended.stderr.contains(reason)
   })
@@ -450,7 +454,7 @@ test "it won't start with a porter who doesn't fit the house, and says why" with
 
 test "with no porter, a room's key may be p" with scenarios {
   with_house(() => {
-    write_file("riad/house.json", house_json.replace(`"3"`, `"p"`))
+    write_house(example().with_key("Fig", "p"))
     process = start_panel()
     press(process, "p", "Fig OPEN")
     press(process, "p", "Fig shut")
@@ -469,12 +473,12 @@ test "a round stays its own man's, and its own night's, when the hours are edite
   (from, until, porters_count) =
     each(("02:00", "06:30", 1), ("23:30", "06:00", 1), ("23:30", "00:45", 0))
   with_house(() => {
-    write_file("riad/house.json", porter_json("01:00", "06:30"))
+    write_house(example().with_porter("01:00", "06:30"))
     process = start_panel()
     press_at(process, "00:30", "1", "1 of 3 rounds made today")
     press_at(process, "01:00", "2", "porter: 1 of 2 tonight")
     scenarios.power_loss()
-    write_file("riad/house.json", porter_json(from, until))
+    write_house(example().with_porter(from, until))
     restarted = start_panel()
     expect shows(restarted, "1 of 3 rounds made today")
     expect shows(restarted, "porter: {porters_count} of 2 tonight")
@@ -483,7 +487,7 @@ test "a round stays its own man's, and its own night's, when the hours are edite
 
 test "the rounds in a diary from before there were porters are the caretaker's" with scenarios {
   with_house(() => {
-    write_file("riad/house.json", porter_json())
+    write_house(example().with_porter())
     write_file(
       "riad/diary.json",
       """
@@ -499,8 +503,8 @@ test "the rounds in a diary from before there were porters are the caretaker's" 
 }
 
 // Starts the panel in this house at that time, with the rooms at 27 degrees.
-fn start_in(described: Str, clock: Str, outside: F64) -> HostProcess {
-  write_file("riad/house.json", described)
+fn start_in(described: HouseFile, clock: Str, outside: F64) -> HostProcess {
+  write_house(described)
   read_at(clock, 27.0, outside)
   start_with_forecast()
 }
@@ -525,7 +529,7 @@ const porter_opens = "now porter: open Cedar, Roof room, Salon"
 
 test "the porter is sent to his own rooms, and the round is his after a power cut" with scenarios {
   with_house(() => {
-    process = start_in(porter_json(), "01:02", 20.0)
+    process = start_in(example().with_porter(), "01:02", 20.0)
     expect rounds_before(process, "01:02", "06:30") == porter_opens
     expect screen(process).count("porter: open now") == 3
     press(process, "245", "Salon OPEN")
@@ -539,13 +543,13 @@ test "the porter is sent to his own rooms, and the round is his after a power cu
 
 test "with no porter, the same night has no round" with scenarios {
   with_house(() => {
-    expect rounds_before(start_in(house_json.utf8_lossy(), "01:02", 20.0), "01:02", "06:30") == ""
+    expect rounds_before(start_in(example(), "01:02", 20.0), "01:02", "06:30") == ""
   })
 }
 
 test "warm air takes an opening out of the porter's round" with scenarios {
   with_house(() => {
-    process = start_in(porter_json(), "01:02", 20.0)
+    process = start_in(example().with_porter(), "01:02", 20.0)
     expect shows(process, porter_opens)
     log_readings(["street 28"])
     _ = tasks.sleep(2s)
@@ -556,7 +560,7 @@ test "warm air takes an opening out of the porter's round" with scenarios {
 
 test "a silent room is left out of the porter's round" with scenarios {
   with_house(() => {
-    write_file("riad/house.json", porter_json())
+    write_house(example().with_porter())
     read_at("00:02", 27.0, 20.0)
     move_to("01:02")
     log_readings(["street 20", "courtyard 20", "Jasmine 27", "Fig 27", "Roof room 27", "Salon 27"])
@@ -575,7 +579,7 @@ fn press_the_day_before(process: HostProcess, clock: Str, keys: Str, expected: S
 
 test "the porter is called though the caretaker has made all of his rounds" with scenarios {
   with_house(() => {
-    write_file("riad/house.json", porter_json())
+    write_house(example().with_porter())
     process = start_with_forecast()
     for made, (clock, keys) in [("10:00", "1"), ("15:00", "13"), ("20:00", "3")] {
       press_the_day_before(process, clock, keys, "{made + 1} of 3 rounds made today")
@@ -588,7 +592,7 @@ test "the porter is called though the caretaker has made all of his rounds" with
 
 test "the porter's unasked trips use up his limit, and not the caretaker's" with scenarios {
   with_house(() => {
-    write_file("riad/house.json", porter_json())
+    write_house(example().with_porter())
     process = start_with_forecast()
     press_the_day_before(process, "23:40", "5", "Salon OPEN")
     press_at(process, "00:20", "5", "Salon shut")
@@ -600,7 +604,7 @@ test "the porter's unasked trips use up his limit, and not the caretaker's" with
 
 test "the caretaker opens only the rooms that the porter can shut for him" with scenarios {
   with_house(() => {
-    rounds = rounds_before(start_in(late_sleeper_json(), "00:42", 21.0), "00:42", "14:00")
+    rounds = rounds_before(start_in(late_sleeper_with_porter(), "00:42", 21.0), "00:42", "14:00")
     expect rounds.starts_with("now open Cedar, Roof room, Salon ")
     expect rounds[38..] == " porter: shut Cedar, Roof room, Salon"
   })
@@ -608,14 +612,14 @@ test "the caretaker opens only the rooms that the porter can shut for him" with 
 
 test "with no porter to shut them, he opens none" with scenarios {
   with_house(() => {
-    expect rounds_before(start_in(late_json(), "00:42", 21.0), "00:42", "14:00") == ""
+    expect rounds_before(start_in(late_sleeper(), "00:42", 21.0), "00:42", "14:00") == ""
   })
 }
 
 test "what's left of the caretaker's last round waits out its time, and goes to the porter"
     with scenarios {
   with_house(() => {
-    write_file("riad/house.json", porter_json())
+    write_house(example().with_porter())
     read_at("23:13", 27.0, 22.0)
     process = start_with_forecast()
     expect shows(process, "now open every room")
@@ -638,7 +642,7 @@ test "what's left of the caretaker's last round waits out its time, and goes to 
 
 test "if the porter is marked as away, the caretaker shuts what was left for him" with scenarios {
   with_house(() => {
-    write_file("riad/house.json", late_sleeper_json())
+    write_house(late_sleeper_with_porter())
     process = start_with_forecast()
     press_the_day_before(process, "23:00", "245", "Salon OPEN")
     read_at("00:02", 26.0, 21.0)
@@ -652,7 +656,7 @@ test "if the porter is marked as away, the caretaker shuts what was left for him
 
 // The porter was marked as away before a power cut, and the caretaker has since got up for Cedar.
 fn start_on_a_night_off() -> HostProcess {
-  write_file("riad/house.json", porter_json())
+  write_house(example().with_porter())
   press_the_day_before(start_with_forecast(), "15:00", "p", "porter away tonight")
   scenarios.move_clock(1h)
   scenarios.power_loss()
@@ -687,10 +691,10 @@ test "a night off lapses when that duty ends" with scenarios {
 
 test "a night off stays that night's when the hours are edited" with scenarios {
   with_house(() => {
-    write_file("riad/house.json", porter_json(until: "05:00"))
+    write_house(example().with_porter(until: "05:00"))
     press_at(start_panel(), "06:00", "p", "porter away tonight")
     scenarios.power_loss()
-    write_file("riad/house.json", porter_json(until: "06:30"))
+    write_house(example().with_porter(until: "06:30"))
     move_to("23:40")
     expect shows(start_panel(), "porter away tonight")
   })
@@ -699,7 +703,7 @@ test "a night off stays that night's when the hours are edited" with scenarios {
 test "it won't start on bad do-not-disturb hours, and names the field" with scenarios {
   until = each("21:00", "25:00", "08:00:30", "")
   with_house(() => {
-    write_file("riad/house.json", quiet_json("21:00", until))
+    write_house(example().with_guest("21:00", until))
     ended = run_command("riad")
     expect ended.exit_code == 1 and ended.stderr.contains("rooms[1].do_not_disturb")
   })
@@ -720,7 +724,7 @@ fn disturbs_cedar(process: HostProcess, clock: Str) -> Bool {
 
 test "a guest's room is left out of the evening's round, though its key works" with scenarios {
   with_house(() => {
-    process = start_in(quiet_json(), "22:02", 22.0)
+    process = start_in(example().with_guest(), "22:02", 22.0)
     expect shows(process, "now open Jasmine, Fig, Roof room, Salon")
     expect cedars_advice(process) == "do not disturb until 08:00"
     expect not disturbs_cedar(process, "22:02")
@@ -732,13 +736,13 @@ test "a guest's room is left out of the evening's round, though its key works" w
 
 test "without those hours, the same round has every room" with scenarios {
   with_house(() => {
-    expect shows(start_in(house_json.utf8_lossy(), "22:02", 22.0), "now open every room")
+    expect shows(start_in(example(), "22:02", 22.0), "now open every room")
   })
 }
 
 test "a guest's room is opened before its hours, and stands open through them" with scenarios {
   with_house(() => {
-    process = start_in(quiet_json(), "20:02", 20.0)
+    process = start_in(example().with_guest(), "20:02", 20.0)
     expect shows(process, "now open every room") and cedars_advice(process) == "open now"
     expect rounds_before(process, "20:02", "08:00") == "now open every room"
     press(process, "12345", "Salon OPEN")
@@ -748,7 +752,7 @@ test "a guest's room is opened before its hours, and stands open through them" w
 
 test "the porter leaves a guest's room alone too" with scenarios {
   with_house(() => {
-    process = start_in(quiet_json(described: porter_json()), "01:02", 20.0)
+    process = start_in(example().with_porter().with_guest(), "01:02", 20.0)
     expect shows(process, "now porter: open Roof room, Salon")
     expect cedars_advice(process) == "do not disturb until 08:00"
     expect not disturbs_cedar(process, "01:02")
@@ -757,7 +761,7 @@ test "the porter leaves a guest's room alone too" with scenarios {
 
 test "a silent room says so in its do-not-disturb hours" with scenarios {
   with_house(() => {
-    write_file("riad/house.json", quiet_json())
+    write_house(example().with_guest())
     read_at("21:02", 27.0, 22.0)
     move_to("22:02")
     log_readings(["street 22", "courtyard 22", "Jasmine 27", "Fig 27", "Roof room 27", "Salon 27"])
@@ -767,7 +771,7 @@ test "a silent room says so in its do-not-disturb hours" with scenarios {
 
 // Cedar's key opened it at 21:10, and by that time the street is the warmer.
 fn start_with_cedar_warming(at: Moment) -> HostProcess {
-  write_file("riad/house.json", quiet_json())
+  write_house(example().with_guest())
   process = start_with_forecast()
   press_at(process, "21:10", "2", "Cedar OPEN")
   scenarios.move_clock(at - Clock.now())
@@ -795,7 +799,7 @@ const shut_his_rooms = "now shut Cedar, Roof room, Salon"
 
 // The porter's rooms have been open since 23:00, which was the last of so many rounds.
 fn start_with_rooms_left_for_porter(clock: Str, rounds_made: Int = 1) -> HostProcess {
-  write_file("riad/house.json", late_sleeper_json())
+  write_house(late_sleeper_with_porter())
   process = start_with_forecast()
   for made, earlier in ["15:00", "16:00"][..rounds_made - 1] {
     press_the_day_before(process, earlier, "1", "{made + 1} of 3 rounds made today")
@@ -835,7 +839,7 @@ test "p doesn't call him past his limit, or out of bed" with scenarios {
 test "p resumes a round that he has finished, which costs no new one" with scenarios {
   loses_power = each(false, true)
   with_house(() => {
-    var process = start_in(late_sleeper_json(), "00:42", 21.0)
+    var process = start_in(late_sleeper_with_porter(), "00:42", 21.0)
     press(process, "245", "Salon OPEN")
     expect not rounds_at(process, "00:42").contains("now")
     read_at("00:45", 27.0, 21.0)
@@ -853,8 +857,12 @@ test "p resumes a round that he has finished, which costs no new one" with scena
 }
 
 // Starts the panel for the first time at 22:32, on so many days of readings.
-fn start_after_days(described: Str, days: Size, outside: fn(F64) -> (F64, F64)) -> HostProcess {
-  write_file("riad/house.json", described)
+fn start_after_days(
+  described: HouseFile,
+  days: Size,
+  outside: fn(F64) -> (F64, F64),
+) -> HostProcess {
+  write_house(described)
   move_to("22:32")
   lines = past_readings(Clock.now(), days, outside)
     .map(((name, reading)) => "{reading.at} {name} {reading.celsius}\n")
@@ -865,7 +873,7 @@ fn start_after_days(described: Str, days: Size, outside: fn(F64) -> (F64, F64)) 
 test "wet days don't move the night's low to midday" with scenarios {
   days = each(0, 2)
   with_house(() => {
-    process = start_after_days(house_json.utf8_lossy(), days, hour => {
+    process = start_after_days(example(), days, hour => {
       if 10.0 <= hour < 18.0 { (19.0, 19.0) } else { (23.0, 23.0) }
     })
 
@@ -876,7 +884,7 @@ test "wet days don't move the night's low to midday" with scenarios {
 test "dull days don't leave the courtyard's rooms open through a hot one" with scenarios {
   days = each(0, 2)
   with_house(() => {
-    process = start_after_days(late_json(), days, hour => {
+    process = start_after_days(late_sleeper(), days, hour => {
       street = smooth_day(hour, 21.5, 24.5, low_hour: 3.0)
       (street, street - 2.0)
     })
@@ -889,7 +897,7 @@ test "nor does sun on the street's thermometer" with scenarios {
   set_time_limit(120s)
   days = each(0, 14)
   with_house(() => {
-    process = start_after_days(late_json(), days, hour => {
+    process = start_after_days(late_sleeper(), days, hour => {
       sun = if 15.0 <= hour < 16.0 { 12.0 } else { 0.0 }
       (smooth_day(hour, 16.0, 33.0) + sun, smooth_day(hour, 16.0, 31.0))
     })
@@ -900,7 +908,7 @@ test "nor does sun on the street's thermometer" with scenarios {
 
 // Every room has been open since 23:00, which was the last of so many rounds.
 fn start_late_with_every_room_open(rounds_made: Int = 1) -> HostProcess {
-  write_file("riad/house.json", late_json())
+  write_house(late_sleeper())
   process = start_with_forecast()
   for made, earlier in ["15:00", "16:00"][..rounds_made - 1] {
     press_the_day_before(process, earlier, "1", "{made + 1} of 3 rounds made today")
@@ -967,7 +975,7 @@ test "a forecast doesn't lose p's call" with scenarios {
 
 test "rooms that were silent when p was pressed are due once they speak" with scenarios {
   with_house(() => {
-    write_file("riad/house.json", late_sleeper_json())
+    write_house(late_sleeper_with_porter())
     process = start_with_forecast()
     press_the_day_before(process, "23:00", "245", "Salon OPEN")
     move_to("00:52")
@@ -982,7 +990,7 @@ test "rooms that were silent when p was pressed are due once they speak" with sc
 test "a guest's room is in no round just before its hours, nor left open through them"
     with scenarios {
   with_house(() => {
-    process = start_in(quiet_json("21:00", "12:00"), "20:02", 20.0)
+    process = start_in(example().with_guest("21:00", "12:00"), "20:02", 20.0)
     expect rounds_before(process, "20:02", "12:00")
       == "now open every room 20:40 shut Cedar 09:50 shut Jasmine, Fig, Roof room, Salon"
   })
@@ -990,7 +998,7 @@ test "a guest's room is in no round just before its hours, nor left open through
 
 test "a guest's room isn't opened in the last minutes before its hours" with scenarios {
   with_house(() => {
-    process = start_in(quiet_json(), "20:52", 20.0)
+    process = start_in(example().with_guest(), "20:52", 20.0)
     expect shows(process, "now open Jasmine, Fig, Roof room, Salon")
     expect not disturbs_cedar(process, "20:52")
 
@@ -1002,7 +1010,7 @@ test "a guest's room isn't opened in the last minutes before its hours" with sce
 
 test "it's still shut in those minutes, if no later round could keep warm air out" with scenarios {
   with_house(() => {
-    write_file("riad/house.json", quiet_json())
+    write_house(example().with_guest())
     process = start_with_forecast()
     press_at(process, "19:00", "2", "Cedar OPEN")
     move_to("20:52")
@@ -1015,13 +1023,13 @@ test "it's still shut in those minutes, if no later round could keep warm air ou
 test "no opening is set under forty minutes before its shutting" with scenarios {
   clock = each("00:12", "00:32")
   with_house(() => {
-    expect rounds_before(start_in(late_json(), clock, 21.0), clock, "14:00") == ""
+    expect rounds_before(start_in(late_sleeper(), clock, 21.0), clock, "14:00") == ""
   })
 }
 
 test "an opening goes once under twenty minutes remain before its last shutting" with scenarios {
   with_house(() => {
-    process = start_in(late_json(), "00:02", 21.0)
+    process = start_in(late_sleeper(), "00:02", 21.0)
     for clock in ["00:02", "00:19"] {
       read_at(clock, 27.0, 21.0)
       expect rounds_before(process, clock, "14:00") == "now open every room 00:40 shut every room"

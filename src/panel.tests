@@ -2,10 +2,8 @@ import json
 import random
 import time
 import ./advice { Change, Round }
-import ./fixtures {
-  example_house, hours, july, late_json, late_sleeper_json, panel_at, past_readings, porter_house,
-  porter_json, quiet_json, report, smooth_day,
-}
+import ./fixtures { example_house, hours, july, panel_at, past_readings, report, smooth_day }
+import ./houses { example, late_sleeper, late_sleeper_with_porter }
 import ./routine { Shift, Worker }
 import ./steps
 
@@ -217,7 +215,7 @@ table Duty  | from: Str | until: Str | begins: Duration | ends: Duration {
   part_time | "23:45"   | "04:05"    | 17h + 15m        | 21h + 35m
 }
 
-fn Duty.house(self, limit: Size) -> House { porter_house(porter_json(@from, @until, limit)) }
+fn Duty.house(self, limit: Size) -> House { example().with_porter(@from, @until, limit).house() }
 
 // Cedar's do-not-disturb hours, how long after the caretaker's waking they begin, and their length.
 table Guest    | from: Str | until: Str | begins: Duration | length: Duration {
@@ -747,7 +745,7 @@ test "whenever p comes before bedtime, he can go to bed with no room open to the
     (each("00:02", "00:21", "00:33", "00:42"), each(0, 1, 9, 17, 19, 20, 38, 57))
   p_at = july(1, start) + 1m * minutes_to_p
   if p_at >= july(1, "01:00") { return }
-  var panel = panel_at(start, 21.0, porter_house(late_sleeper_json()))
+  var panel = panel_at(start, 21.0, late_sleeper_with_porter().house())
   while panel.facts.now < july(1, "01:00") {
     panel.obey()
     if panel.facts.now == p_at {
@@ -768,10 +766,13 @@ test "whenever he comes to open a room, he isn't sent straight back to shut it" 
   set_time_limit(120s)
 
   // In each house, some room's last shutting can be set for 00:40.
-  described =
-    each(late_json(), late_sleeper_json(), quiet_json("01:00", "14:00", late_sleeper_json()))
+  described = each(
+    late_sleeper(),
+    late_sleeper_with_porter(),
+    late_sleeper_with_porter().with_guest("01:00", "14:00"),
+  )
   (start, delay) = (each("00:02", "00:09", "00:12", "00:32"), each(0s, 11m, 11m + 1s, 18m + 1s))
-  var panel = panel_at(start, 21.0, porter_house(described))
+  var panel = panel_at(start, 21.0, described.house())
   came_at = july(1, start) + delay
   for at in [came_at.round_down(1m), came_at] { report(edit panel, at, 21.0) }
 

@@ -1,9 +1,8 @@
 // The whole panel runs the pretend house, from the day that it's installed.
 import time
 import ./advice { Change }
-import ./fixtures {
-  example_house, hours, july, late_sleeper_json, porter_house, porter_json, quiet_house, quiet_json,
-}
+import ./fixtures { example_house, july }
+import ./houses { HouseFile, example, late_sleeper_with_porter }
 import ./panel { Panel }
 
 // `trips` has the time of each round that anyone was sent on, and `visits` each room of those.
@@ -89,10 +88,8 @@ test "over several days, he's never sent out in his sleep or past his limit" {
   set_time_limit(120s)
   limit = each(1, 2, 4)
   (bedtime, waking) = each((23, 6), (2, 9))
-  var house = example_house()
-  house.routine.rounds_per_day = limit
-  house.routine.sleep = hours("{bedtime.zero_pad(2)}:00", "{waking.zero_pad(2)}:00")
-  var trial = Trial.new(house, u64(limit))
+  described = example().with_sleep("{bedtime.zero_pad(2)}:00", "{waking.zero_pad(2)}:00")
+  var trial = Trial.new(described.with_limit(limit).house(), u64(limit))
   trial.obey(60)
 
   // On a clock that shows midnight as he wakes, he's up until 17:00.
@@ -135,13 +132,12 @@ test "a caretaker who takes ten minutes to answer finds each room still due, but
 test "a porter cools his rooms when the caretaker's hours miss the cool air" {
   set_time_limit(120s)
   (described, bedtime, waking) = each(
-    (porter_json("21:00", "06:00", 1).replace("23:30", "21:00").replace("06:30", "06:00"), 21, 6),
-    (late_sleeper_json(), 1, 14),
+    (example().with_sleep("21:00", "06:00").with_porter("21:00", "06:00", 1), 21, 6),
+    (late_sleeper_with_porter(), 1, 14),
   )
 
-  var house = porter_house(described), trial = Trial.new(house)
-  house.routine.porter = none
-  var alone = Trial.new(house)
+  var trial = Trial.new(described.house())
+  var alone = Trial.new(HouseFile { ..described, porter: none }.house())
   trial.obey(3 * 24)
   alone.obey(3 * 24)
   for index in [1, 3, 4] {
@@ -156,7 +152,7 @@ test "a porter cools his rooms when the caretaker's hours miss the cool air" {
 
 test "a guest is never disturbed, and still comes back to a cooler room" {
   set_time_limit(120s)
-  var trial = Trial.new(quiet_house(quiet_json(described: porter_json())))
+  var trial = Trial.new(example().with_porter().with_guest().house())
   trial.obey(3 * 24)
   cedars = trial.visits.filter(((room, _)) => room == "Cedar")
   expect cedars.size >= 4 and cedars.all(((_, at)) => 8 <= time.time_of_day(at).hour < 21)

@@ -1,4 +1,5 @@
-import ./fixtures { example_house, hours, july, porter_house, porter_json }
+import ./fixtures { example_house, hours, july }
+import ./houses { example }
 
 test "sleep runs past midnight, from its first minute up to its last" {
   routine = example_house().routine
@@ -27,13 +28,13 @@ test "the hours follow the wall clock when it changes" {
 }
 
 test "a key is the porter's from his first minute up to his last" {
-  routine = porter_house(porter_json("23:45", "05:00")).routine
+  routine = example().with_porter("23:45", "05:00").house().routine
   expect routine.worker_at(july(1, each("23:45", "00:00", "04:59")), none) == :porter
   expect routine.worker_at(july(1, each("23:44", "05:00", "12:00")), none) == :caretaker
 }
 
 test "tonight is his present duty or, between duties, his next" {
-  routine = porter_house(porter_json("23:45", "05:00")).routine
+  routine = example().with_porter("23:45", "05:00").house().routine
   night = routine.night_of(july(1, "23:45"))
   expect routine.night_of(july(2, "04:59")) == night
   expect routine.tonight(july(1, each("05:00", "12:00", "23:45"))) == night
@@ -43,7 +44,7 @@ test "tonight is his present duty or, between duties, his next" {
 
 test "a night off takes one whole duty, however long the clocks make it, and no other" {
   madrid = zone.parse_posix("CET-1CEST,M3.5.0,M10.5.0/3") else panic("that's a zone")
-  routine = Routine { ..porter_house().routine, zone: madrid }
+  routine = Routine { ..example().with_porter().house().routine, zone: madrid }
   (day, duty_hours) = each(("2027-03-27", 6), ("2027-07-01", 7), ("2027-10-30", 8))
   noon = time.parse("{day}T12:00:00Z") else panic("that's a time")
   night_off = routine.tonight(noon)

@@ -1,7 +1,6 @@
 import ./diary { Diary }
-import ./fixtures {
-  example_house, july, panel_at, porter_house, porter_json, quiet_house, quiet_json, report,
-}
+import ./fixtures { example_house, july, panel_at, report }
+import ./houses { example }
 import ./thermometers { Reading }
 
 type Screen {
@@ -112,7 +111,7 @@ test "a narrow screen keeps the advice and drops the details" {
 }
 
 test "a porter's shutting keeps its warning of warm air, in 80 columns" {
-  var screen = Screen { panel: panel_at("01:02", 20.0, porter_house()) }
+  var screen = Screen { panel: panel_at("01:02", 20.0, example().with_porter().house()) }
   _ = screen.after("245")
   report(edit screen.panel, july(1, "01:05"), 35.0)
   expect screen.after("").contains(
@@ -121,7 +120,8 @@ test "a porter's shutting keeps its warning of warm air, in 80 columns" {
 }
 
 test "with a porter, five rooms and a warning, it all fits 80 by 24" {
-  var panel = panel_at("01:02", 20.0, porter_house()), controls = Controls { selected: 3 }
+  var panel = panel_at("01:02", 20.0, example().with_porter().house())
+  var controls = Controls { selected: 3 }
   var session = ui.Session.new((80, 24))
   text = session
     .render((edit provider) => with ui.View = edit provider {
@@ -145,13 +145,16 @@ test "with a porter, five rooms and a warning, it all fits 80 by 24" {
 
 test "a room's advice gives its do-not-disturb hours for just as long as they last" {
   (clock, is_quiet) = each(("20:59", false), ("21:00", true), ("08:04", true), ("08:05", false))
-  var screen = Screen { panel: panel_at(clock, 20.0, quiet_house(quiet_json("21:00", "08:05"))) }
+  var screen = Screen {
+    panel: panel_at(clock, 20.0, example().with_guest("21:00", "08:05").house()),
+  }
+
   expect screen.after("").contains("° do not disturb until 08:05 3 Fig") == is_quiet
   expect screen.after("").count("disturb") == (if is_quiet { 1 } else { 0 })
 }
 
 test "with those hours and a porter, five rooms still fit 80 by 24" {
-  house = quiet_house(quiet_json(described: porter_json()))
+  house = example().with_porter().with_guest().house()
   var screen = Screen { panel: panel_at("01:02", 20.0, house) }
   expect not screen.after("").contains("…")
     and screen.after("")
