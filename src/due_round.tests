@@ -143,31 +143,37 @@ test "a new forecast plans afresh" {
   expect panel.rooms_due() == 0
 }
 
-// He was told at 09:02 to open every room. Seconds later, the air outside is only just cooler.
-fn warming_morning(rounds_per_day: Size, high: Celsius, outside: Celsius) -> Panel {
-  now = july(1, "09:02")
-  var house = example_house(), diary = Diary.new(now)
-  house.routine.rounds_per_day = rounds_per_day
-  diary.forecast = Forecast { entered_at: now, low: 14.0, high }
-  requests = house.rooms.map(room => Request { room: room.name, opens: true })
+// The panel starts at that time with a round due to open every room, whatever it would have
+// planned.
+fn told_to_open(
+  described: HouseFile,
+  clock: Str,
+  outside: Celsius,
+  low: Celsius = 14.0,
+  high: Celsius = 25.0,
+) -> Panel {
+  now = july(1, clock)
+  var diary = Diary.new(now)
+  diary.forecast = Forecast { entered_at: now, low, high }
+  requests = described.rooms.map(room => Request { room: room.name, opens: true })
   diary.due_round = DueRound { from: now, requests }
-  var panel = Panel.new(house, diary, now)
-  report(edit panel, now, 15.0)
-  expect panel.rooms_due() == 5
-  report(edit panel, now + 5s, outside)
+  var panel = Panel.new(described.house(), diary, now)
+  report(edit panel, now, outside)
   panel
 }
 
-test "an opening leaves at once if no round is left to shut it before the air turns warm" {
-  expect warming_morning(1, 25.0, 26.5).rooms_due() == 0
-}
-
-test "an opening leaves at once if the air turns warm before he could be sent out again" {
-  expect warming_morning(3, 33.0, 26.7).rooms_due() == 0
+test "an opening leaves at once if he has no round left, or no time, to shut it before warm air" {
+  (limit, high, outside) = each<(Int, Celsius, Celsius)>((1, 25.0, 26.5), (3, 33.0, 26.7))
+  var panel = told_to_open(example().with_limit(limit), "09:02", 15.0, high: high)
+  expect panel.rooms_due() == 5
+  report(edit panel, panel.facts.now + 5s, outside)
+  expect panel.rooms_due() == 0
 }
 
 test "an opening stays if a round can shut it in time, and that round is planned" {
-  panel = warming_morning(2, 25.0, 26.5)
+  var panel = told_to_open(example().with_limit(2), "09:02", 15.0)
+  expect panel.rooms_due() == 5
+  report(edit panel, panel.facts.now + 5s, 26.5)
   expect panel.rooms_due() == 5
   shutting = panel.advice().rounds[1]
   expect shutting.at < july(1, "14:00") and shutting.changes.count(change => not change.opens) == 5
@@ -214,13 +220,7 @@ test "the caretaker isn't asked for the rest of a round that the porter began" {
 }
 
 test "an opening that only the caretaker could shut isn't kept due on the porter's account" {
-  now = july(1, "00:42")
-  var diary = Diary.new(now)
-  diary.forecast = Forecast { entered_at: now, low: 16.0, high: 33.0 }
-  requests = example_house().rooms.map(room => Request { room: room.name, opens: true })
-  diary.due_round = DueRound { from: now, requests }
-  var panel = Panel.new(late_sleeper_with_porter().house(), diary, now)
-  report(edit panel, now, 26.9)
+  panel = told_to_open(late_sleeper_with_porter(), "00:42", 26.9, low: 16.0, high: 33.0)
   expect panel.advice().rounds[0].changes.map(change => "{change.room.name}")
     == ["Cedar", "Roof room", "Salon"]
   expect panel.rooms_due() == 3
@@ -288,24 +288,12 @@ test "a room joins a due round when those hours end, even between two steps" {
   expect panel.rooms_due() == 4
 }
 
-// He was told at 09:02 to open every room, and the air will be warm by the afternoon.
-fn asked_to_open(from: Str, until: Str) -> Panel {
-  now = july(1, "09:02")
-  var diary = Diary.new(now)
-  diary.forecast = Forecast { entered_at: now, low: 14.0, high: 25.0 }
-  requests = example_house().rooms.map(room => Request { room: room.name, opens: true })
-  diary.due_round = DueRound { from: now, requests }
-  var panel = Panel.new(example().with_guest(from, until).house(), diary, now)
-  report(edit panel, now, 26.5)
-  panel
-}
-
 test "an opening leaves if its do-not-disturb hours would keep it open to warm air" {
-  expect asked_to_open("09:15", "20:00").rooms_due() == 4
+  expect told_to_open(example().with_guest("09:15", "20:00"), "09:02", 26.5).rooms_due() == 4
 }
 
 test "an opening stays if a round can shut it before those hours, and that round is planned" {
-  panel = asked_to_open("09:55", "20:00")
+  panel = told_to_open(example().with_guest("09:55", "20:00"), "09:02", 26.5)
   expect panel.rooms_due() == 5
   shutting = panel.advice().rounds[1]
   expect shutting.at == july(1, "09:30")

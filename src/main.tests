@@ -222,7 +222,7 @@ test "whatever fails during a save, no key that was shown as saved is lost" with
 
 test "his sleeping hours go by the computer's time zone" with scenarios {
   with_house_in("EET-2", () => {
-    scenarios.move_clock(july(1, "22:02") - Clock.now())
+    move_to("22:02")
     log_readings(["courtyard 22", "Fig 27"])
     process = start_panel()
     press(process, "f16\r33\r", "06:30 open Fig")
@@ -232,7 +232,7 @@ test "his sleeping hours go by the computer's time zone" with scenarios {
 
 test "a logger that's hours ahead doesn't pass off old air as the present" with scenarios {
   with_house(() => {
-    scenarios.move_clock(july(1, "07:00") - Clock.now())
+    move_to("07:00")
     write_file(
       "riad/readings.log",
       """
@@ -251,8 +251,16 @@ test "a logger that's hours ahead doesn't pass off old air as the present" with 
   })
 }
 
-// Moves the clock on to this time on July 1.
-fn move_to(clock: Str) { scenarios.move_clock(july(1, clock) - Clock.now()) }
+// The tests take place on Thursday, July 1, unless they say otherwise.
+table Day   | label: Str | after_thursday: Duration {
+  wednesday | "Wed"      | -24h
+  thursday  | "Thu"      | 0h
+  friday    | "Fri"      | 24h
+}
+
+fn move_to(clock: Str, day: Day = :thursday) {
+  scenarios.move_clock(july(1, clock) + day.after_thursday - Clock.now())
+}
 
 // Moves to that time, when the rooms and both sides of the house read as given.
 fn read_at(clock: Str, rooms: F64, outside: F64) {
@@ -462,11 +470,11 @@ test "with no porter, a room's key may be p" with scenarios {
   })
 }
 
-// Moves to that time on July 1, and presses a room's key.
-fn press_at(process: HostProcess, clock: Str, key: Str, expected: Str) {
-  move_to(clock)
-  expect shows(process, "Thu {clock}")
-  press(process, key, expected)
+// Moves to that time, and presses these keys once the screen has caught up.
+fn press_at(process: HostProcess, clock: Str, keys: Str, expected: Str, day: Day = :thursday) {
+  move_to(clock, day)
+  expect shows(process, "{day.label} {clock}")
+  press(process, keys, expected)
 }
 
 test "a round stays its own man's, and its own night's, when the hours are edited" with scenarios {
@@ -570,19 +578,12 @@ test "a silent room is left out of the porter's round" with scenarios {
   })
 }
 
-// Moves to that time on June 30, and presses these keys.
-fn press_the_day_before(process: HostProcess, clock: Str, keys: Str, expected: Str) {
-  scenarios.move_clock(july(1, clock) - 24h - Clock.now())
-  expect shows(process, "Wed {clock}")
-  press(process, keys, expected)
-}
-
 test "the porter is called though the caretaker has made all of his rounds" with scenarios {
   with_house(() => {
     write_house(example().with_porter())
     process = start_with_forecast()
     for made, (clock, keys) in [("10:00", "1"), ("15:00", "13"), ("20:00", "3")] {
-      press_the_day_before(process, clock, keys, "{made + 1} of 3 rounds made today")
+      press_at(process, clock, keys, "{made + 1} of 3 rounds made today", day: :wednesday)
     }
 
     read_at("01:02", 27.0, 20.0)
@@ -594,7 +595,7 @@ test "the porter's unasked trips use up his limit, and not the caretaker's" with
   with_house(() => {
     write_house(example().with_porter())
     process = start_with_forecast()
-    press_the_day_before(process, "23:40", "5", "Salon OPEN")
+    press_at(process, "23:40", "5", "Salon OPEN", day: :wednesday)
     press_at(process, "00:20", "5", "Salon shut")
     read_at("01:02", 27.0, 20.0)
     expect rounds_before(process, "01:02", "06:30") == ""
@@ -642,9 +643,7 @@ test "what's left of the caretaker's last round waits out its time, and goes to 
 
 test "if the porter is marked as away, the caretaker shuts what was left for him" with scenarios {
   with_house(() => {
-    write_house(late_sleeper_with_porter())
-    process = start_with_forecast()
-    press_the_day_before(process, "23:00", "245", "Salon OPEN")
+    process = start_with_open_rooms(late_sleeper_with_porter(), "245")
     read_at("00:02", 26.0, 21.0)
     expect rounds_before(process, "00:02", "14:00").contains("porter: shut Cedar, Roof room, Salon")
     press(process, "p", "porter away tonight")
@@ -657,7 +656,7 @@ test "if the porter is marked as away, the caretaker shuts what was left for him
 // The porter was marked as away before a power cut, and the caretaker has since got up for Cedar.
 fn start_on_a_night_off() -> HostProcess {
   write_house(example().with_porter())
-  press_the_day_before(start_with_forecast(), "15:00", "p", "porter away tonight")
+  press_at(start_with_forecast(), "15:00", "p", "porter away tonight", day: :wednesday)
   scenarios.move_clock(1h)
   scenarios.power_loss()
   read_at("01:02", 27.0, 20.0)
@@ -770,11 +769,11 @@ test "a silent room says so in its do-not-disturb hours" with scenarios {
 }
 
 // Cedar's key opened it at 21:10, and by that time the street is the warmer.
-fn start_with_cedar_warming(at: Moment) -> HostProcess {
+fn start_with_cedar_warming(clock: Str, day: Day) -> HostProcess {
   write_house(example().with_guest())
   process = start_with_forecast()
   press_at(process, "21:10", "2", "Cedar OPEN")
-  scenarios.move_clock(at - Clock.now())
+  move_to(clock, day)
   log_readings(["street 29", "courtyard 22"])
   log_readings(["Jasmine 27", "Cedar 27", "Fig 27", "Roof room 27", "Salon 27"])
   process
@@ -782,7 +781,7 @@ fn start_with_cedar_warming(at: Moment) -> HostProcess {
 
 test "warm air is pointed out in those hours, but nobody is sent to shut it out" with scenarios {
   with_house(() => {
-    process = start_with_cedar_warming(july(1, "22:02"))
+    process = start_with_cedar_warming("22:02", :thursday)
     expect not disturbs_cedar(process, "22:02")
     expect cedars_advice(process) == "warm air is coming in"
   })
@@ -790,31 +789,37 @@ test "warm air is pointed out in those hours, but nobody is sent to shut it out"
 
 test "once those hours are over, it's to be shut at once" with scenarios {
   with_house(() => {
-    process = start_with_cedar_warming(july(2, "08:02"))
+    process = start_with_cedar_warming("08:02", :friday)
     expect shows(process, "shut now") and cedars_advice(process) == "shut now, warm air in"
   })
 }
 
 const shut_his_rooms = "now shut Cedar, Roof room, Salon"
 
-// The porter's rooms have been open since 23:00, which was the last of so many rounds.
-fn start_with_rooms_left_for_porter(clock: Str, rounds_made: Int = 1) -> HostProcess {
-  write_house(late_sleeper_with_porter())
+// The rooms with these keys, of which Salon's is the last, have been open since 23:00 on Wednesday.
+// That was the last of so many rounds.
+fn start_with_open_rooms(described: HouseFile, keys: Str, rounds_made: Int = 1) -> HostProcess {
+  write_house(described)
   process = start_with_forecast()
   for made, earlier in ["15:00", "16:00"][..rounds_made - 1] {
-    press_the_day_before(process, earlier, "1", "{made + 1} of 3 rounds made today")
+    press_at(process, earlier, "1", "{made + 1} of 3 rounds made today", day: :wednesday)
   }
 
-  press_the_day_before(process, "23:00", "245", "Salon OPEN")
+  press_at(process, "23:00", keys, "Salon OPEN", day: :wednesday)
+  process
+}
+
+// Moves to that time, when the plan should be for the porter to shut his rooms.
+fn expect_left_for_porter(process: HostProcess, clock: Str) {
   read_at(clock, 26.0, 21.0)
   expect rounds_before(process, clock, "14:00").ends_with("porter: shut Cedar, Roof room, Salon")
-  process
 }
 
 test "in his last twenty minutes, p calls the caretaker to shut the porter's rooms" with scenarios {
   loses_power = each(false, true)
   with_house(() => {
-    var process = start_with_rooms_left_for_porter("00:52")
+    var process = start_with_open_rooms(late_sleeper_with_porter(), "245")
+    expect_left_for_porter(process, "00:52")
     press(process, "p", "porter away tonight")
     if loses_power {
       scenarios.power_loss()
@@ -830,7 +835,8 @@ test "in his last twenty minutes, p calls the caretaker to shut the porter's roo
 test "p doesn't call him past his limit, or out of bed" with scenarios {
   (clock, rounds_made) = each(("00:52", 3), ("01:02", 1))
   with_house(() => {
-    process = start_with_rooms_left_for_porter(clock, rounds_made)
+    process = start_with_open_rooms(late_sleeper_with_porter(), "245", rounds_made)
+    expect_left_for_porter(process, clock)
     press(process, "p", "porter away tonight")
     expect rounds_before(process, clock, "14:00") == ""
   })
@@ -906,18 +912,6 @@ test "nor does sun on the street's thermometer" with scenarios {
   })
 }
 
-// Every room has been open since 23:00, which was the last of so many rounds.
-fn start_late_with_every_room_open(rounds_made: Int = 1) -> HostProcess {
-  write_house(late_sleeper())
-  process = start_with_forecast()
-  for made, earlier in ["15:00", "16:00"][..rounds_made - 1] {
-    press_the_day_before(process, earlier, "1", "{made + 1} of 3 rounds made today")
-  }
-
-  press_the_day_before(process, "23:00", "12345", "Salon OPEN")
-  process
-}
-
 // Enters a forecast, and waits for its dialog to close.
 fn enter_forecast(process: HostProcess, low: Int = 16, high: Int = 33) {
   press(process, "f", "Night's low")
@@ -933,7 +927,7 @@ test "a forecast just before bedtime keeps a shutting due, if it's needed" with 
   )
 
   with_house(() => {
-    process = start_late_with_every_room_open()
+    process = start_with_open_rooms(late_sleeper(), "12345")
     read_at("00:41", 26.0, 21.0)
     expect rounds_before(process, "00:41", "14:00") == "now shut every room"
     read_at(clock, 26.0, 21.0)
@@ -946,7 +940,7 @@ test "a forecast just before bedtime keeps a shutting due, if it's needed" with 
 test "a panel that comes on just before bedtime calls him, if his limit allows" with scenarios {
   (rounds_made, rounds) = each((1, "now shut every room"), (3, ""))
   with_house(() => {
-    _ = start_late_with_every_room_open(rounds_made)
+    _ = start_with_open_rooms(late_sleeper(), "12345", rounds_made)
     _ = tasks.sleep(1s)
     scenarios.power_loss()
     read_at("00:52", 26.0, 21.0)
@@ -956,7 +950,7 @@ test "a panel that comes on just before bedtime calls him, if his limit allows" 
 
 test "a shutting that has shown for twenty minutes stays due until bedtime" with scenarios {
   with_house(() => {
-    process = start_late_with_every_room_open()
+    process = start_with_open_rooms(late_sleeper(), "12345")
     for clock in ["00:31", "00:45", "00:52", "00:59"] {
       read_at(clock, 26.0, 27.0)
       expect rounds_before(process, clock, "14:00") == "now shut every room"
@@ -966,7 +960,8 @@ test "a shutting that has shown for twenty minutes stays due until bedtime" with
 
 test "a forecast doesn't lose p's call" with scenarios {
   with_house(() => {
-    process = start_with_rooms_left_for_porter("00:52")
+    process = start_with_open_rooms(late_sleeper_with_porter(), "245")
+    expect_left_for_porter(process, "00:52")
     press(process, "p", "porter away tonight")
     enter_forecast(process)
     expect rounds_before(process, "00:52", "14:00") == shut_his_rooms
@@ -975,9 +970,7 @@ test "a forecast doesn't lose p's call" with scenarios {
 
 test "rooms that were silent when p was pressed are due once they speak" with scenarios {
   with_house(() => {
-    write_house(late_sleeper_with_porter())
-    process = start_with_forecast()
-    press_the_day_before(process, "23:00", "245", "Salon OPEN")
+    process = start_with_open_rooms(late_sleeper_with_porter(), "245")
     move_to("00:52")
     log_readings(["street 21", "courtyard 21", "Jasmine 26", "Fig 26"])
     press_at(process, "00:52", "p", "porter away tonight")
