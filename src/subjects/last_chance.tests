@@ -1,0 +1,47 @@
+// Calling a man to shut a room that no later round could shut before the air turns warm.
+import tasks
+import server/scenarios
+import ../houses { late_sleeper }
+import ../main { with_house }
+import ../real_main {
+  enter_forecast, read_at, rounds_before, shows, start_panel, start_with_open_rooms,
+}
+
+test "a forecast just before bedtime keeps a shutting due, if it's needed" with scenarios {
+  (clock, low, high, rounds) = each(
+    ("00:52", 16, 33, "now shut every room"),
+    ("00:52", 15, 20, "No round is planned for the next 24 hours."),
+    ("01:02", 16, 33, ""),
+  )
+
+  with_house(() => {
+    process = start_with_open_rooms(late_sleeper(), "12345")
+    read_at("00:41", 26.0, 21.0)
+    expect rounds_before(process, "00:41", "14:00") == "now shut every room"
+    read_at(clock, 26.0, 21.0)
+    expect shows(process, "Thu {clock}")
+    enter_forecast(process, low, high)
+    expect rounds_before(process, clock, "14:00") == rounds
+  })
+}
+
+test "a panel that comes on just before bedtime calls him, if his limit allows" with scenarios {
+  (rounds_made, rounds) = each((1, "now shut every room"), (3, ""))
+  with_house(() => {
+    _ = start_with_open_rooms(late_sleeper(), "12345", rounds_made)
+    _ = tasks.sleep(1s)
+    scenarios.power_loss()
+    read_at("00:52", 26.0, 21.0)
+    expect rounds_before(start_panel(), "00:52", "14:00") == rounds
+  })
+}
+
+test "a shutting that has shown for twenty minutes stays due until bedtime" with scenarios {
+  with_house(() => {
+    process = start_with_open_rooms(late_sleeper(), "12345")
+    for clock in ["00:31", "00:45", "00:52", "00:59"] {
+      read_at(clock, 26.0, 27.0)
+      expect rounds_before(process, clock, "14:00") == "now shut every room"
+    }
+  })
+}

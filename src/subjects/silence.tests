@@ -1,0 +1,97 @@
+// What a silent thermometer does to advice, and to a round that is due.
+import server/scenarios { HostProcess, becomes_true, write_file }
+import ../houses { example }
+import ../main { with_house }
+import ../real_main {
+  leave_every_room_open, log_readings, move_to, press, read_at, rounds_at, screen, shows,
+  start_panel, start_with_forecast, start_without_fig, write_house,
+}
+
+// A line that's dated ahead silences its thermometer at once.
+fn silence_both_sides(process: HostProcess) {
+  log = scenarios.read_file("riad/readings.log") else ""
+  later = Clock.now() + 3h
+  write_file("riad/readings.log", "{log}{later} street 20\n{later} courtyard 20\n")
+  expect becomes_true(3s, () => screen(process).count("suspended") == 5)
+}
+
+test "a moment's silence doesn't end the day's last round" with scenarios {
+  with_house(() => {
+    write_house(example().with_limit(1))
+    leave_every_room_open()
+    read_at("11:06", 27.0, 29.0)
+    process = start_with_forecast()
+    press(process, "1", "now shut Cedar, Fig, Roof room, Salon")
+    silence_both_sides(process)
+    read_at("11:08", 27.0, 29.0)
+    expect rounds_at(process, "11:08").starts_with("now shut Cedar, Fig, Roof room, Salon")
+    expect shows(process, "1 of 1 rounds made today")
+    press(process, "2345", "Salon shut")
+    expect shows(process, "1 of 1 rounds made today")
+  })
+}
+
+// He opens Jasmine on the day's only round, and then both sides fall silent.
+fn start_and_fall_silent() -> HostProcess {
+  write_house(example().with_limit(1))
+  read_at("22:06", 27.0, 22.0)
+  process = start_with_forecast()
+  press(process, "1", "Jasmine OPEN")
+  silence_both_sides(process)
+  process
+}
+
+test "a round goes on if the thermometers speak again in its twenty minutes" with scenarios {
+  with_house(() => {
+    process = start_and_fall_silent()
+    read_at("22:10", 27.0, 22.0)
+    expect rounds_at(process, "22:10").starts_with("now open Cedar, Fig, Roof room, Salon")
+  })
+}
+
+test "a round is over if the thermometers stay silent for its twenty minutes" with scenarios {
+  with_house(() => {
+    process = start_and_fall_silent()
+    read_at("22:27", 27.0, 22.0)
+    (first_time, _) = rounds_at(process, "22:27").cut(' ')
+    expect "06:30" <= first_time < "22:27"
+  })
+}
+
+test "a power cut or a new forecast during a silence doesn't end the round" with scenarios {
+  loses_power = each(false, true)
+  with_house(() => {
+    var process = start_and_fall_silent()
+    if loses_power {
+      scenarios.power_loss()
+      process = start_panel()
+    } else {
+      press(process, "f17\r34\r", "forecast 17.0° to 34.0°")
+    }
+
+    move_to("22:08")
+    expect not rounds_at(process, "22:08").contains("now")
+    read_at("22:10", 27.0, 22.0)
+    expect rounds_at(process, "22:10").starts_with("now open Cedar, Fig, Roof room, Salon")
+  })
+}
+
+test "a room that was silent all along doesn't keep a round unfinished" with scenarios {
+  loses_power = each(false, true)
+  with_house(() => {
+    move_to("21:06")
+    log_readings(["Fig 27"])
+    var process = start_without_fig("22:06")
+    press(process, "12", "Cedar OPEN")
+    if loses_power {
+      scenarios.power_loss()
+      process = start_panel()
+    }
+
+    press(process, "45", "Salon OPEN")
+    for clock in ["22:08", "22:25"] {
+      read_at(clock, 27.0, 22.0)
+      expect rounds_at(process, clock).starts_with("22:30 open Fig")
+    }
+  })
+}
