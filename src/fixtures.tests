@@ -1,6 +1,7 @@
 // What several modules' tests share.
 import math { pi }
 import time
+import ./advice { Change }
 import ./airing { Prospect, horizon }
 import ./diary { Diary }
 import ./heat { Heat, Response }
@@ -60,6 +61,13 @@ pub fn panel_at(clock: Str, outside: Celsius, house: House = example_house()) ->
   report(edit panel, now, outside)
   panel.enter_forecast(Forecast { entered_at: now, low: 17.0, high: 35.0 })
   panel
+}
+
+// The changes that the screen shows as due now.
+pub fn due_now(panel: Panel) -> List<Change> {
+  panel.advice().rounds
+    .filter(round => round.at <= panel.facts.now)
+    .flat_map(round => round.changes)
 }
 
 // The hours since midnight in UTC.
