@@ -1,12 +1,13 @@
 // What several modules' tests share.
 import math { pi }
 import time
-import ./advice { Change }
+import ./advice { Change, Round }
 import ./airing { Prospect, horizon }
 import ./diary { Diary }
+import ./due_round { DueRound, Request }
 import ./heat { Heat, Response }
 import ./house { Celsius, House }
-import ./houses { example }
+import ./houses { HouseFile, example }
 import ./panel { Panel }
 import ./routine { Hours }
 import ./steps
@@ -68,6 +69,46 @@ pub fn due_now(panel: Panel) -> List<Change> {
   panel.advice().rounds
     .filter(round => round.at <= panel.facts.now)
     .flat_map(round => round.changes)
+}
+
+pub fn rooms_due(panel: Panel) -> Size { due_now(panel).size }
+
+pub fn shuts_now(panel: Panel) -> List<Text> {
+  due_now(panel).filter(change => not change.opens).map(change => "{change.room.name}")
+}
+
+pub fn next_round(panel: Panel) -> Round { panel.advice().rounds[0] }
+
+pub fn is_advised(panel: Panel, name: Str) -> Bool {
+  panel.advice().rounds.any(round => round.changes.any(change => change.room.name == name))
+}
+
+// Every room fell due at 21:02, and is due at 21:03 only because he has been told so.
+pub fn waiting_for_him() -> Panel {
+  var panel = panel_at("21:02", 22.0)
+  expect rooms_due(panel) == 5
+  report(edit panel, july(1, "21:03"), 26.9)
+  expect rooms_due(panel) == 5
+  panel
+}
+
+// The panel starts at that time with a round due to open every room, whatever it would have
+// planned.
+pub fn told_to_open(
+  described: HouseFile,
+  clock: Str,
+  outside: Celsius,
+  low: Celsius = 14.0,
+  high: Celsius = 25.0,
+) -> Panel {
+  now = july(1, clock)
+  var diary = Diary.new(now)
+  diary.forecast = Forecast { entered_at: now, low, high }
+  requests = described.rooms.map(room => Request { room: room.name, opens: true })
+  diary.due_round = DueRound { from: now, requests }
+  var panel = Panel.new(described.house(), diary, now)
+  report(edit panel, now, outside)
+  panel
 }
 
 // The hours since midnight in UTC.

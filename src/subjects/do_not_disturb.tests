@@ -1,5 +1,6 @@
 // Leaving a room alone in its guest's hours, and planning around them.
 import server/scenarios { HostProcess, run_command }
+import ../fixtures { example_house, july, panel_at, report, rooms_due, shuts_now, told_to_open }
 import ../houses { example }
 import ../main { with_house }
 import ../real_main {
@@ -134,4 +135,69 @@ test "warm air still has a guest's room shut in the last minutes before its hour
     log_readings(["Jasmine 27", "Cedar 27", "Fig 27", "Roof room 27", "Salon 27"])
     expect shows(process, "shut now") and cedars_advice(process) == "shut now, warm air in"
   })
+}
+
+// The rest call a Panel directly.
+
+test "a room leaves a due round the second that its do-not-disturb hours begin" {
+  var panel = panel_at("20:42", 20.0, example().with_guest().house())
+  report(edit panel, july(1, "21:00") - 1s, 20.0)
+  expect rooms_due(panel) == 5
+  panel.advance(july(1, "21:00"))
+  expect rooms_due(panel) == 4
+  for room in ["Jasmine", "Fig", "Roof room", "Salon"] { panel.toggle(room) }
+  expect panel.facts.diary.has_finished_round()
+}
+
+test "a silent room keeps a round unfinished only until its do-not-disturb hours begin" {
+  var panel = panel_at("20:42", 20.0, example().with_guest().house())
+  report(edit panel, july(1, "20:58"), 20.0, silent: "Cedar")
+  for room in ["Jasmine", "Fig", "Roof room", "Salon"] { panel.toggle(room) }
+  expect not panel.facts.diary.has_finished_round()
+  report(edit panel, july(1, "21:00"), 20.0, silent: "Cedar")
+  expect panel.facts.diary.has_finished_round()
+}
+
+test "a room joins a due round when its do-not-disturb hours end, even between two steps" {
+  var panel = panel_at("22:02", 22.0, example().with_guest("14:00", "22:05").house())
+  panel.toggle("Fig")
+  expect rooms_due(panel) == 3
+  report(edit panel, july(1, "22:05"), 22.0)
+  expect rooms_due(panel) == 4
+}
+
+test "a few minutes of do-not-disturb keep a room out of the round that they'd interrupt" {
+  (clock, has_cedar) = each(("22:02", false), ("22:12", false), ("22:15", true))
+  panel = panel_at(clock, 22.0, example().with_guest("22:13", "22:15").house())
+  expect (panel.facts.due_round()?.leaves_open("Cedar") == true) == has_cedar
+}
+
+test "an opening leaves if its do-not-disturb hours would keep it open to warm air" {
+  expect rooms_due(told_to_open(example().with_guest("09:15", "20:00"), "09:02", 26.5)) == 4
+}
+
+test "an opening stays if a round can shut it before the guest's hours, and that round is planned" {
+  panel = told_to_open(example().with_guest("09:55", "20:00"), "09:02", 26.5)
+  expect rooms_due(panel) == 5
+  shutting = panel.advice().rounds[1]
+  expect shutting.at == july(1, "09:30")
+  expect shutting.changes.any(change => change.room.name == "Cedar" and not change.opens)
+}
+
+test "an open room is due in the last minutes before its hours, only if they'd keep it open too long" {
+  (until, shut) = each<(Str, List<Text>)>(("08:00", []), ("12:00", ["Cedar"]))
+  var panel = panel_at("19:02", 20.0, example().with_guest("21:00", until).house())
+  for room in example_house().rooms { panel.toggle(room.name) }
+  report(edit panel, july(1, "20:59"), 20.0)
+  expect shuts_now(panel) == shut
+  panel.advance(july(1, "21:00"))
+  expect rooms_due(panel) == 0
+}
+
+test "his last round shuts the rooms that it still can, though a guest's has to stay open" {
+  house = example().with_guest("21:00", "12:00").with_limit(1).house()
+  var panel = panel_at("19:02", 20.0, house)
+  for room in house.rooms { panel.toggle(room.name) }
+  report(edit panel, july(2, "11:32"), 28.0)
+  expect shuts_now(panel) == ["Jasmine", "Fig", "Roof room", "Salon"]
 }

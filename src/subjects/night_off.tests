@@ -1,11 +1,14 @@
 // What p does: it marks the porter as away, and may call the caretaker to shut his rooms.
 import server/scenarios { HostProcess }
-import ../houses { example, late_sleeper_with_porter }
+import ../fixtures { due_now, example_house, july, panel_at, report, rooms_due, shuts_now }
+import ../houses { HouseFile, example, late_sleeper_with_porter, porters_rooms }
 import ../main { with_house }
+import ../panel { Panel }
 import ../real_main {
   enter_forecast, log_readings, move_to, press, press_at, read_at, rounds_at, rounds_before, shows,
   start_in, start_panel, start_with_forecast, start_with_open_rooms, write_house,
 }
+import ../weather { Forecast }
 
 // The porter was marked as away before a power cut, and the caretaker has since got up for Cedar.
 fn start_on_a_night_off() -> HostProcess {
@@ -140,4 +143,157 @@ test "rooms that were silent when p was pressed are due once they speak" with sc
     read_at("00:55", 26.0, 21.0)
     expect rounds_before(process, "00:55", "14:00") == shut_his_rooms
   })
+}
+
+// The rest call a Panel directly.
+
+test "the porter's round goes when he's marked as away, even if it's waiting in silence" {
+  var panel = panel_at("01:02", 20.0, example().with_porter().house())
+  report(edit panel, july(1, "01:18"), 20.0, silent: "Cedar")
+  panel.toggle_porter()
+  expect rooms_due(panel) == 0 and panel.facts.diary.due_round is none
+}
+
+test "p twice in the middle of the porter's round finishes it" {
+  var panel = panel_at("01:02", 20.0, example().with_porter().house())
+  panel.toggle("Cedar")
+  for _ in 0..2 { panel.toggle_porter() }
+  expect rooms_due(panel) == 0 and panel.facts.diary.has_finished_round()
+}
+
+test "the porter's key plans the caretaker's due round afresh" {
+  var panel = panel_at("21:02", 22.0, example().with_porter().house())
+  report(edit panel, july(1, "21:03"), 26.9)
+  expect rooms_due(panel) == 5
+  panel.toggle_porter()
+  expect rooms_due(panel) == 0 and panel.workload().made.is_empty()
+}
+
+test "a caretaker who's already called can shut the porter's rooms in his last minutes" {
+  var panel = panel_at("23:00", 21.0, late_sleeper_with_porter().house())
+  for room in example_house().rooms { panel.toggle(room.name) }
+  for clock in ["00:42", "00:55"] {
+    report(edit panel, july(2, clock), 21.0)
+    expect rooms_due(panel) == 2
+  }
+
+  panel.toggle_porter()
+  expect rooms_due(panel) == 5 and panel.advice().rounds[0].changes.all(change => not change.opens)
+}
+
+// The house has only the porter's rooms. The caretaker, who goes to bed at 01:00, has just opened
+// them all.
+fn left_for_porter(clock: Str, described: HouseFile = late_sleeper_with_porter()) -> Panel {
+  var house = described.house()
+  house.rooms.retain(room => porters_rooms.has(room.name))
+  var panel = panel_at(clock, 21.0, house)
+  for room in porters_rooms { panel.toggle(room) }
+  panel.enter_forecast(Forecast { entered_at: panel.facts.now, low: 16.0, high: 33.0 })
+  expect panel.facts.diary.has_finished_round()
+  panel
+}
+
+test "p's call outlasts the round that it resumes, unless his limit forbids it" {
+  (described, later) =
+    each((late_sleeper_with_porter(), 3), (late_sleeper_with_porter().with_limit(1), 0))
+  var panel = left_for_porter("00:33", described)
+  report(edit panel, july(1, "00:52"), 21.0)
+  panel.toggle_porter()
+  expect shuts_now(panel) == porters_rooms
+  report(edit panel, july(1, "00:59"), 21.0)
+  expect rooms_due(panel) == later
+  report(edit panel, july(1, "01:00"), 21.0)
+  expect rooms_due(panel) == 0
+}
+
+test "p leaves a round finished if a later one can shut the rooms, and not if it was his last" {
+  (described, count) =
+    each((late_sleeper_with_porter(), 0), (late_sleeper_with_porter().with_limit(1), 3))
+  var panel = left_for_porter("00:12", described)
+  report(edit panel, july(1, "00:15"), 21.0)
+  panel.toggle_porter()
+  expect rooms_due(panel) == count
+  expect panel.advice().rounds[0].at <= july(1, "00:40")
+}
+
+test "p calls him for no room that's silent, or not to be disturbed" {
+  (described, silent) = each(
+    (late_sleeper_with_porter(), "Cedar"),
+    (late_sleeper_with_porter().with_guest("00:45", "05:00"), ""),
+  )
+  var panel = left_for_porter("00:32", described)
+  report(edit panel, july(1, "00:55"), 21.0, silent)
+  panel.toggle_porter()
+  expect shuts_now(panel) == ["Roof room", "Salon"]
+}
+
+test "p calls him at once for a room whose do-not-disturb hours begin before any later round" {
+  var panel = left_for_porter("00:12", late_sleeper_with_porter().with_guest("00:30", "05:00"))
+  report(edit panel, july(1, "00:15"), 21.0)
+  panel.toggle_porter()
+  expect shuts_now(panel).has("Cedar")
+}
+
+test "p doesn't call him for rooms that he can shut in time when he wakes" {
+  var panel = panel_at("22:02", 22.0, example().with_porter().house())
+  for room in example_house().rooms { panel.toggle(room.name) }
+  report(edit panel, july(1, "23:25"), 21.0)
+  panel.toggle_porter()
+  expect rooms_due(panel) == 0
+}
+
+test "bringing the porter back lets the caretaker go, and p then calls him again" {
+  var panel = left_for_porter("00:42")
+  for count in [3, 0, 3] {
+    report(edit panel, panel.facts.now + 1m, 21.0)
+    panel.toggle_porter()
+    expect rooms_due(panel) == count and panel.facts.diary.has_finished_round() == (count == 0)
+  }
+}
+
+test "taking back a slip doesn't call a porter who has been marked as away since" {
+  var panel = panel_at("01:02", 20.0, example().with_porter().house())
+  panel.toggle("Cedar")
+  panel.toggle_porter()
+  panel.toggle("Cedar")
+  expect rooms_due(panel) == 0 and panel.workload().made.is_empty()
+}
+
+test "taking back a slip from just before p, or just after it, leaves him called" {
+  (clock, is_before) = (each("00:12", "00:42"), each(false, true))
+  var panel = left_for_porter(clock)
+  report(edit panel, july(1, "00:52"), 21.0)
+  if not is_before { panel.toggle_porter() }
+  panel.toggle("Cedar")
+  if is_before { panel.toggle_porter() }
+  panel.toggle("Cedar")
+  expect shuts_now(panel) == porters_rooms and panel.workload().made.size == 1
+}
+
+// He does all that's due.
+fn Panel.obey(edit self) {
+  for change in due_now(self) { @toggle(change.room.name) }
+}
+
+test "whenever p comes before bedtime, he can go to bed with no room open to the morning's heat" {
+  set_time_limit(120s)
+  (start, minutes_to_p) =
+    (each("00:02", "00:21", "00:33", "00:42"), each(0, 1, 9, 17, 19, 20, 38, 57))
+  p_at = july(1, start) + 1m * minutes_to_p
+  if p_at >= july(1, "01:00") { return }
+  var panel = panel_at(start, 21.0, late_sleeper_with_porter().house())
+  while panel.facts.now < july(1, "01:00") {
+    panel.obey()
+    if panel.facts.now == p_at {
+      // The rooms have been open too long for his next keys to be taken for slips.
+      report(edit panel, p_at + 15s, 21.0)
+      panel.toggle_porter()
+      panel.obey()
+    }
+
+    report(edit panel, panel.facts.now.round_down(1m) + 1m, 21.0)
+  }
+
+  expect example_house().rooms.all(room => not panel.facts.diary.is_open(room.name))
+  expect 1 <= panel.workload().made.size <= 3
 }

@@ -1,6 +1,7 @@
 // The porter's rounds, whose round is whose, and handing over between the two men.
 import tasks
 import server/scenarios { run_command, write_file }
+import ../fixtures { july, panel_at, report, rooms_due, told_to_open }
 import ../houses { example, late_sleeper, late_sleeper_with_porter }
 import ../main { with_house }
 import ../real_main {
@@ -180,4 +181,46 @@ test "what's left of the caretaker's last round waits out its time, and goes to 
     expect shows(process, porter_opens)
     press(process, "245", "porter: 1 of 2 tonight")
   })
+}
+
+// The rest call a Panel directly.
+
+test "the porter's round waits for him and for its silent rooms, as the caretaker's does" {
+  var panel = panel_at("01:02", 20.0, example().with_porter().house())
+  report(edit panel, july(1, "01:21"), 26.9, silent: "Cedar")
+  expect rooms_due(panel) == 2
+  for room in ["Roof room", "Salon"] { panel.toggle(room) }
+  report(edit panel, july(1, "01:40"), 26.9)
+  expect rooms_due(panel) == 1 and panel.workload().made.size == 1
+}
+
+test "a round that the caretaker never began goes at bedtime, and the porter's is a new one" {
+  var panel = panel_at("23:13", 22.0, example().with_porter().house())
+  expect rooms_due(panel) == 5
+  report(edit panel, july(1, "23:30"), 22.0, silent: "Fig")
+  expect rooms_due(panel) == 3
+  expect panel.facts.due_round() is some(due) and due.by == :porter and due.requests.size == 3
+  report(edit panel, july(1, "23:49"), 26.9)
+  expect rooms_due(panel) == 3
+}
+
+test "the caretaker isn't asked for the rest of a round that the porter began" {
+  var panel = panel_at("06:12", 17.0, example().with_porter().house())
+  report(edit panel, july(1, "06:25"), 17.0)
+  panel.toggle("Cedar")
+  expect rooms_due(panel) == 2
+  for clock in ["06:30", "06:44"] {
+    report(edit panel, july(1, clock), 17.0)
+    expect rooms_due(panel) == 0
+  }
+
+  report(edit panel, july(1, "06:50"), 17.0)
+  expect rooms_due(panel) == 4
+}
+
+test "an opening that only the caretaker could shut isn't kept due on the porter's account" {
+  panel = told_to_open(late_sleeper_with_porter(), "00:42", 26.9, low: 16.0, high: 33.0)
+  expect panel.advice().rounds[0].changes.map(change => "{change.room.name}")
+    == ["Cedar", "Roof room", "Salon"]
+  expect rooms_due(panel) == 3
 }

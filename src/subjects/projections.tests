@@ -1,11 +1,14 @@
 // What past days and short records do to the projections, and so to the rounds.
 import server/scenarios { HostProcess, write_file }
+import ../diary { Diary }
 import ../fixtures { example_house, july, past_readings, smooth_day }
 import ../houses { HouseFile, example, late_sleeper }
 import ../main { with_house }
+import ../panel { Panel }
 import ../real_main {
   move_to, press_at, read_at, rounds_before, screen, start_with_forecast, write_house,
 }
+import ../weather { Forecast }
 
 // Starts the panel for the first time at 22:32, on so many days of readings.
 fn start_after_days(
@@ -84,4 +87,23 @@ test "a breeze after a gap in the readings isn't taken for cold walls" with scen
         and 26.0 <= jasmines_walls(process) <= 28.0
     }
   })
+}
+
+// The rest call a Panel directly.
+
+test "past days that were like the forecast still show that the courtyard stays cooler" {
+  now = july(1, "22:32")
+  var panel = Panel.new(example_house(), Diary.new(now), now)
+  readings =
+    past_readings(now, 2, hour => (smooth_day(hour, 16.0, 33.0), smooth_day(hour, 16.0, 25.0)))
+  for (name, reading) in readings { panel.record(name, reading, now) }
+  panel.advance(now)
+
+  // Each forecast is held against the days afresh.
+  for (high, courtyard) in [(33.0, 25.0), (45.0, 45.0), (33.0, 25.0)] {
+    panel.enter_forecast(Forecast { entered_at: now, low: 16.0, high })
+    jasmine = panel.projection(example_house().rooms[0]) else panic("Jasmine is projected")
+    expect jasmine.points.map(point => point.outside).max() is some(peak)
+      and (peak - courtyard).abs() < 0.3
+  }
 }

@@ -1,5 +1,6 @@
 // What a silent thermometer does to advice, and to a round that is due.
 import server/scenarios { HostProcess, becomes_true, write_file }
+import ../fixtures { is_advised, july, panel_at, report, rooms_due, waiting_for_him }
 import ../houses { example }
 import ../main { with_house }
 import ../real_main {
@@ -94,4 +95,46 @@ test "a room that was silent all along doesn't keep a round unfinished" with sce
       expect rounds_at(process, clock).starts_with("22:30 open Fig")
     }
   })
+}
+
+// The rest call a Panel directly.
+
+test "advice stops the second that a thermometer is silent, and resumes when it speaks" {
+  var panel = panel_at("15:00", 35.0)
+  silent = each("Cedar", "street")
+  report(edit panel, july(1, "15:15"), 35.0, silent)
+  expect is_advised(panel, "Cedar")
+  panel.advance(july(1, "15:15") + 1s)
+  expect not is_advised(panel, "Cedar") and is_advised(panel, "Fig")
+  report(edit panel, july(1, "15:15") + 2s, 35.0)
+  expect is_advised(panel, "Cedar")
+}
+
+test "a silent room keeps a round unfinished after he has done all the others" {
+  var panel = waiting_for_him()
+  report(edit panel, july(1, "21:19"), 26.9, silent: "Fig")
+  for room in ["Jasmine", "Cedar", "Roof room", "Salon"] { panel.toggle(room) }
+  expect rooms_due(panel) == 0
+  report(edit panel, july(1, "21:38"), 26.9)
+  expect rooms_due(panel) == 1
+    and panel.workload().made.map(start => start.at) == [july(1, "21:19")]
+}
+
+test "rooms that fall due while a round's own are silent get their full twenty minutes" {
+  var panel = panel_at("20:40", 30.0)
+  report(edit panel, july(1, "21:02"), 22.0, silent: "street")
+  expect rooms_due(panel) == 3
+  report(edit panel, july(1, "21:20"), 22.0, silent: "courtyard")
+  expect rooms_due(panel) == 2
+  report(edit panel, july(1, "21:39"), 26.9, silent: "courtyard")
+  expect rooms_due(panel) == 2
+}
+
+test "a NOW in his last twenty minutes lasts until bedtime, though its time started again" {
+  var panel = panel_at("22:50", 30.0)
+  report(edit panel, july(1, "23:06"), 22.0, silent: "street")
+  for clock in ["23:22", "23:23", "23:29"] {
+    report(edit panel, july(1, clock), 22.0, silent: "courtyard")
+    expect rooms_due(panel) == 2
+  }
 }
