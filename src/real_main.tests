@@ -17,6 +17,9 @@ pub fn shows(process: HostProcess, words: Str) -> Bool {
   becomes_true(3s, () => screen(process).words().list().join(" ").contains(words))
 }
 
+// The line that says what the keys do.
+pub fn last_line(process: HostProcess) -> Text { screen(process).lines()[23] }
+
 // What's beside the countdown at this time, which has each round that's shown.
 pub fn rounds_at(process: HostProcess, clock: Str) -> Text {
   expect shows(process, "Thu {clock}")
@@ -67,6 +70,11 @@ pub fn press_at(process: HostProcess, clock: Str, keys: Str, expected: Str, day:
   press(process, keys, expected)
 }
 
+pub fn quit(process: HostProcess) {
+  process.type_text("q")
+  expect process.wait_for_exit(1s) == 0
+}
+
 // Enters a forecast, and waits for its dialog to close.
 pub fn enter_forecast(process: HostProcess, low: Int = 16, high: Int = 33) {
   press(process, "f", "Night's low")
@@ -76,13 +84,13 @@ pub fn enter_forecast(process: HostProcess, low: Int = 16, high: Int = 33) {
 
 pub fn write_house(described: HouseFile) { write_file("riad/house.json", described.json()) }
 
+pub fn add_to_log(lines: Str) {
+  write_file("riad/readings.log", (scenarios.read_file("riad/readings.log") else "").bytes + lines)
+}
+
 // Adds a line to the log for each reading, such as "Fig 27.4".
 pub fn log_readings(readings: [Str]) {
-  lines = readings.map(reading => "{Clock.now()} {reading}\n").join("")
-  write_file(
-    "riad/readings.log",
-    ((scenarios.read_file("riad/readings.log") else "").bytes) + lines,
-  )
+  add_to_log(readings.map(reading => "{Clock.now()} {reading}\n").join(""))
 }
 
 // Moves to that time, when the rooms and both sides of the house read as given.

@@ -5,8 +5,9 @@ import ../houses { HouseFile, example, late_sleeper_with_porter, porters_rooms }
 import ../main { with_house }
 import ../panel { Panel }
 import ../real_main {
-  enter_forecast, log_readings, move_to, press, press_at, read_at, rounds_at, rounds_before, shows,
-  start_in, start_panel, start_with_forecast, start_with_open_rooms, write_house,
+  enter_forecast, last_line, log_readings, move_to, press, press_at, quit, read_at, rounds_at,
+  rounds_before, shows, start_in, start_panel, start_with_forecast, start_with_open_rooms,
+  write_house,
 }
 import ../weather { Forecast }
 
@@ -53,6 +54,32 @@ test "a night off stays that night's when the hours are edited" with scenarios {
     write_house(example().with_porter(until: "06:30"))
     move_to("23:40")
     expect shows(start_panel(), "porter away tonight")
+  })
+}
+
+test "editing the caretaker's sleep can drop the mark, though a restart doesn't" with scenarios {
+  with_house(() => {
+    described = example().with_porter("08:00", "15:00")
+    first = start_in(described.with_sleep("07:00", "15:00"), "06:02", 22.0)
+    press(first, "p", "porter away tonight")
+    quit(first)
+    second = start_panel()
+    expect shows(second, "porter away tonight")
+    quit(second)
+    write_house(described.with_sleep("08:00", "16:00"))
+    expect shows(start_panel(), "porter: 0 of 2 tonight")
+  })
+}
+
+test "a porter with no list of rooms has them all, and p leaves them for the morning"
+    with scenarios {
+  with_house(() => {
+    process = start_in(example().with_porter(rooms: none), "01:02", 20.0)
+    expect shows(process, "now porter: open every room")
+    expect last_line(process).contains("p porter off")
+    press(process, "p", "porter away tonight")
+    expect rounds_at(process, "01:02").starts_with("06:30 open every room")
+    expect last_line(process).contains("p porter back")
   })
 }
 
@@ -120,6 +147,21 @@ test "p resumes a round that he has finished, which costs no new one" with scena
     press(process, "245", "Salon shut")
     expect shows(process, "1 of 3 rounds made today")
     expect rounds_before(process, "00:45", "14:00") == ""
+  })
+}
+
+test "a round that p resumes costs another if its keys come after its twenty minutes"
+    with scenarios {
+  with_house(() => {
+    write_house(late_sleeper_with_porter())
+    process = start_with_forecast()
+    press_at(process, "00:25", "245", "Salon OPEN")
+    read_at("00:44", 26.0, 21.0)
+    expect not rounds_at(process, "00:44").contains("now")
+    press(process, "p", shut_his_rooms)
+    expect shows(process, "1 of 3 rounds made today")
+    press_at(process, "00:46", "245", "Salon shut")
+    expect shows(process, "2 of 3 rounds made today")
   })
 }
 

@@ -1,7 +1,11 @@
 // Following readings.log.
+import tasks
 import server/scenarios { write_file }
+import ../houses { example }
 import ../main { with_house }
-import ../real_main { log_readings, move_to, press, shows, start_panel }
+import ../real_main {
+  add_to_log, log_readings, move_to, press, screen, shows, start_in, start_panel,
+}
 
 test "the panel follows the log, and reports a bad line without stopping at it" with scenarios {
   with_house(() => {
@@ -44,5 +48,25 @@ test "a logger that's hours ahead doesn't pass off old air as the present" with 
     expect shows(process, "dated in the future") and not shows(process, "open now")
     log_readings(["courtyard 21", "Fig 27"])
     expect shows(process, "Fig shut 27.0° 27.0° 21.0°")
+  })
+}
+
+test "a skipped line is reported by its number for ten minutes, and advice goes on" with scenarios {
+  with_house(() => {
+    process = start_in(example(), "22:02", 22.0)
+    log_readings(["Attic 27"])
+    expect shows(
+      process,
+      "Skipped line 8 of readings.log, which names no thermometer of this house",
+    )
+    add_to_log("\nhello\n")
+    notice = "Skipped line 10 of readings.log, which isn't TIME NAME CELSIUS"
+    expect shows(process, notice) and shows(process, "now open every room")
+
+    // The time has to pass second by second, since a jump in the clock has the log read again.
+    _ = tasks.sleep(10m - 5s)
+    expect shows(process, notice)
+    _ = tasks.sleep(7s)
+    expect not screen(process).contains("Skipped")
   })
 }

@@ -1,7 +1,11 @@
 // What outlasts a restart, a power cut or a failing disk.
 import server/scenarios { becomes_true, run_command, write_file }
+import ../houses { example }
 import ../main { with_house }
-import ../real_main { log_readings, press, screen, shows, start_panel, start_without_fig }
+import ../real_main {
+  log_readings, move_to, press, press_at, quit, screen, shows, start_panel, start_with_forecast,
+  start_without_fig, write_house,
+}
 
 test "a room that's shown as open is still open after a power cut" with scenarios {
   with_house(() => {
@@ -27,12 +31,7 @@ test "a round that he has finished is still finished after a restart" with scena
     press(process, "1245", "Salon OPEN")
     log_readings(["Fig 27"])
     expect shows(process, "22:30 open Fig")
-    if loses_power {
-      scenarios.power_loss()
-    } else {
-      process.type_text("q")
-      expect process.wait_for_exit(1s) == 0
-    }
+    if loses_power { scenarios.power_loss() } else { quit(process) }
 
     expect shows(start_panel(), "22:30 open Fig")
   })
@@ -100,5 +99,22 @@ test "a second panel is kept out of the folder" with scenarios {
     second = run_command("riad")
     expect second.exit_code == 1 and second.stderr.contains("another panel")
     press(first, "3", "Fig OPEN")
+  })
+}
+
+test "a room that's renamed is taken to be shut, and its round still counts" with scenarios {
+  with_house(() => {
+    first = start_with_forecast()
+    press_at(first, "21:00", "2", "Cedar OPEN")
+    quit(first)
+    var renamed = example()
+    renamed.room("Cedar").name = "Pine"
+    write_house(renamed)
+    move_to("22:02")
+    log_readings(["street 22", "courtyard 22"])
+    log_readings(["Jasmine 27", "Pine 27", "Fig 27", "Roof room 27", "Salon 27"])
+    process = start_panel()
+    expect shows(process, "Pine shut") and shows(process, "now open every room")
+    expect shows(process, "1 of 3 rounds made today")
   })
 }

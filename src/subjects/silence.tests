@@ -1,18 +1,17 @@
 // What a silent thermometer does to advice, and to a round that is due.
 import server/scenarios { HostProcess, becomes_true, write_file }
 import ../fixtures { is_advised, july, panel_at, report, rooms_due, waiting_for_him }
-import ../houses { example }
+import ../houses { HouseFile, example }
 import ../main { with_house }
 import ../real_main {
-  leave_every_room_open, log_readings, move_to, press, read_at, rounds_at, screen, shows,
-  start_panel, start_with_forecast, start_without_fig, write_house,
+  add_to_log, leave_every_room_open, log_readings, move_to, press, read_at, rounds_at, screen,
+  shows, start_panel, start_with_forecast, start_without_fig, write_house,
 }
 
 // A line that's dated ahead silences its thermometer at once.
 fn silence_both_sides(process: HostProcess) {
-  log = scenarios.read_file("riad/readings.log") else ""
   later = Clock.now() + 3h
-  write_file("riad/readings.log", "{log}{later} street 20\n{later} courtyard 20\n")
+  add_to_log("{later} street 20\n{later} courtyard 20\n")
   expect becomes_true(3s, () => screen(process).count("suspended") == 5)
 }
 
@@ -93,6 +92,28 @@ test "a room that was silent all along doesn't keep a round unfinished" with sce
     for clock in ["22:08", "22:25"] {
       read_at(clock, 27.0, 22.0)
       expect rounds_at(process, clock).starts_with("22:30 open Fig")
+    }
+  })
+}
+
+test "a thermometer is silent once its reading is older than the house's own setting"
+    with scenarios {
+  (age, is_silent) = each((3m + 50s, false), (4m + 5s, true))
+  with_house(() => {
+    write_house(HouseFile { ..example(), silent_after_minutes: 4 })
+    move_to("22:02")
+    write_file("riad/readings.log", "{Clock.now() - age} Fig 27\n")
+    log_readings([
+      "street 22", "courtyard 22", "Jasmine 27", "Cedar 27", "Roof room 27", "Salon 27",
+    ])
+    process = start_with_forecast()
+    rounds = rounds_at(process, "22:02")
+    expect screen(process).contains("suspended: Fig silent") == is_silent
+    if is_silent {
+      expect rounds.starts_with("now open Jasmine, Cedar, Roof room, Salon")
+      expect not rounds.contains("Fig") and not rounds.contains("every room")
+    } else {
+      expect rounds.starts_with("now open every room")
     }
   })
 }
