@@ -129,7 +129,7 @@ pub fn Advice.vet(plan: Plan, facts: Facts) -> Advice {
     round = vet_changes(proposal, plan, facts)
     proof tests_match_terms(plan, index, rounds, workload, facts)
     if not round.changes.is_empty()
-        and workload.is_awake_for(proposal.at)
+        and workload.fits_his_hours(proposal.at)
         and not workload.is_resting(proposal.at)
         and not rounds.any(kept => workload.overlap(kept.at, round.at))
         and can_add(rounds, round.at, workload) {

@@ -91,13 +91,13 @@ pub fn Facts.silent_thermometer(self, room: Room) -> Text? {
   none
 }
 
-// The `stranded` rooms are to be shut now, whatever else that costs.
+// The rooms in `last_chances` are to be shut now, whatever else that costs.
 pub fn Facts.plan(
   self,
   knowledge: Knowledge,
   workload: Workload,
   previous: [Round],
-  stranded: [Room],
+  last_chances: [Room],
 ) -> Plan {
   claim @are_projected_by(result, knowledge)
 
@@ -111,7 +111,7 @@ pub fn Facts.plan(
       and every at, prospect in prospects { @is_prospect_of(rooms[at], prospect, knowledge) }
 
     prospects.push(
-      @prospect(room, knowledge.lessons[index], knowledge.past_days, stranded.has(room))
+      @prospect(room, knowledge.lessons[index], knowledge.past_days, last_chances.has(room))
         else continue
     )
     rooms.push(room)
@@ -154,19 +154,19 @@ pub fn Facts.plan(
 
 // The open rooms that a call could have shut now, and that no later round could shut before the air
 // turns warm.
-pub fn Facts.stranded_rooms(self, knowledge: Knowledge, workload: Workload) -> List<Room> {
+pub fn Facts.last_chance_rooms(self, knowledge: Knowledge, workload: Workload) -> List<Room> {
   called = Workload { ..workload, is_called: true }
-  var stranded = List<Room>()
+  var last_chances = List<Room>()
   for index, room in @house.rooms {
     if @diary.is_open(room.name)
         and @prospect(room, knowledge.lessons[index], knowledge.past_days, must_shut: true)
           is some(prospect)
         and planner.is_last_chance(prospect, called) {
-      stranded.push(room)
+      last_chances.push(room)
     }
   }
 
-  stranded
+  last_chances
 }
 
 // Whether the room's next change in `rounds` falls in the porter's duty.

@@ -101,7 +101,7 @@ pub fn Panel.advance(edit self, now: Moment) {
       or not @plan_has_the_right_rooms()
       or @plan_is_overruled()
       or @due_round_needs_review()
-      or @readings_strand_a_room() {
+      or @readings_bring_a_last_chance() {
     @replan()
   }
 
@@ -109,8 +109,8 @@ pub fn Panel.advance(edit self, now: Moment) {
 }
 
 // This can't wait for the next minute, which may be his bedtime.
-fn Panel.readings_strand_a_room(self) -> Bool {
-  @has_new_readings and shuttings(@stranded_rooms()).any(change => not @due_now().has(change))
+fn Panel.readings_bring_a_last_chance(self) -> Bool {
+  @has_new_readings and shuttings(@last_chance_rooms()).any(change => not @due_now().has(change))
 }
 
 // Its time may be up, or a reading may show that an opening would let in warm air later.
@@ -235,13 +235,13 @@ fn call_for_porters_rooms(edit facts: Facts, knowledge: Knowledge, last_plan: [R
   if facts.diary.night_off is none { return }
   resumed = Workload {
     ..Workload.of(facts.diary, facts.house.routine, facts.now),
-    is_walking: true,
+    is_last_round_unfinished: true,
   }
 
-  stranded = facts.stranded_rooms(knowledge, resumed)
+  last_chances = facts.last_chance_rooms(knowledge, resumed)
     .filter(room => facts.is_left_for_porter(room, last_plan))
-  if stranded.is_empty() { return }
-  facts.diary.due_round = due_round.after_call(facts, stranded)
+  if last_chances.is_empty() { return }
+  facts.diary.due_round = due_round.after_call(facts, last_chances)
   facts.diary.resume_round(facts.now)
 }
 
@@ -262,18 +262,18 @@ fn Panel.replan(edit self) {
   has_suspended_room = due_round.has_suspended_room(@facts)
 
   // It may be too near the end of his hours for a round that he hasn't been called to.
-  stranded = @stranded_rooms()
+  last_chances = @last_chance_rooms()
   if @facts.due_round() is none {
-    @facts.diary.due_round = due_round.after_advice(@facts, shuttings(stranded))
+    @facts.diary.due_round = due_round.after_advice(@facts, shuttings(last_chances))
   }
 
-  @plan = @facts.plan(@knowledge, @workload(), @plan.rounds, stranded)
+  @plan = @facts.plan(@knowledge, @workload(), @plan.rounds, last_chances)
   is_finished = @plan.rounds.all(round => round.at > @facts.now) and not has_suspended_room
   @facts.diary.due_round = due_round.after_advice(@facts, @due_now())
   if is_finished { @facts.diary.finish_round() }
 }
 
-fn Panel.stranded_rooms(self) -> List<Room> { @facts.stranded_rooms(@knowledge, @workload()) }
+fn Panel.last_chance_rooms(self) -> List<Room> { @facts.last_chance_rooms(@knowledge, @workload()) }
 
 fn shuttings(rooms: [Room]) -> List<Change> { rooms.map(room => Change { room, opens: false }) }
 

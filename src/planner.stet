@@ -81,7 +81,7 @@ fn slot_at(workload: Workload, first: Int, time: Size) -> Slot {
 
   shift = workload.shift_at(max(due, workload.now))
   Slot {
-    is_available: workload.is_awake_for(due) and not workload.is_resting(due),
+    is_available: workload.fits_his_hours(due) and not workload.is_resting(due),
     is_under_way: workload.is_under_way(due),
     overlapped,
     shift,

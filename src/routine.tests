@@ -7,7 +7,7 @@ test "sleep runs past midnight, from its first minute up to its last" {
   expect not routine.is_asleep(july(1, each("23:29", "06:30", "12:00")))
 }
 
-test "a night porter sleeps by day" {
+test "the caretaker may sleep by day" {
   routine = Routine { ..example_house().routine, sleep: hours("09:00", "16:00") }
   expect routine.is_asleep(july(1, "12:00")) and not routine.is_asleep(july(1, "00:00"))
 }

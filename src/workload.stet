@@ -7,8 +7,7 @@ pub data Workload {
   // The first key of each round that has been made.
   made: List<Press>,
   now: Moment,
-  // This is false once all that the last round called for has been done.
-  is_walking: Bool = true,
+  is_last_round_unfinished: Bool = true,
   // Whether he has been told NOW, and that round's time isn't up.
   is_called: Bool = false,
   night_off: Int? = none,
@@ -23,7 +22,7 @@ pub fn Workload.of(diary: Diary, routine: Routine, now: Moment) -> Workload {
     routine,
     made: diary.rounds(),
     now,
-    is_walking: not diary.has_finished_round(),
+    is_last_round_unfinished: not diary.has_finished_round(),
     is_called: diary.due_round_at(now, routine) is not none,
     night_off: diary.night_off,
   }
@@ -92,12 +91,14 @@ pub fn Workload.overlap(self, one: Moment, other: Moment) -> Bool {
 // the present shift's limit allows for, since he can begin one unasked.
 fn Workload.may_go_on(self, start: Press) -> Bool {
   shift = @shift_at(@now)
-  @is_walking and @routine.shift_of(start.by, start.at) == shift and @left_in(shift) >= 0
+  @is_last_round_unfinished
+    and @routine.shift_of(start.by, start.at) == shift
+    and @left_in(shift) >= 0
 }
 
 // Whether the man whose time it is can make a round that's due then. It has to end before his hours
 // do, unless he has begun it or been called to it.
-pub fn Workload.is_awake_for(self, due: Moment) -> Bool {
+pub fn Workload.fits_his_hours(self, due: Moment) -> Bool {
   spec at = max(due, @now)
   claim if result { @worker_at(at) == :porter or not @routine.is_asleep(at) }
 

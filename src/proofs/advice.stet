@@ -11,13 +11,13 @@ proof fn tests_match_terms(
   require 0 <= index < plan.rounds.size, kept.size <= index
   require identical(workload.routine, facts.house.routine), workload.now == facts.now
   require workload.made == round_starts(facts.diary.presses())
-  require workload.is_walking != facts.diary.has_finished_round()
+  require workload.is_last_round_unfinished != facts.diary.has_finished_round()
   require workload.night_off == facts.diary.night_off
   require workload.is_called == has_been_called(facts)
 
   spec proposal = plan.rounds[index]
   spec at = max(proposal.at, facts.now)
-  claim (workload.is_awake_for(proposal.at) and not workload.is_resting(proposal.at))
+  claim (workload.fits_his_hours(proposal.at) and not workload.is_resting(proposal.at))
     == is_free_for(proposal.at, facts)
 
   claim every shift: Shift {
