@@ -1,5 +1,8 @@
 import math { tau }
 import random
+import ./heat { Heat }
+import ./past { Sample }
+import ./walls { best_fit }
 
 const cellar = Response { air_rate: 1.8, airing_rate: 0.6, wall_rate: 0.02, leak_rate: 0.04 }
 const attic = Response { air_rate: 0.6, airing_rate: 2.5, wall_rate: 0.09, sine_gain: -0.4 }
@@ -31,22 +34,22 @@ test "a week shows how quickly the air and the walls respond, even with gaps in 
   var past = whole
   for index in 300..each(300, 310, 500) { past.samples[index] = none }
 
-  lesson = past.learn()
+  lesson = Lesson.learn(past)
   expect not lesson.is_tentative()
   expect is_near(lesson.response.air_hours(), room.air_hours())
   expect is_near(lesson.response.wall_hours(), room.wall_hours())
-  expect past.walls(lesson.response) is some(walls) and (walls - truth.walls).abs() < 0.4
+  expect best_fit(past, lesson.response) is some(walls) and (walls - truth.walls).abs() < 0.4
 }
 
 test "a room that was never aired keeps the first guess at its airing" {
-  lesson = week_in(attic, is_aired: false).0.learn()
+  lesson = Lesson.learn(week_in(attic, is_aired: false).0)
   expect lesson.is_tentative() and is_near(lesson.response.airing_rate, Response {}.airing_rate)
 }
 
 test "an empty record teaches nothing" {
   past = Past { first: 0, samples: List.filled(each(0, 100), none) }
-  expect past.learn().is_tentative() and past.walls(Response {}) is none
-  expect is_near(past.learn().response.wall_hours(), 25.0)
+  expect Lesson.learn(past).is_tentative() and best_fit(past, Response {}) is none
+  expect is_near(Lesson.learn(past).response.wall_hours(), 25.0)
 }
 
 test "stuck or wild thermometers still give a response that can be computed with" (
@@ -61,5 +64,5 @@ test "stuck or wild thermometers still give a response that can be computed with
   }))
 
   past = Past { first: 0, samples }
-  expect past.walls(past.learn().response) is some(walls) and walls.is_finite()
+  expect best_fit(past, Lesson.learn(past).response) is some(walls) and walls.is_finite()
 }

@@ -5,11 +5,13 @@ import ./diary { Diary, memory, round_length }
 import ./due_round { DueRound }
 import ./heat { Heat }
 import ./house { House, Room, Side }
-import ./learning { Lesson, Past, Sample }
+import ./learning { Lesson }
+import ./past { Past }
 import ./planner
 import ./routine { Routine, Worker }
 import ./steps
 import ./thermometers { Thermometers }
+import ./walls
 import ./weather { PastDays }
 import ./workload { Workload }
 
@@ -17,13 +19,6 @@ import ./workload { Workload }
 const other_room_importance = 0.25
 const empty_house_weight = 0.05
 const homecoming_weight = 4.0
-
-// In a record's first hour, the walls are within this many degrees of its first reading.
-const short_record = 1h
-const wall_leeway = 1.0
-
-// A reading that's taken less than this before a record begins is its first.
-const same_time = 1m
 
 // All that the thermometers and the caretaker have reported, up to `now`.
 pub data Facts { house: House, diary: Diary, thermometers: Thermometers, now: Moment }
@@ -54,28 +49,9 @@ pub fn Facts.learn(self) -> Knowledge {
   courtyard = @thermometers.history(Side.courtyard.name, first, count)
   Knowledge {
     learned_at: @now,
-    lessons: @house.rooms.map(room => @past(room, count).learn()),
+    lessons: @house.rooms.map(room => Lesson.learn(Past.of(self, room, count))),
     past_days: PastDays.learn(first, street, courtyard, @house.routine),
   }
-}
-
-// The room's last `count` steps, up to the present one.
-fn Facts.past(self, room: Room, count: Size) -> Past {
-  first = steps.containing(@now) + 1 - count
-  air = @thermometers.history(room.name, first, count)
-  outside = @thermometers.history(room.faces.name, first, count)
-  open_shares = @diary.open_shares(room.name, steps.start(first), steps.length, count)
-  known_from = @diary.known_from()
-  samples: List<Sample?> = List.filled_by(count, index => {
-    if steps.start(first + index) < known_from { return none }
-    some(Sample {
-      air: try air[index],
-      outside: try outside[index],
-      open_share: open_shares[index],
-    })
-  })
-
-  Past { first, samples }
 }
 
 pub fn Facts.worker_at(self, at: Moment) -> Worker {
@@ -239,7 +215,7 @@ fn Facts.prospect(
   Prospect {
     first,
     response: lesson.response,
-    heat: Heat { air, walls: @walls(room, lesson, air) },
+    heat: Heat { air, walls: walls.estimate(self, room, lesson.response, air) },
     is_open,
     is_porters: @house.routine.can_reach(:porter, room.name),
     is_quiet: @quiet_steps(room, is_called_for: is_asked_open == some(not is_open)),
@@ -258,29 +234,6 @@ fn Facts.prospect(
     ),
     comfortable: @house.cool_enough,
   }
-}
-
-fn Facts.walls(self, room: Room, lesson: Lesson, air: F64) -> F64 {
-  // With no record to go by, the walls are taken to be as warm as the air.
-  estimate = @past(room, steps.per_day).walls(lesson.response) else air
-
-  // A short record can't tell cold walls from a breeze.
-  start = @start_of_short_record(room) else return estimate
-  estimate.clamp(start - wall_leeway, start + wall_leeway)
-}
-
-// The room's first reading since the panel first ran, or since a gap in either of its thermometers,
-// while it's in that first hour of readings.
-fn Facts.start_of_short_record(self, room: Room) -> F64? {
-  readings = @thermometers.unbroken_readings(room.name)
-  latest = try readings.last()
-  outside_from = (try @thermometers.unbroken_readings(room.faces.name).first()).at
-  for from in [@diary.known_from(), outside_from] {
-    first = readings.first_where(reading => reading.at > from - same_time) else continue
-    if latest.at - first.at <= short_record { return first.celsius }
-  }
-
-  none
 }
 
 // Whether the room's do-not-disturb hours keep it out of a round at each step. They're like

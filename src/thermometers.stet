@@ -7,15 +7,12 @@ import ./steps
 // How far the logger's clock may run ahead of the panel's.
 const clock_slack = 1m
 
-// History is filled in across a gap of up to this many steps.
-const longest_bridge = steps.per_hour
+// History is filled in across a gap of up to this long, and a record begins afresh after a longer
+// one. It's one limit for both, since walls.stet has to know wherever history has a hole.
+pub const longest_gap = 1h
 
-// A record begins afresh after a longer gap than this.
-const longest_gap = 1h
-
-// Every reading is kept for this long after it would fall silent. That's enough to see where a
-// record's first hour began, and the gap before it.
-const recent_time = 3h
+// Every reading is kept for this long after it would fall silent.
+pub const recent_time = 3h
 
 pub data Reading { at: Moment, celsius: Celsius }
 
@@ -131,18 +128,13 @@ pub fn Thermometers.current(self, name: Str, now: Moment) -> Celsius? {
   if -clock_slack <= now - reading.at <= @silent_after { reading.celsius } else { none }
 }
 
-// The last few hours' readings, as far back as they go with no gap of over an hour.
-pub fn Thermometers.unbroken_readings(self, name: Str) -> [Reading] {
+// The last few hours' readings in order, up to the latest.
+pub fn Thermometers.recent(self, name: Str) -> [Reading] {
   record = @records.get(name) else panic("every room and side has a thermometer")
   latest = record.latest else return []
 
   // Some are dated after the latest if the clock has been set back.
-  readings = record.recent[..record.recent.partition_point(held => held.at <= latest.at)]
-  for index in reverse 1..readings.size {
-    if readings[index].at - readings[index - 1].at > longest_gap { return readings[index..] }
-  }
-
-  readings
+  record.recent[..record.recent.partition_point(held => held.at <= latest.at)]
 }
 
 // The temperature at the start of each of `count` steps from `first`, or none where it's unknown.
@@ -155,7 +147,7 @@ pub fn Thermometers.history(self, name: Str, first: Int, count: Size) -> List<F6
       continue
     }
 
-    if previous is some((from, before)) and index - from <= longest_bridge {
+    if previous is some((from, before)) and index - from <= longest_gap / steps.length {
       slope = (reading.celsius - before) / F64(index - from)
       for between in from + 1..index { series[between] = before + slope * F64(between - from) }
     }
