@@ -2,15 +2,11 @@
 part proofs/airing
 
 import ./heat { Heat, Response }
-import ./routine { Worker }
+import ./limits { Limits }
 import ./steps
 
 // Plans look this many steps ahead, so that tomorrow's guests count in tonight's rounds.
 pub const horizon = 36 * steps.per_hour
-
-// An opening is set this many steps before its shutting, at least. That's twenty minutes for him to
-// come, and twenty for the round.
-pub const least_airing = 40 / steps.minutes
 
 // Costs are in units of one step that a guest spends one degree from comfort.
 const change_cost = 3.0
@@ -32,31 +28,19 @@ pub data Prospect {
   response: Response,
   heat: Heat,
   is_open: Bool,
-  // Whether the porter's rounds reach it, as well as the caretaker's.
-  is_porters: Bool = false,
-  // Whether its do-not-disturb hours keep it out of a round at each step.
-  is_quiet: List<Bool> = List.filled(horizon, false),
-  // Whether a round that's already due has to leave it open or shut, if it's one of that round's.
-  is_asked_open: Bool? = none,
-  // The first step at which it may be shut again, if it's opened now.
-  soonest_shutting: Size = least_airing,
+  limits: Limits = Limits {},
   // The air that it would admit, at the start of each step and at the end of the last.
   outside: List<F64>,
   // How much the room matters, and how much each step does.
   importance: F64,
   weights: List<F64>,
   comfortable: F64,
-} where outside.size == horizon + 1 and weights.size == horizon and is_quiet.size == horizon
+} where outside.size == horizon + 1 and weights.size == horizon
 
 // A room at the start of a step.
 pub data Point { air: F64, outside: F64, is_open: Bool }
 
 pub data Course { points: List<Point>, end: Heat, cost: F64 }
-
-// Whether this man may open or shut it in a round at that step.
-pub fn Prospect.is_reached(self, time: Size, by: Worker) -> Bool {
-  (by == :caretaker or @is_porters) and not @is_quiet[time]
-}
 
 // The room's course if someone passes it at these steps from now, which have to be in order.
 pub fn Prospect.course(self, rounds: [Size]) -> Course {
@@ -81,21 +65,13 @@ pub fn Prospect.course(self, rounds: [Size]) -> Course {
       admits_no_warmth(course.points[step])
     }
 
-    // An opening has to last past any rounds that come too soon to shut it.
+    // An airing that begins here lasts past any rounds that come too soon to shut it.
     until = rounds.get(index + 1) else horizon
-    soonest = if from == 0 { @soonest_shutting } else { from + least_airing }
-    shutting = rounds.first_where(round => round >= soonest) else horizon
-    wants_open: Bool? = if from < open_until {
-      true
-    } else if not was_open
-        and shutting > until
-        and not @stays_cooler(@hold(course.end, from, shutting, true), shutting) {
-      false
-    } else if from == 0 {
-      @is_asked_open
-    } else {
-      none
-    }
+    shutting = rounds.first_where(round => round >= @limits.soonest_shutting(from)) else horizon
+    wants_open = forty_minute_rule(
+      is_too_soon_to_shut: from < open_until,
+      is_too_late_to_open: not was_open and @warms_on_the_way(course.end, from, until, shutting),
+    ) else @limits.demand_at(from)
 
     next = @best_stretch(course.end, from, until, was_open, wants_open)
     if next.points.last() is some(last) {
@@ -111,6 +87,19 @@ pub fn Prospect.course(self, rounds: [Size]) -> Course {
 
   course.cost += @cost_of_walls(course.end)
   course
+}
+
+// Whether the least length of an airing has a round leave the room open or shut, if it does either.
+table forty_minute_rule(is_too_soon_to_shut: Bool, is_too_late_to_open: Bool) -> Bool? {
+  true  | _     => true
+  false | true  => false
+  false | false => none
+}
+
+// Whether an airing from step `from` would have to run past the round at `until`, and would let in
+// warm air before its `shutting`. One that can end at `until` is left for `best_stretch` to judge.
+fn Prospect.warms_on_the_way(self, heat: Heat, from: Size, until: Size, shutting: Size) -> Bool {
+  shutting > until and not @stays_cooler(@hold(heat, from, shutting, true), shutting)
 }
 
 spec fn admits_no_warmth(point: Point) -> Bool { not point.is_open or point.outside <= point.air }

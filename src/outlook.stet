@@ -1,11 +1,12 @@
 // Brings the record, the forecast and the planner together into a plan for the whole house.
 import ./advice { Change, Round }
-import ./airing { Point, Prospect, horizon, least_airing }
-import ./diary { Diary, memory, round_length }
+import ./airing { Point, Prospect, horizon }
+import ./diary { Diary, memory }
 import ./due_round { DueRound }
 import ./heat { Heat }
 import ./house { House, Room, Side }
 import ./learning { Lesson }
+import ./limits { Demand, Limits }
 import ./past { Past }
 import ./planner
 import ./routine { Routine, Worker }
@@ -86,9 +87,9 @@ pub fn Facts.plan(
     invariant rooms.size == prospects.size
       and every at, prospect in prospects { @is_prospect_of(rooms[at], prospect, knowledge) }
 
+    demand = if last_chances.has(room) { Demand.shut } else { Demand.of(self, room) }
     prospects.push(
-      @prospect(room, knowledge.lessons[index], knowledge.past_days, last_chances.has(room))
-        else continue
+      @prospect(room, knowledge.lessons[index], knowledge.past_days, demand) else continue
     )
     rooms.push(room)
   }
@@ -109,7 +110,8 @@ pub fn Facts.plan(
     invariant @are_projected_by(plan, knowledge)
     invariant every done in rooms[..index] { plan.projections.has(done.name) }
 
-    visits = times.filter(time => prospect.is_reached(time, @worker_at(@time_of_round(time))))
+    visits =
+      times.filter(time => prospect.limits.is_reached(time, @worker_at(@time_of_round(time))))
     points = prospect.course(visits).points
     var was_open = prospect.is_open
     for round, time in times {
@@ -135,7 +137,7 @@ pub fn Facts.last_chance_rooms(self, knowledge: Knowledge, workload: Workload) -
   var last_chances = List<Room>()
   for index, room in @house.rooms {
     if @diary.is_open(room.name)
-        and @prospect(room, knowledge.lessons[index], knowledge.past_days, must_shut: true)
+        and @prospect(room, knowledge.lessons[index], knowledge.past_days, demand: :shut)
           is some(prospect)
         and planner.is_last_chance(prospect, called) {
       last_chances.push(room)
@@ -204,28 +206,18 @@ fn Facts.prospect(
   room: Room,
   lesson: Lesson,
   past_days: PastDays,
-  must_shut: Bool,
+  demand: Demand,
 ) -> Prospect? {
   forecast = try @diary.forecast
   air = try @thermometers.current(room.name, @now)
   outside = try @thermometers.current(room.faces.name, @now)
   first = steps.containing(@now)
-  is_open = @diary.is_open(room.name)
-  is_asked_open: Bool? = if must_shut { false } else { @due_round()?.leaves_open(room.name) }
   Prospect {
     first,
     response: lesson.response,
     heat: Heat { air, walls: walls.estimate(self, room, lesson.response, air) },
-    is_open,
-    is_porters: @house.routine.can_reach(:porter, room.name),
-    is_quiet: @quiet_steps(room, is_called_for: is_asked_open == some(not is_open)),
-    is_asked_open,
-    // An opening that has shown NOW only needs the time for its round.
-    soonest_shutting: if is_asked_open == true {
-      Size(steps.containing((@now + round_length).round_up(steps.length)) - first)
-    } else {
-      least_airing
-    },
+    is_open: @diary.is_open(room.name),
+    limits: Limits.of(self, room, demand),
     outside: past_days.project(forecast, room.faces, outside, first, horizon + 1),
     importance: if room.bedroom { 1.0 } else { other_room_importance },
     weights: List.filled_by(
@@ -234,16 +226,6 @@ fn Facts.prospect(
     ),
     comfortable: @house.cool_enough,
   }
-}
-
-// Whether the room's do-not-disturb hours keep it out of a round at each step. They're like
-// bedtime, so a round needs twenty minutes before them, unless he has been called for this room.
-fn Facts.quiet_steps(self, room: Room, is_called_for: Bool) -> List<Bool> {
-  (routine, first) = (@house.routine, steps.containing(@now))
-  List.filled_by(horizon, time => {
-    if time == 0 and is_called_for { return routine.is_quiet(room.do_not_disturb, @now) }
-    routine.is_quiet_in_round(room.do_not_disturb, steps.start(first + time), @now)
-  })
 }
 
 // Comfort counts most in the hour when the guests return.

@@ -123,8 +123,8 @@ fn deadlines_after_due_round(rooms: [Prospect], slots: [Slot]) -> List<Deadline>
 // This is none for a room that its do-not-disturb hours keep out, and for an opening that no round
 // could shut before the air turns warm.
 fn deadline_for(room: Prospect, slots: [Slot]) -> Size? {
-  if room.is_quiet[0] { return none }
-  if not (try room.is_asked_open) { return horizon }
+  if room.limits.would_disturb[0] { return none }
+  if not (try room.limits.demand_at(0)) { return horizon }
   warm = room.turns_warm_at() else return horizon
   for time in reverse 1..warm {
     if can_shut_again(room, time, slots) and is_allowed([0, time], slots) { return time }
@@ -135,7 +135,8 @@ fn deadline_for(room: Prospect, slots: [Slot]) -> Size? {
 
 // Whether a round at that step could shut a room that the due round leaves open.
 fn can_shut_again(room: Prospect, time: Size, slots: [Slot]) -> Bool {
-  time >= (if room.is_open { 1 } else { room.soonest_shutting }) and reaches(room, time, slots)
+  time >= (if room.is_open { 1 } else { room.limits.soonest_shutting(0) })
+    and reaches(room, time, slots)
 }
 
 fn Deadline.is_met_by(self, times: [Size], rooms: [Prospect], slots: [Slot]) -> Bool {
@@ -149,7 +150,7 @@ fn keeps_due_round(times: [Size], deadlines: [Deadline], rooms: [Prospect], slot
 // The due round, the soonest deadline, the soonest that needs the caretaker, and any that those
 // miss by falling in its room's do-not-disturb hours.
 fn rounds_to_meet(deadlines: [Deadline], rooms: [Prospect], slots: [Slot]) -> List<Size> {
-  for_caretaker = deadlines.filter(deadline => not rooms[deadline.room].is_porters)
+  for_caretaker = deadlines.filter(deadline => not rooms[deadline.room].limits.is_porters)
   var needed: List<Size> = [0]
   for deadline in deadlines.first_items(1) + for_caretaker.first_items(1) {
     if deadline.last < horizon { needed.push(deadline.last) }
@@ -163,7 +164,7 @@ fn rounds_to_meet(deadlines: [Deadline], rooms: [Prospect], slots: [Slot]) -> Li
 }
 
 fn reaches(room: Prospect, time: Size, slots: [Slot]) -> Bool {
-  room.is_reached(time, slots[time].shift.worker)
+  room.limits.is_reached(time, slots[time].shift.worker)
 }
 
 // Finishing a round that's under way is free.
@@ -182,9 +183,7 @@ fn anchors(rooms: [Prospect], slots: [Slot]) -> Times {
       or time + 1 == slots.size
       or not slots[time - 1].is_available
       or not slots[time + 1].is_available
-      or rooms.any(
-        room => not room.is_quiet[time] and (room.is_quiet[time - 1] or room.is_quiet[time + 1])
-      )
+      or rooms.any(room => room.limits.is_beside_quiet_hours(time))
     if slot.is_available and (is_edge or time % anchor_spacing == 0) { times.push(time) }
   }
 

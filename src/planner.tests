@@ -1,5 +1,6 @@
 import ./diary { Press }
 import ./fixtures { bedroom_at_noon, example_house, hours, july }
+import ./limits { Limits }
 import ./routine { Routine }
 
 fn at_noon(rounds_per_day: Size, made: List<Moment> = []) -> Workload {
@@ -69,8 +70,8 @@ test "the search gains nearly as much as trying every plan of three rounds" {
 
 // The bedroom, with do-not-disturb hours that begin and end so many hours after noon.
 fn quiet_bedroom(from: Int, until: Int) -> Prospect {
-  is_quiet = List.filled_by(horizon, time => from <= time / steps.per_hour % 24 < until)
-  Prospect { ..bedroom_at_noon(), is_quiet }
+  would_disturb = List.filled_by(horizon, time => from <= time / steps.per_hour % 24 < until)
+  Prospect { ..bedroom_at_noon(), limits: Limits { would_disturb } }
 }
 
 test "a room that's open to the heat is shut as soon as its do-not-disturb hours end" {
