@@ -59,11 +59,9 @@ pub fn choose_rounds(rooms: [Prospect], workload: Workload, first: Int, previous
 pub fn is_last_chance(room: Prospect, workload: Workload) -> Bool {
   warm = room.turns_warm_at() else return false
   slots = slots_from(workload, room.first)
-  for time in 1..warm {
-    if reaches(room, time, slots) and is_allowed([time], slots) { return false }
-  }
-
-  reaches(room, 0, slots) and is_allowed([0], slots)
+  reaches(room, 0, slots)
+    and is_allowed([0], slots)
+    and last_shutting(room, warm, [], slots) is none
 }
 
 fn slots_from(workload: Workload, first: Int) -> List<Slot> {
@@ -126,38 +124,47 @@ fn deadline_for(room: Prospect, slots: [Slot]) -> Size? {
   if room.limits.would_disturb[0] { return none }
   if not (try room.limits.demand_at(0)) { return horizon }
   warm = room.turns_warm_at() else return horizon
+  last_shutting(room, warm, [0], slots)
+}
+
+// The last step before `warm` at which a later round could shut the room, if there are also rounds
+// at the steps in `others`.
+fn last_shutting(room: Prospect, warm: Size, others: [Size], slots: [Slot]) -> Size? {
   for time in reverse 1..warm {
-    if can_shut_again(room, time, slots) and is_allowed([0, time], slots) { return time }
+    if can_shut(room, time, slots) and is_allowed(adding(others, time), slots) { return time }
   }
 
   none
 }
 
-// Whether a round at that step could shut a room that the due round leaves open.
-fn can_shut_again(room: Prospect, time: Size, slots: [Slot]) -> Bool {
+// Whether a round at that step could shut a room that's open, or is opened now.
+fn can_shut(room: Prospect, time: Size, slots: [Slot]) -> Bool {
   time >= (if room.is_open { 1 } else { room.limits.soonest_shutting(0) })
     and reaches(room, time, slots)
 }
 
 fn Deadline.is_met_by(self, times: [Size], rooms: [Prospect], slots: [Slot]) -> Bool {
-  @last == horizon or times.any(time => time <= @last and can_shut_again(rooms[@room], time, slots))
+  @last == horizon or times.any(time => time <= @last and can_shut(rooms[@room], time, slots))
 }
 
 fn keeps_due_round(times: [Size], deadlines: [Deadline], rooms: [Prospect], slots: [Slot]) -> Bool {
   deadlines.all(deadline => times.has(0) and deadline.is_met_by(times, rooms, slots))
 }
 
-// The due round, the soonest deadline, the soonest that needs the caretaker, and any that those
-// miss by falling in its room's do-not-disturb hours.
+// The due round and those that its deadlines need, with the most wanted first, since the limits may
+// not allow them all.
 fn rounds_to_meet(deadlines: [Deadline], rooms: [Prospect], slots: [Slot]) -> List<Size> {
-  for_caretaker = deadlines.filter(deadline => not rooms[deadline.room].limits.is_porters)
-  var needed: List<Size> = [0]
-  for deadline in deadlines.first_items(1) + for_caretaker.first_items(1) {
-    if deadline.last < horizon { needed.push(deadline.last) }
-  }
+  pressing = deadlines.filter(deadline => deadline.last < horizon)
+  for_caretaker = pressing.filter(deadline => not rooms[deadline.room].limits.is_porters)
 
-  for deadline in deadlines {
-    if not deadline.is_met_by(needed, rooms, slots) { needed.push(deadline.last) }
+  // The soonest of all gets its own round, and so does the soonest that the porter can't meet. Any
+  // other gets one if those before it all miss its room.
+  foremost = pressing.first_items(1) + for_caretaker.first_items(1)
+  var needed: List<Size> = [0]
+  for deadline in foremost + pressing {
+    if foremost.has(deadline) or not deadline.is_met_by(needed, rooms, slots) {
+      needed.push_unique(deadline.last)
+    }
   }
 
   needed
