@@ -130,16 +130,16 @@ pub fn Facts.plan(
   plan
 }
 
-// The open rooms that a call could have shut now, and that no later round could shut before the air
-// turns warm.
+// The open rooms that a man could be called to shut now, and that no later round could shut before
+// the air turns warm.
 pub fn Facts.last_chance_rooms(self, knowledge: Knowledge, workload: Workload) -> List<Room> {
-  called = Workload { ..workload, is_called: true }
+  if not workload.can_be_called() { return [] }
   var last_chances = List<Room>()
   for index, room in @house.rooms {
     if @diary.is_open(room.name)
         and @prospect(room, knowledge.lessons[index], knowledge.past_days, demand: :shut)
           is some(prospect)
-        and planner.is_last_chance(prospect, called) {
+        and planner.is_last_chance(prospect, workload) {
       last_chances.push(room)
     }
   }

@@ -233,12 +233,8 @@ fn call_for_porters_rooms(edit facts: Facts, knowledge: Knowledge, last_plan: [R
   }
 
   if facts.diary.night_off is none { return }
-  resumed = Workload {
-    ..Workload.of(facts.diary, facts.house.routine, facts.now),
-    is_last_round_unfinished: true,
-  }
-
-  last_chances = facts.last_chance_rooms(knowledge, resumed)
+  workload = Workload.of(facts.diary, facts.house.routine, facts.now)
+  last_chances = facts.last_chance_rooms(knowledge, workload)
     .filter(room => facts.is_left_for_porter(room, last_plan))
   if last_chances.is_empty() { return }
   facts.diary.due_round = due_round.after_call(facts, last_chances)
@@ -273,7 +269,10 @@ fn Panel.replan(edit self) {
   if is_finished { @facts.diary.finish_round() }
 }
 
-fn Panel.last_chance_rooms(self) -> List<Room> { @facts.last_chance_rooms(@knowledge, @workload()) }
+fn Panel.last_chance_rooms(self) -> List<Room> {
+  workload = @workload()
+  if workload.has_just_finished() { [] } else { @facts.last_chance_rooms(@knowledge, workload) }
+}
 
 fn shuttings(rooms: [Room]) -> List<Change> { rooms.map(room => Change { room, opens: false }) }
 

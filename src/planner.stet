@@ -54,14 +54,12 @@ pub fn choose_rounds(rooms: [Prospect], workload: Workload, first: Int, previous
   }
 }
 
-// Whether a round that's due now could shut this room, and no later one could before the air
+// Whether a round now would reach this open room, and no later one could shut it before the air
 // outside turns warm.
 pub fn is_last_chance(room: Prospect, workload: Workload) -> Bool {
   warm = room.turns_warm_at() else return false
   slots = slots_from(workload, room.first)
-  reaches(room, 0, slots)
-    and is_allowed([0], slots)
-    and last_shutting(room, warm, [], slots) is none
+  reaches(room, 0, slots) and last_shutting(room, warm, [], slots) is none
 }
 
 fn slots_from(workload: Workload, first: Int) -> List<Slot> {

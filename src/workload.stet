@@ -76,7 +76,7 @@ pub fn Workload.is_under_way(self, due: Moment) -> Bool {
 pub fn Workload.is_resting(self, due: Moment) -> Bool {
   @made.last() is some(start)
     and is_in_round(start.at, max(due, @now))
-    and not (due <= @now and @may_go_on(start))
+    and not (due <= @now and @is_last_round_unfinished and @is_within_limit(start))
 }
 
 // Whether new rounds at these times would share their twenty minutes, and either is the porter's.
@@ -87,13 +87,27 @@ pub fn Workload.overlap(self, one: Moment, other: Moment) -> Bool {
     and not (@is_under_way(one) or @is_under_way(other))
 }
 
-// Whether he may be asked for the rest of the round that he began at `start`. It has to be one that
-// the present shift's limit allows for, since he can begin one unasked.
-fn Workload.may_go_on(self, start: Press) -> Bool {
+// Whether the round that began at `start` is one that the present shift's limit allows for. It may
+// not be, since he can begin one unasked.
+fn Workload.is_within_limit(self, start: Press) -> Bool {
   shift = @shift_at(@now)
-  @is_last_round_unfinished
-    and @routine.shift_of(start.by, start.at) == shift
-    and @left_in(shift) >= 0
+  @routine.shift_of(start.by, start.at) == shift and @left_in(shift) >= 0
+}
+
+// Whether the man whose time it is is up or on duty, and has a round left or is inside one that
+// his limit allows. It doesn't matter how soon his hours end, or whether he has finished that
+// round.
+pub fn Workload.can_be_called(self) -> Bool {
+  if not @routine.is_at_work(@worker_at(@now), @now, @night_off) { return false }
+  match @made.last() {
+    some(start) if is_in_round(start.at, @now) => @is_within_limit(start)
+    else => @left_in(@shift_at(@now)) > 0
+  }
+}
+
+// Whether the last round is finished, and its twenty minutes aren't yet over.
+pub fn Workload.has_just_finished(self) -> Bool {
+  @is_under_way(@now) and not @is_last_round_unfinished
 }
 
 // Whether the man whose time it is can make a round that's due then. It has to end before his hours
