@@ -118,6 +118,15 @@ pub fn Diary.due_round_at(self, now: Moment, routine: Routine) -> DueRound? {
   }
 }
 
+pub spec fn keeps_his_record(before: Diary, after: Diary) -> Bool {
+  after.presses() == before.presses()
+    and every room: Text { after.is_open(room) == before.is_open(room) }
+}
+
+pub spec fn stays_finished(before: Diary, after: Diary) -> Bool {
+  after.has_finished_round() or not before.has_finished_round()
+}
+
 // Whether he has done all that his last round called for.
 pub fn Diary.has_finished_round(self) -> Bool { @entries.last() is some(last) and last.ends_round }
 

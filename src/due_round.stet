@@ -1,9 +1,20 @@
-// What a round has asked of its man since it showed NOW, so that later plans keep to it.
+// How a man gets called, and what his round has asked of him since it showed NOW, so that later
+// plans keep to it. The panel calls `replan` after every key, and at least once a minute.
+//
+// - A due round begins when a plan has a change for now (`after_advice`). A room's last chance to
+//   be shut always makes such a change, even in a man's last twenty minutes (`rooms_to_shut_now`).
+// - It's kept because each plan has to meet its requests (`Demand` in limits.stet). Its first key
+//   starts its twenty minutes again (`after_key`), and it waits for a silent room (`is_suspended`).
+// - A finished round is resumed by a room's key, or when the porter's night off leaves one of his
+//   rooms a last chance (`resume`).
+// - It ends when nothing is left of it (`after_advice`), or when its time is up or its man's hours
+//   end (`Diary.due_round_at`). A forecast or p lets it go (`let_go`, `after_porter_key`), and
+//   taking back a slip restores it as it was (`Panel.toggle`).
 import json { Json }
-import ./advice { Change, disturbs_guest, is_heard_from, is_working }
-import ./diary { Diary }
+import ./advice { Advice, Change, disturbs_guest, is_heard_from, is_working }
+import ./diary { Diary, keeps_his_record, stays_finished }
 import ./house { Room }
-import ./outlook { Facts }
+import ./outlook { Facts, Knowledge, Plan }
 import ./routine { Worker }
 
 pub data Request { room: Text, opens: Bool }
@@ -21,73 +32,88 @@ pub fn DueRound.leaves_open(self, room: Str) -> Bool? {
   @requests.first_where(request => request.room == room)?.opens
 }
 
-// The due round after a key for this room, which the diary already has.
-pub fn after_key(facts: Facts, room: Str) -> DueRound? {
-  due = try facts.due_round()
-  DueRound {
-    ..due,
-    from: max(due.from, facts.diary.rounds().last()?.at else due.from),
-    requests: due.requests.filter(request => request.room != room or request.is_met(facts.diary)),
+// Makes the plan that follows `last_plan`, and calls a man to whatever it has for now. Nothing else
+// calls him.
+pub fn replan(edit facts: Facts, knowledge: Knowledge, last_plan: Plan) -> Plan {
+  claim keeps_his_record((old facts).diary, facts.diary)
+  claim facts.are_projected_by(result, knowledge)
+
+  // Only the porter's going resumes a round.
+  claim if facts.diary.night_off is none or facts.diary.night_off == last_plan.night_off {
+    stays_finished((old facts).diary, facts.diary)
   }
+
+  // A round is finished as soon as nothing is due and none of its rooms is silent, and no sooner.
+  claim if not (old facts).diary.has_finished_round() and not facts.diary.presses().is_empty() {
+    facts.diary.has_finished_round()
+      == ((every round in result.rounds { round.at > facts.now })
+        and every room in facts.house.rooms {
+          not is_awaited_in_silence(room, (old facts).diary, facts)
+        })
+  }
+
+  if porter_has_left_a_last_chance(facts, knowledge, last_plan) { resume(edit facts) }
+
+  last_chances = rooms_to_shut_now(facts, knowledge)
+  if facts.due_round() is none {
+    facts.diary.due_round =
+      after_advice(facts, last_chances.map(room => Change { room, opens: false }))
+  }
+
+  plan = facts.plan(knowledge, facts.workload(), last_plan.rounds, last_chances)
+  is_finished = plan.rounds.all(round => round.at > facts.now) and not has_suspended_room(facts)
+  facts.diary.due_round = after_advice(facts, due_now(plan, facts))
+  if is_finished { facts.diary.finish_round() }
+  plan
 }
 
-// The porter's key lets go of what was asked, as a forecast does. But a caretaker who has been
-// called stays called for the new plan, since it may be too near his bedtime to set another round.
-pub fn after_porter_key(facts: Facts) -> DueRound? {
-  // A silent room stays in the round, which keeps its man and its time.
-  claim every room in facts.house.rooms {
-    if is_awaited_in_silence(room, facts.diary, facts) {
-      is_awaited(room, result, facts.diary, facts.now)
-        and result?.from == facts.diary.due_round?.from
-        and result?.by == facts.diary.due_round?.by
-    }
-  }
-
-  due = try facts.due_round()
-  if has_suspended_room(facts) { after_advice(facts, []) } else { DueRound { ..due, requests: [] } }
+fn due_now(plan: Plan, facts: Facts) -> List<Change> {
+  Advice.vet(plan, facts).rounds
+    .filter(round => round.at <= facts.now)
+    .flat_map(round => round.changes)
 }
 
-// The due round once the caretaker is called to shut these rooms. It gets its full time, even
-// inside a round that he has begun.
-pub fn after_call(facts: Facts, rooms: [Room]) -> DueRound {
+// A last chance calls a man out, unless he has just finished a round.
+fn rooms_to_shut_now(facts: Facts, knowledge: Knowledge) -> List<Room> {
+  if facts.workload().has_just_finished() { [] } else { facts.last_chance_rooms(knowledge) }
+}
+
+// Whether a room is now to be shut that this plan doesn't have as due.
+pub fn misses_last_chance(facts: Facts, knowledge: Knowledge, plan: Plan) -> Bool {
+  rooms_to_shut_now(facts, knowledge)
+    .any(room => not due_now(plan, facts).has(Change { room, opens: false }))
+}
+
+// Whether the porter has been marked as away since the last plan, and it's the last chance for a
+// room which that plan left for him.
+fn porter_has_left_a_last_chance(facts: Facts, knowledge: Knowledge, last_plan: Plan) -> Bool {
+  facts.diary.night_off is not none
+    and facts.diary.night_off != last_plan.night_off
+    and facts.last_chance_rooms(knowledge).any(room => is_left_for_porter(room, last_plan, facts))
+}
+
+// Whether the room's next change in that plan falls in the porter's duty.
+fn is_left_for_porter(room: Room, plan: Plan, facts: Facts) -> Bool {
+  plan.rounds.first_where(round => round.changes.any(change => change.room == room)) is some(next)
+    and facts.house.routine.worker_at(max(next.at, facts.now), night_off: none) == :porter
+}
+
+// Takes up the caretaker's round again, even if he has finished it, and gives it a full twenty
+// minutes. Only its silent rooms stay in it, and the next plan fills in the rest.
+fn resume(edit facts: Facts) {
   claim every room in facts.house.rooms {
-    if is_awaited_in_silence(room, facts.diary, facts) {
-      is_awaited(room, result, facts.diary, facts.now)
-    }
+    is_awaited_in_silence(room, facts.diary, facts)
+      == is_awaited_in_silence(room, (old facts).diary, facts)
   }
 
-  shuttings = rooms.map(room => Request { room: room.name, opens: false })
-  due = facts.due_round() else return DueRound { from: facts.now, requests: shuttings }
+  due = facts.due_round() else DueRound { from: facts.now, requests: [] }
   suspended = due.requests.filter(request => request.is_suspended(facts))
-  DueRound { ..due, from: facts.now, requests: suspended + shuttings }
-}
-
-// Whether he has still to do this, but can't be told so for now. He hasn't, once the room's
-// do-not-disturb hours have begun.
-fn Request.is_suspended(self, facts: Facts) -> Bool {
-  claim result
-    == (not @is_met(facts.diary) and any room in facts.house.rooms {
-      room.name == @room
-        and not is_heard_from(room, facts)
-        and not disturbs_guest(room, facts.now, facts)
-    })
-
-  not @is_met(facts.diary)
-    and facts.house.rooms.any(
-      room => room.name == @room
-        and facts.silent_thermometer(room) is not none
-        and not facts.house.routine.is_quiet(room.do_not_disturb, facts.now)
-    )
-}
-
-pub fn has_suspended_room(facts: Facts) -> Bool {
-  claim result == any room in facts.house.rooms { is_awaited_in_silence(room, facts.diary, facts) }
-
-  facts.due_round() is some(due) and due.requests.any(request => request.is_suspended(facts))
+  facts.diary.due_round = DueRound { ..due, from: facts.now, requests: suspended }
+  facts.diary.resume_round(facts.now)
 }
 
 // The due round once these are all the changes that are due now.
-pub fn after_advice(facts: Facts, shown: [Change]) -> DueRound? {
+fn after_advice(facts: Facts, shown: [Change]) -> DueRound? {
   // It has every change that's shown, and every room that it was waiting for in silence.
   claim every change in shown {
     result is some(round)
@@ -122,6 +148,60 @@ pub fn after_advice(facts: Facts, shown: [Change]) -> DueRound? {
   is_new_call =
     not is_begun and not asked.is_empty() and not asked.any(request => due.requests.has(request))
   DueRound { ..due, from: if is_new_call { facts.now } else { due.from }, requests: kept + asked }
+}
+
+// The due round after a key for this room, which the diary already has.
+pub fn after_key(facts: Facts, room: Str) -> DueRound? {
+  due = try facts.due_round()
+  DueRound {
+    ..due,
+    from: max(due.from, facts.diary.rounds().last()?.at else due.from),
+    requests: due.requests.filter(request => request.room != room or request.is_met(facts.diary)),
+  }
+}
+
+// The due round once he's let off all that it asked, so that it's planned afresh. A silent room
+// can't be, and stays in it.
+pub fn let_go(facts: Facts) -> DueRound? { after_advice(facts, shown: []) }
+
+// The porter's key lets go of what was asked, as a forecast does. But a caretaker who has been
+// called stays called for the new plan, since it may be too near his bedtime to set another round.
+pub fn after_porter_key(facts: Facts) -> DueRound? {
+  // A silent room stays in the round, which keeps its man and its time.
+  claim every room in facts.house.rooms {
+    if is_awaited_in_silence(room, facts.diary, facts) {
+      is_awaited(room, result, facts.diary, facts.now)
+        and result?.from == facts.diary.due_round?.from
+        and result?.by == facts.diary.due_round?.by
+    }
+  }
+
+  due = try facts.due_round()
+  if has_suspended_room(facts) { let_go(facts) } else { DueRound { ..due, requests: [] } }
+}
+
+// Whether he has still to do this, but can't be told so for now. He hasn't, once the room's
+// do-not-disturb hours have begun.
+fn Request.is_suspended(self, facts: Facts) -> Bool {
+  claim result
+    == (not @is_met(facts.diary) and any room in facts.house.rooms {
+      room.name == @room
+        and not is_heard_from(room, facts)
+        and not disturbs_guest(room, facts.now, facts)
+    })
+
+  not @is_met(facts.diary)
+    and facts.house.rooms.any(
+      room => room.name == @room
+        and facts.silent_thermometer(room) is not none
+        and not facts.house.routine.is_quiet(room.do_not_disturb, facts.now)
+    )
+}
+
+fn has_suspended_room(facts: Facts) -> Bool {
+  claim result == any room in facts.house.rooms { is_awaited_in_silence(room, facts.diary, facts) }
+
+  facts.due_round() is some(due) and due.requests.any(request => request.is_suspended(facts))
 }
 
 // Whether that round still waits for him to open or shut this room.

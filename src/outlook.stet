@@ -33,6 +33,8 @@ pub data Projection { walls: F64, points: List<Point> }
 // `projections` is by room name, and leaves out the rooms that can't be projected.
 pub data Plan {
   made_at: Moment,
+  // The porter's night off, as the diary had it then.
+  night_off: Int? = none,
   rounds: List<Round> = [],
   projections: Map<Text, Projection> = Map(),
 }
@@ -61,6 +63,8 @@ pub fn Facts.worker_at(self, at: Moment) -> Worker {
 
 pub fn Facts.due_round(self) -> DueRound? { @diary.due_round_at(@now, @house.routine) }
 
+pub fn Facts.workload(self) -> Workload { Workload.of(@diary, @house.routine, @now) }
+
 // The name of a silent thermometer that the room depends on, if there is one.
 pub fn Facts.silent_thermometer(self, room: Room) -> Text? {
   if @thermometers.current(room.name, @now) is none { return room.name }
@@ -77,6 +81,7 @@ pub fn Facts.plan(
   last_chances: [Room],
 ) -> Plan {
   claim @are_projected_by(result, knowledge)
+  claim result.night_off == @diary.night_off
 
   // Once there's a forecast, only silence leaves a room out.
   claim every room in @house.rooms { not @can_project(room) or result.projections.has(room.name) }
@@ -103,6 +108,7 @@ pub fn Facts.plan(
 
   var plan = Plan {
     made_at: @now,
+    night_off: @diary.night_off,
     rounds: times.map(time => Round { at: steps.start(first + time), changes: [] }),
   }
 
@@ -132,7 +138,8 @@ pub fn Facts.plan(
 
 // The open rooms that a man could be called to shut now, and that no later round could shut before
 // the air turns warm.
-pub fn Facts.last_chance_rooms(self, knowledge: Knowledge, workload: Workload) -> List<Room> {
+pub fn Facts.last_chance_rooms(self, knowledge: Knowledge) -> List<Room> {
+  workload = @workload()
   if not workload.can_be_called() { return [] }
   var last_chances = List<Room>()
   for index, room in @house.rooms {
@@ -145,12 +152,6 @@ pub fn Facts.last_chance_rooms(self, knowledge: Knowledge, workload: Workload) -
   }
 
   last_chances
-}
-
-// Whether the room's next change in `rounds` falls in the porter's duty.
-pub fn Facts.is_left_for_porter(self, room: Room, rounds: [Round]) -> Bool {
-  rounds.first_where(round => round.changes.any(change => change.room == room)) is some(next)
-    and @house.routine.worker_at(max(next.at, @now), night_off: none) == :porter
 }
 
 // When a round would be made that's set for so many steps from now.

@@ -1,7 +1,7 @@
 // All that the panel knows, and when it learns and plans again. There are no ports here, so the
 // caller says what time it is.
-import ./advice { Advice, Change, Round }
-import ./diary { Diary }
+import ./advice { Advice }
+import ./diary { Diary, keeps_his_record, stays_finished }
 import ./due_round { DueRound, is_awaited, is_awaited_in_silence }
 import ./house { Celsius, House, Room }
 import ./outlook { Facts, Knowledge, Plan, Projection }
@@ -12,7 +12,7 @@ import ./workload { Workload, rounds_made, shift_is_recent }
 const learning_interval = 3h
 
 // How the rounds stood before a key.
-type Snapshot { due_round: DueRound?, rounds: List<Round>, night_off: Int? }
+type Snapshot { due_round: DueRound?, plan: Plan }
 
 pub type Panel {
   pub readonly facts: Facts,
@@ -24,6 +24,7 @@ pub type Panel {
   snapshots: List<Snapshot> = [],
 }
   claim @facts.thermometers.silent_after == @facts.house.silent_after
+  claim @plan.night_off == @facts.diary.night_off
 
   // Only a room's key changes which rooms are open or the rounds made.
   claim every method except [toggle] { keeps_his_record((old self).facts.diary, @facts.diary) }
@@ -59,15 +60,6 @@ spec fn outlasts_silence(before: Diary, facts: Facts) -> Bool {
   }
 }
 
-spec fn keeps_his_record(before: Diary, after: Diary) -> Bool {
-  after.presses() == before.presses()
-    and every room: Text { after.is_open(room) == before.is_open(room) }
-}
-
-spec fn stays_finished(before: Diary, after: Diary) -> Bool {
-  after.has_finished_round() or not before.has_finished_round()
-}
-
 pub fn Panel.new(take house: House, take diary: Diary, now: Moment) -> Panel {
   claim identical(result.facts.house, house) and identical(result.facts.diary, diary)
 
@@ -75,7 +67,8 @@ pub fn Panel.new(take house: House, take diary: Diary, now: Moment) -> Panel {
 
   // No reading has been recorded yet, so the first `advance` has to learn again.
   knowledge = Knowledge { ..facts.learn(), learned_at: now - learning_interval }
-  Panel { facts, knowledge, plan: Plan { made_at: now } }
+  plan = Plan { made_at: now, night_off: facts.diary.night_off }
+  Panel { facts, knowledge, plan }
 }
 
 // Call `advance` after a batch of these.
@@ -96,21 +89,17 @@ pub fn Panel.advance(edit self, now: Moment) {
 
   if not @facts.diary.can_take_back(now) { @snapshots.clear() }
 
+  // A last chance can't wait for the next minute, which may be his bedtime.
   is_new_minute = now.round_down(1m) != @plan.made_at.round_down(1m)
   if is_new_minute
       or not @plan_has_the_right_rooms()
       or @plan_is_overruled()
       or @due_round_needs_review()
-      or @readings_bring_a_last_chance() {
-    @replan()
+      or (@has_new_readings and due_round.misses_last_chance(@facts, @knowledge, @plan)) {
+    @plan = due_round.replan(edit @facts, @knowledge, @plan)
   }
 
   @has_new_readings = false
-}
-
-// This can't wait for the next minute, which may be his bedtime.
-fn Panel.readings_bring_a_last_chance(self) -> Bool {
-  @has_new_readings and shuttings(@last_chance_rooms()).any(change => not @due_now().has(change))
 }
 
 // Its time may be up, or a reading may show that an opening would let in warm air later.
@@ -165,11 +154,7 @@ pub fn Panel.toggle(edit self, room: Str) {
 
   is_taking_back = @facts.diary.is_taking_back(room, @facts.now)
   if not is_taking_back {
-    @snapshots.push(Snapshot {
-      due_round: @facts.diary.due_round,
-      rounds: @plan.rounds,
-      night_off: @facts.diary.night_off,
-    })
+    @snapshots.push(Snapshot { due_round: @facts.diary.due_round, plan: @plan })
   }
 
   @facts.diary.toggle(room, @facts.now, @facts.worker_at(@facts.now))
@@ -181,27 +166,22 @@ pub fn Panel.toggle(edit self, room: Str) {
   if not is_taking_back {
     @facts.diary.due_round = due_round.after_key(@facts, room)
   } else if @snapshots.pop() is some(before) {
-    // The search starts from the last plan, which the slip may have brought forward.
-    (@facts.diary.due_round, @plan.rounds) = (before.due_round, before.rounds)
-
-    // The porter's key may have come since, and its call isn't taken back.
-    if @facts.diary.night_off != before.night_off {
-      call_for_porters_rooms(edit @facts, @knowledge, @plan.rounds)
-    }
+    // The next plan is made from the last, which the slip may have brought forward.
+    (@facts.diary.due_round, @plan) = (before.due_round, before.plan)
   } else {
     // The slip was made before a restart, and there's no telling what it added to the round.
     @facts.diary.due_round = none
   }
 
-  @replan()
+  @plan = due_round.replan(edit @facts, @knowledge, @plan)
 }
 
 pub fn Panel.enter_forecast(edit self, forecast: Forecast) {
   @facts.diary.forecast = forecast
 
-  // What he was asked to do rested on the old forecast. Only a silent room can't be planned afresh.
-  @facts.diary.due_round = due_round.after_advice(@facts, [])
-  @replan()
+  // What he was asked to do rested on the old forecast.
+  @facts.diary.due_round = due_round.let_go(@facts)
+  @plan = due_round.replan(edit @facts, @knowledge, @plan)
 }
 
 // Marks the porter as away tonight, or brings him back.
@@ -218,71 +198,10 @@ pub fn Panel.toggle_porter(edit self) {
   tonight = @facts.house.routine.tonight(@facts.now)
   @facts.diary.night_off = if @facts.diary.night_off == tonight { none } else { tonight }
   @facts.diary.due_round = due_round.after_porter_key(@facts)
-  call_for_porters_rooms(edit @facts, @knowledge, @plan.rounds)
-  @replan()
+  @plan = due_round.replan(edit @facts, @knowledge, @plan)
 }
 
-// If the porter's away, this calls the caretaker to shut what the last plan left for him, unless a
-// later round could. Unlike any other call, it resumes a round that he has finished.
-fn call_for_porters_rooms(edit facts: Facts, knowledge: Knowledge, last_plan: [Round]) {
-  claim outlasts_silence((old facts).diary, facts)
-  claim every room in facts.house.rooms {
-    if is_awaited_in_silence(room, (old facts).diary, facts) {
-      is_awaited_in_silence(room, facts.diary, facts)
-    }
-  }
-
-  if facts.diary.night_off is none { return }
-  workload = Workload.of(facts.diary, facts.house.routine, facts.now)
-  last_chances = facts.last_chance_rooms(knowledge, workload)
-    .filter(room => facts.is_left_for_porter(room, last_plan))
-  if last_chances.is_empty() { return }
-  facts.diary.due_round = due_round.after_call(facts, last_chances)
-  facts.diary.resume_round(facts.now)
-}
-
-fn Panel.replan(edit self) {
-  claim keeps_his_record((old @facts).diary, @facts.diary)
-  claim stays_finished((old @facts).diary, @facts.diary)
-  claim @facts.are_projected_by(@plan, @knowledge)
-
-  // A round is finished as soon as nothing is due and none of its rooms is silent, and no sooner.
-  claim if not (old @facts).diary.has_finished_round() and not @facts.diary.presses().is_empty() {
-    @facts.diary.has_finished_round()
-      == ((every round in @plan.rounds { round.at > @facts.now })
-        and every room in @facts.house.rooms {
-          not is_awaited_in_silence(room, (old @facts).diary, @facts)
-        })
-  }
-
-  has_suspended_room = due_round.has_suspended_room(@facts)
-
-  // It may be too near the end of his hours for a round that he hasn't been called to.
-  last_chances = @last_chance_rooms()
-  if @facts.due_round() is none {
-    @facts.diary.due_round = due_round.after_advice(@facts, shuttings(last_chances))
-  }
-
-  @plan = @facts.plan(@knowledge, @workload(), @plan.rounds, last_chances)
-  is_finished = @plan.rounds.all(round => round.at > @facts.now) and not has_suspended_room
-  @facts.diary.due_round = due_round.after_advice(@facts, @due_now())
-  if is_finished { @facts.diary.finish_round() }
-}
-
-fn Panel.last_chance_rooms(self) -> List<Room> {
-  workload = @workload()
-  if workload.has_just_finished() { [] } else { @facts.last_chance_rooms(@knowledge, workload) }
-}
-
-fn shuttings(rooms: [Room]) -> List<Change> { rooms.map(room => Change { room, opens: false }) }
-
-fn Panel.due_now(self) -> List<Change> {
-  @advice().rounds.filter(round => round.at <= @facts.now).flat_map(round => round.changes)
-}
-
-pub fn Panel.workload(self) -> Workload {
-  Workload.of(@facts.diary, @facts.house.routine, @facts.now)
-}
+pub fn Panel.workload(self) -> Workload { @facts.workload() }
 
 pub fn Panel.advice(self) -> Advice {
   // It's vetted against the present facts, and never remembered from earlier ones.

@@ -1,3 +1,4 @@
+import ./advice { Round }
 import ./fixtures { example_house, july, next_round, panel_at, report }
 
 // The plan's rounds, before the filter.
