@@ -128,16 +128,28 @@ pub fn Advice.vet(plan: Plan, facts: Facts) -> Advice {
 
     round = vet_changes(proposal, plan, facts)
     proof tests_match_terms(plan, index, rounds, workload, facts)
-    if not round.changes.is_empty()
-        and workload.fits_his_hours(proposal.at)
-        and not workload.is_resting(proposal.at)
-        and not rounds.any(kept => workload.overlap(kept.at, round.at))
-        and can_add(rounds, round.at, workload) {
+    if not round.changes.is_empty() and can_be_made(proposal, rounds, workload) {
       rounds.push(round)
     }
   }
 
   Advice { rounds }
+}
+
+// The changes that `Advice.vet` shows as due now, once the diary has any call that's in `workload`.
+pub fn changes_due(plan: Plan, facts: Facts, workload: Workload) -> List<Change> {
+  plan.rounds
+    .filter(proposal => proposal.at <= facts.now and can_be_made(proposal, [], workload))
+    .flat_map(proposal => vet_changes(proposal, plan, facts).changes)
+}
+
+// Whether a man can be sent on it, as well as on the rounds that have been `kept`.
+fn can_be_made(proposal: Round, kept: [Round], workload: Workload) -> Bool {
+  at = max(proposal.at, workload.now)
+  workload.fits_his_hours(proposal.at)
+    and not workload.is_resting(proposal.at)
+    and not kept.any(round => workload.overlap(round.at, at))
+    and can_add(kept, at, workload)
 }
 
 fn vet_changes(proposal: Round, plan: Plan, facts: Facts) -> Round {

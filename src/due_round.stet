@@ -1,8 +1,8 @@
 // How a man gets called, and what his round has asked of him since it showed NOW, so that later
 // plans keep to it. The panel calls `replan` after every key, and at least once a minute.
 //
-// - A due round begins when a plan has a change for now (`after_advice`). A room's last chance to
-//   be shut always makes such a change, even in a man's last twenty minutes (`rooms_to_shut_now`).
+// - A due round begins when a plan has a change for now (`after_advice`). The last chance to shut a
+//   room makes such a change even in a man's last twenty minutes (`rooms_to_shut_now`).
 // - It's kept because each plan has to meet its requests (`Demand` in limits.stet). Its first key
 //   starts its twenty minutes again (`after_key`), and it waits for a silent room (`is_suspended`).
 // - A finished round is resumed by a room's key, or when the porter's night off leaves one of his
@@ -11,7 +11,7 @@
 //   end (`Diary.due_round_at`). A forecast or p lets it go (`let_go`, `after_porter_key`), and
 //   taking back a slip restores it as it was (`Panel.toggle`).
 import json { Json }
-import ./advice { Advice, Change, disturbs_guest, is_heard_from, is_working }
+import ./advice { Change, Round, changes_due, disturbs_guest, is_heard_from, is_working }
 import ./diary { Diary, keeps_his_record, stays_finished }
 import ./house { Room }
 import ./outlook { Facts, Knowledge, Plan }
@@ -43,6 +43,16 @@ pub fn replan(edit facts: Facts, knowledge: Knowledge, last_plan: Plan) -> Plan 
     stays_finished((old facts).diary, facts.diary)
   }
 
+  if porter_has_left_a_last_chance(facts, knowledge, last_plan) { resume(edit facts) }
+  plan_and_call(edit facts, knowledge, last_plan.rounds)
+}
+
+// The search for a plan starts from the `previous` rounds.
+fn plan_and_call(edit facts: Facts, knowledge: Knowledge, previous: [Round]) -> Plan {
+  claim keeps_his_record((old facts).diary, facts.diary)
+  claim stays_finished((old facts).diary, facts.diary)
+  claim facts.are_projected_by(result, knowledge)
+
   // A round is finished as soon as nothing is due and none of its rooms is silent, and no sooner.
   claim if not (old facts).diary.has_finished_round() and not facts.diary.presses().is_empty() {
     facts.diary.has_finished_round()
@@ -52,25 +62,13 @@ pub fn replan(edit facts: Facts, knowledge: Knowledge, last_plan: Plan) -> Plan 
         })
   }
 
-  if porter_has_left_a_last_chance(facts, knowledge, last_plan) { resume(edit facts) }
-
   last_chances = rooms_to_shut_now(facts, knowledge)
-  if facts.due_round() is none {
-    facts.diary.due_round =
-      after_advice(facts, last_chances.map(room => Change { room, opens: false }))
-  }
-
-  plan = facts.plan(knowledge, facts.workload(), last_plan.rounds, last_chances)
+  workload = facts.workload(has_last_chance: not last_chances.is_empty())
+  plan = facts.plan(knowledge, workload, previous, last_chances)
   is_finished = plan.rounds.all(round => round.at > facts.now) and not has_suspended_room(facts)
-  facts.diary.due_round = after_advice(facts, due_now(plan, facts))
+  facts.diary.due_round = after_advice(facts, changes_due(plan, facts, workload))
   if is_finished { facts.diary.finish_round() }
   plan
-}
-
-fn due_now(plan: Plan, facts: Facts) -> List<Change> {
-  Advice.vet(plan, facts).rounds
-    .filter(round => round.at <= facts.now)
-    .flat_map(round => round.changes)
 }
 
 // A last chance calls a man out, unless he has just finished a round.
@@ -81,7 +79,7 @@ fn rooms_to_shut_now(facts: Facts, knowledge: Knowledge) -> List<Room> {
 // Whether a room is now to be shut that this plan doesn't have as due.
 pub fn misses_last_chance(facts: Facts, knowledge: Knowledge, plan: Plan) -> Bool {
   rooms_to_shut_now(facts, knowledge)
-    .any(room => not due_now(plan, facts).has(Change { room, opens: false }))
+    .any(room => not changes_due(plan, facts, facts.workload()).has(Change { room, opens: false }))
 }
 
 // Whether the porter has been marked as away since the last plan, and it's the last chance for a

@@ -63,7 +63,9 @@ pub fn Facts.worker_at(self, at: Moment) -> Worker {
 
 pub fn Facts.due_round(self) -> DueRound? { @diary.due_round_at(@now, @house.routine) }
 
-pub fn Facts.workload(self) -> Workload { Workload.of(@diary, @house.routine, @now) }
+pub fn Facts.workload(self, has_last_chance: Bool = false) -> Workload {
+  Workload.of(@diary, @house.routine, @now, has_last_chance)
+}
 
 // The name of a silent thermometer that the room depends on, if there is one.
 pub fn Facts.silent_thermometer(self, room: Room) -> Text? {

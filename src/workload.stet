@@ -8,12 +8,18 @@ pub data Workload {
   made: List<Press>,
   now: Moment,
   is_last_round_unfinished: Bool = true,
-  // Whether he has been told NOW, and that round's time isn't up.
+  // Whether he's to go now however soon his hours end, as he is once he has been told NOW.
   is_called: Bool = false,
   night_off: Int? = none,
 }
 
-pub fn Workload.of(diary: Diary, routine: Routine, now: Moment) -> Workload {
+// A room's last chance calls him by itself, before the diary has a due round for it.
+pub fn Workload.of(
+  diary: Diary,
+  routine: Routine,
+  now: Moment,
+  has_last_chance: Bool = false,
+) -> Workload {
   claim every shift: Shift {
     result.made_in(shift) == rounds_made(diary.presses(), routine, shift)
   }
@@ -23,7 +29,7 @@ pub fn Workload.of(diary: Diary, routine: Routine, now: Moment) -> Workload {
     made: diary.rounds(),
     now,
     is_last_round_unfinished: not diary.has_finished_round(),
-    is_called: diary.due_round_at(now, routine) is not none,
+    is_called: has_last_chance or diary.due_round_at(now, routine) is not none,
     night_off: diary.night_off,
   }
 }
