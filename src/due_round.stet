@@ -36,6 +36,7 @@ pub fn DueRound.leaves_open(self, room: Str) -> Bool? {
 // calls him.
 pub fn replan(edit facts: Facts, knowledge: Knowledge, last_plan: Plan) -> Plan {
   claim keeps_his_record((old facts).diary, facts.diary)
+  claim outlasts_silence((old facts).diary, facts)
   claim facts.are_projected_by(result, knowledge)
 
   // Only the porter's going resumes a round.
@@ -51,6 +52,7 @@ pub fn replan(edit facts: Facts, knowledge: Knowledge, last_plan: Plan) -> Plan 
 fn plan_and_call(edit facts: Facts, knowledge: Knowledge, previous: [Round]) -> Plan {
   claim keeps_his_record((old facts).diary, facts.diary)
   claim stays_finished((old facts).diary, facts.diary)
+  claim outlasts_silence((old facts).diary, facts)
   claim facts.are_projected_by(result, knowledge)
 
   // A round is finished as soon as nothing is due and none of its rooms is silent, and no sooner.
@@ -99,6 +101,7 @@ fn is_left_for_porter(room: Room, plan: Plan, facts: Facts) -> Bool {
 // Takes up the caretaker's round again, even if he has finished it, and gives it a full twenty
 // minutes. Only its silent rooms stay in it, and the next plan fills in the rest.
 fn resume(edit facts: Facts) {
+  claim outlasts_silence((old facts).diary, facts)
   claim every room in facts.house.rooms {
     is_awaited_in_silence(room, facts.diary, facts)
       == is_awaited_in_silence(room, (old facts).diary, facts)
@@ -160,7 +163,17 @@ pub fn after_key(facts: Facts, room: Str) -> DueRound? {
 
 // The due round once he's let off all that it asked, so that it's planned afresh. A silent room
 // can't be, and stays in it.
-pub fn let_go(facts: Facts) -> DueRound? { after_advice(facts, shown: []) }
+pub fn let_go(facts: Facts) -> DueRound? {
+  claim every room in facts.house.rooms {
+    if is_awaited_in_silence(room, facts.diary, facts) {
+      is_awaited(room, result, facts.diary, facts.now)
+        and result?.from == facts.diary.due_round?.from
+        and result?.by == facts.diary.due_round?.by
+    }
+  }
+
+  after_advice(facts, shown: [])
+}
 
 // The porter's key lets go of what was asked, as a forecast does. But a caretaker who has been
 // called stays called for the new plan, since it may be too near his bedtime to set another round.
@@ -215,4 +228,18 @@ pub spec fn is_awaited_in_silence(room: Room, diary: Diary, facts: Facts) -> Boo
     and is_working(due.by, facts.now, facts)
     and not is_heard_from(room, facts)
     and not disturbs_guest(room, facts.now, facts)
+}
+
+// Whether each room that the due round was waiting for in silence is still in it, and still keeps
+// it unfinished.
+pub spec fn outlasts_silence(before: Diary, facts: Facts) -> Bool {
+  every room in facts.house.rooms {
+    if is_awaited_in_silence(room, before, facts) {
+      is_awaited(room, facts.diary.due_round, facts.diary, facts.now)
+        and before.due_round is some(earlier)
+        and facts.diary.due_round is some(due)
+        and due.from >= earlier.from
+        and (before.has_finished_round() or not facts.diary.has_finished_round())
+    }
+  }
 }

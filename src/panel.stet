@@ -2,7 +2,7 @@
 // caller says what time it is.
 import ./advice { Advice }
 import ./diary { Diary, keeps_his_record, stays_finished }
-import ./due_round { DueRound, is_awaited, is_awaited_in_silence }
+import ./due_round { DueRound, is_awaited, is_awaited_in_silence, outlasts_silence }
 import ./house { Celsius, House, Room }
 import ./outlook { Facts, Knowledge, Plan, Projection }
 import ./thermometers { Reading, Thermometers }
@@ -47,18 +47,6 @@ pub type Panel {
   claim every method {
     identical(@plan, (old self).plan) or @facts.are_projected_by(@plan, @knowledge)
   }
-
-spec fn outlasts_silence(before: Diary, facts: Facts) -> Bool {
-  every room in facts.house.rooms {
-    if is_awaited_in_silence(room, before, facts) {
-      is_awaited(room, facts.diary.due_round, facts.diary, facts.now)
-        and before.due_round is some(earlier)
-        and facts.diary.due_round is some(due)
-        and due.from >= earlier.from
-        and (before.has_finished_round() or not facts.diary.has_finished_round())
-    }
-  }
-}
 
 pub fn Panel.new(take house: House, take diary: Diary, now: Moment) -> Panel {
   claim identical(result.facts.house, house) and identical(result.facts.diary, diary)
