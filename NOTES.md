@@ -42,14 +42,15 @@ The caretaker is "you" here, as in README.md, which explains rounds, NOW, silenc
 ### Counting rounds
 - A trip that the panel didn't ask for counts toward the limit. If it takes you past the limit,
   you're asked for no other room.
-- A round that you begin over twenty minutes before you wake counts for the day before.
+- You're asked for the rest of a round only if it's yours, and counts for the present day.
 - You've finished a round once nothing is due after your last key, and none of its rooms is silent.
   A silent room keeps it unfinished only until that room's do-not-disturb hours begin. A finished
   round stays finished through a restart, or a slip that you take back.
 - An unasked key in a finished round's twenty minutes resumes it, if it's within the limit. Whatever
   has become worth doing is then due at once, and costs no new round.
 - Pressing the last key again within ten seconds takes it back. That costs no round, and leaves the
-  rounds as they were before the slip, except that a call which p has made since then stands.
+  rounds as they were before the slip, except that a call which p has made since then stands. A
+  restart picks up the due round, but forgets how it stood before a slip.
 
 ### The round that's due
 - Each room of a round that shows NOW stays due until you press its key, or the round's time is up.
@@ -64,8 +65,8 @@ The caretaker is "you" here, as in README.md, which explains rounds, NOW, silenc
 - An opening leaves a due round at once if the air outside is warmer than the room's, or is
   projected to be before any round could shut it. No round could in the next twenty minutes, even if
   you've begun this one.
-- A room that falls silent and speaks again in its round's time costs no new round. One that was
-  silent all the while that the round was due isn't part of it.
+- A room that falls silent stays in its round through a forecast or p, and costs no new round when
+  it speaks. One that was silent all the while that the round was due isn't part of it.
 - While a round is unfinished, you aren't asked to undo what it had you do, except to shut out warm
   air.
 - A NOW under rule 7 is like any other, and other rooms may join it. A forecast or the end of its
@@ -77,16 +78,16 @@ The caretaker is "you" here, as in README.md, which explains rounds, NOW, silenc
 - The twenty minutes that keep the two men's rounds apart run from a round's first key or its
   planned time, or from the present while it shows NOW and hasn't been begun. Two of the porter's
   own rounds are kept as far apart. For rule 7, the other man's round counts as finished.
-- A porter's round counts for the night in which it began, and p marks one night, even if his hours
-  are then edited. One night gives way to the next halfway through your waking hours.
+- A round stays its own man's and its own night's, and p marks one night, even if the porter's hours
+  are then edited. One night gives way to the next halfway through your waking hours, so a duty is
+  all one night.
 - Pressing p twice in the middle of the porter's round finishes that round. The rest costs him
   another, unless he presses a room's key in its twenty minutes.
 - A room was "left for the porter" if it's open, and its next change was to be in a round of his. A
   silent room has no next change, so p resumes no round for it.
 
 ### Readings, forecasts and the diary
-- There's no advice until a forecast has been entered. One that's over a day old, or dated over a
-  day ahead, is flagged and still used.
+- A forecast that's over a day old, or dated over a day ahead, is flagged and still used.
 - A past day runs from midnight UTC, and its 06:00 and 15:00 are by the wall clock. It's held
   against the latest forecast by its readings at whole ten minutes. Days that were like the forecast
   still aren't used if they average to a swing of under 2°.

@@ -1,7 +1,9 @@
 # When to Open the Shutters
 
-A cooling panel for a house without air conditioning. It follows the thermometers, learns how each
-room holds heat, and counts down to the caretaker's next round of opening and shutting rooms.
+This is a cooling panel for the caretaker of a house without air conditioning, who wants the
+bedrooms cool when the guests return. It follows the house's thermometers, learns how each room
+holds heat, and counts down to the next time that rooms should be opened or shut. It runs in a
+terminal. On this page, "you" are the caretaker.
 
 ```
  Thu 20:00  courtyard 27.2°  street 28.8°               forecast 15.0° to 32.0°
@@ -35,91 +37,97 @@ space skip ahead (demo)  1 opened or shut Jasmine  f forecast  q quit
     stet build
     tmp/main --demo
 
-The demo is a pretend house on a July evening. Space skips ahead.
+The demo is a pretend house on a July evening, and Space skips ahead in time.
 
 | Key | What it does |
 |-|-|
-| a room's key | Says that you've just opened or shut that room. Press it again to take back a slip. |
-| f | Asks for the forecast: the night's low and the day's high. Enter one each day. |
-| p | Marks the porter as away tonight, or brings him back, if the house has one. |
-| Up, Down | Chooses the room that's charted. |
-| q | Quits. |
+| A room's key | It says that you've just opened or shut that room. Press it again at once to take back a slip. |
+| f | It asks for the forecast, which is the night's low and the day's high. Enter one each day. |
+| Up, Down | They choose the room that's charted. |
+| q | It quits. |
 
-"Walls" is an estimate, "Outside" is the air that the room would let in, and "On return" is its
-projected temperature when the guests next come back.
-
-Once a round shows NOW, it waits twenty minutes for you, or twenty from its first key if you begin
-it in that time. Warm air takes an opening out of it, and bedtime or your limit ends it. A room
-whose thermometer falls silent is due again if it speaks in time. A room leaves the round as its
-do-not-disturb hours begin.
-
-No opening is set under forty minutes before its shutting: twenty for you to come, and twenty for
-the round. One that has shown NOW leaves once under twenty minutes remain before the last round that
-could shut it in time.
-
-Until bedtime, an open room that no later round could shut before the air turns warm is due now, if
-your limit allows. That holds in your last twenty minutes, whatever was shown before, and in the
-porter's for his rooms. It doesn't resume a round that you've finished. Only a room's key or p does.
-
-A new forecast or a restart may plan afresh. A forecast always does, for every room that isn't
-silent. A restart picks up the round that was saved, but forgets how it stood before a slip.
+In the table of rooms, "Walls" is an estimate, and "Outside" is the air that the room would let in.
+"On return" is the room's projected temperature when the guests next come back.
 
 ## Run it in a house
 
+The panel works from one folder, which has a description of the house and a log of readings. After
+`stet build`, these commands set up the example house, log a reading from each of its seven
+thermometers, and start the panel.
+
     mkdir riad
     cp example/house.json riad/
-    echo "$(date -u +%FT%TZ) Roof room 27.4" >> riad/readings.log
+    now=$(date -u +%FT%TZ)
+    for side in street courtyard; do echo "$now $side 22.0"; done >> riad/readings.log
+    for room in Jasmine Cedar Fig "Roof room" Salon; do echo "$now $room 27.0"; done >> riad/readings.log
     tmp/main riad
 
-**house.json** is read at the start. Its times are in the computer's time zone.
+There's no advice without a forecast, so press f, type 16 and Enter, and then type 33 and Enter. The
+panel now shows a plan, which depends on the time of day. At 22:02 it begins with "now open every
+room". The plan goes when those readings are fifteen minutes old, so in a real house something has
+to keep adding to the log.
+
+**house.json** is read when the panel starts. Its hours are in the computer's time zone. They may
+run past midnight, and they include `from` but not `until`. The panel won't start on bad ones.
 
 | Field | Meaning |
 |-|-|
-| `rooms` | Each has a `key`, a `name`, and `faces`, which is `courtyard` or `street`. A room with `"bedroom": false` counts for less. It may have `do_not_disturb` hours. See below. |
-| `sleep` | When the caretaker sleeps. |
-| `guests_in` | From when the guests return until they go out. |
-| `rounds_per_day` | The caretaker's daily limit. |
-| `cool_enough` | The temperature to aim for. It's 20 °C if left out. |
-| `silent_after_minutes` | How long a reading stays good. It's 15 if left out. |
-| `porter` | A night porter, if there is one. See below. |
+| `rooms` | Each room has a `key`, a `name` and the side that it `faces`, which is `courtyard` or `street`. One with `"bedroom": false` counts for less. |
+| `sleep` | These are the hours in which you sleep. |
+| `guests_in` | These hours run from when the guests return until they go out. |
+| `rounds_per_day` | This is how many times a day you'll go round the house, at most. |
+| `cool_enough` | This is the temperature to aim for. It's 20 °C if you leave it out. |
+| `silent_after_minutes` | This is how long a reading stays good. It's 15 if you leave it out. |
 
-**readings.log** is written by whatever collects your thermometers. Each line is an RFC 3339 time,
-then `street`, `courtyard` or a room's name, then degrees Celsius. The panel learns from its last
-two weeks, so keep those if you trim it. It can't be a link to a file outside the folder.
+**readings.log** is written by whatever collects your thermometers' readings. Each line has an RFC
+3339 time, then `street`, `courtyard` or a room's name, and then degrees Celsius. The panel learns
+from the last two weeks, so keep those if you trim it. It can't be a link to a file outside the
+folder.
 
-**diary.json** is where the panel saves the keys, the forecast, the round that's due and the
-porter's night off.
+**diary.json** is where the panel saves what you've told it and what it has asked of you, so that it
+can carry on after a power cut.
 
-## What the projections go by
+## Following the advice
 
-The forecast gives the street's low and high. Past days give the shape of the day between them, and
-how the courtyard differs from the street. A past day counts only if it was like the forecast: the
-street was warmer at 15:00 than at 06:00, and its swing from low to high differed from the
-forecast's by at most a third of the forecast's. With no such day, the panel expects what it would
-with no past readings: on both sides, the low at 06:00 and the high at 15:00.
+**A round** is one trip through the house to open or shut some rooms. Press each room's key as you
+go. Keys within twenty minutes of the first count as one round, and your day's count begins twenty
+minutes before you wake.
 
-The walls are estimated from how a room's air has moved, and a few readings can't tell cold walls
-from a breeze. So for the first hour of readings after a first start, or after a gap of over an
-hour, a room's walls are taken to be within 1° of the first of those readings.
+**NOW** replaces the countdown when a round is due. The round waits twenty minutes for you, or
+twenty from its first key if you begin it in that time. Bedtime or your daily limit ends it sooner,
+and an opening leaves it if the air outside turns warm. A new forecast has the panel plan afresh,
+and so may a restart.
+
+**A thermometer is silent** when its latest reading is too old. A room gets no advice while its own
+thermometer, or the one outside it, is silent. If it was in a due round, it's due again if the
+thermometer reports in that round's time.
+
+**An airing is planned to last at least forty minutes,** which is twenty for you to come and twenty
+for the round. If you're late, the opening is dropped once under twenty minutes remain before the
+last round that could shut the room in time.
+
+**You may be called just before bedtime.** If no later round could shut an open room before the air
+turns warm, it's due at once, provided that your limit allows. That doesn't call you back to a round
+that you've just finished.
 
 ## Leaving a guest alone
+
+A room can have hours in which it isn't to be disturbed.
 
     { "key": "2", "name": "Cedar", "faces": "street",
       "do_not_disturb": { "from": "21:00", "until": "08:00" } }
 
-In those hours no round opens or shuts the room, whoever's round it is. It may stand open or shut
-through them, and the other rooms are planned around it. Its advice reads "do not disturb until
-08:00", unless it's suspended or warm air is coming in. Its key works at any hour and counts as any
-key does, since a guest may ask for air.
+In those hours no round opens or shuts it. It may stand open or shut through them, and the other
+rooms are planned around it. Its advice reads "do not disturb until 08:00", unless a thermometer is
+silent or warm air is coming in. Its key still works and counts as usual, since a guest may ask for
+air.
 
-A room's hours are like bedtime. Its rounds are set at least twenty minutes before them, and one
-that has shown NOW can be made until they begin. Only a shutting that no later round could make in
-time may come later.
-
-Like the house's other hours, they may run past midnight, and include `from` but not `until`. The
-panel won't start on bad ones.
+The room's rounds are set at least twenty minutes before its hours, and one that has shown NOW can
+be made until they begin. Only a shutting that no later round could make in time may come later.
 
 ## A night porter
+
+If a porter can make rounds while you sleep, add him to house.json.
 
     "porter": {
       "on_duty": { "from": "23:30", "until": "06:30" },
@@ -127,34 +135,45 @@ panel won't start on bad ones.
       "rooms": ["Cedar", "Roof room", "Salon"]
     }
 
-`rooms` are those that he can reach without waking a guest, and are all rooms if left out. The panel
-won't start if any of his hours is outside the caretaker's sleep, one of his rooms isn't the
-house's, or a room has the key p.
+His `rooms` are those that he can reach without waking a guest. If you leave them out, he has them
+all. The panel won't start if any of his hours is outside your sleep, if one of his rooms isn't the
+house's, or if a room has the key p.
 
-There's one plan for both men, so either may open a room that the other will shut. Only the
-caretaker shuts a room that isn't the porter's. His rounds read "00:40 porter: open Cedar, Roof
-room", his count is under the caretaker's, and the chart marks his hours with p. "Tonight" is his
-present duty or, between duties, his next.
+There's one plan for both of you, so either may open a room that the other will shut. His rounds
+read "00:40 porter: open Cedar, Roof room", his count is under yours, and the chart marks his hours
+with p. They work as yours do, with the end of his duty for bedtime.
 
-**The clock decides whose round it is,** since they share the room keys. A round is the porter's if
-its first key comes while he's on duty, and otherwise the caretaker's, whoever pressed it. Keys
-within twenty minutes of the first are still that round, whatever their room. It counts toward that
-man's limit alone, asked for or not, and stays his even if the hours are edited.
+**The clock decides whose round it is,** since you share the room keys. A round is his if its first
+key comes while he's on duty, and otherwise it's yours, whoever pressed the key. Neither of you is
+given a round inside the twenty minutes of the other's. What's left undone when one man's hours end
+is planned afresh, and costs the other a round of his own.
 
-**Handing over.** The end of his duty is the porter's bedtime. A due round goes when its man's hours
-end. What's left is planned afresh, and costs the other man a round of his own. Neither is given a
-round inside the twenty minutes of the other's.
+**Press p to give him the night off,** and again to bring him back. It applies to his present duty
+or, between duties, to his next. The mark outlasts a power cut, and lapses when that duty ends. The
+panel plans afresh, and tells you to shut what was left for him if you still have a round for it.
 
-**A night off.** After p he isn't on duty, and the panel plans afresh without him, as it does for a
-forecast. The caretaker is told to shut what was left for the porter, if he still has a round for
-it. If no later round could shut such a room before the air turns warm, p calls him to shut it now,
-provided he's up and his limit allows. That holds in his last twenty minutes, and inside a round
-that he has finished, which then resumes for the rest of its twenty minutes and costs no new one.
-The mark outlasts a power cut, and lapses when that duty ends.
+If no later round could shut one of those rooms in time, p calls you to shut it now, provided that
+you're up and your limit allows. If you've just finished a round, p resumes it for the rest of its
+twenty minutes, which costs no new one.
+
+## What the projections go by
+
+The forecast gives the street's low and high. Past days give the shape of the day between them, and
+how the courtyard differs from the street. A past day counts only if it was like the forecast. The
+street must have been warmer at 15:00 than at 06:00, and its swing from low to high must have been
+within a third of the forecast's. With no such day, the panel expects the low at 06:00 and the high
+at 15:00, on both sides.
+
+The walls are estimated from how a room's air has moved, and a few readings can't tell cold walls
+from a breeze. So for the first hour of readings after a first start, or after a gap of over an
+hour, a room's walls are taken to be within 1° of the first of those readings.
 
 ## Watch out
 
-- **The day's last round doesn't wait for a guest's open room.** If it comes in that room's
+- **The panel hasn't been tried on a real house.**
+- **An open room can let in warm air until a round reaches it,** as while you sleep or a guest
+  isn't to be disturbed.
+- **The day's last round doesn't wait for a guest's open room.** If that round comes in the room's
   do-not-disturb hours, the room can stand open until the next day, unless you shut it unasked.
 - **A renamed room is taken to be shut,** even if it keeps its key. If it's open, press its key.
 - **Editing your sleep can drop p's mark.** Check that the screen still says "porter away tonight".
@@ -165,97 +184,54 @@ The mark outlasts a power cut, and lapses when that duty ends.
 
 ## What's proved
 
-The proofs cover calls that return, and don't rule out a panic. They take the computer's clock, its
-time zone and the dates in the log on trust. They limit what anyone can be told to do. That he's
-told to shut a room in time is only tested, and so is what the screen shows.
+The compiler proves these rules for every house and every run of readings and keys. They limit what
+anyone can be told to do, and they don't promise that the advice is good. They hold for the time
+that a round is set for or, once it's due, for the present.
 
-**The rounds.** A planner proposes them, and each has to pass one filter, src/advice.stet, before
-it's shown. These rules hold for the time that a round is set for or, once it's due, the present.
+- **You're never told to let in warm air.** A room is to be opened now only if the latest reading
+  outside it is no warmer than its own. A later opening goes by the room's projection, which may
+  turn out wrong.
+- **You're never given a round in your sleep.** A round in those hours is the porter's. He gets one
+  only while he's on duty and not away, and only for his own rooms.
+- **Neither of you is given more rounds than his limit,** counting those already made. Each round
+  counts for just one of you, and neither gets a round inside the twenty minutes of the other's.
+- **A silent thermometer suspends its rooms' advice.** A due round keeps such a room until the
+  round's time is up, its man's hours end or the room's do-not-disturb hours begin. Taking back a
+  slip may also drop it.
+- **A guest isn't disturbed.** No round has a room in its do-not-disturb hours, and none that's still to
+  come is set under twenty minutes before them.
+- **An opening isn't undone at once.** No room is to be opened now if the plan shuts it under twenty
+  minutes later. For a round that's still to come, that's forty.
+- **A finished round stays finished.** Once the panel has it as finished, nobody is sent out again
+  in its twenty minutes, unless a room's key or p resumes it.
+- **The check that enforces these rules adds nothing to the plan.** It drops only what they forbid,
+  a round that's too near the end of a man's hours, or one that's too near another when either is
+  the porter's.
+- **Your record is kept.** A key flips its own room and no other, nothing else changes the open
+  rooms or the rounds made, and only p marks the porter as away. Forgetting old keys changes neither
+  the open rooms nor today's and tonight's counts. A failed save is never taken for done.
+- **Each projection is its own room's.** It starts from that room's latest reading, and is made
+  afresh each minute. A late reading doesn't replace a newer one, unless the clock has been set
+  back.
 
-- A room is only to be opened now if the latest reading outside it is no warmer than its own. A
-  later opening meets the same test by that room's projection, which may turn out wrong.
-- No round is due in the caretaker's sleep, unless the porter is on duty then and isn't away. Such a
-  round is the porter's, and has only his rooms.
-- No round opens or shuts a room in its do-not-disturb hours. One that's still to come has no room
-  whose hours begin in its twenty minutes.
-- No room is to be opened now if the plan shuts it under twenty minutes later. In a round that's
-  still to come, that's forty.
-- No round has a room unless its thermometer and the one outside it have both reported lately.
-- Neither man is given more rounds than his limit, counting those that the diary shows he has made.
-  The caretaker's day begins twenty minutes before he wakes, and a porter's duty is all one night.
-- A man is asked to finish a round only if it's his, counts for the present day or night, and is
-  within his limit.
-- Neither man gets a round inside the twenty minutes of the other's last round, or of one that's
-  planned for the other.
-- Once the diary has a round as finished, no other falls inside its twenty minutes. Only a room's
-  key can resume it, or p as it marks the porter as away.
-- The filter adds nothing to the plan, and drops only what those rules forbid, with two exceptions.
-  It may drop a round that's set for a man's last twenty minutes, unless he has been called to it.
-  It may also drop one that's within twenty minutes of an earlier one, if either is the porter's.
-
-The chart and "On return" show the plan as it was before the filter.
-
-**The due round.** It passes the same filter, so keeping it due breaks none of those rules. If one
-of its rooms falls silent, the round keeps that room and isn't marked as finished. That lasts until
-the round's time is up, its man's hours end or the room's do-not-disturb hours begin. Readings,
-forecasts, p and other rooms' keys don't end it, though taking back a slip may. That the room then
-comes back to the screen is only tested.
-
-**The projections.** Each starts from its own room's latest reading, and follows the response that
-was learned for that room and the air that's expected on its side. They're made afresh in every
-minute in which the panel takes the time. None of this says that a projection comes true.
-
-Given the rounds that reach a room, the code that projects it never has it open to warmer air at the
-start of a ten-minute step, from the first of those rounds on. That the panel gives it the right
-rounds, and uses its answer, is only tested. Until a round reaches it, as in his sleep or its
-do-not-disturb hours, an open room can let in warm air.
-
-**The readings.** A late reading doesn't replace a newer one, unless the clock has been set back.
-One that's dated over a minute ahead silences its thermometer. None changes another thermometer's
-latest.
-
-**The diary.**
-
-- A key flips its own room and no other. Nothing else in the panel changes which rooms are open, the
-  rounds made, or whose they were.
-- Every key is in a counted round unless it's taken back, and every counted round begins with a key.
-- A round counts for just one man, the one whose time its first key came in. Forgetting old entries
-  changes neither which rooms are open nor the present day's or night's count of rounds. Those
-  counts are proved for any time zone within a day of UTC, by the computer's clock as the key is
-  pressed.
-- Only p marks the porter as away or brings him back, and it flips tonight's mark.
-- A save writes the whole diary, and one that fails is never taken for done. That each change is
-  followed by a save is only tested.
+The proofs have limits. They don't rule out a crash or a hang. They take the computer's clock and
+the dates in the log on trust, and the counts assume a time zone within a day of UTC. The chart and
+"On return" show the plan as it was before the check.
 
 ## What's only tested
 
-- What feeds those rules: reading house.json, the log and the time zone, and taking the time each
-  second.
-- That the planner proposes rounds at all, in order, and none that the filter has to withhold.
-- That NOW stays for its twenty minutes and no longer, that a room is due again once it speaks, that
-  an opening leaves if no round could shut it in time, and that taking back a slip restores the
-  round.
-- That the rounds carry out what's projected, and so that he's told to shut a room before the air
-  outside it turns warm. That includes leaving no room for the porter to shut unless he can be sent
-  to shut it, having the caretaker shut it on a night off, and planning around do-not-disturb hours.
-- That a man is called, until his hours end, to shut a room that no later round could.
-- That an opening which is new to a due round is set forty minutes before its shutting.
-- That a room joins a due round in the last minutes before its hours only for such a shutting.
-- That p calls the caretaker when no later round could shut one of the porter's rooms, and not
-  otherwise. The call goes through the filter, so it breaks none of the proved rules.
-- That what's left of a round is planned afresh for the other man.
-- That the screen shows the advice as it is, with whose round it is, both counts and "do not
-  disturb", that it fits 80 by 24, and that each key reaches its room.
-- Which past days count, and the limit on the walls in a record's first hour.
-- Learning, the air that's expected outside, and choosing good rounds. On a simulated house with
-  different physics, four days of advice leave every room over 2° cooler than keeping it shut, and a
-  six-hour projection is within 1°. It hasn't been tried on a real house.
-- That the open rooms, both counts of rounds, a night off and a due or finished round outlast a
-  restart, and that editing the porter's hours moves no round and no night off. Saving is tried with
-  a kill, a power cut or a failing disk partway through, and with a second panel.
-- That old entries and readings do get dropped.
+- **That you're told to shut a room before the air turns warm is only tested.** So are the calls
+  just before bedtime and after p, and that no room is left for a porter who can't shut it.
+- **The quality of the advice** is tested on a simulated house with different physics. Four days of
+  advice leave every room over 2° cooler than keeping it shut, and a six-hour projection is within
+  1°. Learning, the choice of past days and the walls' estimate are only tested too.
+- **The timing of a due round** is tested against a separate, plain model, through random days of
+  keys, slips, silences and restarts. That covers how long NOW waits, which rooms join and leave it,
+  and handing over between you and the porter.
+- **Saving and restarting** are tested with kills, power cuts, a failing disk, a second panel and
+  edited hours. That every change gets saved, and that old records get dropped, is only tested.
+- **The screen, the keys and the files** are tested by running the whole program. That covers
+  reading house.json, the log and the clock, showing the advice as it is, and fitting 80 by 24.
 
-## What's checked as it runs
-
-A temperature's range, a forecast's low against its high, that rooms have their own names and keys,
-and that the porter fits the house, are checked as each is read.
+Temperatures, forecasts and house.json are checked as they're read, and a bad one is refused.
+AGENTS.md has a map of the code for programmers, and NOTES.md has the finer rules.

@@ -1,7 +1,7 @@
 // Starting and stopping the real main, on a simulated machine. subjects/ has the rest of its tests.
 import server/scenarios { run_command, start_command, write_file }
-import ./houses { example_json }
-import ./real_main { log_readings, move_to, press, shows, start_panel }
+import ./houses { example, example_json }
+import ./real_main { log_readings, move_to, press, rounds_at, shows, start_in, start_panel }
 
 pub fn with_house(scene: fn()) { with_house_in("UTC", scene) }
 
@@ -59,5 +59,14 @@ test "his sleeping hours go by the computer's time zone" with scenarios {
     process = start_panel()
     press(process, "f16\r33\r", "06:30 open Fig")
     expect shows(process, "Fri 00:02")
+  })
+}
+
+test "README.md's example reaches a plan at any hour" with scenarios {
+  hour = each(0..24)
+  with_house(() => {
+    clock = "{hour.zero_pad(2)}:02"
+    rounds = rounds_at(start_in(example(), clock, 22.0), clock)
+    expect rounds.contains("open every room")
   })
 }
