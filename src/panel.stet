@@ -77,17 +77,21 @@ pub fn Panel.advance(edit self, now: Moment) {
 
   if not @facts.diary.can_take_back(now) { @snapshots.clear() }
 
-  // A last chance can't wait for the next minute, which may be his bedtime.
   is_new_minute = now.round_down(1m) != @plan.made_at.round_down(1m)
   if is_new_minute
       or not @plan_has_the_right_rooms()
       or @plan_is_overruled()
       or @due_round_needs_review()
-      or (@has_new_readings and due_round.misses_last_chance(@facts, @knowledge, @plan)) {
+      or @readings_bring_a_last_chance() {
     @plan = due_round.replan(edit @facts, @knowledge, @plan)
   }
 
   @has_new_readings = false
+}
+
+// This can't wait for the next minute, which may be his bedtime.
+fn Panel.readings_bring_a_last_chance(self) -> Bool {
+  @has_new_readings and due_round.misses_last_chance(@facts, @knowledge, @plan)
 }
 
 // Its time may be up, or a reading may show that an opening would let in warm air later.
